@@ -1,5 +1,4 @@
-const granite = Soil { conductivity_w_mk: 2.5, heat_capacity_mj_m3k: 2.2, temperature_c: 10.0 }
-const bore = Bore { length_m: 100.0, top_m: 2.0, radius_m: 0.06, resistance_mk_w: 0.1 }
+import ./samples { bore, granite }
 
 fn warming(distance: F64, delay: Int) -> F64 {
   source = LineSource(granite, bore)
