@@ -1,0 +1,93 @@
+import random
+import ./plain
+import ./samples { bore, granite, grid, hole }
+import ./site { Bore, Limits, Soil }
+
+const wide = Limits { min_c: -273.0, max_c: 1000.0 }
+
+// Runs the loads, and returns the furthest that any temperature is from plain summation's.
+fn worst_error(site: Site, loads: [List<Int>]) -> F64 {
+  var ground = Ground(site, loads.size), worst = 0.0
+  for month, expected in plain.temperatures(site, loads) {
+    :taken(readings) = ground.try_loads(site, loads[month]) else panic("the limits are wide")
+    expect readings.size == expected.size
+    for index, reading in readings {
+      worst = max(worst, (reading.wall_c - expected[index].wall).abs())
+      worst = max(worst, (reading.fluid_c - expected[index].fluid).abs())
+    }
+  }
+
+  worst
+}
+
+// Up to 1,500 kWh either way for each hole, which is 20 W/m, with more stored than drawn.
+fn random_loads(site: Site, months: Int, seed: u64) -> List<List<Int>> {
+  var rng = random.new(seed)
+  List.filled_by(
+    months,
+    _ => site.groups.map(group => group.members.size * (rng.below(2500) - 1000)),
+  )
+}
+
+test "a field of several tiles matches plain summation" {
+  site = grid(40, 8, each(1, 3, 40), wide)
+  expect worst_error(site, random_loads(site, 20, 1)) < 1e-6
+}
+
+test "a century matches plain summation" {
+  site = grid(3, 3, 2, wide)
+  expect worst_error(site, random_loads(site, 1200, 2)) < 1e-6
+}
+
+test "the shortest studies match plain summation" {
+  site = grid(2, 2, 2, wide)
+  expect worst_error(site, random_loads(site, each(1..7), 3)) < 1e-6
+}
+
+test "scattered holes in any soil match plain summation" (seed: u64) {
+  var rng = random.new(seed)
+  soil = Soil {
+    conductivity_w_mk: 0.5 + 6.0 * rng.float(),
+    heat_capacity_mj_m3k: 1.0 + 3.0 * rng.float(),
+    temperature_c: 30.0 * rng.float(),
+  }
+
+  drilled = Bore {
+    length_m: 40.0 + 400.0 * rng.float(),
+    top_m: F64(rng.below(20)),
+    radius_m: 0.03 + 0.2 * rng.float(),
+    resistance_mk_w: 0.3 * rng.float(),
+  }
+
+  var site = Site(soil, drilled)
+  for index in 0..3 {
+    (x, y) = (3.0 * (F64(index) + 0.8 * rng.float()), 20.0 * rng.float())
+    site.add_hole(hole("h{index}", 500_000.0 + x, 6_000_000.0 + y, wide), "g{rng.below(2)}")
+  }
+
+  expect worst_error(site, random_loads(site, 18, seed)) < 1e-6
+}
+
+test "loads that overheat or freeze a hole are refused, and leave no trace" {
+  site = grid(2, 2, 2)
+  var ground = Ground(site, 12), untouched = Ground(site, 12)
+  expect ground.try_loads(site, [0, 20_000]) == :refused([Breach { hole: 1, delay: 0 }])
+  expect ground.try_loads(site, [-5000, 0]) == :refused([Breach { hole: 0, delay: 0 }])
+  for _ in 0..12 {
+    expect ground.try_loads(site, [9, -9]) == untouched.try_loads(site, [9, -9])
+  }
+}
+
+test "a load is refused if its heat would reach a neighbor's limit months later" {
+  var site = Site(granite, bore)
+  site.add_hole(hole("store", 0.0, 0.0), "store")
+  site.add_hole(hole("well", 10.0, 0.0, Limits { min_c: 0.0, max_c: 10.1 }), "well")
+  var loads = List.filled(24, List.filled(2, 0))
+  loads[0][0] = 10_000
+  well = plain.temperatures(site, loads).map(month => month[1].fluid)
+  expect well[0] < 10.001
+  expect well.find_max_by(celsius => celsius) == 8  // A pulse peaks at r² / 4α, or 8.4 months.
+
+  var ground = Ground(site, 24)
+  expect ground.try_loads(site, loads[0]) == :refused([Breach { hole: 1, delay: 8 }])
+}
