@@ -15,13 +15,14 @@ type Tile {
 
 pub type Ground { pub readonly tables: Tables, tiles: List<Tile>, month: Size = 0 }
 
-// Loads would take this hole outside its limits, most of all this many months later.
-pub data Breach { hole: Size, delay: Size }
+// One hole, this many months after the present one.
+pub data Checkpoint { hole: Size, delay: Size }
 
 // A hole's mean temperatures at the end of a month.
 pub data Reading { wall_c: F64, fluid_c: F64 }
 
-pub type Outcome = taken(List<Reading>) | refused(List<Breach>)
+// A refusal has the worst month of each hole that would leave its limits.
+pub type Outcome = taken(List<Reading>) | refused(List<Checkpoint>)
 
 // Untouched ground, to be followed for this many months. The methods take the same site.
 pub fn Ground.new(site: Site, months: Int) -> Ground {
@@ -83,8 +84,8 @@ fn Tile.run_trial(edit self, tables: Tables, index: Size, kwh: [F64], month: Siz
 }
 
 // Returns the trial's worst month for each hole that it takes outside its limits.
-fn Ground.breaches(self, site: Site) -> List<Breach> {
-  var breaches = List<Breach>()
+fn Ground.breaches(self, site: Site) -> List<Checkpoint> {
+  var breaches = List<Checkpoint>()
   for index, hole in site.holes {
     tile = @tiles[index / lanes]
     lane = index % lanes
@@ -92,7 +93,7 @@ fn Ground.breaches(self, site: Site) -> List<Breach> {
       if hole.limits.allow(extreme) { continue }
       delay = tile.trial[@month..].find_where(row => row[lane] == extreme)
         else panic("an extreme is one of the trial's temperatures")
-      breaches.push(Breach { hole: index, delay })
+      breaches.push(Checkpoint { hole: index, delay })
       break
     }
   }

@@ -71,8 +71,8 @@ test "scattered holes in any soil match plain summation" (seed: u64) {
 test "loads that overheat or freeze a hole are refused, and leave no trace" {
   site = grid(2, 2, 2)
   var ground = Ground(site, 12), untouched = Ground(site, 12)
-  expect ground.try_loads(site, [0, 20_000]) == :refused([Breach { hole: 1, delay: 0 }])
-  expect ground.try_loads(site, [-5000, 0]) == :refused([Breach { hole: 0, delay: 0 }])
+  expect ground.try_loads(site, [0, 20_000]) == :refused([Checkpoint { hole: 1, delay: 0 }])
+  expect ground.try_loads(site, [-5000, 0]) == :refused([Checkpoint { hole: 0, delay: 0 }])
   for _ in 0..12 {
     expect ground.try_loads(site, [9, -9]) == untouched.try_loads(site, [9, -9])
   }
@@ -89,5 +89,5 @@ test "a load is refused if its heat would reach a neighbor's limit months later"
   expect well.find_max_by(celsius => celsius) == 8  // A pulse peaks at r² / 4α, or 8.4 months.
 
   var ground = Ground(site, 24)
-  expect ground.try_loads(site, loads[0]) == :refused([Breach { hole: 1, delay: 8 }])
+  expect ground.try_loads(site, loads[0]) == :refused([Checkpoint { hole: 1, delay: 8 }])
 }

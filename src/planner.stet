@@ -1,0 +1,110 @@
+// Plans each month in turn. It finds the most that the groups could take together, and scales that
+// down to the request, which leaves the worst-off hole as much of its room as possible.
+import ./ground { Checkpoint, Ground, Reading }
+import ./packing { Constraint }
+import ./sharing { Capacity, Request, Shares, max_kwh }
+import ./site { Site }
+
+// Plans aim this many degrees inside a limit, so that rounding doesn't take them over it.
+const margin = 1e-5
+
+pub data Month { shares: Shares, readings: List<Reading> }
+
+// Every hole has a reading, and both its wall and its fluid are within its limits.
+spec fn is_safe(site: Site, readings: [Reading]) -> Bool {
+  readings.size == site.holes.size and every index, hole in site.holes {
+    hole.limits.min_c <= readings[index].wall_c <= hole.limits.max_c
+      and hole.limits.min_c <= readings[index].fluid_c <= hole.limits.max_c
+  }
+}
+
+pub fn plan(site: Site, requests: [Request]) -> List<Month> {
+  require requests.size >= 1
+
+  claim result.size == requests.size
+  claim every index, month in result {
+    month.shares.request == requests[index]
+      and month.shares.loads.size == site.groups.size
+      and month.shares.loads.sum() + month.shares.unmet == requests[index]
+  }
+
+  claim every month in result { is_safe(site, month.readings) }
+
+  var ground = Ground(site, requests.size), months = List<Month>()
+  for request in requests { months.push(plan_month(edit ground, site, request)) }
+  months
+}
+
+// This is given only its own month's request, so that later ones can't affect it.
+fn plan_month(edit ground: Ground, site: Site, request: Request) -> Month {
+  claim result.shares.request == request and result.shares.loads.size == site.groups.size
+  claim is_safe(site, result.readings)
+
+  // Later months are seldom what limits a load, so each is only added once it has been breached.
+  var watched = List.filled_by(site.holes.size, hole => Checkpoint { hole, delay: 0 })
+  var trust = 1.0
+  loop {
+    capacities = find_capacities(ground, site, watched, request, trust)
+    shares = sharing.share(request, capacities)
+    match ground.try_loads(site, shares.loads) {
+      :taken(readings) => {
+        check_limits(site, readings)
+        return Month { shares, readings }
+      }
+      :refused(breaches) => {
+        if shares.unmet == request { panic("resting is always safe") }
+        fresh = breaches.filter(breach => not watched.has(breach))
+
+        // Only rounding can breach what's already watched. Backing off then ends in a rest at
+        // worst.
+        if fresh.is_empty() { trust /= 2.0 }
+        watched.append(fresh)
+      }
+    }
+  }
+}
+
+// Returns loads with the largest sum that keep the watched temperatures within their limits, times
+// `trust`.
+fn find_capacities(
+  ground: Ground,
+  site: Site,
+  watched: [Checkpoint],
+  request: Request,
+  trust: F64,
+) -> List<Capacity> {
+  claim result.size == site.groups.size
+
+  if request == 0 { return List.filled(site.groups.size, 0) }
+
+  constraints = watched.map(point => {
+    limits = site.holes[point.hole].limits
+    at_rest = ground.at_rest(point.hole, point.delay)
+    room = if request > 0 { limits.max_c - at_rest } else { at_rest - limits.min_c }
+
+    // Interpolation can leave a distant group's tiny effect just below 0.
+    rates = List.filled_by(site.groups.size, group => {
+      max(ground.tables.warming(group, point.hole, point.delay), 0.0)
+    })
+
+    Constraint { rates, room: max(room - margin, 0.0) }
+  })
+
+  // No request is over max_kwh, so a larger capacity would be no more use.
+  packing.largest_loads(site.groups.size, constraints).map(load => {
+    Capacity((trust * min(load, F64(max_kwh))).to_int() else panic("a load is a number"))
+  })
+}
+
+// The last line of defense, which relies on none of the vector code.
+fn check_limits(site: Site, readings: [Reading]) {
+  claim is_safe(site, readings)
+
+  if readings.size != site.holes.size { panic("every hole has a reading") }
+  for index, hole in site.holes {
+    if not (hole.limits.allow(readings[index].wall_c)
+        and hole.limits.allow(readings[index].fluid_c)) {
+      panic("the ground only takes loads that keep every hole within its limits")
+    }
+  }
+}

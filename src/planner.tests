@@ -1,0 +1,113 @@
+import random
+import ./plain
+import ./samples { bore, granite, grid, hole }
+import ./site { Limits }
+
+fn loads_of(months: [Month]) -> List<List<Int>> { months.map(month => month.shares.loads) }
+
+// The most that plain summation has any temperature outside its limits. It's negative if none is.
+fn worst_excess(site: Site, loads: [List<Int>]) -> F64 {
+  var worst = -F64.infinity()
+  for readings in plain.temperatures(site, loads) {
+    for index, reading in readings {
+      limits = site.holes[index].limits
+      worst = max(worst, max(reading.wall, reading.fluid) - limits.max_c)
+      worst = max(worst, limits.min_c - min(reading.wall, reading.fluid))
+    }
+  }
+
+  worst
+}
+
+// A row of holes 3 m apart. Some have limits so tight that their neighbors' heat is what counts.
+fn random_site(edit rng: random.Rng) -> Site {
+  var site = Site(granite, bore)
+  for index in 0..1 + rng.below(5) {
+    (below, above) = if rng.below(3) == 0 { (rng.float(), rng.float()) } else { (10.0, 50.0) }
+    limits = Limits { min_c: 9.99 - below, max_c: 10.01 + above }
+    site.add_hole(hole("h{index}", 3.0 * F64(index), 0.0, limits), "g{rng.below(4)}")
+  }
+
+  site
+}
+
+fn random_requests(edit rng: random.Rng, count: Int) -> List<Request> {
+  List.filled_by(count, _ => {
+    size = [0, 3, 500, 20_000, max_kwh][rng.below(5)]
+    Request(rng.below(2 * size + 1) - size)
+  })
+}
+
+test "by plain summation, no hole leaves its limits, even once the loads stop" (seed: u64) {
+  var rng = random.new(seed)
+  site = random_site(edit rng)
+  requests = random_requests(edit rng, 10) + List.filled(10, Request(0))
+  expect worst_excess(site, loads_of(plan(site, requests))) <= 1e-6
+}
+
+test "later requests change nothing earlier, to the last bit" (seed: u64) {
+  var rng = random.new(seed)
+  site = random_site(edit rng)
+  past = random_requests(edit rng, 1 + rng.below(20))
+  first = plan(site, past + random_requests(edit rng, 8))
+  second = plan(site, past + random_requests(edit rng, 8))
+  expect first[..past.size] == second[..past.size]
+}
+
+test "when demand is unmet, no group could have taken more" (seed: u64) {
+  var rng = random.new(seed)
+  site = random_site(edit rng)
+  requests = random_requests(edit rng, 3) + List.filled(5, Request(0))
+  months = plan(site, requests)
+  for now, month in months {
+    if month.shares.unmet == 0 { continue }
+    for group in 0..site.groups.size {
+      var more = loads_of(months[..=now]) + List.filled(7 - now, List.filled(site.groups.size, 0))
+
+      // A kilowatt-hour on each group makes up for rounding down, and the second goes over.
+      for edit load in more[now] { load += requests[now].sign() }
+      more[now][group] += requests[now].sign()
+      expect worst_excess(site, more) > -2.0 * margin
+    }
+  }
+}
+
+test "a hole alone takes what brings it to its limit" {
+  site = grid(1, 1, 1)
+
+  // A kilowatt-hour adds 0.003264994 degrees at the wall, and 0.001368925 more in the fluid. So
+  // 50 degrees less the margin is 10,789.9996 kWh.
+  expect loads_of(plan(site, [1_000_000])) == [[10_789]]
+  expect loads_of(plan(site, [-1_000_000])) == [[-2157]]
+  expect loads_of(plan(site, [10_789])) == [[10_789]]
+}
+
+test "a modest request is met, and the group with more room takes more" {
+  var site = Site(granite, bore)
+  site.add_hole(hole("a", 0.0, 0.0, Limits { min_c: -5.0, max_c: 20.0 }), "a")
+  site.add_hole(hole("b", 900.0, 0.0, Limits { min_c: 5.0, max_c: 40.0 }), "b")
+  for (request, expected) in [(4000, [1000, 3000]), (-2000, [-1500, -500])] {
+    shares = plan(site, [Request(request)])[0].shares
+    expect shares.unmet == 0
+    expect (shares.loads[0] - expected[0]).abs() <= 1
+  }
+}
+
+test "heat goes to a far group when a near one's would later overheat a well" {
+  var site = Site(granite, bore)
+  site.add_hole(hole("near", 10.0, 0.0), "near")
+  site.add_hole(hole("far", 900.0, 0.0), "far")
+  site.add_hole(hole("well", 0.0, 0.0, Limits { min_c: 0.0, max_c: 10.02 }), "well")
+  months = plan(site, [Request(11_000)] + List.filled(23, Request(0)))
+  expect months[0].shares.unmet == 0 and months[0].shares.loads[1] > 9500
+  expect -0.01 < worst_excess(site, loads_of(months)) <= 0.0
+}
+
+test "a symmetric field with a group for each hole is filled to its limits" {
+  site = grid(25, 5, 25)
+  months =
+    plan(site, List.filled_by(12, month => Request(if month < 6 { max_kwh } else { -max_kwh })))
+  expect worst_excess(site, loads_of(months)) <= 0.0
+  expect months[5].readings.all(reading => reading.fluid_c > 59.99)
+  expect months[11].readings.all(reading => reading.fluid_c < 0.01)
+}
