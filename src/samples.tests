@@ -19,3 +19,23 @@ pub fn grid(holes: Int, columns: Int, groups: Int, limits: Limits = usual_limits
 
   site
 }
+
+pub const settings_json = `
+  {
+    "soil": { "conductivity_w_mk": 2.5, "heat_capacity_mj_m3k": 2.2, "temperature_c": 10 },
+    "bore": { "length_m": 100, "top_m": 2, "radius_m": 0.06, "resistance_mk_w": 0.1 },
+    "limits": { "min_c": 0, "max_c": 60 },
+    "years": 2,
+    "rest_years": 1
+  }
+  `
+
+// A loads file that starts in May 2030.
+pub fn loads_csv(requests: [Int]) -> Text {
+  var text = "month,kwh\n"
+  for index, kwh in requests {
+    text.add("{2030 + (index + 4) / 12}-{((index + 4) % 12 + 1).zero_pad(2)},{kwh}\n")
+  }
+
+  text
+}

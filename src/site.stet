@@ -1,5 +1,6 @@
 // What an engineer says about a site. Each range is far wider than any real site needs, and is
 // there to keep the arithmetic finite.
+import json { Json }
 
 pub type Celsius = F64 where -273.15 <= it <= 1000.0, "must be from -273.15 to 1000"
 pub type Position = F64 where -1e8 <= it <= 1e8, "must be from -100000000 to 100000000"
@@ -9,21 +10,21 @@ pub type Depth = F64 where 0.0 <= it <= 10_000.0, "must be from 0 to 10000"
 pub type Radius = F64 where 0.001 <= it <= 10.0, "must be from 0.001 to 10"
 pub type Resistance = F64 where 0.0 <= it <= 100.0, "must be from 0 to 100"
 
-pub data Soil {
+pub data Soil is Json {
   conductivity_w_mk: SoilProperty,
   heat_capacity_mj_m3k: SoilProperty,
   temperature_c: Celsius,  // before any load
 }
 
 // How the holes are drilled. All of a site's holes are alike.
-pub data Bore {
+pub data Bore is Json {
   length_m: Length,  // of the part that exchanges heat
   top_m: Depth,      // where that part begins, below the surface
   radius_m: Radius,
   resistance_mk_w: Resistance,  // between the fluid and the wall
 }
 
-pub data Limits { min_c: Celsius, max_c: Celsius }
+pub data Limits is Json { min_c: Celsius, max_c: Celsius }
 
 pub fn Limits.allow(self, celsius: F64) -> Bool { @min_c <= celsius <= @max_c }
 
