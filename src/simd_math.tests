@@ -1,4 +1,3 @@
-import arrays
 import random
 
 // These are whole numbers, so that every order of adding them gives the same sum.
