@@ -43,12 +43,16 @@ pub fn Ground.try_loads(edit self, site: Site, loads: [Int]) -> Outcome {
   require loads.size == site.groups.size
 
   kwh = loads.map(load => F64(load))
-  month = @month
-  @tiles.parallel_each((index, edit tile) => tile.run_trial(@tables, index, kwh, month))
-  breaches = @breaches(site)
-  if not breaches.is_empty() { return :refused(breaches) }
 
-  for edit tile in @tiles { swap(edit tile.forecast, edit tile.trial) }
+  // The forecast already supposes a rest.
+  if loads.any(load => load != 0) {
+    month = @month
+    @tiles.parallel_each((index, edit tile) => tile.run_trial(@tables, index, kwh, month))
+    breaches = @breaches(site)
+    if not breaches.is_empty() { return :refused(breaches) }
+    for edit tile in @tiles { swap(edit tile.forecast, edit tile.trial) }
+  }
+
   readings = @readings(site, kwh)
   @month += 1
   :taken(readings)

@@ -39,6 +39,13 @@ test "a century matches plain summation" {
   expect worst_error(site, random_loads(site, 1200, 2)) < 1e-6
 }
 
+test "months of rest between loads match plain summation" {
+  site = grid(2, 2, 2, wide)
+  var loads = random_loads(site, 12, 4)
+  for month in [0, 2, 5, 6, 11] { loads[month].fill(0) }
+  expect worst_error(site, loads) < 1e-6
+}
+
 test "the shortest studies match plain summation" {
   site = grid(2, 2, 2, wide)
   expect worst_error(site, random_loads(site, each(1..7), 3)) < 1e-6

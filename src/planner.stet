@@ -52,7 +52,6 @@ fn plan_month(edit ground: Ground, site: Site, request: Request) -> Month {
         return Month { shares, readings }
       }
       :refused(breaches) => {
-        if shares.unmet == request { panic("resting is always safe") }
         fresh = breaches.filter(breach => not watched.has(breach))
 
         // Only rounding can breach what's already watched. Backing off then ends in a rest at
