@@ -6,6 +6,12 @@ import ./simd_math { Extremes, Row, lanes, zeros }
 import ./site { Site }
 import ./tables { Tables, tile_row }
 
+// The forecast is kept a little inside the limits, by a margin in degrees that covers the tables'
+// error. The margin starts out wider and gives up a step each month. So even a hole that has been
+// taken right up to it has room next month for rounding, and for distant groups' faint effects.
+const last_margin = 1e-5
+const margin_step = 1e-7
+
 // Fluid temperatures for one tile of holes, by month.
 type Tile {
   forecast: List<Row>,
@@ -13,7 +19,12 @@ type Tile {
   extremes: Extremes = Extremes {},  // of the trial
 }
 
-pub type Ground { pub readonly tables: Tables, tiles: List<Tile>, month: Size = 0 }
+pub type Ground {
+  pub readonly tables: Tables,
+  tiles: List<Tile>,
+  month_count: Int,
+  month: Size = 0,
+}
 
 // One hole, this many months after the present one.
 pub data Checkpoint { hole: Size, delay: Size }
@@ -29,12 +40,23 @@ pub fn Ground.new(site: Site, months: Int) -> Ground {
   tables = Tables(site, months)
   untouched = List.filled(months, [F64(site.soil.temperature_c); lanes])
   tiles = List.filled(tables.tiles.size, Tile { forecast: untouched, trial: untouched })
-  Ground { tables, tiles }
+  Ground { tables, tiles, month_count: months }
 }
 
 // A hole's temperature this many months after the present one, if the field rests until then.
-pub fn Ground.at_rest(self, hole: Size, delay: Size) -> F64 {
+fn Ground.at_rest(self, hole: Size, delay: Size) -> F64 {
   @tiles[hole / lanes].forecast[@month + delay][hole % lanes]
+}
+
+fn Ground.margin(self) -> F64 { last_margin + margin_step * F64(@month_count - @month) }
+
+// How many degrees this month's loads may add at a checkpoint, or take away if they draw heat. Half
+// a step is held back for rounding.
+pub fn Ground.room(self, site: Site, point: Checkpoint, is_storing: Bool) -> F64 {
+  limits = site.holes[point.hole].limits
+  at_rest = @at_rest(point.hole, point.delay)
+  gap = if is_storing { limits.max_c - at_rest } else { at_rest - limits.min_c }
+  gap - @margin() - margin_step / 2.0
 }
 
 // Gives each group its load for the present month, and moves on to the next. If that would ever
@@ -87,14 +109,15 @@ fn Tile.run_trial(edit self, tables: Tables, index: Size, kwh: [F64], month: Siz
   }
 }
 
-// Returns the trial's worst month for each hole that it takes outside its limits.
+// Returns the trial's worst month for each hole that it takes into the margin, or past it.
 fn Ground.breaches(self, site: Site) -> List<Checkpoint> {
+  margin = @margin()
   var breaches = List<Checkpoint>()
   for index, hole in site.holes {
     tile = @tiles[index / lanes]
     lane = index % lanes
     for extreme in [tile.extremes.lowest[lane], tile.extremes.highest[lane]] {
-      if hole.limits.allow(extreme) { continue }
+      if hole.limits.min_c + margin <= extreme <= hole.limits.max_c - margin { continue }
       delay = tile.trial[@month..].find_where(row => row[lane] == extreme)
         else panic("an extreme is one of the trial's temperatures")
       breaches.push(Checkpoint { hole: index, delay })

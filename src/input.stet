@@ -3,7 +3,7 @@ import csv
 import json { Json }
 import time { YearMonth }
 import ./sharing { Request }
-import ./site { Bore, Celsius, Hole, HoleProblem, Limits, Position, Site, Soil }
+import ./site { Bore, Celsius, Hole, HoleProblem, Limits, Position, Site, Soil, min_leeway }
 
 // What's wrong with a file, and where in it.
 pub data Invalid { message: Text }
@@ -87,7 +87,8 @@ fn describe(problem: HoleProblem, soil: Soil) -> Text {
   match problem {
     :repeated_name => "is listed twice"
     :overlaps(other) => "overlaps hole {other}"
-    :limits_exclude_soil => "needs min_c below the soil's {soil.temperature_c} and max_c above it"
+    :limits_exclude_soil =>
+      "needs limits at least {min_leeway} below and above the soil's {soil.temperature_c}"
   }
 }
 

@@ -52,7 +52,7 @@ test holes_problem {
   "name,x_m,y_m,group\na,1e300,0,g"          => "x_m: must be from -100000000 to 100000000, on line 2"
   "name,x_m,y_m,group\na,0,0,g\na,5,0,g"     => "hole a is listed twice, on line 3"
   "name,x_m,y_m,group\na,0,0,g\n\nb,0,0.1,g" => "hole b overlaps hole a, on line 4"
-  "name,x_m,y_m,group,min_c\na,0,0,g,12"     => "hole a needs min_c below the soil's 10 and max_c above it, on line 2"
+  "name,x_m,y_m,group,min_c\na,0,0,g,12"     => "hole a needs limits at least 0.005 below and above the soil's 10, on line 2"
 }
 
 test "the last twelve months repeat, and then the field rests" {

@@ -5,9 +5,6 @@ import ./packing { Constraint }
 import ./sharing { Capacity, Request, Shares, max_kwh }
 import ./site { Site }
 
-// Plans aim this many degrees inside a limit, so that rounding doesn't take them over it.
-const margin = 1e-5
-
 pub data Month { shares: Shares, readings: List<Reading> }
 
 // Every hole has a reading, and both its wall and its fluid are within its limits.
@@ -54,8 +51,8 @@ fn plan_month(edit ground: Ground, site: Site, request: Request) -> Month {
       :refused(breaches) => {
         fresh = breaches.filter(breach => not watched.has(breach))
 
-        // Only rounding can breach what's already watched. Backing off then ends in a rest at
-        // worst.
+        // Only a gross rounding error could breach what's watched. Backing off then ends in a rest
+        // at worst.
         if fresh.is_empty() { trust /= 2.0 }
         watched.append(fresh)
       }
@@ -77,16 +74,12 @@ fn find_capacities(
   if request == 0 { return List.filled(site.groups.size, 0) }
 
   constraints = watched.map(point => {
-    limits = site.holes[point.hole].limits
-    at_rest = ground.at_rest(point.hole, point.delay)
-    room = if request > 0 { limits.max_c - at_rest } else { at_rest - limits.min_c }
-
     // Interpolation can leave a distant group's tiny effect just below 0.
     rates = List.filled_by(site.groups.size, group => {
       max(ground.tables.warming(group, point.hole, point.delay), 0.0)
     })
 
-    Constraint { rates, room: max(room - margin, 0.0) }
+    Constraint { rates, room: ground.room(site, point, request > 0) }
   })
 
   // No request is over max_kwh, so a larger capacity would be no more use.

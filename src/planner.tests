@@ -1,7 +1,7 @@
 import random
 import ./plain
-import ./samples { bore, granite, grid, hole }
-import ./site { Limits }
+import ./samples { bore, granite, grid, hole, usual_limits }
+import ./site { Limits, min_leeway }
 
 fn loads_of(months: [Month]) -> List<List<Int>> { months.map(month => month.shares.loads) }
 
@@ -42,7 +42,7 @@ test "by plain summation, no hole leaves its limits, even once the loads stop" (
   var rng = random.new(seed)
   site = random_site(edit rng)
   requests = random_requests(edit rng, 10) + List.filled(10, Request(0))
-  expect worst_excess(site, loads_of(plan(site, requests))) <= 1e-6
+  expect worst_excess(site, loads_of(plan(site, requests))) <= 0.0
 }
 
 test "later requests change nothing earlier, to the last bit" (seed: u64) {
@@ -67,7 +67,7 @@ test "when demand is unmet, no group could have taken more" (seed: u64) {
       // A kilowatt-hour on each group makes up for rounding down, and the second goes over.
       for edit load in more[now] { load += requests[now].sign() }
       more[now][group] += requests[now].sign()
-      expect worst_excess(site, more) > -2.0 * margin
+      expect worst_excess(site, more) > -2e-5
     }
   }
 }
@@ -76,7 +76,7 @@ test "a hole alone takes what brings it to its limit" {
   site = grid(1, 1, 1)
 
   // A kilowatt-hour adds 0.003264994 degrees at the wall, and 0.001368925 more in the fluid. So
-  // 50 degrees less the margin is 10,789.9996 kWh.
+  // 50 degrees less the margin is just under 10,790 kWh.
   expect loads_of(plan(site, [1_000_000])) == [[10_789]]
   expect loads_of(plan(site, [-1_000_000])) == [[-2157]]
   expect loads_of(plan(site, [10_789])) == [[10_789]]
@@ -110,4 +110,33 @@ test "a symmetric field with a group for each hole is filled to its limits" {
   expect worst_excess(site, loads_of(months)) <= 0.0
   expect months[5].readings.all(reading => reading.fluid_c > 59.99)
   expect months[11].readings.all(reading => reading.fluid_c < 0.01)
+}
+
+// Asks a row of touchy holes for far more than it can take, for years. A group that's too far away
+// for them to feel could meet every request alone, so nothing should be unmet.
+fn unmet_with_a_distant_group(seed: u64) -> Int {
+  var rng = random.new(seed), site = Site(granite, bore)
+  for index in 0..12 {
+    limits = if index % 2 == 0 { Limits { min_c: 9.99, max_c: 10.01 } } else { usual_limits }
+    site.add_hole(
+      hole("h{index}", 20.0 * (F64(index) + rng.float() / 2.0), 0.0, limits),
+      "g{index}",
+    )
+  }
+
+  site.add_hole(hole("far", 1e6, 0.0, Limits { min_c: -200.0, max_c: 200.0 }), "far")
+  requests = List.filled(180, Request(15_000))
+  plan(site, requests).sum(month => month.shares.unmet.abs())
+}
+
+test "holes that stay at their limits never hold back a distant group" (seed: u64) {
+  expect unmet_with_a_distant_group(seed) == 0
+}
+
+// Here forecasts once crept to within rounding of a limit, and then every group was cut back.
+expect unmet_with_a_distant_group(13_092_492_465_404_161_890) == 0
+
+test "limits can be as near to the soil's temperature as is allowed, in the longest study" {
+  site = grid(1, 1, 1, Limits { min_c: 10.0 - min_leeway, max_c: 60.0 })
+  expect plan(site, [Request(5000)] + List.filled(23_999, Request(0)))[0].shares.unmet == 0
 }

@@ -40,13 +40,17 @@ pub type Site {
   pub readonly groups: List<Group> = [],  // in the order that they were first named
 }
 
+// A hole's limits are at least this many degrees below and above the soil's own temperature, so
+// that untouched ground is clear of the margin that the longest study keeps.
+pub const min_leeway = 0.005
+
 pub type HoleProblem = repeated_name | overlaps(other: Text) | limits_exclude_soil
 
 pub fn Site.new(soil: Soil, bore: Bore) -> Site { Site { soil, bore } }
 
 pub fn Site.add_hole(edit self, take hole: Hole, group_name: Str) {
-  // Otherwise even a plan with no loads would break the limits, or rounding would.
-  if not (hole.limits.min_c < @soil.temperature_c < hole.limits.max_c) {
+  soil_c = @soil.temperature_c
+  if hole.limits.min_c > soil_c - min_leeway or hole.limits.max_c < soil_c + min_leeway {
     fail HoleProblem.limits_exclude_soil
   }
 

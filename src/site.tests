@@ -13,8 +13,9 @@ test "holes may touch, but not overlap or share a name" {
   expect site.add_hole(hole("b", 0.12, 0.0), "all") succeeds
 }
 
-test "the soil's own temperature has to be strictly between a hole's limits" {
-  (min_c, max_c) = each((10.0, 60.0), (0.0, 10.0), (20.0, 60.0), (60.0, 0.0))
+test "the soil's own temperature has to be clearly between a hole's limits" {
+  (min_c, max_c) =
+    each((9.996, 60.0), (0.0, 10.004), (10.0, 60.0), (0.0, 10.0), (20.0, 60.0), (60.0, 0.0))
   var site = Site(granite, bore)
   expect site.add_hole(
     hole("a", 0.0, 0.0, Limits { min_c, max_c }),
