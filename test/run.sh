@@ -30,5 +30,8 @@ expect_text err "loads.csv: \"month\" isn't one of the columns"
 expect_exit 2 "$PROGRAM" site.json holes.csv missing
 expect_text err 'no such file or folder'
 
+expect_exit 3 sh -c '"$PROGRAM" site.json holes.csv loads.csv > /dev/full'
+expect_text err 'the output is incomplete'
+
 expect_exit 0 "$PROGRAM" --help
 expect_text out usage
