@@ -12,8 +12,8 @@ The spec is a brief, so these were decided here. Each is worth a look from the o
 - **May a plan look at later requests?** Here it may not, since later loads would then change earlier
   temperatures. So each month delivers all that it safely can, which may not be the most over the
   years, and stored heat has to be safe even if no winter ever draws it out.
-- **How close is "within tolerance"?** Here, a millionth of a degree for each 100 degrees between
-  a site's limits.
+- **How close is "within tolerance"?** Here, a millionth of a degree, for a field whose
+  temperatures swing by up to about 100 degrees. The error grows with the swing.
 
 ## Rules that always hold
 1. No heat goes missing. Each month, the groups' loads and the unmet demand add up to my request,
@@ -22,6 +22,19 @@ The spec is a brief, so these were decided here. Each is worth a look from the o
 3. What I ask for later never changes an earlier load or temperature.
 4. The temperatures are those that I'd get by adding up every hole's effect on every other, month by
    month, within the tolerance.
-5. I'm only told that demand is unmet when the field can't safely take it, give or take a
-   kilowatt-hour for each group.
+5. I'm only told that demand is unmet when the field can't safely take it, give or take the margin
+   below and a kilowatt-hour for each group.
 6. No group works against my request, by storing heat in a month when I draw it or the reverse.
+
+## Other rules
+- Every month lasts 730.5 hours, a twelfth of a year. Its name is only a label.
+- A report's years are counted from the first month of the loads, and include the years of rest.
+- Plans stay a margin inside each limit: 0.00001 degrees, and 0.0000001 more for each month that's left
+  in the study. If rounding ever defeats that margin, the month's capacities are halved until they fit.
+- A hole's limits have to be at least 0.005 degrees below and above the soil's temperature.
+- Holes can't overlap or share a name. Names are compared exactly, so `Core` and `core` are two groups.
+- Groups are reported in the order in which the holes file first names them.
+- In the report by month, loads and unmet demand have the request's sign.
+- An unknown setting or column is refused, and so are loads that run past the site's `years`.
+- A load has at most 15 digits, `years` and `rest_years` are at most 1,000 each, and a study has to end
+  by the year 9999. Physical values have wide ranges (src/site.stet), and a refusal names the range.
