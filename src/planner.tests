@@ -1,5 +1,6 @@
 import random
 import ./plain
+import ./plain_planner
 import ./samples { bore, granite, grid, hole, usual_limits }
 import ./site { Limits, min_leeway }
 
@@ -43,6 +44,48 @@ test "by plain summation, no hole leaves its limits, even once the loads stop" (
   site = random_site(edit rng)
   requests = random_requests(edit rng, 10) + List.filled(10, Request(0))
   expect worst_excess(site, loads_of(plan(site, requests))) <= 0.0
+}
+
+fn expect_plain_plan(site: Site, requests: [Request]) {
+  expected = plain_planner.plan(site, requests)
+  for index, month in plan(site, requests) {
+    expect month.shares == expected[index].shares
+    for hole, reading in month.readings {
+      expect reading.fluid_c.is_near(expected[index].fluid_c[hole], 1e-9)
+    }
+  }
+}
+
+test "a row of holes gets the plain planner's plan" (seed: u64) {
+  var rng = random.new(seed)
+  site = random_site(edit rng)
+  expect_plain_plan(site, random_requests(edit rng, 1 + rng.below(30)))
+}
+
+// Holes about `spacing` apart, in bands or dealt to the groups in turn.
+fn random_field(edit rng: random.Rng, holes: Int, spacing: F64) -> Site {
+  var site = Site(granite, bore)
+  (columns, groups, is_banded) = (1 + rng.below(8), 1 + rng.below(7), rng.below(2) == 0)
+  for index in 0..holes {
+    x = spacing * (F64(index % columns) + rng.float() / 2.0)
+    y = spacing * (F64(index / columns) + rng.float() / 2.0)
+    limits = Limits { min_c: 0.0, max_c: if rng.below(20) == 0 { 15.0 } else { 60.0 } }
+    group = if is_banded { index * groups / holes } else { index % groups }
+    site.add_hole(hole("h{index}", x, y, limits), "g{group}")
+  }
+
+  site
+}
+
+test "a field with seasons gets the plain planner's plan" (seed: u64) {
+  var rng = random.new(seed)
+  site = random_field(edit rng, 1 + rng.below(40), [1.0, 4.0, 30.0][rng.below(3)])
+  requests = List.filled_by(1 + rng.below(80), month => {
+    kwh = site.holes.size * rng.below(5000)
+    Request(if month % 12 < 5 { kwh } else if month % 12 < 11 { -kwh / 2 } else { 0 })
+  })
+
+  expect_plain_plan(site, requests + List.filled(rng.below(20), Request(0)))
 }
 
 test "later requests change nothing earlier, to the last bit" (seed: u64) {
