@@ -38,6 +38,9 @@ pub type Site {
   pub readonly bore: Bore,
   pub readonly holes: List<Hole> = [],
   pub readonly groups: List<Group> = [],  // in the order that they were first named
+  hole_by_name: Map<Text, Size> = Map(),
+  group_by_name: Map<Text, Size> = Map(),
+  holes_by_cell: Map<(Int, Int), List<Size>> = Map(),
 }
 
 // A hole's limits are at least this many degrees below and above the soil's own temperature, so
@@ -54,19 +57,43 @@ pub fn Site.add_hole(edit self, take hole: Hole, group_name: Str) {
     fail HoleProblem.limits_exclude_soil
   }
 
+  // The problem that's reported is the one with the earliest hole.
+  namesake = @hole_by_name.get(hole.name) else @holes.size
+  if @first_overlap(hole) is some(other) and other < namesake {
+    fail HoleProblem.overlaps(@holes[other].name)
+  }
+
+  if namesake < @holes.size { fail HoleProblem.repeated_name }
+
+  group = @group_by_name.get_or_insert(group_name, @groups.size)
+  if group == @groups.size { @groups.push(Group { name: group_name, members: [] }) }
+  @groups[group].members.push(@holes.size)
+  @hole_by_name[hole.name] = @holes.size
+  cell = (@cell_of(hole.x_m), @cell_of(hole.y_m))
+  @holes_by_cell.get_or_insert(cell, []).push(@holes.size)
+  @holes.push(hole)
+}
+
+// Cells are squares that are many holes wide, so that most holes are clear of their cell's edges.
+fn Site.cell_of(self, meters: F64) -> Int {
+  (meters / (64.0 * @bore.radius_m)).floor().to_int() else panic("a position is bounded")
+}
+
+fn Site.first_overlap(self, hole: Hole) -> Size? {
   diameter = 2.0 * @bore.radius_m
-  for other in @holes {
-    if other.name == hole.name { fail HoleProblem.repeated_name }
-    if (other.x_m - hole.x_m).powi(2) + (other.y_m - hole.y_m).powi(2) < diameter * diameter {
-      fail HoleProblem.overlaps(other.name)
+  reach = 1.5 * diameter  // This leaves room for rounding.
+  var first: Size? = none
+  for column in @cell_of(hole.x_m - reach)..=@cell_of(hole.x_m + reach) {
+    for row in @cell_of(hole.y_m - reach)..=@cell_of(hole.y_m + reach) {
+      neighbors = @holes_by_cell.get((column, row)) else continue
+      for index in neighbors {
+        other = @holes[index]
+        if (other.x_m - hole.x_m).powi(2) + (other.y_m - hole.y_m).powi(2) < diameter * diameter {
+          first = min(first else index, index)
+        }
+      }
     }
   }
 
-  if edit @groups.first_where(group => group.name == group_name) is some(group) {
-    group.members.push(@holes.size)
-  } else {
-    @groups.push(Group { name: group_name, members: [@holes.size] })
-  }
-
-  @holes.push(hole)
+  first
 }

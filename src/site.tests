@@ -1,3 +1,4 @@
+import random
 import ./samples { bore, granite, grid, hole }
 
 test "holes join the group that they name" {
@@ -21,4 +22,28 @@ test "the soil's own temperature has to be clearly between a hole's limits" {
     hole("a", 0.0, 0.0, Limits { min_c, max_c }),
     "all",
   ) fails :limits_exclude_soil
+}
+
+// What comparing a hole with each earlier one in turn finds.
+fn plain_problem(site: Site, added: Hole) -> HoleProblem? {
+  for other in site.holes {
+    if other.name == added.name { return :repeated_name }
+    if (other.x_m - added.x_m).hypot(other.y_m - added.y_m) < 0.12 { return :overlaps(other.name) }
+  }
+
+  none
+}
+
+fn problem_adding(edit site: Site, added: Hole) -> HoleProblem? {
+  site.add_hole(added, "all") catch problem { return problem }
+  none
+}
+
+test "crowded holes around a corner of four cells meet the earliest problem" (seed: u64) {
+  var rng = random.new(seed), site = Site(granite, bore)
+  for _ in 0..60 {
+    added = hole("h{rng.below(100)}", rng.float() - 0.5, rng.float() - 0.5)
+    expected = plain_problem(site, added)
+    expect problem_adding(edit site, added) == expected
+  }
 }
