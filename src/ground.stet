@@ -23,7 +23,7 @@ pub type Ground {
   pub readonly tables: Tables,
   tiles: List<Tile>,
   month_count: Int,
-  month: Size = 0,
+  pub readonly month: Size = 0,
 }
 
 // One hole, this many months after the present one.

@@ -7,6 +7,10 @@ pub data Constraint { rates: List<F64>, room: F64 }
 // An answer may overfill a constraint by a few times this much.
 const slack = 1e-9
 
+// Symmetric fields are full of ties, on which the method could cycle. Adding this to each room
+// breaks them.
+pub inline fn tie_breaker(number: F64, count: Size) -> F64 { slack * (number + 1.0) / F64(count) }
+
 // A smaller entry of the tableau is taken for rounding noise.
 const noise = 1e-11
 
@@ -47,9 +51,8 @@ fn Tableau.new(constraints: [Constraint], units: [F64]) -> Tableau {
   Tableau {
     columns: limited.map(group => constraints.map(each => each.rates[group] / units[group])),
     gains: limited.map(group => largest_unit / units[group]),
-    // Symmetric fields are full of ties, on which the method could cycle. This breaks them.
     values: List.filled_by(constraints.size, row => {
-      constraints[row].room + slack * F64(row + 1) / F64(constraints.size)
+      constraints[row].room + tie_breaker(F64(row), constraints.size)
     }),
     row_variables: List.filled(constraints.size, Variable.spare_room),
     column_variables: limited.map(group => Variable.load(group)),

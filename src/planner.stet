@@ -1,8 +1,8 @@
 // Plans each month in turn. It finds the most that the groups could take together, and scales that
 // down to the request, which leaves the worst-off hole as much of its room as possible.
 import ./ground { Checkpoint, Ground, Reading }
-import ./packing { Constraint }
-import ./sharing { Capacity, Request, Shares, max_kwh }
+import ./capacity { Solver }
+import ./sharing { Request, Shares }
 import ./site { Site }
 
 pub data Month { shares: Shares, readings: List<Reading> }
@@ -27,21 +27,24 @@ pub fn plan(site: Site, requests: [Request]) -> List<Month> {
 
   claim every month in result { is_safe(site, month.readings) }
 
-  var ground = Ground(site, requests.size), months = List<Month>()
-  for request in requests { months.push(plan_month(edit ground, site, request)) }
+  var ground = Ground(site, requests.size), solver = Solver(ground, site), months = List<Month>()
+  for request in requests {
+    months.push(plan_month(edit ground, edit solver, site, request))
+  }
+
   months
 }
 
 // This is given only its own month's request, so that later ones can't affect it.
-fn plan_month(edit ground: Ground, site: Site, request: Request) -> Month {
+fn plan_month(edit ground: Ground, edit solver: Solver, site: Site, request: Request) -> Month {
   claim result.shares.request == request and result.shares.loads.size == site.groups.size
   claim is_safe(site, result.readings)
 
   // Later months are seldom what limits a load, so each is only added once it has been breached.
-  var watched = List.filled_by(site.holes.size, hole => Checkpoint { hole, delay: 0 })
+  var later = List<Checkpoint>()
   var trust = 1.0
   loop {
-    capacities = find_capacities(ground, site, watched, request, trust)
+    capacities = solver.capacities(ground, site, later, request, trust)
     shares = sharing.share(request, capacities)
     match ground.try_loads(site, shares.loads) {
       :taken(readings) => {
@@ -49,43 +52,15 @@ fn plan_month(edit ground: Ground, site: Site, request: Request) -> Month {
         return Month { shares, readings }
       }
       :refused(breaches) => {
-        fresh = breaches.filter(breach => not watched.has(breach))
+        fresh = breaches.filter(breach => breach.delay > 0 and not later.has(breach))
 
         // Only a gross rounding error could breach what's watched. Backing off then ends in a rest
         // at worst.
         if fresh.is_empty() { trust /= 2.0 }
-        watched.append(fresh)
+        later.append(fresh)
       }
     }
   }
-}
-
-// Returns loads with the largest sum that keep the watched temperatures within their limits, times
-// `trust`.
-fn find_capacities(
-  ground: Ground,
-  site: Site,
-  watched: [Checkpoint],
-  request: Request,
-  trust: F64,
-) -> List<Capacity> {
-  claim result.size == site.groups.size
-
-  if request == 0 { return List.filled(site.groups.size, 0) }
-
-  constraints = watched.map(point => {
-    // Interpolation can leave a distant group's tiny effect just below 0.
-    rates = List.filled_by(site.groups.size, group => {
-      max(ground.tables.warming(group, point.hole, point.delay), 0.0)
-    })
-
-    Constraint { rates, room: ground.room(site, point, request > 0) }
-  })
-
-  // No request is over max_kwh, so a larger capacity would be no more use.
-  packing.largest_loads(site.groups.size, constraints).map(load => {
-    Capacity((trust * min(load, F64(max_kwh))).to_int() else panic("a load is a number"))
-  })
 }
 
 // The last line of defense, which relies on none of the vector code.

@@ -2,6 +2,7 @@ import random
 import ./plain
 import ./plain_planner
 import ./samples { bore, granite, grid, hole, usual_limits }
+import ./sharing { max_kwh }
 import ./site { Limits, min_leeway }
 
 fn loads_of(months: [Month]) -> List<List<Int>> { months.map(month => month.shares.loads) }

@@ -102,3 +102,39 @@ pub inline fn fourth_power(row: Row) -> Row {
 
   out
 }
+
+// Sets `out` to the sum of each weight times its own run of `rows`.
+pub simd fn combine(weights: [F64], rows: [Row], edit out: [Row]) {
+  require rows.size == weights.size * out.size
+
+  out.fill(zeros)
+  for index, weight in weights { add_multiple(edit out, weight, rows.chunk(index, out.size)) }
+}
+
+pub inline fn add_multiple(edit target: [Row], factor: F64, rows: [Row]) {
+  require target.size == rows.size
+
+  for index, edit row in target {
+    for lane in 0..lanes { row[lane] = factor.mul_add(rows[index][lane], row[lane]) }
+  }
+}
+
+pub inline fn dot(left: [Row], right: [Row]) -> F64 {
+  require left.size == right.size
+
+  var total = zeros
+  for index, row in left {
+    for lane in 0..lanes {
+      total[lane] = row[lane].mul_add(right[index][lane], total[lane])
+    }
+  }
+
+  sum_of_lanes(total)
+}
+
+pub inline fn sum_of_lanes(row: Row) -> F64 {
+  var half = [0.0; 8], quarter = [0.0; 4]
+  for lane in 0..8 { half[lane] = row[lane] + row[lane + 8] }
+  for lane in 0..4 { quarter[lane] = half[lane] + half[lane + 4] }
+  (quarter[0] + quarter[2]) + (quarter[1] + quarter[3])
+}

@@ -1,0 +1,117 @@
+// Finds the most that the groups could take together in the present month.
+import math
+import ./corner { Constraints, Corner }
+import ./ground { Checkpoint, Ground }
+import ./packing { Constraint }
+import ./sharing { Capacity, Request, max_kwh }
+import ./simd_math { Row, lanes, zeros }
+import ./site { Site }
+
+// A constraint for each hole in the present month, and then some for later months.
+type Problem { ground: read Ground, site: read Site, later: [Checkpoint], is_storing: Bool }
+
+fn Problem.size(self) -> Size { @site.holes.size + @later.size }
+
+fn Problem.checkpoint(self, number: Size) -> Checkpoint {
+  holes = @site.holes.size
+  if number < holes { Checkpoint { hole: number, delay: 0 } } else { @later[number - holes] }
+}
+
+fn Problem.constraint(self, number: Size) -> Constraint {
+  point = @checkpoint(number)
+
+  // Interpolation can leave a distant group's tiny effect just below 0.
+  rates = List.filled_by(@site.groups.size, group => {
+    max(@ground.tables.warming(group, point.hole, point.delay), 0.0)
+  })
+
+  Constraint { rates, room: @ground.room(@site, point, @is_storing) }
+}
+
+Problem is Constraints {
+  fn write_rates(self, number: Size, edit out: [Row]) {
+    for group, rate in @constraint(number).rates { out[group / lanes][group % lanes] = rate }
+  }
+
+  fn room(self, number: Size) -> F64 {
+    @ground.room(@site, @checkpoint(number), @is_storing)
+      + packing.tie_breaker(F64(number), @size())
+  }
+
+  fn overfilled(self, loads: [F64]) -> List<Size> {
+    var found = List<Size>(), used = [zeros]
+    for index, tile in @ground.tables.tiles {
+      simd_math.multiply_each(loads, tile.same_month, edit used)
+      var worst: Size? = none, worst_excess = corner.noise
+      for hole in index * lanes..min((index + 1) * lanes, @site.holes.size) {
+        excess = used[0][hole % lanes] - @room(hole)
+        if excess > worst_excess { (worst, worst_excess) = (hole, excess) }
+      }
+
+      if worst is some(hole) { found.push(hole) }
+    }
+
+    for number in @site.holes.size..@size() {
+      if math.dot(@constraint(number).rates, loads) > @room(number) + corner.noise {
+        found.push(number)
+      }
+    }
+
+    found
+  }
+}
+
+pub type Solver {
+  units: List<F64>,
+  corners: List<Corner?>,  // where each month of the year was last solved
+}
+
+pub fn Solver.new(ground: Ground, site: Site) -> Solver {
+  units = List.filled_by(site.groups.size, group => {
+    site.groups[group].members.map(hole => ground.tables.warming(group, hole, 0)).max()
+      else panic("a group has a hole")
+  })
+
+  Solver { units, corners: List.filled(12, none) }
+}
+
+// Returns loads with the largest sum that keep the present temperatures, and those at `later`,
+// within their limits, times `trust`.
+pub fn Solver.capacities(
+  edit self,
+  ground: Ground,
+  site: Site,
+  later: [Checkpoint],
+  request: Request,
+  trust: F64,
+) -> List<Capacity> {
+  claim result.size == site.groups.size
+
+  if request == 0 { return List.filled(site.groups.size, 0) }
+
+  problem = Problem { ground, site, later, is_storing: request > 0 }
+  loads = @settle(problem) else {
+    constraints = List.filled_by(problem.size(), number => problem.constraint(number))
+    packing.largest_loads(site.groups.size, constraints)
+  }
+
+  // No request is over max_kwh, so a larger capacity would be no more use.
+  List.filled_by(site.groups.size, group => {
+    Capacity((trust * min(loads[group], F64(max_kwh))).to_int() else panic("a load is a number"))
+  })
+}
+
+fn Solver.settle(edit self, problem: Problem) -> List<F64>? {
+  month = problem.ground.month % 12
+  var corner = @corners[month].take() else copy @corners[(month + 11) % 12] else Corner(@units)
+
+  // Later checkpoints are numbered afresh each month, so a corner that has them can't be kept.
+  if not problem.later.is_empty() {
+    @corners[month] = corner
+    return corner.settle(problem)
+  }
+
+  loads = try corner.settle(problem)
+  @corners[month] = corner
+  loads
+}
