@@ -1,7 +1,7 @@
 import random
 import ./plain
 import ./plain_planner
-import ./samples { bore, granite, grid, hole, usual_limits }
+import ./samples { bore, granite, grid, hole, random_field, usual_limits }
 import ./sharing { max_kwh }
 import ./site { Limits, min_leeway }
 
@@ -61,21 +61,6 @@ test "a row of holes gets the plain planner's plan" (seed: u64) {
   var rng = random.new(seed)
   site = random_site(edit rng)
   expect_plain_plan(site, random_requests(edit rng, 1 + rng.below(30)))
-}
-
-// Holes about `spacing` apart, in bands or dealt to the groups in turn.
-fn random_field(edit rng: random.Rng, holes: Int, spacing: F64) -> Site {
-  var site = Site(granite, bore)
-  (columns, groups, is_banded) = (1 + rng.below(8), 1 + rng.below(7), rng.below(2) == 0)
-  for index in 0..holes {
-    x = spacing * (F64(index % columns) + rng.float() / 2.0)
-    y = spacing * (F64(index / columns) + rng.float() / 2.0)
-    limits = Limits { min_c: 0.0, max_c: if rng.below(20) == 0 { 15.0 } else { 60.0 } }
-    group = if is_banded { index * groups / holes } else { index % groups }
-    site.add_hole(hole("h{index}", x, y, limits), "g{group}")
-  }
-
-  site
 }
 
 test "a field with seasons gets the plain planner's plan" (seed: u64) {

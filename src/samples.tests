@@ -1,4 +1,5 @@
 // Sites that several modules' tests use.
+import random
 import ./site { Bore, Hole, Limits, Site, Soil }
 
 pub const granite = Soil { conductivity_w_mk: 2.5, heat_capacity_mj_m3k: 2.2, temperature_c: 10.0 }
@@ -15,6 +16,21 @@ pub fn grid(holes: Int, columns: Int, groups: Int, limits: Limits = usual_limits
   for index in 0..holes {
     (x, y) = (4.0 * F64(index % columns), 4.0 * F64(index / columns))
     site.add_hole(hole("h{index}", x, y, limits), "g{index % groups}")
+  }
+
+  site
+}
+
+// Holes about `spacing` apart, in bands or dealt to the groups in turn.
+pub fn random_field(edit rng: random.Rng, holes: Int, spacing: F64) -> Site {
+  var site = Site(granite, bore)
+  (columns, groups, is_banded) = (1 + rng.below(8), 1 + rng.below(7), rng.below(2) == 0)
+  for index in 0..holes {
+    x = spacing * (F64(index % columns) + rng.float() / 2.0)
+    y = spacing * (F64(index / columns) + rng.float() / 2.0)
+    limits = Limits { min_c: 0.0, max_c: if rng.below(20) == 0 { 15.0 } else { 60.0 } }
+    group = if is_banded { index * groups / holes } else { index % groups }
+    site.add_hole(hole("h{index}", x, y, limits), "g{group}")
   }
 
   site

@@ -6,6 +6,15 @@ pub type Row = [F64; lanes]
 
 pub const zeros: Row = [0.0; lanes]
 
+// These are one instruction each, unlike min and max, which take care over NaN.
+pub inline fn smaller(a: F64, b: F64) -> F64 {
+  if a < b { a } else { b }
+}
+
+pub inline fn larger(a: F64, b: F64) -> F64 {
+  if a > b { a } else { b }
+}
+
 inline fn weighted_sum(start: Row, weights: [F64], rows: [Row]) -> Row {
   require weights.size == rows.size
 

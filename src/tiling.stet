@@ -1,0 +1,134 @@
+// Lays a site's holes out for the vector code, in tiles of 16 that lie close together. Heat only
+// goes so far after a short delay, so most groups can then be left out of most tiles' tables.
+import ./simd_math { Row, lanes, larger, smaller, zeros }
+import ./site { Hole, Site }
+
+// A lane for each hole. If there are too few, the last hole fills the spare lanes.
+pub data Tile {
+  holes: List<Size>,  // without those repeats
+  x_m: Row,
+  y_m: Row,
+  min_c: Row,
+  max_c: Row,
+  numbers: Row,  // the holes' positions in the site
+  groups: [Size; lanes],
+}
+
+pub data Place { tile: Size, lane: Size }
+
+// A group's holes as sources of heat.
+pub data Sources { x_m: List<F64>, y_m: List<F64> }
+
+pub type Tiling {
+  pub readonly tiles: List<Tile>,
+  pub readonly places: List<Place>,     // for each hole
+  pub readonly sources: List<Sources>,  // for each group
+  pub readonly span_m2: F64,            // No two holes' squared distance is more than this.
+}
+
+pub fn Tiling.new(site: Site) -> Tiling {
+  var group_of = List.filled(site.holes.size, Size(0))
+  for index, group in site.groups {
+    for member in group.members { group_of[member] = index }
+  }
+
+  var spots = List.filled_by(site.holes.size, hole => {
+    Spot { hole, x_m: site.holes[hole].x_m, y_m: site.holes[hole].y_m }
+  })
+
+  gather_neighbors(edit spots)
+  tiles =
+    spots.chunks(lanes).map(run => make_tile(site.holes, group_of, run.map(spot => spot.hole)))
+
+  var places = List.filled(site.holes.size, Place { tile: 0, lane: 0 })
+  for index, spot in spots {
+    places[spot.hole] = Place { tile: index / lanes, lane: index % lanes }
+  }
+
+  sources = site.groups.map(group => Sources {
+    x_m: group.members.map(member => site.holes[member].x_m),
+    y_m: group.members.map(member => site.holes[member].y_m),
+  })
+
+  Tiling { tiles, places, sources, span_m2: squared_span(spots) }
+}
+
+data Spot { hole: Size, x_m: F64, y_m: F64 }
+
+data Bounds { west: F64, east: F64, south: F64, north: F64 }
+
+fn bounds_of(spots: [Spot]) -> Bounds {
+  far = F64.infinity()
+  var bounds = Bounds { west: far, east: -far, south: far, north: -far }
+  for spot in spots {
+    (bounds.west, bounds.east) = (min(bounds.west, spot.x_m), max(bounds.east, spot.x_m))
+    (bounds.south, bounds.north) = (min(bounds.south, spot.y_m), max(bounds.north, spot.y_m))
+  }
+
+  bounds
+}
+
+// The squared diameter of a circle that holds every spot.
+fn squared_span(spots: [Spot]) -> F64 {
+  bounds = bounds_of(spots)
+  (x, y) = ((bounds.west + bounds.east) / 2.0, (bounds.south + bounds.north) / 2.0)
+  var farthest = 0.0
+  for spot in spots {
+    farthest = max(farthest, (spot.x_m - x).powi(2) + (spot.y_m - y).powi(2))
+  }
+
+  4.0 * farthest
+}
+
+// Cuts the spots in two across their longer side, at a whole number of tiles, and so on.
+fn gather_neighbors(edit spots: [Spot]) {
+  if spots.size <= lanes { return }
+
+  bounds = bounds_of(spots)
+  is_wide = bounds.east - bounds.west >= bounds.north - bounds.south
+  spots.sort_by(spot => if is_wide { spot.x_m } else { spot.y_m })
+  middle = spots.size.ceil_div(lanes) / 2 * lanes
+  gather_neighbors(edit spots[..middle])
+  gather_neighbors(edit spots[middle..])
+}
+
+fn make_tile(holes: [Hole], group_of: [Size], take members: List<Size>) -> Tile {
+  var tile = Tile {
+    holes: members,
+    x_m: zeros,
+    y_m: zeros,
+    min_c: zeros,
+    max_c: zeros,
+    numbers: zeros,
+    groups: [0; lanes],
+  }
+
+  for lane in 0..lanes {
+    index = tile.holes[min(lane, tile.holes.size - 1)]
+    hole = holes[index]
+    (tile.x_m[lane], tile.y_m[lane]) = (hole.x_m, hole.y_m)
+    (tile.min_c[lane], tile.max_c[lane]) = (hole.limits.min_c, hole.limits.max_c)
+    (tile.numbers[lane], tile.groups[lane]) = (F64(index), group_of[index])
+  }
+
+  tile
+}
+
+// Sets `out` to each source's squared distance from the rectangle around the tile.
+pub simd fn Tile.squared_gaps(self, sources: Sources, edit out: List<F64>) {
+  require sources.x_m.size == sources.y_m.size
+
+  var west = @x_m[0], east = @x_m[0], south = @y_m[0], north = @y_m[0]
+  for lane in 1..lanes {
+    (west, east) = (smaller(west, @x_m[lane]), larger(east, @x_m[lane]))
+    (south, north) = (smaller(south, @y_m[lane]), larger(north, @y_m[lane]))
+  }
+
+  out.clear()
+  for index, x in sources.x_m {
+    y = sources.y_m[index]
+    dx = larger(larger(west - x, x - east), 0.0)
+    dy = larger(larger(south - y, y - north), 0.0)
+    out.push(dx * dx + dy * dy)
+  }
+}
