@@ -132,3 +132,13 @@ pub simd fn Tile.squared_gaps(self, sources: Sources, edit out: List<F64>) {
     out.push(dx * dx + dy * dy)
   }
 }
+
+pub inline fn Tile.squared_distances(self, x_m: F64, y_m: F64) -> Row {
+  var out = zeros
+  for lane in 0..lanes {
+    (dx, dy) = (@x_m[lane] - x_m, @y_m[lane] - y_m)
+    out[lane] = dx.mul_add(dx, dy * dy)
+  }
+
+  out
+}
