@@ -147,3 +147,5 @@ pub inline fn sum_of_lanes(row: Row) -> F64 {
   for lane in 0..4 { quarter[lane] = half[lane] + half[lane + 4] }
   (quarter[0] + quarter[2]) + (quarter[1] + quarter[3])
 }
+
+pub inline fn length(rows: [Row]) -> F64 { dot(rows, rows).sqrt() }
