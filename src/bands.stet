@@ -9,7 +9,7 @@ import math
 import parallel
 import ./line_source { LineSource, anchors_per_era, era_of }
 import ./series { Scale, block_size, coefficient_rows }
-import ./simd_math { Row, lanes, zeros }
+import ./simd_math { Row, columns, lanes, zeros }
 
 // Where the bands start, in families whose shapes are series in the same variable. A family spans
 // at most three eras, or its series would be too long.
@@ -23,7 +23,7 @@ const series_tolerance = 1e-13
 const band_tolerance = 1e-13
 
 // A term's weights have this many zeros at each end, so that vector code can read past the band.
-pub const padding = 8
+pub const padding = columns
 
 pub data Term {
   shape: List<F64>,    // a weight for each moment
@@ -40,7 +40,12 @@ pub data Band {
 // Returns where a delay is in each term's weights.
 pub fn Band.position(self, delay: Int) -> Int { delay - @start + padding }
 
-pub data Family { scale: Scale, moment_count: Size, bands: List<Band> }
+pub data Family {
+  scale: Scale,
+  moment_count: Size,
+  bands: List<Band>,
+  shapes: List<[F64; columns]>,  // the matrix that takes the moments to every band's terms
+}
 
 // Returns bands for every delay from 1 that's less than `months`, and squared distances up to
 // `span_m2`. `delay_weights` has line_source's weights for each of those delays, after an unused
@@ -106,7 +111,13 @@ fn fit_family(
     }
   })
 
-  Family { scale, moment_count, bands }
+  shapes = bands.flat_map(band => band.terms.map(term => term.shape[..]))
+  Family {
+    scale,
+    moment_count,
+    shapes: simd_math.strips(shapes.size, moment_count, (term, moment) => shapes[term][moment]),
+    bands,
+  }
 }
 
 // Returns how many coefficients are needed by several series, which lie end to end.

@@ -18,19 +18,24 @@ fn Problem.checkpoint(self, number: Size) -> Checkpoint {
 }
 
 fn Problem.constraint(self, number: Size) -> Constraint {
+  var rates = List.filled(@site.groups.size, 0.0)
+  @each_rate(number, (group, rate) => { rates[group] = rate })
+  Constraint { rates, room: @ground.room(@site, @checkpoint(number), @is_storing) }
+}
+
+// Interpolation can leave a distant group's tiny effect just below 0.
+inline fn Problem.each_rate(self, number: Size, visit: fn(Size, F64)) {
   point = @checkpoint(number)
-
-  // Interpolation can leave a distant group's tiny effect just below 0.
-  rates = List.filled_by(@site.groups.size, group => {
-    max(@ground.tables.warming(group, point.hole, point.delay), 0.0)
-  })
-
-  Constraint { rates, room: @ground.room(@site, point, @is_storing) }
+  @ground.tables.each_warming(
+    point.hole,
+    point.delay,
+    (group, rate) => visit(group, max(rate, 0.0)),
+  )
 }
 
 Problem is Constraints {
   fn write_rates(self, number: Size, edit out: [Row]) {
-    for group, rate in @constraint(number).rates { out[group / lanes][group % lanes] = rate }
+    @each_rate(number, (group, rate) => { out[group / lanes][group % lanes] = rate })
   }
 
   fn room(self, number: Size) -> F64 {
@@ -39,12 +44,12 @@ Problem is Constraints {
   }
 
   fn overfilled(self, loads: [F64]) -> List<Size> {
-    var found = List<Size>(), used = [zeros]
+    var found = List<Size>()
     for index, tile in @ground.tables.tiles {
-      simd_math.multiply_each(loads, tile.same_month, edit used)
+      used = tile.same_month.weigh(loads, zeros)
       var worst: Size? = none, worst_excess = corner.noise
-      for hole in index * lanes..min((index + 1) * lanes, @site.holes.size) {
-        excess = used[0][hole % lanes] - @room(hole)
+      for lane, hole in @ground.tables.tiling.tiles[index].holes {
+        excess = used[lane] - @room(hole)
         if excess > worst_excess { (worst, worst_excess) = (hole, excess) }
       }
 
@@ -67,10 +72,12 @@ pub type Solver {
 }
 
 pub fn Solver.new(ground: Ground, site: Site) -> Solver {
-  units = List.filled_by(site.groups.size, group => {
-    site.groups[group].members.map(hole => ground.tables.warming(group, hole, 0)).max()
-      else panic("a group has a hole")
-  })
+  var units = List.filled(site.groups.size, 0.0)
+  for tile in ground.tables.tiles {
+    for index, group in tile.same_month.groups {
+      units[group] = max(units[group], simd_math.greatest_lane(tile.same_month.rows[index]))
+    }
+  }
 
   Solver { units, corners: List.filled(12, none) }
 }

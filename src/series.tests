@@ -3,7 +3,7 @@ import ./samples { random_field }
 import ./tiling { Tiling }
 
 test "weighted moments are the sum of the function over the sources" (seed: u64) {
-  var rng = random.new(seed), gaps = List<F64>()
+  var rng = random.new(seed)
   tiling = Tiling(random_field(edit rng, 1 + rng.below(60), [1.0, 4.0, 30.0][rng.below(3)]))
   scale = Scale { reach_m2: 7000.0, bend_m2: 768.0 }
   falloff = 1.0 / (12.0 + 180.0 * rng.float())
@@ -11,7 +11,7 @@ test "weighted moments are the sum of the function over the sources" (seed: u64)
   var moments = Moments(scale, 48, 0.01)
   tile = tiling.tiles[rng.below(tiling.tiles.size)]
   for sources in tiling.sources {
-    tile.squared_gaps(sources, edit gaps)
+    gaps = tile.squared_gaps(sources)
     moments.sum(tile, sources, gaps)
     for lane in 0..lanes {
       var expected = 0.0, total = 0.0

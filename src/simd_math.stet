@@ -15,53 +15,62 @@ pub inline fn larger(a: F64, b: F64) -> F64 {
   if a > b { a } else { b }
 }
 
-inline fn weighted_sum(start: Row, weights: [F64], rows: [Row]) -> Row {
-  require weights.size == rows.size
+// A matrix product makes this many rows at once, which nearly fills the registers.
+pub const columns = 8
 
-  var total = start
-  for index, weight in weights {
-    for lane in 0..lanes { total[lane] = weight.mul_add(rows[index][lane], total[lane]) }
+// Adds a multiple of `row` to each of `totals`.
+pub inline fn add_outer<n>(edit totals: [Row; n], row: Row, weight_of: fn(Size) -> F64) {
+  for column in 0..n {
+    weight = weight_of(column)
+    for lane in 0..lanes {
+      totals[column][lane] = weight.mul_add(row[lane], totals[column][lane])
+    }
   }
-
-  total
 }
 
-// Multiplies a vector by each of several matrices, which lie end to end. Each gives one row of
-// `out`.
-pub simd fn multiply_each(vector: [F64], matrices: [Row], edit out: [Row]) {
-  require matrices.size == out.size * vector.size
+// Sets `out` to `weights × rows`. The weights are in strips, each of which gives `columns` rows of
+// `out`, and has an item for each of `rows`.
+pub simd fn multiply(weights: [[F64; columns]], rows: [Row], edit out: [Row]) {
+  require weights.size * columns == out.size * rows.size
 
-  for index, edit row in out {
-    row = weighted_sum(zeros, vector, matrices.chunk(index, vector.size))
+  for index in 0..out.size / columns {
+    strip = weights.chunk(index, rows.size)
+    var totals = [zeros; columns]
+    for at, row in rows { add_outer(edit totals, row, column => strip[at][column]) }
+    edit part = out.chunk(index, columns)
+    for column in 0..columns {
+      for lane in 0..lanes { part[column][lane] = totals[column][lane] }
+    }
   }
+}
+
+// Lays a matrix out for `multiply`, and fills its last strip with zeros.
+pub fn strips(height: Size, width: Size, entry: fn(Size, Size) -> F64) -> List<[F64; columns]> {
+  List.filled_by(height.ceil_div(columns) * width, index => {
+    var item = [0.0; columns]
+    first = index / width * columns
+    for column in 0..min(columns, height - first) {
+      item[column] = entry(first + column, index % width)
+    }
+
+    item
+  })
 }
 
 // The lowest and the highest value in each lane.
 pub data Extremes { lowest: Row = [F64.infinity(); lanes], highest: Row = [-F64.infinity(); lanes] }
 
-// Sets `out` to `base + left × right`, and widens `extremes` to cover it. That takes little time
-// here, where each row is still in registers.
-pub simd fn multiply_add<n>(
-  base: [Row],
-  left: [[F64; n]],
-  right: [Row],
-  edit out: [Row],
-  edit extremes: Extremes,
-) {
-  require base.size == out.size, left.size == out.size, right.size == n
-
-  var lowest = extremes.lowest, highest = extremes.highest
-  for index, edit row in out {
-    total = weighted_sum(base[index], left[index], right[..n])
-    for lane in 0..lanes {
-      lowest[lane] = if total[lane] < lowest[lane] { total[lane] } else { lowest[lane] }
-      highest[lane] = if total[lane] > highest[lane] { total[lane] } else { highest[lane] }
-    }
-
-    row = total
+pub inline fn Extremes.widen(edit self, row: Row) {
+  for lane in 0..lanes {
+    @lowest[lane] = smaller(row[lane], @lowest[lane])
+    @highest[lane] = larger(row[lane], @highest[lane])
   }
+}
 
-  extremes = Extremes { lowest, highest }
+pub simd fn Extremes.of(rows: [Row]) -> Extremes {
+  var extremes = Extremes {}
+  for row in rows { extremes.widen(row) }
+  extremes
 }
 
 // Returns exp(-x) in each lane, for x of 0 or more, to within 1e-13. It sums the series for a 64th
@@ -100,18 +109,6 @@ const inverse_factorials = [
   1.0 / 362_880.0,
 ]
 
-// Raises each lane to the fourth power. Values under 1e-20 become 0, since repeating this would
-// otherwise reach subnormal numbers, on which processors are very slow.
-pub inline fn fourth_power(row: Row) -> Row {
-  var out = zeros
-  for lane in 0..lanes {
-    square = row[lane] * row[lane]
-    out[lane] = if square < 1e-10 { 0.0 } else { square * square }
-  }
-
-  out
-}
-
 // Sets `out` to the sum of each weight times its own run of `rows`.
 pub simd fn combine(weights: [F64], rows: [Row], edit out: [Row]) {
   require rows.size == weights.size * out.size
@@ -141,11 +138,21 @@ pub inline fn dot(left: [Row], right: [Row]) -> F64 {
   sum_of_lanes(total)
 }
 
-pub inline fn sum_of_lanes(row: Row) -> F64 {
+inline fn fold_lanes(row: Row, join: fn(F64, F64) -> F64) -> F64 {
   var half = [0.0; 8], quarter = [0.0; 4]
-  for lane in 0..8 { half[lane] = row[lane] + row[lane + 8] }
-  for lane in 0..4 { quarter[lane] = half[lane] + half[lane + 4] }
-  (quarter[0] + quarter[2]) + (quarter[1] + quarter[3])
+  for lane in 0..8 { half[lane] = join(row[lane], row[lane + 8]) }
+  for lane in 0..4 { quarter[lane] = join(half[lane], half[lane + 4]) }
+  join(join(quarter[0], quarter[2]), join(quarter[1], quarter[3]))
+}
+
+pub inline fn sum_of_lanes(row: Row) -> F64 { fold_lanes(row, (a, b) => a + b) }
+pub inline fn least_lane(row: Row) -> F64 { fold_lanes(row, smaller) }
+pub inline fn greatest_lane(row: Row) -> F64 { fold_lanes(row, larger) }
+
+pub inline fn scaled(row: Row, factor: F64) -> Row {
+  var out = zeros
+  for lane in 0..lanes { out[lane] = factor * row[lane] }
+  out
 }
 
 pub inline fn length(rows: [Row]) -> F64 { dot(rows, rows).sqrt() }

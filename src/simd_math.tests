@@ -14,38 +14,30 @@ fn random_rows(edit rng: random.Rng, count: Int) -> List<Row> {
 
 type Count = Int where 0 <= it <= 9
 
-test "multiply_each matches plain loops" (seed: u64, inner: Count, count: Count) {
-  var rng = random.new(seed), out = random_rows(edit rng, count)
-  vector = List.filled_by(inner, _ => random_number(edit rng))
-  matrices = random_rows(edit rng, count * inner)
-  multiply_each(vector, matrices, edit out)
+test "multiply matches plain loops" (seed: u64, inner: Count, count: Count) {
+  var rng = random.new(seed), out = random_rows(edit rng, count.round_up(columns))
+  left = random_rows(edit rng, count)
+  right = random_rows(edit rng, inner)
+  multiply(strips(count, inner, (index, k) => left[index][k]), right, edit out)
   for index in 0..count {
     for lane in 0..lanes {
       var total = 0.0
-      for k in 0..inner { total += vector[k] * matrices[index * inner + k][lane] }
+      for k in 0..inner { total += left[index][k] * right[k][lane] }
       expect out[index][lane] == total
     }
   }
 }
 
-test "multiply_add matches plain loops, and finds the extremes" (seed: u64, count: Count) {
-  var rng = random.new(seed), out = random_rows(edit rng, count)
-  base = random_rows(edit rng, count)
-  left = random_rows(edit rng, count).map(row => [row[0], row[1], row[2]])
-  right = random_rows(edit rng, 3)
-  var extremes = Extremes { lowest: [-7.0; lanes], highest: [7.0; lanes] }
-  multiply_add(base, left, right, edit out, edit extremes)
+test "extremes are found down the rows and across the lanes" (seed: u64, count: Count) {
+  var rng = random.new(seed)
+  rows = random_rows(edit rng, 1 + count)
+  extremes = Extremes.of(rows)
   for lane in 0..lanes {
-    var lowest = -7.0, highest = 7.0
-    for index in 0..count {
-      var total = base[index][lane]
-      for k in 0..3 { total += left[index][k] * right[k][lane] }
-      expect out[index][lane] == total
-      (lowest, highest) = (min(lowest, total), max(highest, total))
-    }
-
-    expect (extremes.lowest[lane], extremes.highest[lane]) == (lowest, highest)
+    values = rows.map(row => row[lane])
+    expect extremes.lowest[lane] == values.min() and extremes.highest[lane] == values.max()
   }
+
+  expect least_lane(rows[0]) == rows[0].min() and greatest_lane(rows[0]) == rows[0].max()
 }
 
 test "decay matches exp" {
@@ -56,10 +48,4 @@ test "decay matches exp" {
   }
 
   expect decay([1e300; lanes])[0].is_near(0.0, 1e-27)
-}
-
-test "fourth_power drops only what's too small to count" {
-  expect fourth_power([0.5; lanes]) == [0.0625; lanes]
-  expect fourth_power([2e-5; lanes])[0].is_near(1.6e-19, 1e-30)
-  expect fourth_power([9e-6; lanes]) == zeros
 }

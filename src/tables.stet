@@ -1,136 +1,203 @@
 // Tables of how each group of holes warms each hole after each delay, in degrees per kilowatt-hour.
 //
-// For a delay of a month or more, the table is kept as the two factors that line_source describes:
+// For a delay of a month or more, the table is kept as the two factors that bands describes:
 //
-//     warming[delay][group][hole] = the sum, over the anchors of the delay's era, of
-//                                   delay_weights[delay][anchor] * reach[anchor][group][hole]
+//     warming[delay][group][hole] = the sum, over the terms of the delay's band, of
+//                                   weights[term][delay] * rows[group][term][hole]
 //
-// Fifty years then take 60 numbers for each group and hole, and not 600.
+// Sixty years then take under 50 numbers for each group and hole, and not 720.
 import parallel
-import ./line_source { LineSource, anchors_per_era, era_growth, era_of }
-import ./simd_math { Row, lanes, zeros }
-import ./site { Hole, Site }
+import ./bands { Band, Family }
+import ./line_source { LineSource, anchors_per_era }
+import ./series { Moments }
+import ./simd_math { Row, lanes, smaller, zeros }
+import ./site { Site }
+import ./tiling { Sources, Tile, Tiling }
 
-// The tables for one run of holes, with a lane for each. Tiles are worked on in parallel.
-pub data Tile {
-  same_month: List<Row>,  // how each group warms the fluid, in the month of its load
-  reach: List<Row>,       // by era, then anchor, then group
+// Heat only travels a few meters in a month. exp(-x) counts as 0 beyond this x, at under 1e-14.
+const same_month_exponent = 33.0
+
+// One tile's table for one band. Groups that are out of reach are left out.
+pub data Table {
+  groups: List<Size>,  // in rising order
+  rows: List<Row>,     // by group, and then by term
+}
+
+// Adds each group's load times its row to `start`, in a table that has one term.
+pub inline fn Table.weigh(self, kwh: [F64], start: Row) -> Row {
+  require @rows.size == @groups.size
+
+  var total = zeros
+  for index, group in @groups {
+    load = kwh[group]
+    for lane in 0..lanes { total[lane] = load.mul_add(@rows[index][lane], total[lane]) }
+  }
+
+  for lane in 0..lanes { total[lane] += start[lane] }
+  total
+}
+
+pub data TileTables {
+  same_month: Table,  // It has one term, which is how the fluid is warmed.
+  by_band: List<Table>,
 }
 
 pub type Tables {
-  pub readonly era_count: Size,
+  pub readonly months: Size,
+  pub readonly source: LineSource,
   pub readonly delay_weights: List<[F64; anchors_per_era]>,  // The first, for no delay, is unused.
-  pub readonly tiles: List<Tile>,
-  pub readonly fluid_offset: F64,  // from the wall, for each kilowatt-hour of a hole's own
-  group_count: Size,
+  pub readonly tiling: Tiling,
+  pub readonly bands: List<Band>,
+  pub readonly tiles: List<TileTables>,
 }
 
 // Builds the tables for every delay that's less than `months`.
-pub fn Tables.new(site: Site, months: Int) -> Tables {
+pub fn Tables.new(site: Site, months: Size) -> Tables {
   require months >= 1
 
   source = LineSource(site.soil, site.bore)
-  era_count = era_of(max(months - 1, 1)) + 1
   delay_weights = parallel.filled_by(months, delay => {
     if delay == 0 { [0.0; anchors_per_era] } else { source.delay_weights(delay) }
   })
 
+  // A hole warms its own wall from one radius away. No other hole is that near.
+  own_m2 = site.bore.radius_m * site.bore.radius_m
+  tiling = Tiling(site)
+  families = bands.fit(source, delay_weights, tiling.span_m2 + own_m2)
   terms = source.same_month_terms()
-  falloffs = List.filled_by(anchors_per_era, anchor => source.anchor_falloff(era_count - 1, anchor))
-  tiles = parallel.filled_by(site.holes.size.ceil_div(lanes), tile => Tile {
-    same_month: same_month_table(site, tile, terms, source.fluid_offset()),
-    reach: reach_table(site, tile, falloffs, era_count),
-  })
-
-  fluid_offset = source.fluid_offset()
-  Tables { era_count, delay_weights, tiles, fluid_offset, group_count: site.groups.size }
-}
-
-// How much a kilowatt-hour for a group warms a hole's fluid, after a delay.
-pub fn Tables.warming(self, group: Size, hole: Size, delay: Size) -> F64 {
-  tile = @tiles[hole / lanes]
-  if delay == 0 { return tile.same_month[group][hole % lanes] }
-
-  first_anchor = era_of(delay) * anchors_per_era
-  var total = 0.0
-  for anchor, weight in @delay_weights[delay] {
-    total += weight * tile.reach[(first_anchor + anchor) * @group_count + group][hole % lanes]
-  }
-
-  total
-}
-
-// Returns a number for each of a tile's holes. Lanes past the last hole hold 0.
-pub fn tile_row(holes: [Hole], tile: Int, number: fn(Hole) -> F64) -> Row {
-  var row = zeros
-  for lane, hole in holes[tile * lanes..].first_items(lanes) { row[lane] = number(hole) }
-  row
-}
-
-// A hole warms its own wall from one radius away. No other hole is that near.
-inline fn squared_distances(xs: Row, ys: Row, from: Hole, radius: F64) -> Row {
-  var out = zeros
-  for lane in 0..lanes {
-    (dx, dy) = (xs[lane] - from.x_m, ys[lane] - from.y_m)
-    squared = dx * dx + dy * dy
-    out[lane] = if squared > radius * radius { squared } else { radius * radius }
-  }
-
-  out
-}
-
-// Heat only travels a few meters in a month, so nearly all of these responses are 0 at once.
-fn same_month_table(
-  site: Site,
-  tile: Int,
-  terms: [line_source.Term],
-  fluid_offset: F64,
-) -> List<Row> {
-  xs = tile_row(site.holes, tile, hole => hole.x_m)
-  ys = tile_row(site.holes, tile, hole => hole.y_m)
-  site.groups.map(group => {
-    share = 1.0 / F64(group.members.size)
-    var row = zeros
-    for member in group.members {
-      for lane, squared in squared_distances(xs, ys, site.holes[member], site.bore.radius_m) {
-        row[lane] += share * line_source.response(terms, squared)
-      }
-
-      if member / lanes == tile { row[member % lanes] += share * fluid_offset }
+  own_warming = line_source.response(terms, own_m2) + source.fluid_offset()
+  tiles = parallel.map(tiling.tiles, tile => {
+    gaps = tiling.sources.map(sources => tile.squared_gaps(sources))
+    view = View {
+      tile,
+      sources: tiling.sources,
+      gaps,
+      nearest: gaps.map(each => least(each)),
+      own_m2,
     }
 
-    row
+    TileTables {
+      same_month: view.same_month_table(terms, own_warming),
+      by_band: families.flat_map(family => view.band_tables(family)),
+    }
   })
+
+  Tables {
+    months,
+    source,
+    delay_weights,
+    tiling,
+    bands: families.flat_map(family => family.bands),
+    tiles,
+  }
 }
 
-// `falloffs` are those of the last era's anchors. An anchor's falloff is four times as large an era
-// earlier, so one exponential and its fourth powers give all the eras.
-simd fn reach_table(site: Site, tile: Int, falloffs: [F64], era_count: Size) -> List<Row> {
-  require era_growth == 4
+// Calls `visit` with each group that warms a hole's fluid after a delay, and how much a
+// kilowatt-hour does.
+pub inline fn Tables.each_warming(self, hole: Size, delay: Size, visit: fn(Size, F64)) {
+  place = @tiling.places[hole]
+  tile = @tiles[place.tile]
+  if delay == 0 {
+    for index, group in tile.same_month.groups {
+      visit(group, tile.same_month.rows[index][place.lane])
+    }
 
-  xs = tile_row(site.holes, tile, hole => hole.x_m)
-  ys = tile_row(site.holes, tile, hole => hole.y_m)
-  var sums = List.filled(era_count * anchors_per_era, zeros)
-  var reach = List.filled(sums.size * site.groups.size, zeros)
-  for group_index, group in site.groups {
-    share = 1.0 / F64(group.members.size)
-    for member in group.members {
-      squared = squared_distances(xs, ys, site.holes[member], site.bore.radius_m)
-      for anchor, falloff in falloffs {
-        var value = zeros
-        for lane in 0..lanes { value[lane] = squared[lane] * falloff }
-        value = simd_math.decay(value)
-        for era in reverse 0..era_count {
-          edit sum = sums[era * anchors_per_era + anchor]
-          for lane in 0..lanes { sum[lane] = share.mul_add(value[lane], sum[lane]) }
-          value = simd_math.fourth_power(value)
+    return
+  }
+
+  found = @bands.find_where(band => delay < band.end) else panic("the bands cover every delay")
+  (band, own) = (@bands[found], tile.by_band[found])
+  for index, group in own.groups {
+    var total = 0.0
+    for number, row in own.rows.chunk(index, band.terms.size) {
+      total += band.terms[number].weights[band.position(delay)] * row[place.lane]
+    }
+
+    visit(group, total)
+  }
+}
+
+// The groups as they're seen from one tile.
+data View {
+  tile: read Tile,
+  sources: [Sources],
+  gaps: List<List<F64>>,  // each source's squared distance from the tile
+  nearest: List<F64>,     // the least of those, for each group
+  own_m2: F64,
+}
+
+fn least(values: [F64]) -> F64 {
+  var found = F64.infinity()
+  for value in values { found = smaller(value, found) }
+  found
+}
+
+// Returns a table with the groups that are within reach, and room for their rows.
+fn View.start_table(self, reach_m2: F64, term_count: Size) -> Table {
+  var started = Table { groups: [], rows: [] }
+  started.groups.reserve_exact(@nearest.count(gap => gap <= reach_m2))
+  for group, gap in @nearest {
+    if gap <= reach_m2 { started.groups.push(group) }
+  }
+
+  started.rows.reserve_exact(started.groups.size * term_count)
+  started
+}
+
+// The falloffs of `terms` rise.
+simd fn View.same_month_table(self, terms: [line_source.Term], own_warming: F64) -> Table {
+  reach_m2 = if terms.first() is some(term) { same_month_exponent / term.falloff } else { 0.0 }
+  var built = @start_table(reach_m2, 1)
+  for group in built.groups {
+    sources = @sources[group]
+    var total = zeros
+    for index, gap in @gaps[group] {
+      if gap > reach_m2 { continue }
+
+      var squared = @tile.squared_distances(sources.x_m[index], sources.y_m[index])
+      for lane in 0..lanes {
+        is_own = squared[lane] < @own_m2
+        total[lane] += if is_own { own_warming } else { 0.0 }
+        squared[lane] = if is_own { F64.max_value() } else { squared[lane] }
+      }
+
+      nearest = simd_math.least_lane(squared)
+      for term in terms {
+        if nearest * term.falloff > same_month_exponent { break }
+        var exponent = zeros
+        for lane in 0..lanes { exponent[lane] = squared[lane] * term.falloff }
+        value = simd_math.decay(exponent)
+        for lane in 0..lanes { total[lane] = term.weight.mul_add(value[lane], total[lane]) }
+      }
+    }
+
+    built.rows.push(simd_math.scaled(total, 1.0 / F64(sources.x_m.size)))
+  }
+
+  built
+}
+
+simd fn View.band_tables(self, family: Family) -> List<Table> {
+  var built = family.bands.map(band => @start_table(band.reach_m2, band.terms.size))
+  var moments = Moments(family.scale, family.moment_count, @own_m2)
+  var rows = List.filled(family.shapes.size / family.moment_count * simd_math.columns, zeros)
+  for group, sources in @sources {
+    if not family.bands.any(band => @nearest[group] <= band.reach_m2) { continue }
+
+    moments.sum(@tile, sources, @gaps[group])
+    simd_math.multiply(family.shapes, moments.sums, edit rows)
+    share = 1.0 / F64(sources.x_m.size)
+    var first = 0
+    for index, band in family.bands {
+      if @nearest[group] <= band.reach_m2 {
+        for row in rows[first..first + band.terms.size] {
+          built[index].rows.push(simd_math.scaled(row, share))
         }
       }
-    }
 
-    for index, sum in sums { reach[index * site.groups.size + group_index] = sum }
-    sums.fill(zeros)
+      first += band.terms.size
+    }
   }
 
-  reach
+  built
 }

@@ -1,6 +1,6 @@
 // Lays a site's holes out for the vector code, in tiles of 16 that lie close together. Heat only
 // goes so far after a short delay, so most groups can then be left out of most tiles' tables.
-import ./simd_math { Row, lanes, larger, smaller, zeros }
+import ./simd_math { Row, lanes, larger, zeros }
 import ./site { Hole, Site }
 
 // A lane for each hole. If there are too few, the last hole fills the spare lanes.
@@ -12,6 +12,7 @@ pub data Tile {
   max_c: Row,
   numbers: Row,  // the holes' positions in the site
   groups: [Size; lanes],
+  bounds: Bounds,
 }
 
 pub data Place { tile: Size, lane: Size }
@@ -37,8 +38,7 @@ pub fn Tiling.new(site: Site) -> Tiling {
   })
 
   gather_neighbors(edit spots)
-  tiles =
-    spots.chunks(lanes).map(run => make_tile(site.holes, group_of, run.map(spot => spot.hole)))
+  tiles = spots.chunks(lanes).map(run => make_tile(site.holes, group_of, run))
 
   var places = List.filled(site.holes.size, Place { tile: 0, lane: 0 })
   for index, spot in spots {
@@ -55,7 +55,7 @@ pub fn Tiling.new(site: Site) -> Tiling {
 
 data Spot { hole: Size, x_m: F64, y_m: F64 }
 
-data Bounds { west: F64, east: F64, south: F64, north: F64 }
+pub data Bounds { west: F64, east: F64, south: F64, north: F64 }
 
 fn bounds_of(spots: [Spot]) -> Bounds {
   far = F64.infinity()
@@ -92,15 +92,16 @@ fn gather_neighbors(edit spots: [Spot]) {
   gather_neighbors(edit spots[middle..])
 }
 
-fn make_tile(holes: [Hole], group_of: [Size], take members: List<Size>) -> Tile {
+fn make_tile(holes: [Hole], group_of: [Size], spots: [Spot]) -> Tile {
   var tile = Tile {
-    holes: members,
+    holes: spots.map(spot => spot.hole),
     x_m: zeros,
     y_m: zeros,
     min_c: zeros,
     max_c: zeros,
     numbers: zeros,
     groups: [0; lanes],
+    bounds: bounds_of(spots),
   }
 
   for lane in 0..lanes {
@@ -114,23 +115,20 @@ fn make_tile(holes: [Hole], group_of: [Size], take members: List<Size>) -> Tile 
   tile
 }
 
-// Sets `out` to each source's squared distance from the rectangle around the tile.
-pub simd fn Tile.squared_gaps(self, sources: Sources, edit out: List<F64>) {
+// Returns each source's squared distance from the rectangle around the tile.
+pub simd fn Tile.squared_gaps(self, sources: Sources) -> List<F64> {
   require sources.x_m.size == sources.y_m.size
 
-  var west = @x_m[0], east = @x_m[0], south = @y_m[0], north = @y_m[0]
-  for lane in 1..lanes {
-    (west, east) = (smaller(west, @x_m[lane]), larger(east, @x_m[lane]))
-    (south, north) = (smaller(south, @y_m[lane]), larger(north, @y_m[lane]))
-  }
-
-  out.clear()
-  for index, x in sources.x_m {
-    y = sources.y_m[index]
+  Bounds { west, east, south, north } = @bounds
+  var gaps = List.filled(sources.x_m.size, 0.0)
+  for index, edit gap in gaps {
+    (x, y) = (sources.x_m[index], sources.y_m[index])
     dx = larger(larger(west - x, x - east), 0.0)
     dy = larger(larger(south - y, y - north), 0.0)
-    out.push(dx * dx + dy * dy)
+    gap = dx * dx + dy * dy
   }
+
+  gaps
 }
 
 pub inline fn Tile.squared_distances(self, x_m: F64, y_m: F64) -> Row {

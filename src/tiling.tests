@@ -16,11 +16,11 @@ test "each hole has a lane of its own, with its position, its limits and its gro
 }
 
 test "every distance is between its gap and the span" (seed: u64) {
-  var rng = random.new(seed), gaps = List<F64>()
+  var rng = random.new(seed)
   tiling = Tiling(random_field(edit rng, 1 + rng.below(60), 4.0))
   for tile in tiling.tiles {
     for sources in tiling.sources {
-      tile.squared_gaps(sources, edit gaps)
+      gaps = tile.squared_gaps(sources)
       for index, x in sources.x_m {
         for lane in 0..lanes {
           squared = (tile.x_m[lane] - x).powi(2) + (tile.y_m[lane] - sources.y_m[index]).powi(2)
