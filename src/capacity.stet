@@ -1,5 +1,6 @@
 // Finds the most that the groups could take together in the present month.
 import math
+import parallel
 import ./corner { Constraints, Corner }
 import ./ground { Checkpoint, Ground }
 import ./packing { Constraint }
@@ -20,7 +21,7 @@ fn Problem.checkpoint(self, number: Size) -> Checkpoint {
 fn Problem.constraint(self, number: Size) -> Constraint {
   var rates = List.filled(@site.groups.size, 0.0)
   @each_rate(number, (group, rate) => { rates[group] = rate })
-  Constraint { rates, room: @ground.room(@site, @checkpoint(number), @is_storing) }
+  Constraint { rates, room: @ground.room(@checkpoint(number), @is_storing) }
 }
 
 // Interpolation can leave a distant group's tiny effect just below 0.
@@ -33,28 +34,37 @@ inline fn Problem.each_rate(self, number: Size, visit: fn(Size, F64)) {
   )
 }
 
+// Returns the worst of the holes that the loads overfill now, in each of a run of tiles.
+simd fn Problem.most_overfilled(self, first: Size, end: Size, loads: [F64]) -> List<Size> {
+  var found = List<Size>()
+  for index in first..end {
+    (tile, rooms) = (@ground.tables.tiling.tiles[index], @ground.rooms(index, @is_storing))
+    var excess = @ground.tables.tiles[index].same_month.weigh(loads, zeros)
+    for lane in 0..lanes {
+      excess[lane] -= rooms[lane] + packing.tie_breaker(tile.numbers[lane], @size())
+    }
+
+    worst = simd_math.greatest_lane(excess)
+    if worst > corner.noise and excess.find(worst) is some(lane) { found.push(tile.holes[lane]) }
+  }
+
+  found
+}
+
 Problem is Constraints {
   fn write_rates(self, number: Size, edit out: [Row]) {
     @each_rate(number, (group, rate) => { out[group / lanes][group % lanes] = rate })
   }
 
   fn room(self, number: Size) -> F64 {
-    @ground.room(@site, @checkpoint(number), @is_storing)
-      + packing.tie_breaker(F64(number), @size())
+    @ground.room(@checkpoint(number), @is_storing) + packing.tie_breaker(F64(number), @size())
   }
 
   fn overfilled(self, loads: [F64]) -> List<Size> {
-    var found = List<Size>()
-    for index, tile in @ground.tables.tiles {
-      used = tile.same_month.weigh(loads, zeros)
-      var worst: Size? = none, worst_excess = corner.noise
-      for lane, hole in @ground.tables.tiling.tiles[index].holes {
-        excess = used[lane] - @room(hole)
-        if excess > worst_excess { (worst, worst_excess) = (hole, excess) }
-      }
-
-      if worst is some(hole) { found.push(hole) }
-    }
+    parts = @ground.tables.tiling.parts
+    var found = parallel
+      .filled_by(parts.size - 1, part => { @most_overfilled(parts[part], parts[part + 1], loads) })
+      .flatten()
 
     for number in @site.holes.size..@size() {
       if math.dot(@constraint(number).rates, loads) > @room(number) + corner.noise {

@@ -1,9 +1,16 @@
-// The ground as months go by. It keeps a forecast of every hole's temperature in every month to
-// come, supposing that the field rests from now on, and only takes loads that keep all of that
-// forecast within the limits. So whatever was taken before, resting is always safe.
+// The ground as months go by. Loads may only be taken if every hole would stay within its limits in
+// every month to come, supposing that the field rests from then on. So resting is always safe.
+//
+// The present month is always checked. Later months seldom limit a load, so only *watched* tiles
+// keep a forecast of them. Afterwards, `doubtful_tiles` says whether any others should have.
+import arrays
+import parallel
 import ./forecast { Forecast }
-import ./site { Site }
+import ./outlook { Trial }
+import ./past { Batch, Past, block_months }
+import ./simd_math { Extremes, Row, lanes, zeros }
 import ./tables { Tables }
+import ./tiling { Tile }
 
 // The forecast is kept a little inside the limits, by a margin in degrees that covers the tables'
 // error. The margin starts out wider and gives up a step each month. So even a hole that has been
@@ -11,10 +18,24 @@ import ./tables { Tables }
 const last_margin = 1e-5
 const margin_step = 1e-7
 
+// One tile's fluid temperatures.
+type Patch {
+  at_rest: List<Row>,              // in each month of the present block, from the batches so far
+  tried: Row = zeros,              // in the present month, with the loads that were last tried
+  rested: Extremes = Extremes {},  // of every month so far, before its own loads
+  forecast: Forecast?,
+}
+
 pub type Ground {
-  pub readonly tables: Tables,
-  forecasts: List<Forecast>,  // for each tile
+  pub readonly tables: read Tables,
   pub readonly month: Size = 0,
+  // Whether a tile that isn't watched has come too near a limit. The plan can't go on if so.
+  pub readonly has_strayed: Bool = false,
+  soil_c: F64,
+  patches: List<Patch>,
+  past: Past,
+  history: List<List<F64>> = [],
+  refused: List<Trial> = [],
 }
 
 // One hole, this many months after the present one.
@@ -26,78 +47,212 @@ pub data Reading { wall_c: F64, fluid_c: F64 }
 // A refusal has the worst month of each hole that would leave its limits.
 pub type Outcome = taken(List<Reading>) | refused(List<Checkpoint>)
 
-// Untouched ground, to be followed for this many months. The methods take the same site.
-pub fn Ground.new(site: Site, months: Size) -> Ground {
-  tables = Tables(site, months)
-  forecasts = List.filled(tables.tiles.size, Forecast(site.soil.temperature_c, months))
-  Ground { tables, forecasts }
-}
+// Untouched ground. `is_watched` has an item for each tile.
+pub fn Ground.new(tables: Tables, soil_c: F64, is_watched: [Bool]) -> Ground {
+  require is_watched.size == tables.tiles.size
 
-// A hole's temperature this many months after the present one, if the field rests until then.
-fn Ground.at_rest(self, hole: Size, delay: Size) -> F64 {
-  place = @tables.tiling.places[hole]
-  @forecasts[place.tile].at_rest[@month + delay][place.lane]
+  patches = parallel.map(is_watched, has_forecast => Patch {
+    at_rest: List.filled(block_months, [soil_c; lanes]),
+    forecast: if has_forecast { Forecast(soil_c, tables.months) } else { none },
+  })
+
+  Ground { tables, soil_c, patches, past: Past(tables.tiling.sources.size) }
 }
 
 fn Ground.margin(self) -> F64 { last_margin + margin_step * F64(@tables.months - @month) }
 
-// How many degrees this month's loads may add at a checkpoint, or take away if they draw heat. Half
-// a step is held back for rounding.
-pub fn Ground.room(self, site: Site, point: Checkpoint, is_storing: Bool) -> F64 {
-  limits = site.holes[point.hole].limits
-  at_rest = @at_rest(point.hole, point.delay)
-  gap = if is_storing { limits.max_c - at_rest } else { at_rest - limits.min_c }
+// More than any month's margin.
+fn Ground.clearance(self) -> F64 { 2.0 * last_margin + margin_step * F64(@tables.months) }
+
+// Half a step is held back for rounding.
+inline fn Ground.room_at(self, tile: Tile, lane: Size, at_rest: F64, is_storing: Bool) -> F64 {
+  gap = if is_storing { tile.max_c[lane] - at_rest } else { at_rest - tile.min_c[lane] }
   gap - @margin() - margin_step / 2.0
 }
 
-// Gives each group its load for the present month, and moves on to the next. If that would ever
-// take a hole outside its limits, it changes nothing and says which.
-pub fn Ground.try_loads(edit self, site: Site, loads: [Int]) -> Outcome {
-  require loads.size == site.groups.size
-
-  kwh = loads.map(load => F64(load))
-
-  // The forecast already supposes a rest.
-  if loads.any(load => load != 0) {
-    month = @month
-    @forecasts.parallel_each((tile, edit forecast) => forecast.try_loads(@tables, tile, kwh, month))
-    breaches = @breaches(site)
-    if not breaches.is_empty() { return :refused(breaches) }
-    for edit forecast in @forecasts { forecast.accept() }
+// How many degrees this month's loads may add at a checkpoint, or take away if they draw heat.
+pub fn Ground.room(self, point: Checkpoint, is_storing: Bool) -> F64 {
+  place = @tables.tiling.places[point.hole]
+  patch = @patches[place.tile]
+  at_rest = if point.delay == 0 {
+    patch.at_rest[@month % block_months][place.lane]
+  } else {
+    forecast = patch.forecast else panic("only a forecast finds a later checkpoint")
+    forecast.at_rest[@month + point.delay][place.lane]
   }
 
-  readings = @readings(site, kwh)
-  @month += 1
+  @room_at(@tables.tiling.tiles[place.tile], place.lane, at_rest, is_storing)
+}
+
+// The same for a whole tile, in the present month.
+pub inline fn Ground.rooms(self, index: Size, is_storing: Bool) -> Row {
+  (tile, at_rest) = (@tables.tiling.tiles[index], @patches[index].at_rest[@month % block_months])
+  var rooms = zeros
+  for lane in 0..lanes {
+    rooms[lane] = @room_at(tile, lane, at_rest[lane], is_storing)
+  }
+
+  rooms
+}
+
+// Gives each group its load for the present month, and moves on to the next. If that would take a
+// hole outside its limits, now or in its forecast, it changes no temperature and says which.
+pub fn Ground.try_loads(edit self, loads: [Int]) -> Outcome {
+  require loads.size == @tables.tiling.sources.size
+
+  (tables, margin) = (@tables, @margin())
+  trial = Trial { month: @month, kwh: loads.map(load => F64(load)) }
+  breaches = parallel
+    .map_parts(edit @patches, tables.tiling.parts, (part, edit patches) => {
+      try_part(edit patches, tables, tables.tiling.parts[part], trial, margin)
+    })
+    .flatten()
+
+  if not breaches.is_empty() {
+    @refused.push(trial)
+    return :refused(breaches.sorted_by(breach => breach.hole))
+  }
+
+  readings = @readings(trial.kwh)
+  @advance(trial.kwh)
   :taken(readings)
 }
 
-// Returns the trial's worst month for each hole that it takes into the margin, or past it.
-fn Ground.breaches(self, site: Site) -> List<Checkpoint> {
-  margin = @margin()
+simd fn try_part(
+  edit patches: [Patch],
+  tables: Tables,
+  first: Size,
+  trial: Trial,
+  margin: F64,
+) -> List<Checkpoint> {
+  is_rest = trial.is_rest()
   var breaches = List<Checkpoint>()
-  for index, hole in site.holes {
-    place = @tables.tiling.places[index]
-    (forecast, lane) = (@forecasts[place.tile], place.lane)
-    for extreme in [forecast.extremes.lowest[lane], forecast.extremes.highest[lane]] {
-      if hole.limits.min_c + margin <= extreme <= hole.limits.max_c - margin { continue }
-      delay = forecast.delay_of(extreme, lane, @month)
-      breaches.push(Checkpoint { hole: index, delay })
-      break
+  for offset, edit patch in patches {
+    (tile, own) = (tables.tiling.tiles[first + offset], tables.tiles[first + offset])
+    patch.tried = own.same_month.weigh(trial.kwh, patch.at_rest[trial.month % block_months])
+
+    // The forecast already supposes a rest.
+    if is_rest { continue }
+    if patch.forecast is none and tile.allows(patch.tried, patch.tried, margin) { continue }
+    if edit patch.forecast is some(forecast) {
+      forecast.try_loads(tables, first + offset, trial.kwh, trial.month)
+    }
+
+    for lane, hole in tile.holes {
+      if patch.worst_delay(tile, lane, trial.month, margin) is some(delay) {
+        breaches.push(Checkpoint { hole, delay })
+      }
     }
   }
 
   breaches
 }
 
-fn Ground.readings(self, site: Site, kwh: [F64]) -> List<Reading> {
-  var readings = List.filled(site.holes.size, Reading { wall_c: 0.0, fluid_c: 0.0 })
-  for index, group in site.groups {
-    offset = @tables.source.fluid_offset() * kwh[index] / F64(group.members.size)
-    for member in group.members {
-      fluid_c = @at_rest(member, 0)
-      readings[member] = Reading { wall_c: fluid_c - offset, fluid_c }
+// Returns the trial's worst month for a hole, if it takes the hole into the margin or past it.
+fn Patch.worst_delay(self, tile: Tile, lane: Size, month: Size, margin: F64) -> Size? {
+  (lowest, highest) = (tile.min_c[lane] + margin, tile.max_c[lane] - margin)
+  if @forecast is some(forecast) {
+    for extreme in [forecast.extremes.lowest[lane], forecast.extremes.highest[lane]] {
+      if not lowest <= extreme <= highest { return forecast.delay_of(extreme, lane, month) }
     }
   }
 
-  readings
+  if lowest <= @tried[lane] <= highest { none } else { 0 }
+}
+
+fn Ground.readings(self, kwh: [F64]) -> List<Reading> {
+  @tables.tiling.places.map(place => {
+    group = @tables.tiling.tiles[place.tile].groups[place.lane]
+    offset =
+      @tables.source.fluid_offset() * kwh[group] / F64(@tables.tiling.sources[group].x_m.size)
+    fluid_c = @patches[place.tile].tried[place.lane]
+    Reading { wall_c: fluid_c - offset, fluid_c }
+  })
+}
+
+// What every tile needs to move on to a month.
+data Advance { month: Size, batches: List<Batch>, had_loads: Bool, soil_c: F64, clearance: F64 }
+
+fn Ground.advance(edit self, take kwh: List<F64>) {
+  had_loads = kwh.any(load => load != 0.0)
+  @past.push(kwh)
+  @history.push(kwh)
+  @month += 1
+  if @month == @tables.months { return }
+
+  tables = @tables
+  batches = @past.batches_due(tables.bands, tables.months - @month)
+  step = Advance { month: @month, batches, had_loads, soil_c: @soil_c, clearance: @clearance() }
+  strays = parallel.map_parts(edit @patches, tables.tiling.parts, (part, edit patches) => {
+    advance_part(edit patches, tables, tables.tiling.parts[part], step)
+  })
+
+  if strays.has(true) { @has_strayed = true }
+}
+
+// Returns whether any of the tiles has strayed.
+simd fn advance_part(edit patches: [Patch], tables: Tables, first: Size, step: Advance) -> Bool {
+  var has_strayed = false
+  for offset, edit patch in patches {
+    edit at_rest = patch.at_rest[step.month % block_months..]
+    if step.month % block_months == 0 { at_rest.fill([step.soil_c; lanes]) }
+    for batch in step.batches {
+      batch.warm(tables.tiles[first + offset].by_band[batch.band], edit at_rest)
+    }
+
+    if edit patch.forecast is some(forecast) {
+      if step.had_loads { forecast.accept() }
+    } else {
+      patch.rested.widen(at_rest[0])
+      tile = tables.tiling.tiles[first + offset]
+      if not tile.allows(at_rest[0], at_rest[0], step.clearance) { has_strayed = true }
+    }
+  }
+
+  has_strayed
+}
+
+// Returns the tiles that aren't watched, but whose forecasts might have refused some loads that
+// were tried. If there are none, everything has gone just as if every tile were watched.
+//
+// Through a season of storing heat, the forecast for any one month only rises, and through a season
+// of drawing it, it only falls. So it's at its extremes when a season ends, or when that month
+// comes.
+pub fn Ground.doubtful_tiles(self) -> List<Size> {
+  if @patches.all(patch => patch.forecast is not none) { return [] }
+
+  trials = (season_ends(@history) + @refused).sorted_by(trial => trial.month)
+  var doubtful = List<Size>()
+  for index, ahead in outlook.by_tile(@tables, @history, trials) {
+    if @patches[index].forecast is not none { continue }
+
+    var extremes = copy @patches[index].rested
+    for rise in [ahead.extremes.lowest, ahead.extremes.highest, zeros] {
+      extremes.widen(arrays.map(rise, degrees => @soil_c + degrees))
+    }
+
+    tile = @tables.tiling.tiles[index]
+    if not tile.allows(extremes.lowest, extremes.highest, @clearance() + ahead.error) {
+      doubtful.push(index)
+    }
+  }
+
+  doubtful
+}
+
+// Returns each month with loads, unless the next such month only moves heat in the same direction.
+fn season_ends(history: [List<F64>]) -> List<Trial> {
+  var ends = List<Trial>()
+  for month, kwh in history {
+    trial = Trial { month, kwh }
+    if trial.is_rest() { continue }
+    if ends.last() is some(last) and is_same_season(last.kwh, kwh) { ends.pop() }
+    ends.push(trial)
+  }
+
+  ends
+}
+
+fn is_same_season(a: [F64], b: [F64]) -> Bool {
+  [1.0, -1.0].any(sign => a.all(load => sign * load >= 0.0) and b.all(load => sign * load >= 0.0))
 }

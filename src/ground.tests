@@ -1,15 +1,20 @@
 import random
 import ./plain
 import ./samples { bore, granite, grid, hole }
-import ./site { Bore, Limits, Soil }
+import ./site { Bore, Limits, Site, Soil }
 
 const wide = Limits { min_c: -273.0, max_c: 1000.0 }
 
+fn watching(tables: Tables, site: Site, is_watched: Bool) -> Ground {
+  Ground(tables, site.soil.temperature_c, List.filled(tables.tiles.size, is_watched))
+}
+
 // Runs the loads, and returns the furthest that any temperature is from plain summation's.
 fn worst_error(site: Site, loads: [List<Int>]) -> F64 {
-  var ground = Ground(site, loads.size), worst = 0.0
+  tables = Tables(site, loads.size)
+  var ground = watching(tables, site, false), worst = 0.0
   for month, expected in plain.temperatures(site, loads) {
-    :taken(readings) = ground.try_loads(site, loads[month]) else panic("the limits are wide")
+    :taken(readings) = ground.try_loads(loads[month]) else panic("the limits are wide")
     expect readings.size == expected.size
     for index, reading in readings {
       worst = max(worst, (reading.wall_c - expected[index].wall).abs())
@@ -77,11 +82,12 @@ test "scattered holes in any soil match plain summation" (seed: u64) {
 
 test "loads that overheat or freeze a hole are refused, and leave no trace" {
   site = grid(2, 2, 2)
-  var ground = Ground(site, 12), untouched = Ground(site, 12)
-  expect ground.try_loads(site, [0, 20_000]) == :refused([Checkpoint { hole: 1, delay: 0 }])
-  expect ground.try_loads(site, [-5000, 0]) == :refused([Checkpoint { hole: 0, delay: 0 }])
+  tables = Tables(site, 12)
+  var ground = watching(tables, site, each(false, true)), untouched = watching(tables, site, false)
+  expect ground.try_loads([0, 20_000]) == :refused([Checkpoint { hole: 1, delay: 0 }])
+  expect ground.try_loads([-5000, 0]) == :refused([Checkpoint { hole: 0, delay: 0 }])
   for _ in 0..12 {
-    expect ground.try_loads(site, [9, -9]) == untouched.try_loads(site, [9, -9])
+    expect ground.try_loads([9, -9]) == untouched.try_loads([9, -9])
   }
 }
 
@@ -95,6 +101,36 @@ test "a load is refused if its heat would reach a neighbor's limit months later"
   expect well[0] < 10.001
   expect well.find_max_by(celsius => celsius) == 8  // A pulse peaks at r² / 4α, or 8.4 months.
 
-  var ground = Ground(site, 24)
-  expect ground.try_loads(site, loads[0]) == :refused([Checkpoint { hole: 1, delay: 8 }])
+  tables = Tables(site, 24)
+  var ground = watching(tables, site, true)
+  expect ground.try_loads(loads[0]) == :refused([Checkpoint { hole: 1, delay: 8 }])
+}
+
+fn watched_outcomes(tables: Tables, site: Site, loads: [List<Int>]) -> List<Outcome> {
+  var ground = watching(tables, site, true)
+  loads.map(month => ground.try_loads(month))
+}
+
+test "if watching a tile would have refused some loads, it's doubtful" (seed: u64) {
+  var rng = random.new(seed), site = Site(granite, bore)
+  site.add_hole(hole("store", 0.0, 0.0, wide), "store")
+  limits = Limits { min_c: 9.99 - rng.float(), max_c: 10.01 + rng.float() }
+  site.add_hole(hole("well", 4.0 + 12.0 * rng.float(), 0.0, limits), "well")
+  loads: List<List<Int>> = List.filled_by(1 + rng.below(16), _ => [5000 * (rng.below(5) - 2), 0])
+  tables = Tables(site, loads.size + rng.below(30))
+  var ground = watching(tables, site, false)
+  outcomes = loads.map(month => ground.try_loads(month))
+  expect outcomes == watched_outcomes(tables, site, loads) or ground.doubtful_tiles() == [0]
+}
+
+test "a store that's far from its limits isn't doubtful" {
+  site = grid(20, 5, 2)
+  tables = Tables(site, 40)
+  var ground = watching(tables, site, false)
+  for month in 0..40 {
+    expect ground.try_loads(List.filled(2, if month % 12 < 5 { 30_000 } else { -10_000 }))
+      is :taken(_)
+  }
+
+  expect ground.doubtful_tiles().is_empty()
 }

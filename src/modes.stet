@@ -9,7 +9,7 @@ import ./line_source { anchors_per_era, era_of }
 import ./simd_math { Row, lanes, zeros }
 import ./tables { Tables }
 
-pub const mode_count = 12
+pub const mode_count = 16
 
 // The error is sampled at squared distances that double every this many samples, and this much is
 // added for what lies between them.
@@ -31,7 +31,7 @@ pub fn Modes.new(tables: Tables) -> Modes {
   require tables.months >= 2
 
   // The fastest mode is gone in a month or two, and the slowest outlasts the study.
-  (fastest, slowest) = (1.5, 0.5 / F64(tables.months + 24))
+  (fastest, slowest) = (3.0, 1.0 / F64(tables.months + 24))
   ratios = List.filled_by(mode_count, mode => {
     (-fastest * (slowest / fastest).pow(F64(mode) / F64(mode_count - 1))).exp()
   })
@@ -64,7 +64,7 @@ fn least_squares(curves: [List<F64>]) -> List<List<F64>> {
   var recipes = curves.list()
 
   // The curves are much alike. This keeps their parts from growing large and canceling out.
-  for index, edit row in products { row[index] *= 1.0 + 1e-7 }
+  for index, edit row in products { row[index] *= 1.0 + 1e-9 }
 
   for pivot in 0..curves.size {
     divisor = products[pivot][pivot]

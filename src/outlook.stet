@@ -10,10 +10,12 @@ import ./tiling { Tile }
 // The model is evaluated at this many delays, and it can only bend so far between them.
 const node_count = 24
 
-const mode_strips = (mode_count + columns - 1) / columns
+const mode_strips = mode_count / columns
 
 // Loads for a month, which follow the loads that were taken in the months before it.
 pub data Trial { month: Size, kwh: List<F64> }
+
+pub fn Trial.is_rest(self) -> Bool { @kwh.all(load => load == 0.0) }
 
 // How far one tile's holes are warmed, in the months after any of the trials. The truth is within
 // `error` of the extremes.

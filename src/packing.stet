@@ -9,7 +9,7 @@ const slack = 1e-9
 
 // Symmetric fields are full of ties, on which the method could cycle. Adding this to each room
 // breaks them.
-pub inline fn tie_breaker(number: F64, count: Size) -> F64 { slack * (number + 1.0) / F64(count) }
+pub inline fn tie_breaker(number: F64, count: Size) -> F64 { (number + 1.0) * (slack / F64(count)) }
 
 // A smaller entry of the tableau is taken for rounding noise.
 const noise = 1e-11

@@ -4,6 +4,10 @@ import ./ground { Checkpoint, Ground, Reading }
 import ./capacity { Solver }
 import ./sharing { Request, Shares }
 import ./site { Site }
+import ./tables { Tables }
+
+// After this many plans that didn't stand, every tile is watched.
+const max_attempts = 6
 
 pub data Month { shares: Shares, readings: List<Reading> }
 
@@ -27,12 +31,26 @@ pub fn plan(site: Site, requests: [Request]) -> List<Month> {
 
   claim every month in result { is_safe(site, month.readings) }
 
-  var ground = Ground(site, requests.size), solver = Solver(ground, site), months = List<Month>()
-  for request in requests {
-    months.push(plan_month(edit ground, edit solver, site, request))
-  }
+  tables = Tables(site, requests.size)
+  var is_watched = List.filled(tables.tiles.size, false), attempts = 0
+  loop {
+    var ground = Ground(tables, site.soil.temperature_c, is_watched)
+    var solver = Solver(ground, site), months = List<Month>()
+    for request in requests {
+      if ground.has_strayed { break }
+      months.push(plan_month(edit ground, edit solver, site, request))
+    }
 
-  months
+    // A plan only stands if it's the one that watching every tile would give.
+    doubtful = ground.doubtful_tiles()
+    if doubtful.is_empty() and months.size == requests.size { return months }
+
+    attempts += 1
+    for tile in doubtful { is_watched[tile] = true }
+    if attempts >= max_attempts or 2 * is_watched.count(each => each) > is_watched.size {
+      is_watched.fill(true)
+    }
+  }
 }
 
 // This is given only its own month's request, so that later ones can't affect it.
@@ -46,7 +64,7 @@ fn plan_month(edit ground: Ground, edit solver: Solver, site: Site, request: Req
   loop {
     capacities = solver.capacities(ground, site, later, request, trust)
     shares = sharing.share(request, capacities)
-    match ground.try_loads(site, shares.loads) {
+    match ground.try_loads(shares.loads) {
       :taken(readings) => {
         check_limits(site, readings)
         return Month { shares, readings }

@@ -28,6 +28,15 @@ pub inline fn add_outer<n>(edit totals: [Row; n], row: Row, weight_of: fn(Size) 
   }
 }
 
+// This goes a lane at a time, since copying `totals` whole would keep them out of registers.
+pub inline fn add_rows<n>(edit target: [Row], totals: [Row; n]) {
+  require target.size == n
+
+  for index in 0..n {
+    for lane in 0..lanes { target[index][lane] += totals[index][lane] }
+  }
+}
+
 // Sets `out` to `weights × rows`. The weights are in strips, each of which gives `columns` rows of
 // `out`, and has an item for each of `rows`.
 pub simd fn multiply(weights: [[F64; columns]], rows: [Row], edit out: [Row]) {

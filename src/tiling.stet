@@ -1,5 +1,6 @@
 // Lays a site's holes out for the vector code, in tiles of 16 that lie close together. Heat only
 // goes so far after a short delay, so most groups can then be left out of most tiles' tables.
+import masks
 import ./simd_math { Row, lanes, larger, zeros }
 import ./site { Hole, Site }
 
@@ -20,7 +21,12 @@ pub data Place { tile: Size, lane: Size }
 // A group's holes as sources of heat.
 pub data Sources { x_m: List<F64>, y_m: List<F64> }
 
+// Each month's work is divided into this many parts, whatever the number of cores, so that sums are
+// the same on every machine.
+const max_parts = 16
+
 pub type Tiling {
+  pub readonly parts: List<Int>,  // the first tile of each part, and then the end
   pub readonly tiles: List<Tile>,
   pub readonly places: List<Place>,     // for each hole
   pub readonly sources: List<Sources>,  // for each group
@@ -50,7 +56,9 @@ pub fn Tiling.new(site: Site) -> Tiling {
     y_m: group.members.map(member => site.holes[member].y_m),
   })
 
-  Tiling { tiles, places, sources, span_m2: squared_span(spots) }
+  part_count = min(tiles.size.ceil_div(4), max_parts)
+  parts = List.filled_by(part_count + 1, part => part * tiles.size / max(part_count, 1))
+  Tiling { parts, tiles, places, sources, span_m2: squared_span(spots) }
 }
 
 data Spot { hole: Size, x_m: F64, y_m: F64 }
@@ -113,6 +121,15 @@ fn make_tile(holes: [Hole], group_of: [Size], spots: [Spot]) -> Tile {
   }
 
   tile
+}
+
+// Whether every hole's range of temperatures is at least `margin` inside its limits.
+pub inline fn Tile.allows(self, lowest: Row, highest: Row, margin: F64) -> Bool {
+  inside = masks.bitmask_x16(lane => {
+    (@min_c[lane] + margin <= lowest[lane]) & (highest[lane] <= @max_c[lane] - margin)
+  })
+
+  inside == 0xffff
 }
 
 // Returns each source's squared distance from the rectangle around the tile.
