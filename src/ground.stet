@@ -8,6 +8,7 @@ import parallel
 import ./forecast { Forecast }
 import ./outlook { Trial }
 import ./past { Batch, Past, block_months }
+import ./readings { Readings, Summary, Tally }
 import ./simd_math { Extremes, Row, lanes, zeros }
 import ./tables { Tables }
 import ./tiling { Tile }
@@ -22,6 +23,7 @@ const margin_step = 1e-7
 type Patch {
   at_rest: List<Row>,              // in each month of the present block, from the batches so far
   tried: Row = zeros,              // in the present month, with the loads that were last tried
+  taken: Row,                      // in the month before
   rested: Extremes = Extremes {},  // of every month so far, before its own loads
   forecast: Forecast?,
 }
@@ -31,6 +33,8 @@ pub type Ground {
   pub readonly month: Size = 0,
   // Whether a tile that isn't watched has come too near a limit. The plan can't go on if so.
   pub readonly has_strayed: Bool = false,
+  // For each group, how much warmer the fluid was than the wall in the last month that was taken.
+  pub readonly offsets: List<F64>,
   soil_c: F64,
   patches: List<Patch>,
   past: Past,
@@ -41,11 +45,8 @@ pub type Ground {
 // One hole, this many months after the present one.
 pub data Checkpoint { hole: Size, delay: Size }
 
-// A hole's mean temperatures at the end of a month.
-pub data Reading { wall_c: F64, fluid_c: F64 }
-
 // A refusal has the worst month of each hole that would leave its limits.
-pub type Outcome = taken(List<Reading>) | refused(List<Checkpoint>)
+pub type Outcome = taken(Summary) | refused(List<Checkpoint>)
 
 // Untouched ground. `is_watched` has an item for each tile.
 pub fn Ground.new(tables: Tables, soil_c: F64, is_watched: [Bool]) -> Ground {
@@ -53,10 +54,12 @@ pub fn Ground.new(tables: Tables, soil_c: F64, is_watched: [Bool]) -> Ground {
 
   patches = parallel.map(is_watched, has_forecast => Patch {
     at_rest: List.filled(block_months, [soil_c; lanes]),
+    taken: [soil_c; lanes],
     forecast: if has_forecast { Forecast(soil_c, tables.months) } else { none },
   })
 
-  Ground { tables, soil_c, patches, past: Past(tables.tiling.sources.size) }
+  groups = tables.tiling.sources.size
+  Ground { tables, offsets: List.filled(groups, 0.0), soil_c, patches, past: Past(groups) }
 }
 
 fn Ground.margin(self) -> F64 { last_margin + margin_step * F64(@tables.months - @month) }
@@ -98,7 +101,7 @@ pub inline fn Ground.rooms(self, index: Size, is_storing: Bool) -> Row {
 // Gives each group its load for the present month, and moves on to the next. If that would take a
 // hole outside its limits, now or in its forecast, it changes no temperature and says which.
 pub fn Ground.try_loads(edit self, loads: [Int]) -> Outcome {
-  require loads.size == @tables.tiling.sources.size
+  require loads.size == @tables.tiling.sources.size, not @has_strayed
 
   (tables, margin) = (@tables, @margin())
   trial = Trial { month: @month, kwh: loads.map(load => F64(load)) }
@@ -113,9 +116,7 @@ pub fn Ground.try_loads(edit self, loads: [Int]) -> Outcome {
     return :refused(breaches.sorted_by(breach => breach.hole))
   }
 
-  readings = @readings(trial.kwh)
-  @advance(trial.kwh)
-  :taken(readings)
+  :taken(@advance(trial.kwh))
 }
 
 simd fn try_part(
@@ -160,56 +161,98 @@ fn Patch.worst_delay(self, tile: Tile, lane: Size, month: Size, margin: F64) -> 
   if lowest <= @tried[lane] <= highest { none } else { 0 }
 }
 
-fn Ground.readings(self, kwh: [F64]) -> List<Reading> {
-  @tables.tiling.places.map(place => {
-    group = @tables.tiling.tiles[place.tile].groups[place.lane]
-    offset =
-      @tables.source.fluid_offset() * kwh[group] / F64(@tables.tiling.sources[group].x_m.size)
-    fluid_c = @patches[place.tile].tried[place.lane]
-    Reading { wall_c: fluid_c - offset, fluid_c }
+// A hole's mean temperatures at the end of a month.
+pub data Reading { wall_c: F64, fluid_c: F64 }
+
+pub fn Ground.readings_by_hole(self) -> List<Reading> {
+  by_tile = List.filled_by(@patches.size, index => @readings(index))
+  @tables.tiling.places.map(place => Reading {
+    wall_c: by_tile[place.tile].wall_c[place.lane],
+    fluid_c: by_tile[place.tile].fluid_c[place.lane],
   })
 }
 
-// What every tile needs to move on to a month.
-data Advance { month: Size, batches: List<Batch>, had_loads: Bool, soil_c: F64, clearance: F64 }
+// The temperatures of one tile in the last month that was taken.
+pub inline fn Ground.readings(self, index: Size) -> Readings {
+  read_tile(@tables.tiling.tiles[index], @patches[index].taken, @offsets)
+}
 
-fn Ground.advance(edit self, take kwh: List<F64>) {
+inline fn read_tile(tile: Tile, fluid_c: Row, offsets: [F64]) -> Readings {
+  var wall_c = zeros
+  for lane in 0..lanes { wall_c[lane] = fluid_c[lane] - offsets[tile.groups[lane]] }
+  Readings.checked(tile, wall_c, fluid_c)
+}
+
+// What every tile needs to move on to a month.
+data Advance {
+  month: Size,
+  batches: List<Batch>,
+  offsets: [F64],
+  had_loads: Bool,
+  soil_c: F64,
+  clearance: F64,
+}
+
+// Takes the loads that were last tried, and sums up the month.
+fn Ground.advance(edit self, take kwh: List<F64>) -> Summary {
+  tables = @tables
+  for group, edit offset in @offsets {
+    offset = tables.source.fluid_offset() * kwh[group] / F64(tables.tiling.sources[group].x_m.size)
+  }
+
   had_loads = kwh.any(load => load != 0.0)
   @past.push(kwh)
   @history.push(kwh)
   @month += 1
-  if @month == @tables.months { return }
+  step = Advance {
+    month: @month,
+    batches: @past.batches_due(tables.bands, tables.months - @month),
+    offsets: @offsets,
+    had_loads,
+    soil_c: @soil_c,
+    clearance: @clearance(),
+  }
 
-  tables = @tables
-  batches = @past.batches_due(tables.bands, tables.months - @month)
-  step = Advance { month: @month, batches, had_loads, soil_c: @soil_c, clearance: @clearance() }
-  strays = parallel.map_parts(edit @patches, tables.tiling.parts, (part, edit patches) => {
+  by_part = parallel.map_parts(edit @patches, tables.tiling.parts, (part, edit patches) => {
     advance_part(edit patches, tables, tables.tiling.parts[part], step)
   })
 
-  if strays.has(true) { @has_strayed = true }
+  var whole = Summary {}
+  for (summary, has_strayed) in by_part {
+    whole.add(summary)
+    if has_strayed { @has_strayed = true }
+  }
+
+  whole
 }
 
-// Returns whether any of the tiles has strayed.
-simd fn advance_part(edit patches: [Patch], tables: Tables, first: Size, step: Advance) -> Bool {
-  var has_strayed = false
+// Also returns whether any of the tiles has strayed.
+simd fn advance_part(
+  edit patches: [Patch],
+  tables: Tables,
+  first: Size,
+  step: Advance,
+) -> (Summary, Bool) {
+  var tally = Tally(), has_strayed = false
   for offset, edit patch in patches {
+    (tile, own) = (tables.tiling.tiles[first + offset], tables.tiles[first + offset])
+    patch.taken = patch.tried
+    tally.add(read_tile(tile, patch.taken, step.offsets), tile.holes.size)
+    if step.month == tables.months { continue }
+
     edit at_rest = patch.at_rest[step.month % block_months..]
     if step.month % block_months == 0 { at_rest.fill([step.soil_c; lanes]) }
-    for batch in step.batches {
-      batch.warm(tables.tiles[first + offset].by_band[batch.band], edit at_rest)
-    }
+    for batch in step.batches { batch.warm(own.by_band[batch.band], edit at_rest) }
 
     if edit patch.forecast is some(forecast) {
       if step.had_loads { forecast.accept() }
     } else {
       patch.rested.widen(at_rest[0])
-      tile = tables.tiling.tiles[first + offset]
       if not tile.allows(at_rest[0], at_rest[0], step.clearance) { has_strayed = true }
     }
   }
 
-  has_strayed
+  (tally.summary(), has_strayed)
 }
 
 // Returns the tiles that aren't watched, but whose forecasts might have refused some loads that

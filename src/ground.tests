@@ -14,7 +14,8 @@ fn worst_error(site: Site, loads: [List<Int>]) -> F64 {
   tables = Tables(site, loads.size)
   var ground = watching(tables, site, false), worst = 0.0
   for month, expected in plain.temperatures(site, loads) {
-    :taken(readings) = ground.try_loads(loads[month]) else panic("the limits are wide")
+    :taken(_) = ground.try_loads(loads[month]) else panic("the limits are wide")
+    readings = ground.readings_by_hole()
     expect readings.size == expected.size
     for index, reading in readings {
       worst = max(worst, (reading.wall_c - expected[index].wall).abs())
@@ -88,6 +89,7 @@ test "loads that overheat or freeze a hole are refused, and leave no trace" {
   expect ground.try_loads([-5000, 0]) == :refused([Checkpoint { hole: 0, delay: 0 }])
   for _ in 0..12 {
     expect ground.try_loads([9, -9]) == untouched.try_loads([9, -9])
+    expect ground.readings_by_hole() == untouched.readings_by_hole()
   }
 }
 
@@ -119,7 +121,8 @@ test "if watching a tile would have refused some loads, it's doubtful" (seed: u6
   loads: List<List<Int>> = List.filled_by(1 + rng.below(16), _ => [5000 * (rng.below(5) - 2), 0])
   tables = Tables(site, loads.size + rng.below(30))
   var ground = watching(tables, site, false)
-  outcomes = loads.map(month => ground.try_loads(month))
+  outcomes =
+    loads.filter_map(month => if ground.has_strayed { none } else { ground.try_loads(month) })
   expect outcomes == watched_outcomes(tables, site, loads) or ground.doubtful_tiles() == [0]
 }
 

@@ -34,12 +34,17 @@ fn run(options: Options) {
   settings = read(options.site, text => input.read_settings(text))
   site = read(options.holes, text => input.read_holes(text, settings))
   schedule = read(options.loads, text => input.read_loads(text, settings))
-  months = planner.plan(site, schedule.requests)
+  (dates, requests) = (schedule.months, schedule.requests)
 
   io.with_stdout(add => match options.report {
-    :years => add(report.by_year(schedule.months, months))
-    :months => add(report.by_month(site, schedule.months, months))
-    :holes => report.by_hole(site, schedule.months, months, add)
+    :years => add(report.by_year(dates, planner.plan_summaries(site, requests)))
+    :months => add(report.by_month(site, dates, planner.plan_summaries(site, requests)))
+    :holes => report.by_hole(
+      site,
+      dates,
+      planner.plan(site, requests, ground => ground.readings_by_hole()),
+      add,
+    )
   }) catch e {
     fail Failure.write_failed("the output is incomplete: {e.text()}")
   }

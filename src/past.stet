@@ -38,6 +38,8 @@ pub type Batch {
 
 // Returns the batches that start in the month after the last load, and have any heat in them.
 pub fn Past.batches_due(self, bands: [Band], months_left: Size) -> List<Batch> {
+  if months_left == 0 { return [] }
+
   var due = List<Batch>()
   for index, band in bands {
     size = min(band.start, block_months)

@@ -1,11 +1,26 @@
 import random
+import ./ground { Reading }
 import ./plain
 import ./plain_planner
 import ./samples { bore, granite, grid, hole, random_field, usual_limits }
 import ./sharing { max_kwh }
 import ./site { Limits, min_leeway }
 
-fn loads_of(months: [Month]) -> List<List<Int>> { months.map(month => month.shares.loads) }
+// It also checks that every temperature in the plan is within its own hole's limits.
+fn plan_holes(site: Site, requests: [Request]) -> List<Month<List<Reading>>> {
+  months = plan(site, requests, ground => ground.readings_by_hole())
+  for month in months {
+    expect month.kept.size == site.holes.size
+    for index, hole in site.holes {
+      expect hole.limits.allow(month.kept[index].wall_c)
+        and hole.limits.allow(month.kept[index].fluid_c)
+    }
+  }
+
+  months
+}
+
+fn loads_of<T>(months: [Month<T>]) -> List<List<Int>> { months.map(month => month.shares.loads) }
 
 // The most that plain summation has any temperature outside its limits. It's negative if none is.
 fn worst_excess(site: Site, loads: [List<Int>]) -> F64 {
@@ -44,14 +59,14 @@ test "by plain summation, no hole leaves its limits, even once the loads stop" (
   var rng = random.new(seed)
   site = random_site(edit rng)
   requests = random_requests(edit rng, 10) + List.filled(10, Request(0))
-  expect worst_excess(site, loads_of(plan(site, requests))) <= 0.0
+  expect worst_excess(site, loads_of(plan_holes(site, requests))) <= 0.0
 }
 
 fn expect_plain_plan(site: Site, requests: [Request]) {
   expected = plain_planner.plan(site, requests)
-  for index, month in plan(site, requests) {
+  for index, month in plan_holes(site, requests) {
     expect month.shares == expected[index].shares
-    for hole, reading in month.readings {
+    for hole, reading in month.kept {
       expect reading.fluid_c.is_near(expected[index].fluid_c[hole], 1e-9)
     }
   }
@@ -78,8 +93,8 @@ test "later requests change nothing earlier, to the last bit" (seed: u64) {
   var rng = random.new(seed)
   site = random_site(edit rng)
   past = random_requests(edit rng, 1 + rng.below(20))
-  first = plan(site, past + random_requests(edit rng, 8))
-  second = plan(site, past + random_requests(edit rng, 8))
+  first = plan_holes(site, past + random_requests(edit rng, 8))
+  second = plan_holes(site, past + random_requests(edit rng, 8))
   expect first[..past.size] == second[..past.size]
 }
 
@@ -87,7 +102,7 @@ test "when demand is unmet, no group could have taken more" (seed: u64) {
   var rng = random.new(seed)
   site = random_site(edit rng)
   requests = random_requests(edit rng, 3) + List.filled(5, Request(0))
-  months = plan(site, requests)
+  months = plan_holes(site, requests)
   for now, month in months {
     if month.shares.unmet == 0 { continue }
     for group in 0..site.groups.size {
@@ -106,9 +121,9 @@ test "a hole alone takes what brings it to its limit" {
 
   // A kilowatt-hour adds 0.003264994 degrees at the wall, and 0.001368925 more in the fluid. So
   // 50 degrees less the margin is just under 10,790 kWh.
-  expect loads_of(plan(site, [1_000_000])) == [[10_789]]
-  expect loads_of(plan(site, [-1_000_000])) == [[-2157]]
-  expect loads_of(plan(site, [10_789])) == [[10_789]]
+  expect loads_of(plan_holes(site, [1_000_000])) == [[10_789]]
+  expect loads_of(plan_holes(site, [-1_000_000])) == [[-2157]]
+  expect loads_of(plan_holes(site, [10_789])) == [[10_789]]
 }
 
 test "a modest request is met, and the group with more room takes more" {
@@ -116,7 +131,7 @@ test "a modest request is met, and the group with more room takes more" {
   site.add_hole(hole("a", 0.0, 0.0, Limits { min_c: -5.0, max_c: 20.0 }), "a")
   site.add_hole(hole("b", 900.0, 0.0, Limits { min_c: 5.0, max_c: 40.0 }), "b")
   for (request, expected) in [(4000, [1000, 3000]), (-2000, [-1500, -500])] {
-    shares = plan(site, [Request(request)])[0].shares
+    shares = plan_holes(site, [Request(request)])[0].shares
     expect shares.unmet == 0
     expect (shares.loads[0] - expected[0]).abs() <= 1
   }
@@ -127,18 +142,20 @@ test "heat goes to a far group when a near one's would later overheat a well" {
   site.add_hole(hole("near", 10.0, 0.0), "near")
   site.add_hole(hole("far", 900.0, 0.0), "far")
   site.add_hole(hole("well", 0.0, 0.0, Limits { min_c: 0.0, max_c: 10.02 }), "well")
-  months = plan(site, [Request(11_000)] + List.filled(23, Request(0)))
+  months = plan_holes(site, [Request(11_000)] + List.filled(23, Request(0)))
   expect months[0].shares.unmet == 0 and months[0].shares.loads[1] > 9500
   expect -0.01 < worst_excess(site, loads_of(months)) <= 0.0
 }
 
 test "a symmetric field with a group for each hole is filled to its limits" {
   site = grid(25, 5, 25)
-  months =
-    plan(site, List.filled_by(12, month => Request(if month < 6 { max_kwh } else { -max_kwh })))
+  months = plan_holes(
+    site,
+    List.filled_by(12, month => Request(if month < 6 { max_kwh } else { -max_kwh })),
+  )
   expect worst_excess(site, loads_of(months)) <= 0.0
-  expect months[5].readings.all(reading => reading.fluid_c > 59.99)
-  expect months[11].readings.all(reading => reading.fluid_c < 0.01)
+  expect months[5].kept.all(reading => reading.fluid_c > 59.99)
+  expect months[11].kept.all(reading => reading.fluid_c < 0.01)
 }
 
 // Asks a row of touchy holes for far more than it can take, for years. A group that's too far away
@@ -155,7 +172,7 @@ fn unmet_with_a_distant_group(seed: u64) -> Int {
 
   site.add_hole(hole("far", 1e6, 0.0, Limits { min_c: -200.0, max_c: 200.0 }), "far")
   requests = List.filled(180, Request(15_000))
-  plan(site, requests).sum(month => month.shares.unmet.abs())
+  plan_holes(site, requests).sum(month => month.shares.unmet.abs())
 }
 
 test "holes that stay at their limits never hold back a distant group" (seed: u64) {
@@ -167,5 +184,5 @@ expect unmet_with_a_distant_group(13_092_492_465_404_161_890) == 0
 
 test "limits can be as near to the soil's temperature as is allowed, in the longest study" {
   site = grid(1, 1, 1, Limits { min_c: 10.0 - min_leeway, max_c: 60.0 })
-  expect plan(site, [Request(5000)] + List.filled(23_999, Request(0)))[0].shares.unmet == 0
+  expect plan_holes(site, [Request(5000)] + List.filled(23_999, Request(0)))[0].shares.unmet == 0
 }

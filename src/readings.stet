@@ -1,0 +1,61 @@
+// Temperatures at the end of a month. All that's reported is made from a `Readings`, and the only
+// way to make one is to check it against its holes' limits.
+import ./simd_math { Extremes, Row, lanes, zeros }
+import ./tiling { Tile }
+
+// The mean temperatures of one tile's holes.
+pub type Readings { pub readonly wall_c: Row, pub readonly fluid_c: Row }
+
+// The last line of defense, which doesn't depend on how the temperatures were found.
+pub inline fn Readings.checked(tile: Tile, wall_c: Row, fluid_c: Row) -> Readings {
+  tested claim every lane in 0..lanes {
+    tile.min_c[lane] <= result.wall_c[lane] <= tile.max_c[lane]
+      and tile.min_c[lane] <= result.fluid_c[lane] <= tile.max_c[lane]
+  }
+
+  for lane in 0..lanes {
+    (lowest, highest) = (tile.min_c[lane], tile.max_c[lane])
+    if not (lowest <= wall_c[lane] <= highest and lowest <= fluid_c[lane] <= highest) {
+      panic("the ground only takes loads that keep every hole within its limits")
+    }
+  }
+
+  Readings { wall_c, fluid_c }
+}
+
+// Temperatures over some holes, in one month or several.
+pub data Summary {
+  count: Int = 0,
+  wall_total_c: F64 = 0.0,
+  min_fluid_c: F64 = F64.infinity(),
+  max_fluid_c: F64 = -F64.infinity(),
+}
+
+pub fn Summary.add(edit self, other: Summary) {
+  @count += other.count
+  @wall_total_c += other.wall_total_c
+  @min_fluid_c = min(@min_fluid_c, other.min_fluid_c)
+  @max_fluid_c = max(@max_fluid_c, other.max_fluid_c)
+}
+
+// A summary that's being gathered a tile at a time.
+pub type Tally { count: Int = 0, wall_totals: Row = zeros, fluid: Extremes = Extremes {} }
+
+pub inline fn Tally.new() -> Tally { Tally {} }
+
+pub inline fn Tally.add(edit self, readings: Readings, holes: Size) {
+  @count += holes
+  @fluid.widen(readings.fluid_c)
+  for lane in 0..lanes {
+    @wall_totals[lane] += if lane < holes { readings.wall_c[lane] } else { 0.0 }
+  }
+}
+
+pub inline fn Tally.summary(self) -> Summary {
+  Summary {
+    count: @count,
+    wall_total_c: simd_math.sum_of_lanes(@wall_totals),
+    min_fluid_c: simd_math.least_lane(@fluid.lowest),
+    max_fluid_c: simd_math.greatest_lane(@fluid.highest),
+  }
+}
