@@ -28,6 +28,7 @@ pub const padding = columns
 pub data Term {
   shape: List<F64>,    // a weight for each moment
   weights: List<F64>,  // for each delay, in degrees per kilowatt-hour
+  part: F64,           // the size of its weights, as a part of the band's response
 }
 
 pub data Band {
@@ -139,9 +140,9 @@ fn significant_size(series: [Row]) -> Size {
 simd fn find_terms(take responses: List<Row>, width: Size, moment_count: Size) -> List<Term> {
   var left = responses, terms = List<Term>()
   var sizes = List.filled_by(left.size / width, delay => simd_math.length(left.chunk(delay, width)))
-  tolerance = band_tolerance * math.sum(sizes)
+  whole = math.sum(sizes)
   var shape = List.filled(width, zeros), weights = List.filled(sizes.size, 0.0)
-  while math.sum(sizes) > tolerance and terms.size < min(sizes.size, moment_count) {
+  while math.sum(sizes) > band_tolerance * whole and terms.size < min(sizes.size, moment_count) {
     largest = sizes.find_max_by(size => size) else panic("a band has a delay")
     for delay, edit weight in weights {
       weight = simd_math.dot(left.chunk(largest, width), left.chunk(delay, width)) / sizes[largest]
@@ -164,6 +165,7 @@ simd fn find_terms(take responses: List<Row>, width: Size, moment_count: Size) -
     terms.push(Term {
       shape: series.moment_weights(shape, moment_count),
       weights: margin + weights + margin,
+      part: math.sum_of(weights, weight => weight.abs()) / whole,
     })
   }
 

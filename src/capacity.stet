@@ -19,19 +19,10 @@ fn Problem.checkpoint(self, number: Size) -> Checkpoint {
 }
 
 fn Problem.constraint(self, number: Size) -> Constraint {
-  var rates = List.filled(@site.groups.size, 0.0)
-  @each_rate(number, (group, rate) => { rates[group] = rate })
+  var rows = List.filled(@site.groups.size.ceil_div(lanes), zeros)
+  @write_rates(number, edit rows)
+  rates = List.filled_by(@site.groups.size, group => rows[group / lanes][group % lanes])
   Constraint { rates, room: @ground.room(@checkpoint(number), @is_storing) }
-}
-
-// Interpolation can leave a distant group's tiny effect just below 0.
-inline fn Problem.each_rate(self, number: Size, visit: fn(Size, F64)) {
-  point = @checkpoint(number)
-  @ground.tables.each_warming(
-    point.hole,
-    point.delay,
-    (group, rate) => visit(group, max(rate, 0.0)),
-  )
 }
 
 // Returns the worst of the holes that the loads overfill now, in each of a run of tiles.
@@ -53,7 +44,13 @@ simd fn Problem.most_overfilled(self, first: Size, end: Size, loads: [F64]) -> L
 
 Problem is Constraints {
   fn write_rates(self, number: Size, edit out: [Row]) {
-    @each_rate(number, (group, rate) => { out[group / lanes][group % lanes] = rate })
+    point = @checkpoint(number)
+    @ground.tables.add_warming(point.hole, point.delay, edit out)
+
+    // Interpolation can leave a distant group's tiny effect just below 0.
+    for edit row in out {
+      for edit rate in row { rate = simd_math.larger(rate, 0.0) }
+    }
   }
 
   fn room(self, number: Size) -> F64 {

@@ -25,9 +25,11 @@ pub simd fn Forecast.try_loads(edit self, tables: Tables, tile: Size, kwh: [F64]
     own = tables.tiles[tile].by_band[index]
     sums.clear()
     sums.grow_to(band.terms.size, zeros)
-    for at, group in own.groups {
-      simd_math.add_multiple(edit sums, kwh[group], own.rows.chunk(at, sums.size))
-    }
+    own.each_row((group, term, row) => {
+      for lane in 0..lanes {
+        sums[term][lane] = kwh[group].mul_add(row[lane], sums[term][lane])
+      }
+    })
 
     end = min(band.end, trial.size)
     for first in band.start..end by columns {

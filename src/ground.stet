@@ -4,13 +4,14 @@
 // The present month is always checked. Later months seldom limit a load, so only *watched* tiles
 // keep a forecast of them. Afterwards, `doubtful_tiles` says whether any others should have.
 import arrays
+import hint
 import parallel
 import ./forecast { Forecast }
 import ./outlook { Trial }
 import ./past { Batch, Past, block_months }
 import ./readings { Readings, Summary, Tally }
 import ./simd_math { Extremes, Row, lanes, zeros }
-import ./tables { Tables }
+import ./tables { Tables, TileTables }
 import ./tiling { Tile }
 
 // The forecast is kept a little inside the limits, by a margin in degrees that covers the tables'
@@ -226,6 +227,18 @@ fn Ground.advance(edit self, take kwh: List<F64>) -> Summary {
   whole
 }
 
+simd fn warm_part(edit patches: [Patch], tiles: [TileTables], batch: Batch, month: Size) {
+  hint.no_inline()
+  for offset, edit patch in patches {
+    (own, next) = (tiles[offset], tiles[min(offset + 1, tiles.size - 1)])
+    batch.warm(
+      own.by_band[batch.band],
+      next.by_band[batch.band],
+      edit patch.at_rest[month % block_months..],
+    )
+  }
+}
+
 // Also returns whether any of the tiles has strayed.
 simd fn advance_part(
   edit patches: [Patch],
@@ -233,22 +246,28 @@ simd fn advance_part(
   first: Size,
   step: Advance,
 ) -> (Summary, Bool) {
+  if step.month % block_months == 0 {
+    for edit patch in patches { patch.at_rest.fill([step.soil_c; lanes]) }
+  }
+
+  for batch in step.batches {
+    warm_part(edit patches, tables.tiles[first..], batch, step.month)
+  }
+
   var tally = Tally(), has_strayed = false
   for offset, edit patch in patches {
-    (tile, own) = (tables.tiling.tiles[first + offset], tables.tiles[first + offset])
+    tile = tables.tiling.tiles[first + offset]
     patch.taken = patch.tried
     tally.add(read_tile(tile, patch.taken, step.offsets), tile.holes.size)
     if step.month == tables.months { continue }
 
-    edit at_rest = patch.at_rest[step.month % block_months..]
-    if step.month % block_months == 0 { at_rest.fill([step.soil_c; lanes]) }
-    for batch in step.batches { batch.warm(own.by_band[batch.band], edit at_rest) }
+    at_rest = patch.at_rest[step.month % block_months]
 
     if edit patch.forecast is some(forecast) {
       if step.had_loads { forecast.accept() }
     } else {
-      patch.rested.widen(at_rest[0])
-      if not tile.allows(at_rest[0], at_rest[0], step.clearance) { has_strayed = true }
+      patch.rested.widen(at_rest)
+      if not tile.allows(at_rest, at_rest, step.clearance) { has_strayed = true }
     }
   }
 

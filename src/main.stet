@@ -1,5 +1,6 @@
 // borehole SITE HOLES LOADS [--report years|months|holes]
 import cli
+import cores
 import io
 import system
 import ./input
@@ -56,6 +57,7 @@ fn report_error(exit_code: u8, message: Str) -> u8 {
 }
 
 fn main() -> u8 {
+  cores.use_huge_pages()
   options = cli.read<Options>("borehole") catch e { return cli.report(e) }
   run(options) catch failure {
     return match failure {

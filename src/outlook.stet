@@ -111,25 +111,16 @@ fn largest_bend(curve: [F64], nodes: [Int]) -> F64 {
 
 // Returns how each group warms a tile in each mode, by mode and then by group.
 simd fn Model.shapes(self, tables: Tables, tile: Size) -> List<Row> {
-  groups = @peaks.size
-  var shapes = List.filled(mode_count * groups, zeros), out = [zeros; mode_strips * columns]
-  var terms = List.filled(@from_terms.size / mode_strips, zeros)
-  var next = List.filled(tables.bands.size, 0)
+  (groups, term_count) = (@peaks.size, @from_terms.size / mode_strips)
+  var terms = List.filled(groups * term_count, zeros), first = 0
+  for index, own in tables.tiles[tile].by_band {
+    own.each_row((group, term, row) => { terms[group * term_count + first + term] = row })
+    first += tables.bands[index].terms.size
+  }
+
+  var shapes = List.filled(mode_count * groups, zeros), out = [zeros; mode_count]
   for group in 0..groups {
-    var first = 0
-    for index, own in tables.tiles[tile].by_band {
-      edit part = terms[first..first + tables.bands[index].terms.size]
-      if own.groups.get(next[index]) == group {
-        part.copy_from(own.rows.chunk(next[index], part.size))
-        next[index] += 1
-      } else {
-        part.fill(zeros)
-      }
-
-      first += part.size
-    }
-
-    simd_math.multiply(@from_terms, terms, edit out)
+    simd_math.multiply(@from_terms, terms.chunk(group, term_count), edit out)
     for mode in 0..mode_count { shapes[mode * groups + group] = out[mode] }
   }
 

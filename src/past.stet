@@ -1,9 +1,10 @@
 // Adds up what past loads have left in the ground. Each band of delays is worked out for a *batch*
 // of months at once, as soon as all the loads that it needs are known, so the large tables for long
 // delays are seldom read.
+import parallel
+import ./band_table { Strip, Table }
 import ./bands { Band }
 import ./simd_math { Row, columns, lanes, zeros }
-import ./tables { Table }
 
 // The longest batch. Each band's batches are a power of two long, and start at a multiple of that.
 pub const block_months = 64
@@ -28,39 +29,22 @@ pub fn Past.push(edit self, kwh: [F64]) {
 }
 
 // Each group's past loads, weighted for each term of a band, in some months from the present one.
-pub type Batch {
-  pub readonly band: Size,
-  term_count: Size,
-  strip_months: Size,
-  strip_count: Size,
-  sums: List<Row>,  // by strip of months, then row of groups, then term, and then month
-}
+pub type Batch { pub readonly band: Size, strip_months: Size, strips: List<Strip> }
 
 // Returns the batches that start in the month after the last load, and have any heat in them.
 pub fn Past.batches_due(self, bands: [Band], months_left: Size) -> List<Batch> {
-  if months_left == 0 { return [] }
-
   var due = List<Batch>()
   for index, band in bands {
     size = min(band.start, block_months)
-    if @months % size != 0 or @sources(band, @months, size).0 >= @sources(band, @months, size).1 {
-      continue
-    }
+    (from, to) = @sources(band, @months, size)
+    if @months % size != 0 or from >= to or months_left == 0 { continue }
 
     strip_months = min(size, columns)
-    strip_count = min(size, months_left).ceil_div(strip_months)
-    part_size = band.terms.size * strip_months
-    var sums = List.filled(strip_count * @loads.size * part_size, zeros)
-    if strip_count == 1 {
-      for part in 0..@loads.size { @weigh(band, part, edit sums.chunk(part, part_size)) }
-    } else {
-      sums.parallel_chunks(
-        part_size,
-        (first, edit part) => @weigh(band, first / part_size, edit part),
-      )
-    }
+    strips = parallel.filled_by(min(size, months_left).ceil_div(strip_months), strip => {
+      @weigh(band, @months + strip * strip_months)
+    })
 
-    due.push(Batch { band: index, term_count: band.terms.size, strip_months, strip_count, sums })
+    due.push(Batch { band: index, strip_months, strips })
   }
 
   due
@@ -71,52 +55,40 @@ fn Past.sources(self, band: Band, first: Size, count: Size) -> (Int, Int) {
   (max(first + 1 - band.end, 0), min(first + count - band.start, @loaded_months))
 }
 
-// Fills one strip's sums for one row of groups.
-simd fn Past.weigh(self, band: Band, part: Size, edit sums: [Row]) {
-  (strip, loads) = (part / @loads.size, @loads[part % @loads.size][..])
+simd fn Past.weigh(self, band: Band, first: Size) -> Strip {
   match band.start {
-    1 => @weigh_strip<1>(band, @months, loads, edit sums)
-    2 => @weigh_strip<2>(band, @months, loads, edit sums)
-    4 => @weigh_strip<4>(band, @months, loads, edit sums)
-    else => @weigh_strip<columns>(band, @months + strip * columns, loads, edit sums)
+    1 => @weigh_strip<1>(band, first)
+    2 => @weigh_strip<2>(band, first)
+    4 => @weigh_strip<4>(band, first)
+    else => @weigh_strip<columns>(band, first)
   }
 }
 
-inline fn Past.weigh_strip<n>(self, band: Band, first: Size, loads: [Row], edit sums: [Row]) {
+inline fn Past.weigh_strip<n>(self, band: Band, first: Size) -> Strip {
   (from, to) = @sources(band, first, n)
-  for number, term in band.terms {
-    var totals = [zeros; n]
-    for month in from..to {
-      weights = term.weights[band.position(first - month)..][..n]
-      simd_math.add_outer(edit totals, loads[month], column => weights[column])
-    }
+  var sums = List.filled(@loads.size * band.terms.size * n, zeros)
+  for index, loads in @loads {
+    for number, term in band.terms {
+      var totals = [zeros; n]
+      for month in from..to {
+        weights = term.weights[band.position(first - month)..][..n]
+        simd_math.add_outer(edit totals, loads[month], column => weights[column])
+      }
 
-    simd_math.add_rows(edit sums.chunk(number, n), totals)
+      simd_math.add_rows(edit sums.chunk(index * band.terms.size + number, n), totals)
+    }
   }
+
+  Strip { faint_sums: sums.map(row => simd_math.narrowed(row)), sums }
 }
 
-// Adds the batch's warming of one tile to `at_rest`, which starts with the present month.
-pub inline fn Batch.warm(self, own: Table, edit at_rest: [Row]) {
+// Adds the batch's warming of one tile to `at_rest`, which starts with the present month. `next` is
+// the table that will be used after this one.
+pub inline fn Batch.warm(self, own: Table, next: Table, edit at_rest: [Row]) {
   match @strip_months {
-    1 => warm_strip<1>(own, @term_count, @sums, edit at_rest[..1])
-    2 => warm_strip<2>(own, @term_count, @sums, edit at_rest[..2])
-    4 => warm_strip<4>(own, @term_count, @sums, edit at_rest[..4])
-    else => for strip in 0..@strip_count {
-      sums = @sums.chunk(strip, @sums.size / @strip_count)
-      warm_strip<columns>(own, @term_count, sums, edit at_rest.chunk(strip, columns))
-    }
+    1 => own.multiply<1>(@strips, next, edit at_rest)
+    2 => own.multiply<2>(@strips, next, edit at_rest)
+    4 => own.multiply<4>(@strips, next, edit at_rest)
+    else => own.multiply<columns>(@strips, next, edit at_rest)
   }
-}
-
-inline fn warm_strip<n>(own: Table, term_count: Size, sums: [Row], edit at_rest: [Row]) {
-  var totals = [zeros; n]
-  for index, group in own.groups {
-    (by_term, lane) = (sums.chunk(group / lanes, term_count * n), group % lanes)
-    for term, row in own.rows.chunk(index, term_count) {
-      by_month = by_term.chunk(term, n)
-      simd_math.add_outer(edit totals, row, column => by_month[column][lane])
-    }
-  }
-
-  simd_math.add_rows(edit at_rest, totals)
 }

@@ -4,6 +4,9 @@ pub const lanes = 16
 
 pub type Row = [F64; lanes]
 
+// For numbers that are too small to need more than 7 digits. They take half the time and space.
+pub type FaintRow = [F32; lanes]
+
 pub const zeros: Row = [0.0; lanes]
 
 // These are one instruction each, unlike min and max, which take care over NaN.
@@ -19,7 +22,11 @@ pub inline fn larger(a: F64, b: F64) -> F64 {
 pub const columns = 8
 
 // Adds a multiple of `row` to each of `totals`.
-pub inline fn add_outer<n>(edit totals: [Row; n], row: Row, weight_of: fn(Size) -> F64) {
+pub inline fn add_outer<T: Float, n>(
+  edit totals: [[T; lanes]; n],
+  row: [T; lanes],
+  weight_of: fn(Size) -> T,
+) {
   for column in 0..n {
     weight = weight_of(column)
     for lane in 0..lanes {
@@ -158,9 +165,27 @@ pub inline fn sum_of_lanes(row: Row) -> F64 { fold_lanes(row, (a, b) => a + b) }
 pub inline fn least_lane(row: Row) -> F64 { fold_lanes(row, smaller) }
 pub inline fn greatest_lane(row: Row) -> F64 { fold_lanes(row, larger) }
 
+pub inline fn magnitude(row: Row) -> F64 {
+  var sizes = zeros
+  for lane in 0..lanes { sizes[lane] = row[lane].abs() }
+  greatest_lane(sizes)
+}
+
 pub inline fn scaled(row: Row, factor: F64) -> Row {
   var out = zeros
   for lane in 0..lanes { out[lane] = factor * row[lane] }
+  out
+}
+
+pub inline fn narrowed(row: Row) -> FaintRow {
+  var out = [F32(0); lanes]
+  for lane in 0..lanes { out[lane] = F32(row[lane]) }
+  out
+}
+
+pub inline fn widened(row: FaintRow) -> Row {
+  var out = zeros
+  for lane in 0..lanes { out[lane] = F64(row[lane]) }
   out
 }
 

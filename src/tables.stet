@@ -7,6 +7,7 @@
 //
 // Sixty years then take under 50 numbers for each group and hole, and not 720.
 import parallel
+import ./band_table { Table }
 import ./bands { Band, Family }
 import ./line_source { LineSource, anchors_per_era }
 import ./series { Moments }
@@ -17,14 +18,11 @@ import ./tiling { Sources, Tile, Tiling }
 // Heat only travels a few meters in a month. exp(-x) counts as 0 beyond this x, at under 1e-14.
 const same_month_exponent = 33.0
 
-// One tile's table for one band. Groups that are out of reach are left out.
-pub data Table {
-  groups: List<Size>,  // in rising order
-  rows: List<Row>,     // by group, and then by term
-}
+// How each group warms one tile's fluid in the month of its load. Those out of reach are left out.
+pub data SameMonth { groups: List<Size>, rows: List<Row> }
 
-// Adds each group's load times its row to `start`, in a table that has one term.
-pub inline fn Table.weigh(self, kwh: [F64], start: Row) -> Row {
+// Adds each group's load times its row to `start`.
+pub inline fn SameMonth.weigh(self, kwh: [F64], start: Row) -> Row {
   require @rows.size == @groups.size
 
   var total = zeros
@@ -37,10 +35,7 @@ pub inline fn Table.weigh(self, kwh: [F64], start: Row) -> Row {
   total
 }
 
-pub data TileTables {
-  same_month: Table,  // It has one term, which is how the fluid is warmed.
-  by_band: List<Table>,
-}
+pub data TileTables { same_month: SameMonth, by_band: List<Table> }
 
 pub type Tables {
   pub readonly months: Size,
@@ -92,29 +87,24 @@ pub fn Tables.new(site: Site, months: Size) -> Tables {
   }
 }
 
-// Calls `visit` with each group that warms a hole's fluid after a delay, and how much a
-// kilowatt-hour does.
-pub inline fn Tables.each_warming(self, hole: Size, delay: Size, visit: fn(Size, F64)) {
+// Adds to `rates` how much a kilowatt-hour for each group warms a hole's fluid, after a delay.
+pub fn Tables.add_warming(self, hole: Size, delay: Size, edit rates: [Row]) {
   place = @tiling.places[hole]
   tile = @tiles[place.tile]
   if delay == 0 {
     for index, group in tile.same_month.groups {
-      visit(group, tile.same_month.rows[index][place.lane])
+      rates[group / lanes][group % lanes] += tile.same_month.rows[index][place.lane]
     }
 
     return
   }
 
   found = @bands.find_where(band => delay < band.end) else panic("the bands cover every delay")
-  (band, own) = (@bands[found], tile.by_band[found])
-  for index, group in own.groups {
-    var total = 0.0
-    for number, row in own.rows.chunk(index, band.terms.size) {
-      total += band.terms[number].weights[band.position(delay)] * row[place.lane]
-    }
-
-    visit(group, total)
-  }
+  band = @bands[found]
+  tile.by_band[found].each_row((group, term, row) => {
+    rates[group / lanes][group % lanes] += band.terms[term].weights[band.position(delay)]
+      * row[place.lane]
+  })
 }
 
 // The groups as they're seen from one tile.
@@ -132,24 +122,13 @@ fn least(values: [F64]) -> F64 {
   found
 }
 
-// Returns a table with the groups that are within reach, and room for their rows.
-fn View.start_table(self, reach_m2: F64, term_count: Size) -> Table {
-  var started = Table { groups: [], rows: [] }
-  started.groups.reserve_exact(@nearest.count(gap => gap <= reach_m2))
-  for group, gap in @nearest {
-    if gap <= reach_m2 { started.groups.push(group) }
-  }
-
-  started.rows.reserve_exact(started.groups.size * term_count)
-  started
-}
-
 // The falloffs of `terms` rise.
-simd fn View.same_month_table(self, terms: [line_source.Term], own_warming: F64) -> Table {
+simd fn View.same_month_table(self, terms: [line_source.Term], own_warming: F64) -> SameMonth {
   reach_m2 = if terms.first() is some(term) { same_month_exponent / term.falloff } else { 0.0 }
-  var built = @start_table(reach_m2, 1)
-  for group in built.groups {
-    sources = @sources[group]
+  var built = SameMonth { groups: [], rows: [] }
+  for group, sources in @sources {
+    if @nearest[group] > reach_m2 { continue }
+
     var total = zeros
     for index, gap in @gaps[group] {
       if gap > reach_m2 { continue }
@@ -171,6 +150,7 @@ simd fn View.same_month_table(self, terms: [line_source.Term], own_warming: F64)
       }
     }
 
+    built.groups.push(group)
     built.rows.push(simd_math.scaled(total, 1.0 / F64(sources.x_m.size)))
   }
 
@@ -178,7 +158,8 @@ simd fn View.same_month_table(self, terms: [line_source.Term], own_warming: F64)
 }
 
 simd fn View.band_tables(self, family: Family) -> List<Table> {
-  var built = family.bands.map(band => @start_table(band.reach_m2, band.terms.size))
+  var built =
+    family.bands.map(band => Table(band.terms.size, @nearest.count(gap => gap <= band.reach_m2)))
   var moments = Moments(family.scale, family.moment_count, @own_m2)
   var rows = List.filled(family.shapes.size / family.moment_count * simd_math.columns, zeros)
   for group, sources in @sources {
@@ -190,8 +171,14 @@ simd fn View.band_tables(self, family: Family) -> List<Table> {
     var first = 0
     for index, band in family.bands {
       if @nearest[group] <= band.reach_m2 {
-        for row in rows[first..first + band.terms.size] {
-          built[index].rows.push(simd_math.scaled(row, share))
+        for number, term in band.terms {
+          row = rows[first + number]
+          built[index].add(
+            group,
+            number,
+            simd_math.scaled(row, share),
+            term.part * simd_math.magnitude(row),
+          )
         }
       }
 
@@ -199,5 +186,6 @@ simd fn View.band_tables(self, family: Family) -> List<Table> {
     }
   }
 
-  built
+  // Copies have no room to spare.
+  built.map(each => copy each)
 }

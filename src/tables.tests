@@ -4,12 +4,9 @@ import ./plain_planner
 import ./samples { grid, random_field }
 
 fn Tables.warming(self, group: Size, hole: Size, delay: Size) -> F64 {
-  var found = 0.0
-  @each_warming(hole, delay, (each_group, rate) => {
-    if each_group == group { found = rate }
-  })
-
-  found
+  var rates = List.filled(@tiling.sources.size.ceil_div(lanes), zeros)
+  @add_warming(hole, delay, edit rates)
+  rates[group / lanes][group % lanes]
 }
 
 // 19 holes fill one tile and part of another, and 18 months reach into the third era.

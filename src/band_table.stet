@@ -1,0 +1,103 @@
+// One tile's table for one band: a row for each group and term. Reading these is most of a plan's
+// work, so each row is kept only as precisely as it needs to be.
+import ./simd_math { FaintRow, Row, lanes }
+
+// A row's size is measured against how a hole warms itself. Below the first of these sizes, single
+// precision is enough for it, and below the other it's left out.
+const faint_size = 5e-6
+const negligible_size = 1e-13
+
+// Where a row's multipliers are in a Strip: the lane, plus 16 times the run of months.
+type Slot = u32
+
+data Rows<T> { slots: List<Slot>, rows: List<[T; lanes]> }
+
+pub type Table { term_count: Size, strong: Rows<F64>, faint: Rows<F32> }
+
+// The multipliers for a few months, by row of groups, then by term, and then by month. A row has a
+// lane for each group. Both lists have them all.
+pub data Strip { sums: List<Row>, faint_sums: List<FaintRow> }
+
+// It has room for the rows of this many groups.
+pub fn Table.new(term_count: Size, groups: Size) -> Table {
+  Table {
+    term_count,
+    strong: with_room(term_count * groups),
+    faint: with_room(term_count * groups),
+  }
+}
+
+fn with_room<T: Plain>(count: Size) -> Rows<T> {
+  var made = Rows<T> { slots: [], rows: [] }
+  made.slots.reserve_exact(count)
+  made.rows.reserve_exact(count)
+  made
+}
+
+pub inline fn Table.add(edit self, group: Size, term: Size, row: Row, size: F64) {
+  slot = Slot((group / lanes * @term_count + term) * lanes + group % lanes)
+  if size > faint_size {
+    @strong.slots.push(slot)
+    @strong.rows.push(row)
+  } else if size > negligible_size {
+    @faint.slots.push(slot)
+    @faint.rows.push(simd_math.narrowed(row))
+  }
+}
+
+// Calls `visit` with the group and the term of each row.
+pub inline fn Table.each_row(self, visit: fn(Size, Size, Row)) {
+  for index, slot in @strong.slots { visit(@group_of(slot), @term_of(slot), @strong.rows[index]) }
+  for index, slot in @faint.slots {
+    visit(@group_of(slot), @term_of(slot), simd_math.widened(@faint.rows[index]))
+  }
+}
+
+inline fn Table.group_of(self, slot: Slot) -> Size {
+  Int(slot / lanes / u32(@term_count) * lanes + slot % lanes)
+}
+
+inline fn Table.term_of(self, slot: Slot) -> Size { Int(slot / lanes % u32(@term_count)) }
+
+// Adds the table times each strip to `n` rows of `out`. Meanwhile it fetches `next` from memory,
+// a share of it with each strip.
+pub inline fn Table.multiply<n>(self, strips: [Strip], next: Table, edit out: [Row]) {
+  for index, strip in strips {
+    edit months = out.chunk(index, n)
+    strong = product<F64, n>(@strong, strip.sums, share_of(next.strong.rows, index, strips.size))
+    simd_math.add_rows(edit months, strong)
+    faint = product<F32, n>(@faint, strip.faint_sums, share_of(next.faint.rows, index, strips.size))
+    for month in 0..n {
+      for lane in 0..lanes { months[month][lane] += F64(faint[month][lane]) }
+    }
+  }
+}
+
+inline fn share_of<T>(items: [T], index: Size, count: Size) -> [T] {
+  if count == 1 {
+    items
+  } else {
+    items[items.size * index / count..items.size * (index + 1) / count]
+  }
+}
+
+inline fn product<T: Float, n>(
+  own: Rows<T>,
+  sums: [[T; lanes]],
+  ahead: [[T; lanes]],
+) -> [[T; lanes]; n] {
+  require own.slots.size == own.rows.size
+
+  var totals = [[T(0); lanes]; n]
+  for index, slot in own.slots {
+    if ahead.get(index) is some(row) {
+      row.prefetch(0)
+      row.prefetch(lanes / 2)
+    }
+
+    (by_month, lane) = (sums.chunk(Int(slot) / lanes, n), Int(slot) % lanes)
+    simd_math.add_outer(edit totals, own.rows[index], month => by_month[month][lane])
+  }
+
+  totals
+}
