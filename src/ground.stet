@@ -162,17 +162,6 @@ fn Patch.worst_delay(self, tile: Tile, lane: Size, month: Size, margin: F64) -> 
   if lowest <= @tried[lane] <= highest { none } else { 0 }
 }
 
-// A hole's mean temperatures at the end of a month.
-pub data Reading { wall_c: F64, fluid_c: F64 }
-
-pub fn Ground.readings_by_hole(self) -> List<Reading> {
-  by_tile = List.filled_by(@patches.size, index => @readings(index))
-  @tables.tiling.places.map(place => Reading {
-    wall_c: by_tile[place.tile].wall_c[place.lane],
-    fluid_c: by_tile[place.tile].fluid_c[place.lane],
-  })
-}
-
 // The temperatures of one tile in the last month that was taken.
 pub inline fn Ground.readings(self, index: Size) -> Readings {
   read_tile(@tables.tiling.tiles[index], @patches[index].taken, @offsets)

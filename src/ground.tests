@@ -15,7 +15,7 @@ fn worst_error(site: Site, loads: [List<Int>]) -> F64 {
   var ground = watching(tables, site, false), worst = 0.0
   for month, expected in plain.temperatures(site, loads) {
     :taken(_) = ground.try_loads(loads[month]) else panic("the limits are wide")
-    readings = ground.readings_by_hole()
+    readings = samples.readings_by_hole(ground)
     expect readings.size == expected.size
     for index, reading in readings {
       worst = max(worst, (reading.wall_c - expected[index].wall).abs())
@@ -89,7 +89,7 @@ test "loads that overheat or freeze a hole are refused, and leave no trace" {
   expect ground.try_loads([-5000, 0]) == :refused([Checkpoint { hole: 0, delay: 0 }])
   for _ in 0..12 {
     expect ground.try_loads([9, -9]) == untouched.try_loads([9, -9])
-    expect ground.readings_by_hole() == untouched.readings_by_hole()
+    expect samples.readings_by_hole(ground) == samples.readings_by_hole(untouched)
   }
 }
 

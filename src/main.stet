@@ -6,6 +6,8 @@ import system
 import ./input
 import ./planner
 import ./report
+import ./rounded { Rounded }
+import ./tables { Tables }
 
 type Report = years | months | holes
 
@@ -36,16 +38,16 @@ fn run(options: Options) {
   site = read(options.holes, text => input.read_holes(text, settings))
   schedule = read(options.loads, text => input.read_loads(text, settings))
   (dates, requests) = (schedule.months, schedule.requests)
+  tables = Tables(site, requests.size)
+  wants_holes = options.report is :holes
+  months = planner.plan(site, tables, requests, ground => {
+    if wants_holes { Rounded(ground) } else { Rounded.empty() }
+  })
 
   io.with_stdout(add => match options.report {
-    :years => add(report.by_year(dates, planner.plan_summaries(site, requests)))
-    :months => add(report.by_month(site, dates, planner.plan_summaries(site, requests)))
-    :holes => report.by_hole(
-      site,
-      dates,
-      planner.plan(site, requests, ground => ground.readings_by_hole()),
-      add,
-    )
+    :years => add(report.by_year(dates, months))
+    :months => add(report.by_month(site, dates, months))
+    :holes => report.by_hole(site, tables.tiling, dates, months, add)
   }) catch e {
     fail Failure.write_failed("the output is incomplete: {e.text()}")
   }

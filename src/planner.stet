@@ -13,8 +13,13 @@ const max_attempts = 6
 pub data Month<T> { shares: Shares, summary: Summary, kept: T }
 
 // Only a summary of each month's temperatures is stored, and what `keep` takes from the ground.
-pub fn plan<T: Owned>(site: Site, requests: [Request], keep: fn(Ground) -> T) -> List<Month<T>> {
-  require requests.size >= 1
+pub fn plan<T: Owned>(
+  site: Site,
+  tables: Tables,
+  requests: [Request],
+  keep: fn(Ground) -> T,
+) -> List<Month<T>> {
+  require requests.size == tables.months
 
   claim result.size == requests.size
   claim every index, month in result {
@@ -23,7 +28,6 @@ pub fn plan<T: Owned>(site: Site, requests: [Request], keep: fn(Ground) -> T) ->
       and month.shares.loads.sum() + month.shares.unmet == requests[index]
   }
 
-  tables = Tables(site, requests.size)
   var is_watched = List.filled(tables.tiles.size, false), attempts = 0
   loop {
     var ground = Ground(tables, site.soil.temperature_c, is_watched)
@@ -44,12 +48,6 @@ pub fn plan<T: Owned>(site: Site, requests: [Request], keep: fn(Ground) -> T) ->
       is_watched.fill(true)
     }
   }
-}
-
-pub fn plan_summaries(site: Site, requests: [Request]) -> List<Month<()>> {
-  require requests.size >= 1
-
-  plan(site, requests, _ => ())
 }
 
 // This is given only its own month's request, so that later ones can't affect it.

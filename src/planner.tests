@@ -1,5 +1,4 @@
 import random
-import ./ground { Reading }
 import ./plain
 import ./plain_planner
 import ./samples { bore, granite, grid, hole, random_field, usual_limits }
@@ -7,8 +6,9 @@ import ./sharing { max_kwh }
 import ./site { Limits, min_leeway }
 
 // It also checks that every temperature in the plan is within its own hole's limits.
-fn plan_holes(site: Site, requests: [Request]) -> List<Month<List<Reading>>> {
-  months = plan(site, requests, ground => ground.readings_by_hole())
+fn plan_holes(site: Site, requests: [Request]) -> List<Month<List<samples.Reading>>> {
+  months =
+    plan(site, Tables(site, requests.size), requests, ground => samples.readings_by_hole(ground))
   for month in months {
     expect month.kept.size == site.holes.size
     for index, hole in site.holes {

@@ -8,7 +8,7 @@ pub type Readings { pub readonly wall_c: Row, pub readonly fluid_c: Row }
 
 // The last line of defense, which doesn't depend on how the temperatures were found.
 pub inline fn Readings.checked(tile: Tile, wall_c: Row, fluid_c: Row) -> Readings {
-  tested claim every lane in 0..lanes {
+  claim every lane in 0..lanes {
     tile.min_c[lane] <= result.wall_c[lane] <= tile.max_c[lane]
       and tile.min_c[lane] <= result.fluid_c[lane] <= tile.max_c[lane]
   }

@@ -2,10 +2,11 @@
 import csv
 import time { YearMonth }
 import unicode
-import ./ground { Reading }
 import ./planner { Month }
 import ./readings { Summary }
+import ./rounded { Address, Rounded }
 import ./site { Site }
+import ./tiling { Tiling }
 
 fn temperature_cells<T>(months: [Month<T>], places: Int) -> List<Text> {
   var summary = Summary {}
@@ -70,25 +71,78 @@ pub fn by_month<T>(site: Site, dates: [YearMonth], months: [Month<T>]) -> Text {
   writer.take_text()
 }
 
-// This can run to millions of rows, so it's passed to `add` a month at a time.
+// This can run to millions of rows. So it's made on all cores, a few months at a time.
 pub fn by_hole<E>(
   site: Site,
+  tiling: Tiling,
   dates: [YearMonth],
-  months: [Month<List<Reading>>],
+  months: [Month<Rounded>],
   add: fn([u8]) fails E,
 ) {
+  add("month,hole,wall_c,fluid_c\n")
+  (labels, addresses) = (Labels(site), rounded.addresses(tiling))
+  var pages = List.filled((bytes_in_hand / labels.most_bytes()).clamp(4, 64), Page {})
+  for first in 0..months.size by pages.size {
+    edit batch = pages.first_items(months.size - first)
+    batch.parallel_each((index, edit page) => {
+      page.fill("{dates[first + index]},", labels, addresses, months[first + index].kept)
+    })
+
+    for page in batch { add(page.bytes[..page.size]) }
+  }
+}
+
+// About this much text is made at a time, which is little enough to stay in the cores' caches.
+const bytes_in_hand = 1 << 21
+
+// A date such as "2030-05," is one word.
+const date_size = 8
+
+// Each hole's name as a cell, with a comma after it. They're copied a word at a time.
+type Labels { words: List<u64>, sizes: List<Size> }
+
+fn Labels.new(site: Site) -> Labels {
+  var labels = Labels { words: [], sizes: [] }
   var writer = csv.Writer.for_programs(',', line_ending: :lf)
-  writer.write_row(["month", "hole", "wall_c", "fluid_c"])
-  for index, month in months {
-    date = "{dates[index]}"
-    for hole, reading in month.kept {
-      writer.write_cell(date)
-      writer.write_cell(site.holes[hole].name)
-      writer.write_cell(reading.wall_c.to_fixed(3))
-      writer.write_cell(reading.fluid_c.to_fixed(3))
-      writer.end_row()
+  for hole in site.holes {
+    // A name is quoted as it would be in the middle of a row.
+    writer.write_row(["0", hole.name, "0"])
+    row = writer.take_text()
+    label = row.bytes["0,".size..row.size - "0\n".size]
+    for word in label.chunks(8) { labels.words.push(word.load_le64_padded()) }
+    labels.sizes.push(label.size)
+  }
+
+  labels
+}
+
+// The most that a month's rows can take.
+fn Labels.most_bytes(self) -> Size {
+  8 * @words.size + @sizes.size * (date_size + 2 * rounded.max_written) + 1
+}
+
+// A month's rows are the first `size` bytes.
+data Page { bytes: List<u8> = [], size: Size = 0 }
+
+fn Page.fill(edit self, date: Str, labels: Labels, addresses: [Address], month: Rounded) {
+  require date.size == date_size, addresses.size == labels.sizes.size
+
+  @bytes.grow_to(labels.most_bytes(), 0)
+  edit out = @bytes[..]
+  date_word = date.bytes.load_le64(0)
+  var at: Size = 0, next_word: Size = 0
+  for hole, size in labels.sizes {
+    out.store_le64(at, date_word)
+    at += date_size
+    for offset in 0..size by 8 {
+      out.store_le64(at + offset, labels.words[next_word])
+      next_word += 1
     }
 
-    add(writer.take_text())
+    (wall, fluid) = month.codes(addresses[hole])
+    at = rounded.write(edit out, at + size, wall, ',')
+    at = rounded.write(edit out, at, fluid, '\n')
   }
+
+  @size = at
 }

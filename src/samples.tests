@@ -1,5 +1,6 @@
 // Sites that several modules' tests use.
 import random
+import ./ground { Ground }
 import ./site { Bore, Hole, Limits, Site, Soil }
 
 pub const granite = Soil { conductivity_w_mk: 2.5, heat_capacity_mj_m3k: 2.2, temperature_c: 10.0 }
@@ -34,6 +35,16 @@ pub fn random_field(edit rng: random.Rng, holes: Int, spacing: F64) -> Site {
   }
 
   site
+}
+
+pub data Reading { wall_c: F64, fluid_c: F64 }
+
+// Each hole's temperatures in the last month that was taken, in the site's order.
+pub fn readings_by_hole(ground: Ground) -> List<Reading> {
+  ground.tables.tiling.places.map(place => {
+    readings = ground.readings(place.tile)
+    Reading { wall_c: readings.wall_c[place.lane], fluid_c: readings.fluid_c[place.lane] }
+  })
 }
 
 pub const settings_json = `
