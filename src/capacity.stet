@@ -1,5 +1,4 @@
 // Finds the most that the groups could take together in the present month.
-import math
 import parallel
 import ./corner { Constraints, Corner }
 import ./ground { Checkpoint, Ground }
@@ -9,7 +8,13 @@ import ./simd_math { Row, lanes, zeros }
 import ./site { Site }
 
 // A constraint for each hole in the present month, and then some for later months.
-type Problem { ground: read Ground, site: read Site, later: [Checkpoint], is_storing: Bool }
+type Problem {
+  ground: read Ground,
+  site: read Site,
+  later: [Checkpoint],
+  later_rates: [List<Row>],
+  is_storing: Bool,
+}
 
 fn Problem.size(self) -> Size { @site.holes.size + @later.size }
 
@@ -23,6 +28,15 @@ fn Problem.constraint(self, number: Size) -> Constraint {
   @write_rates(number, edit rows)
   rates = List.filled_by(@site.groups.size, group => rows[group / lanes][group % lanes])
   Constraint { rates, room: @ground.room(@checkpoint(number), @is_storing) }
+}
+
+fn add_rates(ground: Ground, point: Checkpoint, edit out: [Row]) {
+  ground.tables.add_warming(point.hole, point.delay, edit out)
+
+  // Interpolation can leave a distant group's tiny effect just below 0.
+  for edit row in out {
+    for edit rate in row { rate = simd_math.larger(rate, 0.0) }
+  }
 }
 
 // Returns the worst of the holes that the loads overfill now, in each of a run of tiles.
@@ -44,12 +58,10 @@ simd fn Problem.most_overfilled(self, first: Size, end: Size, loads: [F64]) -> L
 
 Problem is Constraints {
   fn write_rates(self, number: Size, edit out: [Row]) {
-    point = @checkpoint(number)
-    @ground.tables.add_warming(point.hole, point.delay, edit out)
-
-    // Interpolation can leave a distant group's tiny effect just below 0.
-    for edit row in out {
-      for edit rate in row { rate = simd_math.larger(rate, 0.0) }
+    if number < @site.holes.size {
+      add_rates(@ground, @checkpoint(number), edit out)
+    } else {
+      out.copy_from(@later_rates[number - @site.holes.size])
     }
   }
 
@@ -63,10 +75,13 @@ Problem is Constraints {
       .filled_by(parts.size - 1, part => { @most_overfilled(parts[part], parts[part + 1], loads) })
       .flatten()
 
-    for number in @site.holes.size..@size() {
-      if math.dot(@constraint(number).rates, loads) > @room(number) + corner.noise {
-        found.push(number)
-      }
+    if @later.is_empty() { return found }
+
+    var rows = List.filled(loads.size.ceil_div(lanes), zeros)
+    for group, load in loads { rows[group / lanes][group % lanes] = load }
+    for index, rates in @later_rates {
+      number = @site.holes.size + index
+      if simd_math.dot(rates, rows) > @room(number) + corner.noise { found.push(number) }
     }
 
     found
@@ -76,6 +91,9 @@ Problem is Constraints {
 pub type Solver {
   units: List<F64>,
   corners: List<Corner?>,  // where each month of the year was last solved
+  // Later checkpoints are numbered afresh each month, so these only last until the next.
+  later_rates: List<List<Row>> = [],
+  later_corner: Corner? = none,
 }
 
 pub fn Solver.new(ground: Ground, site: Site) -> Solver {
@@ -90,7 +108,8 @@ pub fn Solver.new(ground: Ground, site: Site) -> Solver {
 }
 
 // Returns loads with the largest sum that keep the present temperatures, and those at `later`,
-// within their limits, times `trust`.
+// within their limits, times `trust`. Each month's first call has none at `later`, and any further
+// calls only add to them.
 pub fn Solver.capacities(
   edit self,
   ground: Ground,
@@ -103,8 +122,22 @@ pub fn Solver.capacities(
 
   if request == 0 { return List.filled(site.groups.size, 0) }
 
-  problem = Problem { ground, site, later, is_storing: request > 0 }
-  loads = @settle(problem) else {
+  @later_rates.truncate(later.size)
+  for point in later[@later_rates.size..] {
+    var rates = List.filled(site.groups.size.ceil_div(lanes), zeros)
+    add_rates(ground, point, edit rates)
+    @later_rates.push(rates)
+  }
+
+  month = ground.month % 12
+  var start = @take_corner(month, later.is_empty())
+  problem = Problem { ground, site, later, later_rates: @later_rates, is_storing: request > 0 }
+  settled = start.settle(problem)
+  if settled is not none {
+    if later.is_empty() { @corners[month] = start } else { @later_corner = start }
+  }
+
+  loads = settled else {
     constraints = List.filled_by(problem.size(), number => problem.constraint(number))
     packing.largest_loads(site.groups.size, constraints)
   }
@@ -115,17 +148,12 @@ pub fn Solver.capacities(
   })
 }
 
-fn Solver.settle(edit self, problem: Problem) -> List<F64>? {
-  month = problem.ground.month % 12
-  var corner = @corners[month].take() else copy @corners[(month + 11) % 12] else Corner(@units)
-
-  // Later checkpoints are numbered afresh each month, so a corner that has them can't be kept.
-  if not problem.later.is_empty() {
-    @corners[month] = corner
-    return corner.settle(problem)
+// Returns the corner that's likely to be nearest to the answer.
+fn Solver.take_corner(edit self, month: Size, is_first_try: Bool) -> Corner {
+  if is_first_try {
+    @later_corner = none
+    return @corners[month].take() else @corners[(month + 11) % 12] else Corner(@units)
   }
 
-  loads = try corner.settle(problem)
-  @corners[month] = corner
-  loads
+  @later_corner.take() else @corners[month] else Corner(@units)
 }

@@ -20,7 +20,8 @@ pub simd fn Forecast.try_loads(edit self, tables: Tables, tile: Size, kwh: [F64]
   edit trial = @trial[month..]
   trial[0] = tables.tiles[tile].same_month.weigh(kwh, at_rest[0])
 
-  var sums = List<Row>()
+  var sums = List<Row>(), extremes = Extremes {}
+  extremes.widen(trial[0])
   for index, band in tables.bands {
     own = tables.tiles[tile].by_band[index]
     sums.clear()
@@ -34,22 +35,29 @@ pub simd fn Forecast.try_loads(edit self, tables: Tables, tile: Size, kwh: [F64]
     end = min(band.end, trial.size)
     for first in band.start..end by columns {
       var rises = [zeros; columns]
+      position = band.position(first)
       for number, term in band.terms {
-        weights = term.weights[band.position(first)..][..columns]
+        weights = term.weights[position..position + columns]
         simd_math.add_outer(edit rises, sums[number], column => weights[column])
       }
 
       for column in 0..columns {
         if first + column < end {
-          for lane in 0..lanes {
-            trial[first + column][lane] = at_rest[first + column][lane] + rises[column][lane]
-          }
+          var row = zeros
+          before = at_rest[first + column]
+          for lane in 0..lanes { row[lane] = before[lane] + rises[column][lane] }
+          extremes.widen(row)
+          edit after = trial[first + column]
+          for lane in 0..lanes { after[lane] = row[lane] }
         }
       }
     }
   }
 
-  @extremes = Extremes.of(trial)
+  for lane in 0..lanes {
+    (@extremes.lowest[lane], @extremes.highest[lane]) =
+      (extremes.lowest[lane], extremes.highest[lane])
+  }
 }
 
 pub fn Forecast.accept(edit self) { swap(edit @at_rest, edit @trial) }

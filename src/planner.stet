@@ -8,7 +8,7 @@ import ./site { Site }
 import ./tables { Tables }
 
 // After this many plans that didn't stand, every tile is watched.
-const max_attempts = 6
+const max_attempts = 4
 
 pub data Month<T> { shares: Shares, summary: Summary, kept: T }
 

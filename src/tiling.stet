@@ -56,7 +56,7 @@ pub fn Tiling.new(site: Site) -> Tiling {
     y_m: group.members.map(member => site.holes[member].y_m),
   })
 
-  part_count = min(tiles.size.ceil_div(4), max_parts)
+  part_count = min(tiles.size, max_parts)
   parts = List.filled_by(part_count + 1, part => part * tiles.size / max(part_count, 1))
   Tiling { parts, tiles, places, sources, span_m2: squared_span(spots) }
 }
