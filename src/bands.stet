@@ -69,7 +69,7 @@ pub fn fit(
 
 // The squared distance past which there's no response at a delay, or at any shorter one.
 fn reach_m2(source: LineSource, delay: Int) -> F64 {
-  faint_exponent / source.anchor_falloff(era_of(delay), anchors_per_era - 1)
+  source.own_m2() + faint_exponent / source.anchor_falloff(era_of(delay), anchors_per_era - 1)
 }
 
 fn fit_family(
@@ -80,7 +80,8 @@ fn fit_family(
 ) -> Family {
   (start, end) = (bounds[0], bounds[bounds.size - 1])
   scale = Scale {
-    reach_m2: min(reach_m2(source, end - 1), span_m2),
+    nearest_m2: source.own_m2(),
+    reach_m2: min(reach_m2(source, end - 1), span_m2 + 2.0 * source.own_m2()),
     // Of the bends that were tried, this one gives the shortest series.
     bend_m2: 64.0 / source.anchor_falloff(era_of(start), 0),
   }
@@ -95,12 +96,22 @@ fn fit_family(
       .flatten()
   })
 
+  // Errors are measured against the response at a hole's own wall, however little gets that far.
+  at_wall = List.filled_by(anchors.size, era => List.filled_by(anchors_per_era, anchor => {
+    exponent = source.own_m2() * source.anchor_falloff(era, anchor)
+    if exponent > 64.0 { 0.0 } else { (-exponent).exp() }
+  }))
+
   moment_count = max(anchors.map(era => significant_size(era)).max() else 0, 1).round_up(block_size)
   width = moment_count.ceil_div(lanes)
   bands = parallel.filled_by(bounds.size - 1, index => {
     var responses = List<Row>(), response = [zeros; coefficient_rows]
     for delay in bounds[index]..bounds[index + 1] {
-      simd_math.combine(delay_weights[delay], anchors[era_of(delay)], edit response)
+      weights = List.filled_by(
+        anchors_per_era,
+        anchor => delay_weights[delay][anchor] * at_wall[era_of(delay)][anchor],
+      )
+      simd_math.combine(weights, anchors[era_of(delay)], edit response)
       responses.extend(response[..width])
     }
 

@@ -4,7 +4,8 @@ import ./site { Bore, Soil }
 
 // A term's shape at one distance, by the polynomials' definition.
 fn shape_at(term: Term, scale: Scale, squared: F64) -> F64 {
-  part = squared / (squared + scale.bend_m2) * (1.0 + scale.bend_m2 / scale.reach_m2)
+  (beyond, width) = (squared - scale.nearest_m2, scale.reach_m2 - scale.nearest_m2)
+  part = beyond / (beyond + scale.bend_m2) * (1.0 + scale.bend_m2 / width)
   angle = 2.0 * min(part, 1.0).sqrt().asin()
   var total = 0.0
   for index, weight in term.shape {
@@ -30,10 +31,10 @@ fn expect_fit(source: LineSource, months: Int, span_m2: F64, seed: u64) {
     for band in family.bands {
       expect band.start == next
       next = band.end
-      tolerance = 5e-12 * anchored(source, weights[band.start], band.start, 0.0)
+      tolerance = 5e-12 * anchored(source, weights[band.start], band.start, source.own_m2())
       for delay in [band.start, band.start + rng.below(band.end - band.start), band.end - 1] {
         for _ in 0..8 {
-          squared = family.scale.reach_m2 * (-10.0 * rng.float()).exp()
+          squared = max(family.scale.reach_m2 * (-10.0 * rng.float()).exp(), source.own_m2())
           var total = 0.0
           for term in band.terms {
             total += term.weights[band.position(delay)] * shape_at(term, family.scale, squared)

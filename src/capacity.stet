@@ -132,7 +132,9 @@ pub fn Solver.capacities(
   month = ground.month % 12
   var start = @take_corner(month, later.is_empty())
   problem = Problem { ground, site, later, later_rates: @later_rates, is_storing: request > 0 }
-  settled = start.settle(problem)
+
+  // If a hole's own load doesn't warm it within the month, the corner has nowhere to start.
+  settled = if @units.all(unit => unit > 1e-30) { start.settle(problem) } else { none }
   if settled is not none {
     if later.is_empty() { @corners[month] = start } else { @later_corner = start }
   }

@@ -50,6 +50,9 @@ fn LineSource.watts_per_meter(self) -> F64 { 1000.0 / hours_per_month / @bore.le
 // How much warmer the fluid is than the wall, for each kilowatt-hour that a hole takes in a month.
 pub fn LineSource.fluid_offset(self) -> F64 { @watts_per_meter() * @bore.resistance_mk_w }
 
+// A hole warms its own wall from one radius away. No other hole is that near.
+pub fn LineSource.own_m2(self) -> F64 { @bore.radius_m * @bore.radius_m }
+
 // Per square meter. It's 1 / (4 * diffusivity * time).
 fn LineSource.falloff(self, months: F64) -> F64 {
   diffusivity = @soil.conductivity_w_mk / (@soil.heat_capacity_mj_m3k * 1e6)

@@ -3,7 +3,7 @@ import ./plain
 import ./plain_planner
 import ./samples { bore, granite, grid, hole, random_field, usual_limits }
 import ./sharing { max_kwh }
-import ./site { Limits, min_leeway }
+import ./site { Bore, Limits, Soil, min_leeway }
 
 // It also checks that every temperature in the plan is within its own hole's limits.
 fn plan_holes(site: Site, requests: [Request]) -> List<Month<List<samples.Reading>>> {
@@ -87,6 +87,14 @@ test "a field with seasons gets the plain planner's plan" (seed: u64) {
   })
 
   expect_plain_plan(site, requests + List.filled(rng.below(20), Request(0)))
+}
+
+test "holes so wide that heat takes years to reach their walls get the plain planner's plan" {
+  soil = Soil { ..granite, conductivity_w_mk: 0.01, heat_capacity_mj_m3k: each(1.0, 100.0) }
+  var site = Site(soil, Bore { ..bore, radius_m: 5.0, resistance_mk_w: 0.0 })
+  site.add_hole(hole("a", 0.0, 0.0), "a")
+  site.add_hole(hole("b", 12.0, 0.0), "b")
+  expect_plain_plan(site, List.filled(20, Request(1_000_000_000)))
 }
 
 test "later requests change nothing earlier, to the last bit" (seed: u64) {

@@ -32,21 +32,25 @@ fn node_angle(half_steps: Int) -> F64 {
   pi * F64(half_steps % (4 * node_count)) / F64(2 * node_count)
 }
 
-// The polynomials' variable, which falls from 1 to -1 as the squared distance rises to `reach_m2`.
-// It falls fastest below `bend_m2`, where the narrowest responses need the most detail.
-pub data Scale { reach_m2: F64, bend_m2: F64 }
+// The polynomials' variable, which falls from 1 to -1 as the squared distance rises from
+// `nearest_m2` to `reach_m2`. It falls fastest over the first `bend_m2`, where the narrowest
+// responses need the most detail. A distance outside that range counts as its nearer end.
+pub data Scale { nearest_m2: F64, reach_m2: F64, bend_m2: F64 }
+
+inline fn Scale.bend_part(self) -> F64 { @bend_m2 / (@reach_m2 - @nearest_m2) }
 
 inline fn Scale.variable(self, squared: F64) -> F64 {
-  1.0 - squared * (2.0 + 2.0 * @bend_m2 / @reach_m2) / (squared + @bend_m2)
+  beyond = smaller(larger(squared, @nearest_m2), @reach_m2) - @nearest_m2
+  1.0 - beyond * (2.0 + 2.0 * @bend_part()) / (beyond + @bend_m2)
 }
 
-fn Scale.squared_distance(self, variable: F64) -> F64 {
-  (1.0 - variable) * @bend_m2 / (1.0 + variable + 2.0 * @bend_m2 / @reach_m2)
-}
-
-// Returns the coefficients of exp(-r² * falloff).
+// Returns the coefficients of exp(-(r² - nearest_m2) * falloff).
 pub fn Scale.coefficients(self, falloff: F64) -> List<Row> {
-  values = nodes.map(variable => (-falloff * @squared_distance(variable)).exp())
+  values = nodes.map(variable => {
+    beyond = (1.0 - variable) * @bend_m2 / (1.0 + variable + 2.0 * @bend_part())
+    (-falloff * beyond).exp()
+  })
+
   var coefficients = List.filled(coefficient_rows, zeros)
   simd_math.combine(values, transform, edit coefficients)
   coefficients
@@ -71,19 +75,16 @@ pub fn moment_weights(coefficients: [Row], size: Size) -> List<F64> {
 pub type Moments {
   pub readonly sums: List<Row>,
   scale: Scale,
-  nearest_m2: F64,
   fine: List<[Row; 3]>,    // T(1) to T(3), for each source
   coarse: List<[Row; 3]>,  // T(4j), by block and then by source
 }
 
-// A source that's nearer than `nearest_m2` counts as that far away.
-pub fn Moments.new(scale: Scale, size: Size, nearest_m2: F64) -> Moments {
+pub fn Moments.new(scale: Scale, size: Size) -> Moments {
   require size % block_size == 0
 
   Moments {
     sums: List.filled(size, zeros),
     scale,
-    nearest_m2,
     fine: List.filled(sources_at_once, [zeros; 3]),
     coarse: List.filled(size / block_size * sources_at_once, [zeros; 3]),
   }
@@ -113,11 +114,11 @@ pub simd fn Moments.sum(edit self, tile: Tile, sources: Sources, gaps: [F64]) {
 }
 
 inline fn Moments.evaluate(edit self, source: Size, squared: Row) {
-  (scale, nearest) = (@scale, @nearest_m2)
+  scale = copy @scale
   var twice_fourth = zeros, previous = zeros, value = [1.0; lanes]
   edit fine = @fine[source]
   for lane in 0..lanes {
-    first = scale.variable(smaller(larger(squared[lane], nearest), scale.reach_m2))
+    first = scale.variable(squared[lane])
     second = (first + first).mul_add(first, -1.0)
     fine[0][lane] = first
     fine[1][lane] = second

@@ -55,10 +55,9 @@ pub fn Tables.new(site: Site, months: Size) -> Tables {
     if delay == 0 { [0.0; anchors_per_era] } else { source.delay_weights(delay) }
   })
 
-  // A hole warms its own wall from one radius away. No other hole is that near.
-  own_m2 = site.bore.radius_m * site.bore.radius_m
+  own_m2 = source.own_m2()
   tiling = Tiling(site)
-  families = bands.fit(source, delay_weights, tiling.span_m2 + own_m2)
+  families = bands.fit(source, delay_weights, tiling.span_m2)
   terms = source.same_month_terms()
   own_warming = line_source.response(terms, own_m2) + source.fluid_offset()
   tiles = parallel.map(tiling.tiles, tile => {
@@ -160,7 +159,7 @@ simd fn View.same_month_table(self, terms: [line_source.Term], own_warming: F64)
 simd fn View.band_tables(self, family: Family) -> List<Table> {
   var built =
     family.bands.map(band => Table(band.terms.size, @nearest.count(gap => gap <= band.reach_m2)))
-  var moments = Moments(family.scale, family.moment_count, @own_m2)
+  var moments = Moments(family.scale, family.moment_count)
   var rows = List.filled(family.shapes.size / family.moment_count * simd_math.columns, zeros)
   for group, sources in @sources {
     if not family.bands.any(band => @nearest[group] <= band.reach_m2) { continue }
