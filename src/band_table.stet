@@ -59,17 +59,40 @@ inline fn Table.group_of(self, slot: Slot) -> Size {
 
 inline fn Table.term_of(self, slot: Slot) -> Size { Int(slot / lanes % u32(@term_count)) }
 
-// Adds the table times each strip to `n` rows of `out`. Meanwhile it fetches `next` from memory,
-// a share of it with each strip.
+// Rows are taken this many bytes at a time, which stay in the fastest cache for all the strips.
+const run_bytes = 8192
+
+// Adds the table times each strip to `n` rows of `out`. Meanwhile it fetches the start of `next`.
 pub inline fn Table.multiply<n>(self, strips: [Strip], next: Table, edit out: [Row]) {
-  for index, strip in strips {
-    edit months = out.chunk(index, n)
-    strong = product<F64, n>(@strong, strip.sums, share_of(next.strong.rows, index, strips.size))
-    simd_math.add_rows(edit months, strong)
-    faint = product<F32, n>(@faint, strip.faint_sums, share_of(next.faint.rows, index, strips.size))
-    for month in 0..n {
-      for lane in 0..lanes { months[month][lane] += F64(faint[month][lane]) }
+  each_run(@strong, next.strong, run_bytes / (8 * lanes), (slots, rows, ahead) => {
+    for index, strip in strips {
+      totals = product<F64, n>(slots, rows, strip.sums, share_of(ahead, index, strips.size))
+      simd_math.add_rows(edit out.chunk(index, n), totals)
     }
+  })
+
+  each_run(@faint, next.faint, run_bytes / (4 * lanes), (slots, rows, ahead) => {
+    for index, strip in strips {
+      totals = product<F32, n>(slots, rows, strip.faint_sums, share_of(ahead, index, strips.size))
+      edit months = out.chunk(index, n)
+      for month in 0..n {
+        for lane in 0..lanes { months[month][lane] += F64(totals[month][lane]) }
+      }
+    }
+  })
+}
+
+// Calls `visit` with each run's slots and rows, and with the rows of the run after it.
+inline fn each_run<T: Plain>(
+  own: Rows<T>,
+  next: Rows<T>,
+  size: Size,
+  visit: fn([Slot], [[T; lanes]], [[T; lanes]]),
+) {
+  for first in 0..own.rows.size by size {
+    end = min(first + size, own.rows.size)
+    ahead = if end < own.rows.size { own.rows[end..] } else { next.rows[..] }
+    visit(own.slots[first..end], own.rows[first..end], ahead.first_items(size))
   }
 }
 
@@ -82,21 +105,22 @@ inline fn share_of<T>(items: [T], index: Size, count: Size) -> [T] {
 }
 
 inline fn product<T: Float, n>(
-  own: Rows<T>,
+  slots: [Slot],
+  rows: [[T; lanes]],
   sums: [[T; lanes]],
   ahead: [[T; lanes]],
 ) -> [[T; lanes]; n] {
-  require own.slots.size == own.rows.size
+  require slots.size == rows.size
 
   var totals = [[T(0); lanes]; n]
-  for index, slot in own.slots {
+  for index, slot in slots {
     if ahead.get(index) is some(row) {
       row.prefetch(0)
       row.prefetch(lanes / 2)
     }
 
     (by_month, lane) = (sums.chunk(Int(slot) / lanes, n), Int(slot) % lanes)
-    simd_math.add_outer(edit totals, own.rows[index], month => by_month[month][lane])
+    simd_math.add_outer(edit totals, rows[index], month => by_month[month][lane])
   }
 
   totals

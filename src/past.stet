@@ -7,7 +7,7 @@ import ./bands { Band }
 import ./simd_math { Row, columns, lanes, zeros }
 
 // The longest batch. Each band's batches are a power of two long, and start at a multiple of that.
-pub const block_months = 64
+pub const block_months = 32
 
 pub type Past {
   loads: List<List<Row>>,  // by row of groups, with a lane for each, and then by month
