@@ -4,8 +4,8 @@ import ./simd_math { FaintRow, Row, lanes }
 
 // A row's size is measured against how a hole warms itself. Below the first of these sizes, single
 // precision is enough for it, and below the other it's left out.
-const faint_size = 5e-6
-const negligible_size = 1e-13
+const faint_size = 5e-7
+const negligible_size = 1e-14
 
 // Where a row's multipliers are in a Strip: the lane, plus 16 times the run of months.
 type Slot = u32
@@ -43,6 +43,13 @@ pub inline fn Table.add(edit self, group: Size, term: Size, row: Row, size: F64)
     @faint.slots.push(slot)
     @faint.rows.push(simd_math.narrowed(row))
   }
+}
+
+pub fn Table.shrink_to_fit(edit self) {
+  @strong.slots.shrink_to_fit()
+  @strong.rows.shrink_to_fit()
+  @faint.slots.shrink_to_fit()
+  @faint.rows.shrink_to_fit()
 }
 
 // Calls `visit` with the group and the term of each row.

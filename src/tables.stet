@@ -171,13 +171,8 @@ simd fn View.band_tables(self, family: Family) -> List<Table> {
     for index, band in family.bands {
       if @nearest[group] <= band.reach_m2 {
         for number, term in band.terms {
-          row = rows[first + number]
-          built[index].add(
-            group,
-            number,
-            simd_math.scaled(row, share),
-            term.part * simd_math.magnitude(row),
-          )
+          row = simd_math.scaled(rows[first + number], share)
+          built[index].add(group, number, row, term.part * simd_math.magnitude(row))
         }
       }
 
@@ -185,6 +180,6 @@ simd fn View.band_tables(self, family: Family) -> List<Table> {
     }
   }
 
-  // Copies have no room to spare.
-  built.map(each => copy each)
+  for edit each in built { each.shrink_to_fit() }
+  built
 }
