@@ -4,8 +4,8 @@ import ./simd_math { FaintRow, Row, lanes }
 
 // A row's size is measured against how a hole warms itself. Below the first of these sizes, single
 // precision is enough for it, and below the other it's left out.
-const faint_size = 5e-7
-const negligible_size = 1e-14
+const faint_size = 1.5e-6
+const negligible_size = 3e-14
 
 // Where a row's multipliers are in a Strip: the lane, plus 16 times the run of months.
 type Slot = u32

@@ -115,7 +115,7 @@ pub simd fn Moments.sum(edit self, tile: Tile, sources: Sources, gaps: [F64]) {
 
 inline fn Moments.evaluate(edit self, source: Size, squared: Row) {
   scale = copy @scale
-  var twice_fourth = zeros, previous = zeros, value = [1.0; lanes]
+  var twice_fourth = zeros, previous = zeros, value = zeros
   edit fine = @fine[source]
   for lane in 0..lanes {
     first = scale.variable(squared[lane])
@@ -123,8 +123,12 @@ inline fn Moments.evaluate(edit self, source: Size, squared: Row) {
     fine[0][lane] = first
     fine[1][lane] = second
     fine[2][lane] = (first + first).mul_add(second, -first)
-    previous[lane] = (second + second).mul_add(second, -1.0)
-    twice_fourth[lane] = previous[lane] + previous[lane]
+    fourth = (second + second).mul_add(second, -1.0)
+    twice_fourth[lane] = fourth + fourth
+
+    // A source adds nothing at all to a hole that's out of its reach.
+    value[lane] = if squared[lane] <= scale.reach_m2 { 1.0 } else { 0.0 }
+    previous[lane] = fourth * value[lane]
   }
 
   for at in source..@coarse.size by sources_at_once {

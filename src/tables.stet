@@ -167,12 +167,15 @@ simd fn View.band_tables(self, family: Family) -> List<Table> {
     moments.sum(@tile, sources, @gaps[group])
     simd_math.multiply(family.shapes, moments.sums, edit rows)
     share = 1.0 / F64(sources.x_m.size)
+
+    // A kilowatt-hour is a smaller part of a larger group's load, so its rows need more digits.
+    crowd = F64(sources.x_m.size).sqrt()
     var first = 0
     for index, band in family.bands {
       if @nearest[group] <= band.reach_m2 {
         for number, term in band.terms {
           row = simd_math.scaled(rows[first + number], share)
-          built[index].add(group, number, row, term.part * simd_math.magnitude(row))
+          built[index].add(group, number, row, term.part * simd_math.magnitude(row) * crowd)
         }
       }
 
