@@ -10,6 +10,9 @@ import ./tables { Tables }
 // After this many plans that didn't stand, every tile is watched.
 const max_attempts = 4
 
+// It costs less to watch this many tiles than to risk another attempt.
+const few_tiles = 8
+
 pub data Month<T> { shares: Shares, summary: Summary, kept: T }
 
 // Only a summary of each month's temperatures is stored, and what `keep` takes from the ground.
@@ -44,7 +47,8 @@ pub fn plan<T: Owned>(
 
     attempts += 1
     for tile in doubtful { is_watched[tile] = true }
-    if attempts >= max_attempts or 2 * is_watched.count(each => each) > is_watched.size {
+    watched = is_watched.count(each => each)
+    if attempts >= max_attempts or is_watched.size <= max(2 * watched, few_tiles) {
       is_watched.fill(true)
     }
   }

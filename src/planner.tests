@@ -89,6 +89,24 @@ test "a field with seasons gets the plain planner's plan" (seed: u64) {
   expect_plain_plan(site, requests + List.filled(rng.below(20), Request(0)))
 }
 
+// Eleven tiles, of which only those with a well need to be watched.
+test "a large field with a few wells gets the plain planner's plan" {
+  var rng = random.new(each(1, 2, 3)), site = Site(granite, bore)
+  wells = List.filled_by(3, _ => rng.below(170))
+  for index in 0..170 {
+    limits = if wells.has(index) {
+      Limits { min_c: 0.0, max_c: 10.2 + rng.float() }
+    } else {
+      usual_limits
+    }
+
+    group = if wells.has(index) { "wells" } else { "g{index / 30}" }
+    site.add_hole(hole("h{index}", 8.0 * (F64(index) + rng.float() / 4.0), 0.0, limits), group)
+  }
+
+  expect_plain_plan(site, List.filled(6, Request(700_000)) + List.filled(8, Request(0)))
+}
+
 test "holes so wide that heat takes years to reach their walls get the plain planner's plan" {
   soil = Soil { ..granite, conductivity_w_mk: 0.01, heat_capacity_mj_m3k: each(1.0, 100.0) }
   var site = Site(soil, Bore { ..bore, radius_m: 5.0, resistance_mk_w: 0.0 })
