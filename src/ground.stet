@@ -3,8 +3,6 @@
 //
 // The present month is always checked. Later months seldom limit a load, so only *watched* tiles
 // keep a forecast of them. Afterwards, `doubtful_tiles` says whether any others should have.
-import arrays
-import hint
 import parallel
 import ./forecast { Forecast }
 import ./outlook { Trial }
@@ -217,7 +215,6 @@ fn Ground.advance(edit self, take kwh: List<F64>) -> Summary {
 }
 
 simd fn warm_part(edit patches: [Patch], tiles: [TileTables], batch: Batch, month: Size) {
-  hint.no_inline()
   for offset, edit patch in patches {
     (own, next) = (tiles[offset], tiles[min(offset + 1, tiles.size - 1)])
     batch.warm(
@@ -279,7 +276,9 @@ pub fn Ground.doubtful_tiles(self) -> List<Size> {
 
     var extremes = copy @patches[index].rested
     for rise in [ahead.extremes.lowest, ahead.extremes.highest, zeros] {
-      extremes.widen(arrays.map(rise, degrees => @soil_c + degrees))
+      var celsius = zeros
+      for lane in 0..lanes { celsius[lane] = @soil_c + rise[lane] }
+      extremes.widen(celsius)
     }
 
     tile = @tables.tiling.tiles[index]
