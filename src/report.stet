@@ -128,6 +128,7 @@ fn Page.fill(edit self, date: Str, labels: Labels, addresses: [Address], month: 
   require date.size == date_size, addresses.size == labels.sizes.size
 
   @bytes.grow_to(labels.most_bytes(), 0)
+  month.prefetch()
   edit out = @bytes[..]
   date_word = date.bytes.load_le64(0)
   var at: Size = 0, next_word: Size = 0

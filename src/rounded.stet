@@ -1,5 +1,6 @@
 // Every hole's temperatures in one month, as they're printed: to a thousandth of a degree. There
 // can be many millions in a plan, so a hole's wall and fluid share four bytes.
+import masks
 import parallel
 import ./ground { Ground }
 import ./simd_math { lanes }
@@ -8,53 +9,50 @@ import ./tiling { Tiling }
 // A temperature in thousandths. One below 0 is counted down from -1, which stands for "-0.000".
 pub type Code = Int where -273_151 <= it <= 1_000_000
 
-// A wall's code is its fluid's, less its group's offset, give or take less than half of this.
-const corrections = 8
+// A wall's code is its fluid's, less its group's offset, give or take a correction of up to 3.
+const correction_bits = 3
+const corrections = 1 << correction_bits
+
+// Adding this to a small whole number leaves the number in the float's low bits. Unlike to_int,
+// that takes one instruction for a whole row.
+const integer_bias = 6_755_399_441_055_744.0
 
 pub type Rounded {
-  offsets: List<Int>,                 // for each group, in thousandths
-  by_part: List<List<[i32; lanes]>>,  // the fluid's code and the wall's correction, for each tile
+  offsets: List<Int>,           // for each group, in thousandths
+  by_tile: List<[i32; lanes]>,  // each hole's fluid code, and its wall's correction
 }
 
 // For a report that doesn't list the holes.
-pub fn Rounded.empty() -> Rounded { Rounded { offsets: [], by_part: [] } }
+pub fn Rounded.empty() -> Rounded { Rounded { offsets: [], by_tile: [] } }
 
 pub fn Rounded.new(ground: Ground) -> Rounded {
   offsets = ground.offsets.map(offset => (1000.0 * offset).round())
   parts = ground.tables.tiling.parts
+  var by_tile = List.filled(ground.tables.tiles.size, [i32(0); lanes])
+  parallel.parts(
+    edit by_tile,
+    parts,
+    (part, edit out) => pack(ground, parts[part], offsets, edit out),
+  )
   Rounded {
-    by_part: parallel.filled_by(
-      parts.size - 1,
-      part => pack(ground, parts[part], parts[part + 1], offsets),
-    ),
     offsets: offsets.map(
       offset => offset.to_int() else panic("both temperatures are within limits")
     ),
+    by_tile,
   }
 }
 
-simd fn pack(ground: Ground, first: Size, end: Size, offsets: [F64]) -> List<[i32; lanes]> {
-  var packed = List.filled(end - first, [i32(0); lanes])
-  for index, edit out in packed {
-    (readings, groups) =
-      (ground.readings(first + index), ground.tables.tiling.tiles[first + index].groups)
-    var numbers = simd_math.zeros
-    for lane in 0..lanes { numbers[lane] = offsets[groups[lane]] }
+simd fn pack(ground: Ground, first: Size, offsets: [F64], edit by_tile: [[i32; lanes]]) {
+  for index, edit out in by_tile {
+    (readings, tile) = (ground.readings(first + index), ground.tables.tiling.tiles[first + index])
+    var offset = simd_math.zeros
+    for lane in 0..lanes { offset[lane] = offsets[tile.groups[lane]] }
     for lane in 0..lanes {
       (wall, fluid) = (code_of(readings.wall_c[lane]), code_of(readings.fluid_c[lane]))
-      numbers[lane] =
-        fluid * F64(corrections) + (wall - fluid + numbers[lane] + F64(corrections / 2))
-    }
-
-    for lane in 0..lanes {
-      out[lane] = i32(
-        numbers[lane].to_int(i32.min_value(), i32.max_value())
-          else panic("a temperature is within limits")
-      )
+      correction = wall - fluid + offset[lane] + F64(corrections / 2)
+      out[lane] = i32.wrap((fluid * F64(corrections) + correction + integer_bias).bits())
     }
   }
-
-  packed
 }
 
 // Rounds as to_fixed does: the exact value, with ties away from 0.
@@ -68,21 +66,26 @@ inline fn code_of(celsius: F64) -> F64 {
 }
 
 // Where a hole's temperatures are in each month.
-pub data Address { part: Size, tile: Size, lane: Size, group: Size }
+pub data Address { tile: u32, lane: masks.Lane16, group: u32 }
 
 pub fn addresses(tiling: Tiling) -> List<Address> {
-  tiling.places.map(place => {
-    part = tiling.parts.partition_point(first => first <= place.tile) - 1
-    group = tiling.tiles[place.tile].groups[place.lane]
-    Address { part, tile: place.tile - tiling.parts[part], lane: place.lane, group }
+  tiling.places.map(place => Address {
+    tile: u32(place.tile),
+    lane: place.lane,
+    group: u32(tiling.tiles[place.tile].groups[place.lane]),
   })
+}
+
+// Holes are read out of order, which is slow unless the month is already in the cache.
+pub fn Rounded.prefetch(self) {
+  for tile in 0..@by_tile.size { @by_tile.prefetch(tile) }
 }
 
 // Returns the codes of a hole's wall and its fluid.
 pub inline fn Rounded.codes(self, address: Address) -> (Code, Code) {
-  number = Int(@by_part[address.part][address.tile][address.lane])
-  (fluid, correction) = (number.floor_div(corrections), number.floor_mod(corrections))
-  (Code(fluid - @offsets[address.group] + correction - corrections / 2), Code(fluid))
+  number = Int(@by_tile[Int(address.tile)][address.lane])
+  (fluid, correction) = (number >> correction_bits, number & (corrections - 1))
+  (Code(fluid - @offsets[Int(address.group)] + correction - corrections / 2), Code(fluid))
 }
 
 // Up to seven bytes of text, with their count in the top byte.
