@@ -14,6 +14,11 @@ The spec is a brief, so these were decided here. Each is worth a look from the o
   years, and stored heat has to be safe even if no winter ever draws it out.
 - **How close is "within tolerance"?** Here, a millionth of a degree, for a field whose
   temperatures swing by up to about 100 degrees. The error grows with the swing.
+- **Does a plan have to repeat to the kilowatt-hour from one version to the next?** Here it's as near
+  as rounding allows. The tuned planner's temperatures are within about 1e-11 degrees of the first
+  version's, and nearly every plan is the same to the byte. But a load can round the other way, and
+  where holes sit at their limits for decades, one kilowatt-hour can grow into thousands in later
+  months. Either plan keeps every rule below.
 
 ## Rules that always hold
 1. No heat goes missing. Each month, the groups' loads and the unmet demand add up to my request,
@@ -35,6 +40,7 @@ The spec is a brief, so these were decided here. Each is worth a look from the o
 - Holes can't overlap or share a name. Names are compared exactly, so `Core` and `core` are two groups.
 - Groups are reported in the order in which the holes file first names them.
 - In the report by month, loads and unmet demand have the request's sign.
+- A temperature that's within rounding of 0 may be printed as either `0.000` or `-0.000`.
 - An unknown setting or column is refused, and so are loads that run past the site's `years`.
 - A load has at most 15 digits, `years` and `rest_years` are at most 1,000 each, and a study has to end
   by the year 9999. Physical values have wide ranges (src/site.stet), and a refusal names the range.

@@ -45,15 +45,27 @@ until the years are up.
 
 ## How it works
 Each hole is a finite line source in uniform ground, with no groundwater flow, under a surface that
-stays at the soil's temperature. Tables hold how each group warms each hole after each delay. SIMD
-matrix products add each month's loads to a forecast of every hole in every month to come.
+stays at the soil's temperature. Tables hold how each group warms each hole after each delay, for
+tiles of 16 neighboring holes (src/tables.stet). SIMD matrix products combine them with past loads,
+and take the long delays for many months at once (src/past.stet).
 
-Each month, linear programming finds the most that the groups could take together, and that's scaled
-down to the request. So groups with more room take more. Loads are accepted only if the whole
-forecast stays within the limits, since heat can reach a neighbor years after it was stored.
+Each month, linear programming finds the most that the groups could take together, starting from last
+year's answer, and that's scaled down to the request. So groups with more room take more.
 
-On four cores, 1,000 holes in 16 groups take 0.6 s for 50 years, and 20,000 holes in 20 groups take
-a minute and 1 GB for 100 years. Many groups cost more: 1,000 holes in 100 groups take 7 s.
+Heat can reach a neighbor years after it was stored, so loads also have to be safe in every month to
+come. That seldom limits them, so a plan is first made without looking ahead, and a rough model with
+a bound on its error then shows which tiles might have objected (src/outlook.stet). If there are any,
+the plan is made again with a full forecast of those.
+
+On four cores with AVX-512, for 50 years of loads and 10 of rest:
+
+| Store | Years or months | Holes, to a file | Memory |
+|-|-|-|-|
+| 5,000 holes in 40 groups | 0.16 s | 0.23 s | 84 MB, or 98 MB for holes |
+| 1,000 holes in 100 groups | 0.12 s | 0.13 s | 55 MB |
+
+test/stores.py makes and times those two. 20,000 holes in 20 groups take 1.4 s and 180 MB for 100
+years. Holes whose limits are tight enough for later months to matter make a plan several times slower.
 
 ## What's proved, and what isn't
 **Proved,** for every plan that's made:
@@ -63,14 +75,19 @@ a minute and 1 GB for 100 years. Many groups cost more: 1,000 holes in 100 group
 - Demand is only unmet once every group has been given its whole capacity. Finding the capacities is
   only tested.
 
-**Checked on every run:** each wall and fluid temperature in the plan is within its hole's limits.
-It's proved that no month skips this check. If it failed, the program would stop and print no plan.
+**Checked on every run:** each wall and fluid temperature is within its hole's limits. It's proved that
+the check lets none through that's outside the limits it's given. That every month's temperatures go
+through it, with each hole's own limits, is only tested. If it failed, the program would stop and
+print no plan.
 
 **Only tested:**
 - Temperatures match plain summation, by a different formula, to a millionth of a degree. By that
   summation too, no hole leaves its limits.
+- Plans are those of a plain planner that keeps every hole's whole forecast and solves each month
+  afresh (src/plain_planner.tests). The rough model's error stays within its bound, which is measured
+  at sample distances.
 - Later loads don't change earlier loads or temperatures, to the last bit. The code that plans a month
-  isn't given them.
+  isn't given them. They can change which tiles get a full forecast, which doesn't change a plan.
 - When demand is unmet, the field couldn't have taken more.
 - The files are read, and the reports are written, correctly.
 

@@ -1,8 +1,8 @@
 // Plans each month in turn. It finds the most that the groups could take together, and scales that
 // down to the request, which leaves the worst-off hole as much of its room as possible.
+import ./capacity { Solver }
 import ./ground { Checkpoint, Ground }
 import ./readings { Summary }
-import ./capacity { Solver }
 import ./sharing { Request, Shares }
 import ./site { Site }
 import ./tables { Tables }
@@ -76,8 +76,8 @@ fn plan_month(
       :refused(breaches) => {
         fresh = breaches.filter(breach => breach.delay > 0 and not later.has(breach))
 
-        // Only a gross rounding error could breach what's watched. Backing off then ends in a rest
-        // at worst.
+        // Only a gross rounding error could breach a checkpoint that the solver had. Backing off
+        // then ends in a rest at worst.
         if fresh.is_empty() { trust /= 2.0 }
         later.append(fresh)
       }

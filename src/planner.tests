@@ -5,6 +5,8 @@ import ./samples { bore, granite, grid, hole, random_field, usual_limits }
 import ./sharing { max_kwh }
 import ./site { Bore, Limits, Soil, min_leeway }
 
+fn allows(limits: Limits, celsius: F64) -> Bool { limits.min_c <= celsius <= limits.max_c }
+
 // It also checks that every temperature in the plan is within its own hole's limits.
 fn plan_holes(site: Site, requests: [Request]) -> List<Month<List<samples.Reading>>> {
   months =
@@ -12,8 +14,8 @@ fn plan_holes(site: Site, requests: [Request]) -> List<Month<List<samples.Readin
   for month in months {
     expect month.kept.size == site.holes.size
     for index, hole in site.holes {
-      expect hole.limits.allow(month.kept[index].wall_c)
-        and hole.limits.allow(month.kept[index].fluid_c)
+      expect allows(hole.limits, month.kept[index].wall_c)
+        and allows(hole.limits, month.kept[index].fluid_c)
     }
   }
 

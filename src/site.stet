@@ -26,8 +26,6 @@ pub data Bore is Json {
 
 pub data Limits is Json { min_c: Celsius, max_c: Celsius }
 
-pub fn Limits.allow(self, celsius: F64) -> Bool { @min_c <= celsius <= @max_c }
-
 pub data Hole { name: Text, x_m: Position, y_m: Position, limits: Limits }
 
 // Holes that share their load equally. `members` are positions in the site's holes.
