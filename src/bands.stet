@@ -86,33 +86,16 @@ fn fit_family(
     bend_m2: 64.0 / source.anchor_falloff(era_of(start), 0),
   }
 
-  // Each era's anchors, end to end.
-  anchors = List.filled_by(era_of(end - 1) + 1, era => {
-    if era < era_of(start) { return List<Row>() }
-    List
-      .filled_by(anchors_per_era, anchor => {
-        scale.coefficients(source.anchor_falloff(era, anchor))
-      })
-      .flatten()
-  })
-
-  // Errors are measured against the response at a hole's own wall, however little gets that far.
-  at_wall = List.filled_by(anchors.size, era => List.filled_by(anchors_per_era, anchor => {
-    exponent = source.own_m2() * source.anchor_falloff(era, anchor)
-    if exponent > 64.0 { 0.0 } else { (-exponent).exp() }
-  }))
-
-  moment_count = max(anchors.map(era => significant_size(era)).max() else 0, 1).round_up(block_size)
+  first_era = era_of(start)
+  eras =
+    List.filled_by(era_of(end - 1) + 1 - first_era, index => Era(source, scale, first_era + index))
+  longest = eras.map(era => significant_size(era.anchors)).max() else 0
+  moment_count = max(longest, 1).round_up(block_size)
   width = moment_count.ceil_div(lanes)
   bands = parallel.filled_by(bounds.size - 1, index => {
-    var responses = List<Row>(), response = [zeros; coefficient_rows]
+    var responses = List<Row>()
     for delay in bounds[index]..bounds[index + 1] {
-      weights = List.filled_by(
-        anchors_per_era,
-        anchor => delay_weights[delay][anchor] * at_wall[era_of(delay)][anchor],
-      )
-      simd_math.combine(weights, anchors[era_of(delay)], edit response)
-      responses.extend(response[..width])
+      responses.extend(eras[era_of(delay) - first_era].response(delay_weights[delay])[..width])
     }
 
     Band {
@@ -130,6 +113,30 @@ fn fit_family(
     shapes: simd_math.strips(shapes.size, moment_count, (term, moment) => shapes[term][moment]),
     bands,
   }
+}
+
+// A series for each of an era's anchors, end to end. Each is 1 at a hole's own wall, and `at_wall`
+// has its true value there. So errors are measured against that, however little heat gets so far.
+type Era { anchors: List<Row>, at_wall: List<F64> }
+
+fn Era.new(source: LineSource, scale: Scale, era: Size) -> Era {
+  falloffs = List.filled_by(anchors_per_era, anchor => source.anchor_falloff(era, anchor))
+  Era {
+    anchors: falloffs.flat_map(falloff => scale.coefficients(falloff)),
+    at_wall: falloffs.map(falloff => {
+      // The fourth power of anything smaller could underflow as the terms are found.
+      exponent = source.own_m2() * falloff
+      if exponent > 64.0 { 0.0 } else { (-exponent).exp() }
+    }),
+  }
+}
+
+// Returns the series for a delay that has these weights.
+fn Era.response(self, weights: [F64]) -> [Row; coefficient_rows] {
+  var response = [zeros; coefficient_rows]
+  scaled = List.filled_by(weights.size, anchor => weights[anchor] * @at_wall[anchor])
+  simd_math.combine(scaled, @anchors, edit response)
+  response
 }
 
 // Returns how many coefficients are needed by several series, which lie end to end.
