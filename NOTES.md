@@ -36,6 +36,8 @@ The spec is a brief, so these were decided here. Each is worth a look from the o
 - A report's years are counted from the first month of the loads, and include the years of rest.
 - Plans stay a margin inside each limit: 0.00001 degrees, and 0.0000001 more for each month that's left
   in the study. If rounding ever defeats that margin, the month's capacities are halved until they fit.
+  If that leaves demand unmet, a warning on standard error names the first such month, and the exit code
+  is still 0.
 - A hole's limits have to be at least 0.005 degrees below and above the soil's temperature.
 - Holes can't overlap or share a name. Names are compared exactly, so `Core` and `core` are two groups.
 - Groups are reported in the order in which the holes file first names them.

@@ -51,6 +51,12 @@ fn run(options: Options) {
   }) catch e {
     fail Failure.write_failed("the output is incomplete: {e.text()}")
   }
+
+  if months.find_where(month => month.may_fall_short()) is some(first) {
+    io.print_error(
+      "borehole: warning: from {dates[first]}, rounding may leave demand unmet that the field could take"
+    )
+  }
 }
 
 // Prints the message on standard error, with any control characters escaped, and returns the code.

@@ -127,3 +127,20 @@ test "a reader that goes away ends the tool with 141" with scenarios {
     expect process.wait_for_exit(1m) == 141
   })
 }
+
+test "a plan that fell back on halving comes with a warning" with scenarios {
+  with_tool(() => {
+    write_file(
+      "site",
+      settings_json
+        .replace(`"conductivity_w_mk": 2.5`, `"conductivity_w_mk": 0.01`)
+        .replace(`"radius_m": 0.06, "resistance_mk_w": 0.1`, `"radius_m": 5, "resistance_mk_w": 0`),
+    )
+    write_file("holes", "name,x_m,y_m,group\na,0,0,a\n")
+    write_file("loads", loads_csv(List.filled(12, 0) + List.filled(12, 999_999_999_999_999)))
+    ran = run_command("site holes loads")
+    expect ran.exit_code == 0 and ran.stdout.lines().size == 2 + 3 + 1
+    expect ran.stderr
+      == "borehole: warning: from 2031-05, rounding may leave demand unmet that the field could take\n"
+  })
+}

@@ -13,7 +13,15 @@ const max_attempts = 4
 // It costs less to watch this many tiles than to risk another attempt.
 const few_tiles = 8
 
-pub data Month<T> { shares: Shares, summary: Summary, kept: T }
+pub data Month<T> {
+  shares: Shares,
+  halvings: Size,  // of the groups' capacities, because rounding defeated the margin
+  summary: Summary,
+  kept: T,
+}
+
+// Whether the field might have been able to take some of the demand that's unmet.
+pub fn Month.may_fall_short<T>(self) -> Bool { @halvings > 0 and @shares.unmet != 0 }
 
 // Only a summary of each month's temperatures is stored, and what `keep` takes from the ground.
 pub fn plan<T: Owned>(
@@ -37,8 +45,7 @@ pub fn plan<T: Owned>(
     var solver = Solver(ground, site), months = List<Month<T>>()
     for request in requests {
       if ground.has_strayed { break }
-      (shares, summary) = plan_month(edit ground, edit solver, site, request)
-      months.push(Month { shares, summary, kept: keep(ground) })
+      months.push(plan_month(edit ground, edit solver, site, request, keep))
     }
 
     // A plan only stands if it's the one that watching every tile would give.
@@ -55,30 +62,30 @@ pub fn plan<T: Owned>(
 }
 
 // This is given only its own month's request, so that later ones can't affect it.
-fn plan_month(
+fn plan_month<T: Owned>(
   edit ground: Ground,
   edit solver: Solver,
   site: Site,
   request: Request,
-) -> (Shares, Summary) {
+  keep: fn(Ground) -> T,
+) -> Month<T> {
   require not ground.has_strayed
 
-  claim result.0.request == request and result.0.loads.size == site.groups.size
+  claim result.shares.request == request and result.shares.loads.size == site.groups.size
 
   // Later months are seldom what limits a load, so each is only added once it has been breached.
-  var later = List<Checkpoint>()
-  var trust = 1.0
+  var later = List<Checkpoint>(), halvings: Size = 0
   loop {
-    capacities = solver.capacities(ground, site, later, request, trust)
+    capacities = solver.capacities(ground, site, later, request, 0.5.powi(halvings))
     shares = sharing.share(request, capacities)
     match ground.try_loads(shares.loads) {
-      :taken(summary) => return (shares, summary)
+      :taken(summary) => return Month { shares, halvings, summary, kept: keep(ground) }
       :refused(breaches) => {
         fresh = breaches.filter(breach => breach.delay > 0 and not later.has(breach))
 
         // Only a gross rounding error could breach a checkpoint that the solver had. Backing off
         // then ends in a rest at worst.
-        if fresh.is_empty() { trust /= 2.0 }
+        if fresh.is_empty() { halvings += 1 }
         later.append(fresh)
       }
     }

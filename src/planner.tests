@@ -8,7 +8,7 @@ import ./site { Bore, Limits, Soil, min_leeway }
 fn allows(limits: Limits, celsius: F64) -> Bool { limits.min_c <= celsius <= limits.max_c }
 
 // It also checks that every temperature in the plan is within its own hole's limits.
-fn plan_holes(site: Site, requests: [Request]) -> List<Month<List<samples.Reading>>> {
+fn plan_any_site(site: Site, requests: [Request]) -> List<Month<List<samples.Reading>>> {
   months =
     plan(site, Tables(site, requests.size), requests, ground => samples.readings_by_hole(ground))
   for month in months {
@@ -19,6 +19,13 @@ fn plan_holes(site: Site, requests: [Request]) -> List<Month<List<samples.Readin
     }
   }
 
+  months
+}
+
+// On an ordinary site, no month may fall back on halving its capacities.
+fn plan_holes(site: Site, requests: [Request]) -> List<Month<List<samples.Reading>>> {
+  months = plan_any_site(site, requests)
+  expect months.all(month => month.halvings == 0)
   months
 }
 
@@ -213,4 +220,20 @@ expect unmet_with_a_distant_group(13_092_492_465_404_161_890) == 0
 test "limits can be as near to the soil's temperature as is allowed, in the longest study" {
   site = grid(1, 1, 1, Limits { min_c: 10.0 - min_leeway, max_c: 60.0 })
   expect plan_holes(site, [Request(5000)] + List.filled(23_999, Request(0)))[0].shares.unmet == 0
+}
+
+// No heat reaches this hole's wall within the study, so nothing limits its capacity. But the
+// tables' rounding, times the largest request, comes to whole degrees of cooling.
+test "when rounding defeats the margin, capacities are halved until they fit" {
+  var site = Site(samples.insulator, samples.wide_bore)
+  site.add_hole(hole("a", 0.0, 0.0), "a")
+  months = plan_any_site(site, [Request(max_kwh)] + List.filled(23, Request(0)))
+  Month { shares, halvings, .. } = months[0]
+  expect halvings > 0 and shares.loads == [max_kwh >> halvings] and months[0].may_fall_short()
+
+  // They weren't halved once too often, and the next month starts afresh.
+  tables = Tables(site, months.size)
+  var ground = Ground(tables, site.soil.temperature_c, [true])
+  expect ground.try_loads([max_kwh >> (halvings - 1)]) is :refused(_)
+  expect months[1..].all(month => month.halvings == 0)
 }

@@ -42,7 +42,9 @@ with open("site.json", "w") as file:
 
 def report(kind):
     command = [os.environ["PROGRAM"], "site.json", "holes.csv", "loads.csv", "--report", kind]
-    return subprocess.check_output(command, text=True).splitlines()
+    ran = subprocess.run(command, capture_output=True, text=True)
+    assert (ran.returncode, ran.stderr) == (0, ""), ran.stderr  # A halved capacity gets a warning.
+    return ran.stdout.splitlines()
 
 
 months = list(csv.DictReader(report("months")))

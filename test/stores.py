@@ -56,10 +56,12 @@ for name, shape in STORES.items():
     write_store(name, *shape)
     for report in ["years", "months", "holes"]:
         files = [f"{name}.{part}" for part in ["site", "holes", "loads"]]
+        command = [os.environ["PROGRAM"], *files, "--report", report]
         with open("out", "wb") as out:
             start = time.perf_counter()
-            subprocess.check_call([os.environ["PROGRAM"], *files, "--report", report], stdout=out)
+            ran = subprocess.run(command, stdout=out, stderr=subprocess.PIPE)
             print(f"{name} {report}: {time.perf_counter() - start:.3f} s")
 
+        assert (ran.returncode, ran.stderr) == (0, b""), ran.stderr
         digest = hashlib.sha256(pathlib.Path("out").read_bytes()).hexdigest()
         assert digest.startswith(EXPECTED[name, report]), (name, report, digest)
