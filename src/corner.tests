@@ -1,5 +1,6 @@
 import math
 import random
+import ./ceiling
 import ./packing { Constraint }
 
 type Listed { all: List<Constraint> }
@@ -47,13 +48,16 @@ fn follow_changing_rooms(seed: u64) {
     // Some rooms are so small that a group gets nothing.
     for edit each in listed.all { each.room = 0.1 + 50.0 * rng.float() }
     loads = corner.settle(listed) else panic("there's one best corner")
+    expect math.sum(loads).is_near(ceiling.most_kwh(listed.all), 0.01)
     for group, expected in packing.largest_loads(groups, listed.all) {
       expect loads[group].is_near(expected, 1e-4)
     }
   }
 }
 
-test "as the rooms change, the loads are those that packing finds afresh" (seed: u64) {
+test "as the rooms change, the loads are the best, and those that packing finds afresh" (
+  seed: u64,
+) {
   follow_changing_rooms(seed)
 }
 

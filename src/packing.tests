@@ -1,5 +1,6 @@
 import math
 import random
+import ./ceiling
 
 fn at_most(room: F64, take rates: List<F64>) -> Constraint { Constraint { rates, room } }
 
@@ -71,6 +72,18 @@ test "three groups get as much as at the best corner" (seed: u64) {
   loads = largest_loads(3, constraints)
   expect fits(constraints, loads)
   expect (loads[0] + loads[1] + loads[2]).is_near(best, 1e-7)
+}
+
+test "many groups get as much as any split could take" (seed: u64) {
+  var rng = random.new(seed)
+  groups = 1 + rng.below(40)
+  constraints = List.filled_by(1 + rng.below(60), _ => {
+    at_most(50.0 * rng.float(), List.filled_by(groups, _ => 1e-3 * (-8.0 * rng.float()).exp()))
+  })
+
+  loads = largest_loads(groups, constraints)
+  expect fits(constraints, loads)
+  expect math.sum(loads).is_near(ceiling.most_kwh(constraints), 0.01)
 }
 
 test "rates of very different sizes don't spoil the answer" (seed: u64) {

@@ -39,6 +39,16 @@ fn steady_rise(site: Site, distance: F64, months: Int) -> F64 {
   (real - image) / (4.0 * pi * site.soil.conductivity_w_mk * length)
 }
 
+// A hole warms its own wall from one radius away.
+fn distance_between(site: Site, from: Size, to: Size) -> F64 {
+  (source, target) = (site.holes[from], site.holes[to])
+  if from == to {
+    site.bore.radius_m
+  } else {
+    (target.x_m - source.x_m).hypot(target.y_m - source.y_m)
+  }
+}
+
 pub data Reading { wall: F64, fluid: F64 }
 
 // Returns each hole's temperatures at the end of each month, given each group's load in each month.
@@ -58,10 +68,9 @@ pub fn temperatures(site: Site, loads: [List<Int>]) -> List<List<Reading>> {
   start = Reading { wall: site.soil.temperature_c, fluid: 0.0 }
   var readings = List.filled(loads.size, List.filled(site.holes.size, start))
   var rises_by_distance = Map<u64, List<F64>>()
-  for to, target in site.holes {
-    for from, source in site.holes {
-      apart = (target.x_m - source.x_m).hypot(target.y_m - source.y_m)
-      distance = if from == to { site.bore.radius_m } else { apart }
+  for to in 0..site.holes.size {
+    for from in 0..site.holes.size {
+      distance = distance_between(site, from, to)
       rises = rises_by_distance.get_or_insert_by(distance.bits(), () => {
         List.filled_by(loads.size + 1, months => steady_rise(site, distance, months))
       })
@@ -82,4 +91,28 @@ pub fn temperatures(site: Site, loads: [List<Int>]) -> List<List<Reading>> {
   }
 
   readings
+}
+
+// How much a kilowatt-hour warms the fluid, by delay, then hole, then group.
+pub fn warming(site: Site, months: Int) -> List<List<List<F64>>> {
+  var rates = List.filled(months, List.filled(site.holes.size, List.filled(site.groups.size, 0.0)))
+  var rises_by_distance = Map<u64, List<F64>>()
+  for index, group in site.groups {
+    watts_per_meter = 3.6e6 / F64(group.members.size) / seconds_per_month / site.bore.length_m
+    for from in group.members {
+      rates[0][from][index] += watts_per_meter * site.bore.resistance_mk_w
+      for to in 0..site.holes.size {
+        distance = distance_between(site, from, to)
+        rises = rises_by_distance.get_or_insert_by(distance.bits(), () => {
+          List.filled_by(months + 1, month => steady_rise(site, distance, month))
+        })
+
+        for delay, edit by_hole in rates {
+          by_hole[to][index] += watts_per_meter * (rises[delay + 1] - rises[delay])
+        }
+      }
+    }
+  }
+
+  rates
 }

@@ -1,4 +1,7 @@
+import math
 import random
+import ./ceiling
+import ./packing { Constraint }
 import ./plain
 import ./plain_planner
 import ./samples { bore, granite, grid, hole, random_field, usual_limits }
@@ -149,6 +152,77 @@ test "when demand is unmet, no group could have taken more" (seed: u64) {
       expect worst_excess(site, more) > -2e-5
     }
   }
+}
+
+// What plain summation leaves each hole in each month to come, before this month's loads. It's less
+// the margin that NOTES.md gives, and the tolerance. The margin narrows each month, so there's
+// always a little room.
+fn room_ahead(
+  site: Site,
+  rates: [List<List<F64>>],
+  earlier: [List<Int>],
+  is_storing: Bool,
+) -> List<Constraint> {
+  margin = 1e-5 + 1e-7 * F64(rates.size - earlier.size) + 1e-6
+  var constraints = List<Constraint>()
+  for month in earlier.size..rates.size {
+    for index, hole in site.holes {
+      var celsius: F64 = site.soil.temperature_c
+      for then, loads in earlier {
+        celsius += math.dot(rates[month - then][index], loads.map(load => F64(load)))
+      }
+
+      gap = if is_storing { hole.limits.max_c - celsius } else { celsius - hole.limits.min_c }
+      constraints.push(Constraint {
+        rates: rates[month - earlier.size][index],
+        room: max(gap - margin, 1e-8),
+      })
+    }
+  }
+
+  constraints
+}
+
+fn expect_no_better_split<T>(site: Site, months: [Month<T>]) {
+  (rates, loads) = (plain.warming(site, months.size), loads_of(months))
+  for now, month in months {
+    if month.shares.unmet == 0 { continue }
+    most = ceiling.most_kwh(room_ahead(site, rates, loads[..now], month.shares.request > 0))
+    expect most <= F64(loads[now].sum().abs() + site.groups.size)
+  }
+}
+
+// Rows of holes, of which about one in `rarity` is a well with tight limits.
+fn field_with_wells(edit rng: random.Rng, holes: Int, groups: Int, rarity: Int) -> Site {
+  var site = Site(granite, bore)
+  (columns, spacing) = (1 + rng.below(8), [2.0, 4.0, 7.0][rng.below(3)])
+  is_banded = rng.below(2) == 0
+  for index in 0..holes {
+    well = Limits { min_c: 9.9 - 3.0 * rng.float(), max_c: 10.1 + 6.0 * rng.float() }
+    limits = if rng.below(rarity) == 0 { well } else { usual_limits }
+    (x, y) = (spacing * F64(index % columns), spacing * F64(index / columns))
+    group = if is_banded { index * groups / holes } else { index % groups }
+    site.add_hole(hole("h{index}", x, y, limits), "g{group}")
+  }
+
+  site
+}
+
+test "when demand is unmet, no other split could have taken more" (seed: u64) {
+  var rng = random.new(seed)
+  site = field_with_wells(edit rng, 1 + rng.below(36), 1 + rng.below(8), 8)
+  requests = random_requests(edit rng, 1 + rng.below(8))
+    .map(kwh => if kwh.abs() > 500 { Request(kwh.sign() * max_kwh) } else { kwh })
+
+  expect_no_better_split(site, plan_holes(site, requests + List.filled(rng.below(8), Request(0))))
+}
+
+// There are more groups than a row has lanes, and the second year starts from the first's answers.
+test "nor could one in a field of many tiles and groups, year after year" {
+  var rng = random.new(each(1, 2))
+  site = field_with_wells(edit rng, 70, 20, each(10, 1000))
+  requests = List.filled_by(18, month => Request(if month % 12 < 5 { max_kwh } else { -max_kwh }))
+  expect_no_better_split(site, plan_holes(site, requests + List.filled(6, Request(0))))
 }
 
 test "a hole alone takes what brings it to its limit" {
