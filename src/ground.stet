@@ -125,7 +125,7 @@ simd fn try_part(
   trial: Trial,
   margin: F64,
 ) -> List<Checkpoint> {
-  is_rest = trial.is_rest()
+  (is_rest, is_storing) = (trial.is_rest(), trial.kwh.any(load => load > 0.0))
   var breaches = List<Checkpoint>()
   for offset, edit patch in patches {
     (tile, own) = (tables.tiling.tiles[first + offset], tables.tiles[first + offset])
@@ -139,7 +139,7 @@ simd fn try_part(
     }
 
     for lane, hole in tile.holes {
-      if patch.worst_delay(tile, lane, trial.month, margin) is some(delay) {
+      if patch.worst_delay(tile, lane, trial.month, margin, is_storing) is some(delay) {
         breaches.push(Checkpoint { hole, delay })
       }
     }
@@ -149,10 +149,20 @@ simd fn try_part(
 }
 
 // Returns the trial's worst month for a hole, if it takes the hole into the margin or past it.
-fn Patch.worst_delay(self, tile: Tile, lane: Size, month: Size, margin: F64) -> Size? {
+fn Patch.worst_delay(
+  self,
+  tile: Tile,
+  lane: Size,
+  month: Size,
+  margin: F64,
+  is_storing: Bool,
+) -> Size? {
   (lowest, highest) = (tile.min_c[lane] + margin, tile.max_c[lane] - margin)
   if @forecast is some(forecast) {
-    for extreme in [forecast.extremes.lowest[lane], forecast.extremes.highest[lane]] {
+    // The limit that the loads push toward comes first. Only rounding can break the other one, and
+    // the solver would learn nothing from that month.
+    (coldest, hottest) = (forecast.extremes.lowest[lane], forecast.extremes.highest[lane])
+    for extreme in if is_storing { [hottest, coldest] } else { [coldest, hottest] } {
       if not lowest <= extreme <= highest { return forecast.delay_of(extreme, lane, month) }
     }
   }

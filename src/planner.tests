@@ -296,12 +296,12 @@ test "limits can be as near to the soil's temperature as is allowed, in the long
   expect plan_holes(site, [Request(5000)] + List.filled(23_999, Request(0)))[0].shares.unmet == 0
 }
 
-// No heat reaches this hole's wall within the study, so nothing limits its capacity. But the
-// tables' rounding, times the largest request, comes to whole degrees of cooling.
+// Too little heat reaches this hole's wall within the study to limit its capacity. But the
+// tables' rounding, times the largest request, comes to more cooling than it has room for.
 test "when rounding defeats the margin, capacities are halved until they fit" {
   var site = Site(samples.insulator, samples.wide_bore)
-  site.add_hole(hole("a", 0.0, 0.0), "a")
-  months = plan_any_site(site, [Request(max_kwh)] + List.filled(23, Request(0)))
+  site.add_hole(hole("a", 0.0, 0.0, Limits { min_c: 9.99, max_c: 1000.0 }), "a")
+  months = plan_any_site(site, [Request(max_kwh)] + List.filled(17, Request(0)))
   Month { shares, halvings, .. } = months[0]
   expect halvings > 0 and shares.loads == [max_kwh >> halvings] and months[0].may_fall_short()
 
@@ -310,4 +310,13 @@ test "when rounding defeats the margin, capacities are halved until they fit" {
   var ground = Ground(tables, site.soil.temperature_c, [true])
   expect ground.try_loads([max_kwh >> (halvings - 1)]) is :refused(_)
   expect months[1..].all(month => month.halvings == 0)
+}
+
+// Here the largest request breaks both limits: one by its heat, and the other by rounding. The
+// capacities were once halved for the rounding's sake, which left most of the hole's room unused.
+test "a hole whose heat takes years to reach its wall is still filled" {
+  var site = Site(samples.insulator, samples.wide_bore)
+  site.add_hole(hole("a", 0.0, 0.0), "a")
+  request = Request(each(max_kwh, -max_kwh))
+  expect_no_better_split(site, plan_holes(site, [request] + List.filled(239, Request(0))))
 }
