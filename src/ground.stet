@@ -61,6 +61,8 @@ pub fn Ground.new(tables: Tables, soil_c: F64, is_watched: [Bool]) -> Ground {
   Ground { tables, offsets: List.filled(groups, 0.0), soil_c, patches, past: Past(groups) }
 }
 
+pub fn Ground.is_watching(self, tile: Size) -> Bool { @patches[tile].forecast is not none }
+
 fn Ground.margin(self) -> F64 { last_margin + margin_step * F64(@tables.months - @month) }
 
 // More than any month's margin.
@@ -282,7 +284,7 @@ pub fn Ground.doubtful_tiles(self) -> List<Size> {
   trials = (season_ends(@history) + @refused).sorted_by(trial => trial.month)
   var doubtful = List<Size>()
   for index, ahead in outlook.by_tile(@tables, @history, trials) {
-    if @patches[index].forecast is not none { continue }
+    if @is_watching(index) { continue }
 
     var extremes = copy @patches[index].rested
     for rise in [ahead.extremes.lowest, ahead.extremes.highest, zeros] {

@@ -41,15 +41,8 @@ pub fn plan<T: Owned>(
 
   var is_watched = List.filled(tables.tiles.size, false), attempts = 0
   loop {
-    var ground = Ground(tables, site.soil.temperature_c, is_watched)
-    var solver = Solver(ground, site), months = List<Month<T>>()
-    for request in requests {
-      if ground.has_strayed { break }
-      months.push(plan_month(edit ground, edit solver, site, request, keep))
-    }
-
     // A plan only stands if it's the one that watching every tile would give.
-    doubtful = ground.doubtful_tiles()
+    (months, doubtful) = attempt(site, tables, requests, is_watched, keep)
     if doubtful.is_empty() and months.size == requests.size { return months }
 
     attempts += 1
@@ -59,6 +52,25 @@ pub fn plan<T: Owned>(
       is_watched.fill(true)
     }
   }
+}
+
+// Plans until the requests end or a tile strays. Also returns the tiles that should have been
+// watched.
+fn attempt<T: Owned>(
+  site: Site,
+  tables: Tables,
+  requests: [Request],
+  is_watched: [Bool],
+  keep: fn(Ground) -> T,
+) -> (List<Month<T>>, List<Size>) {
+  var ground = Ground(tables, site.soil.temperature_c, is_watched)
+  var solver = Solver(ground, site), months = List<Month<T>>()
+  for request in requests {
+    if ground.has_strayed { break }
+    months.push(plan_month(edit ground, edit solver, site, request, keep))
+  }
+
+  (months, ground.doubtful_tiles())
 }
 
 // This is given only its own month's request, so that later ones can't affect it.

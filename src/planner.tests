@@ -136,6 +136,96 @@ test "later requests change nothing earlier, to the last bit" (seed: u64) {
   expect first[..past.size] == second[..past.size]
 }
 
+// Twelve tiles in a line, too far apart to feel each other. Each has a group, and a few also have a
+// well. Some wells can't stand much heat, and the others can't stand much cold.
+fn scattered_tiles(edit rng: random.Rng) -> Site {
+  var site = Site(granite, bore), tiles = List.filled_by(12, tile => tile)
+  rng.shuffle(edit tiles)
+  for turn, tile in tiles {
+    for index in 0..16 {
+      (name, x, y) =
+        ("h{tile}-{index}", 300.0 * F64(tile) + 4.0 * F64(index % 4), 4.0 * F64(index / 4))
+      if index < 15 or turn >= 4 {
+        site.add_hole(hole(name, x, y), "g{tile}")
+        continue
+      }
+
+      limits = if turn % 2 == 0 {
+        Limits { min_c: 0.0, max_c: 10.5 + 0.5 * rng.float() }
+      } else {
+        Limits { min_c: 9.8 - 0.1 * rng.float(), max_c: 60.0 }
+      }
+
+      site.add_hole(hole(name, x + 4.0 + rng.float(), y, limits), "wells")
+    }
+  }
+
+  site
+}
+
+// Also returns which tiles were watched, in the attempt that stood.
+fn plan_and_watched(
+  site: Site,
+  tables: Tables,
+  requests: [Request],
+) -> (List<Month<List<samples.Reading>>>, List<Bool>) {
+  var is_watched = List<Bool>()
+  months = plan(site, tables, requests, ground => {
+    is_watched = List.filled_by(tables.tiles.size, tile => ground.is_watching(tile))
+    samples.readings_by_hole(ground)
+  })
+
+  (months, is_watched)
+}
+
+test "nor do they when each future has other tiles watched" (seed: u64) {
+  var rng = random.new(seed)
+  site = scattered_tiles(edit rng)
+  past = List.filled_by(1 + rng.below(6), _ => Request(rng.below(6000) - 2000))
+  tables = Tables(site, past.size + 14)
+  plans = [0, 1_500_000, -300_000].map(kwh => {
+    plan_and_watched(
+      site,
+      tables,
+      past + List.filled(2, Request(kwh)) + List.filled(12, Request(0)),
+    )
+  })
+
+  for index, (months, is_watched) in plans {
+    for (other_months, other_watched) in plans[..index] {
+      expect is_watched != other_watched and is_watched.has(false)
+      expect months[..past.size] == other_months[..past.size]
+    }
+  }
+}
+
+// This is why rule 3 holds. With every tile watched, no month's plan depends on a later request.
+fn expect_as_if_all_were_watched(edit rng: random.Rng, site: Site, requests: [Request]) {
+  tables = Tables(site, requests.size)
+  all = List.filled(tables.tiles.size, true)
+  (expected, _) = attempt(site, tables, requests, all, samples.readings_by_hole)
+  expect plan(site, tables, requests, samples.readings_by_hole) == expected
+
+  // Whichever tiles are watched, an attempt that differs from that plan has a doubtful one.
+  is_watched = all.map(_ => rng.below(4) > 0)
+  (months, doubtful) = attempt(site, tables, requests, is_watched, samples.readings_by_hole)
+  expect months == expected or not doubtful.is_empty()
+  expect doubtful.all(tile => not is_watched[tile])
+}
+
+test "a plan is the one that watching every tile gives, to the last bit" (seed: u64) {
+  var rng = random.new(seed)
+  site = if rng.below(2) == 0 {
+    scattered_tiles(edit rng)
+  } else {
+    field_with_wells(edit rng, 150 + rng.below(100), 1 + rng.below(12), 80)
+  }
+
+  size = site.holes.size * [30, 300, 3000][rng.below(3)]
+  requests = List.filled_by(1 + rng.below(20), _ => Request(size * (rng.below(6) - 2)))
+  expect_as_if_all_were_watched(edit rng, site, requests + List.filled(rng.below(20), Request(0)))
+}
+
 test "when demand is unmet, no group could have taken more" (seed: u64) {
   var rng = random.new(seed)
   site = random_site(edit rng)
