@@ -32,7 +32,8 @@ pub type Corner {
   bounds: List<Bound>,
   // For each bound, the kilowatt-hours that each group gains if it has one more degree of room.
   slopes: List<Row>,
-  // For each bound, the sum of its slopes. None is negative, so loads that fit are the best ones.
+  // For each bound, the sum of its slopes, as kept up by the pivots. They choose so that none is
+  // negative, and then loads that fit are the best ones.
   prices: List<F64>,
   units: List<F64>,
   // A known answer to test the slopes on: some loads, and the room that they take at each bound.
@@ -189,8 +190,11 @@ fn Corner.measure_drift(self) -> F64 {
   (drift / F64(@units.size)).sqrt()
 }
 
-// Whether every step away from this corner clearly lowers the sum.
-fn Corner.is_only_best(self) -> Bool {
+// Whether every step away from this corner clearly lowers the sum. A pivot at a near tie can spoil
+// the prices for good, while later pivots mend the slopes, so this adds the slopes up afresh.
+simd fn Corner.is_only_best(self) -> Bool {
   least_price = 1e-7 / (@units.max() else 1.0)
-  @drift <= max_drift and @prices.all(price => price > least_price)
+  ones = List.filled(@probe_loads.size, [1.0; lanes])
+  @drift <= max_drift
+    and @slopes.chunks(ones.size).all(slopes => simd_math.dot(slopes, ones) > least_price)
 }

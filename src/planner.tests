@@ -298,7 +298,7 @@ fn field_with_wells(edit rng: random.Rng, holes: Int, groups: Int, rarity: Int) 
   site
 }
 
-test "when demand is unmet, no other split could have taken more" (seed: u64) {
+fn overload_a_field(seed: u64) {
   var rng = random.new(seed)
   site = field_with_wells(edit rng, 1 + rng.below(36), 1 + rng.below(8), 8)
   requests = random_requests(edit rng, 1 + rng.below(8))
@@ -306,6 +306,13 @@ test "when demand is unmet, no other split could have taken more" (seed: u64) {
 
   expect_no_better_split(site, plan_holes(site, requests + List.filled(rng.below(8), Request(0))))
 }
+
+test "when demand is unmet, no other split could have taken more" (seed: u64) {
+  overload_a_field(seed)
+}
+
+// Here a near tie once spoiled a corner's prices, and a month took 18% less than it could have.
+test "nor could one after a near tie" { overload_a_field(9_434_212_632_843_277_827) }
 
 // There are more groups than a row has lanes, and the second year starts from the first's answers.
 test "nor could one in a field of many tiles and groups, year after year" {
