@@ -40,6 +40,10 @@ pub type Site {
   group_by_name: Map<Text, Size> = Map(),
   holes_by_cell: Map<(Int, Int), List<Size>> = Map(),
 }
+  // No hole is left out of the groups.
+  claim every hole in 0..@holes.size {
+    any group in 0..@groups.size { @groups[group].members.has(hole) }
+  }
 
 // A hole's limits are at least this many degrees below and above the soil's own temperature, so
 // that untouched ground is clear of the margin that the longest study keeps.
@@ -50,6 +54,8 @@ pub type HoleProblem = repeated_name | overlaps(other: Text) | limits_exclude_so
 pub fn Site.new(soil: Soil, bore: Bore) -> Site { Site { soil, bore } }
 
 pub fn Site.add_hole(edit self, take hole: Hole, group_name: Str) {
+  claim identical(@holes, if succeeds { old @holes + [old hole] } else { old @holes })
+
   soil_c = @soil.temperature_c
   if hole.limits.min_c > soil_c - min_leeway or hole.limits.max_c < soil_c + min_leeway {
     fail HoleProblem.limits_exclude_soil

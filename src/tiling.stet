@@ -32,33 +32,118 @@ pub type Tiling {
   pub readonly sources: List<Sources>,  // for each group
   pub readonly span_m2: F64,            // No two holes' squared distance is more than this.
 }
+  // Every tile is in exactly one part.
+  claim @parts.size >= 1 and @parts[0] == 0 and @parts[@parts.size - 1] == @tiles.size
+  claim every part in 1..@parts.size { 0 <= @parts[part - 1] <= @parts[part] <= @tiles.size }
+
+// Whether a lane has the position and the limits that the site gives a hole.
+pub spec fn Tile.stands_for(self, lane: Int, hole: Hole) -> Bool {
+  0 <= lane < lanes
+    and identical(@x_m[lane], hole.x_m)
+    and identical(@y_m[lane], hole.y_m)
+    and identical(@min_c[lane], hole.limits.min_c)
+    and identical(@max_c[lane], hole.limits.max_c)
+}
+
+// Whether each of the site's holes has a lane of its own.
+pub spec fn Tiling.lays_out(self, site: Site) -> Bool {
+  @places.size == site.holes.size and every index, place in @places {
+    place.tile < @tiles.size
+      and place.lane < @tiles[place.tile].holes.size
+      and @tiles[place.tile].holes[place.lane] == index
+      and @tiles[place.tile].stands_for(place.lane, site.holes[index])
+      and is_member(site, @tiles[place.tile].groups[place.lane], index)
+  }
+}
+
+spec fn is_member(site: Site, group: Int, hole: Int) -> Bool {
+  0 <= group < site.groups.size and site.groups[group].members.has(hole)
+}
 
 pub fn Tiling.new(site: Site) -> Tiling {
-  var group_of = List.filled(site.holes.size, Size(0))
-  for index, group in site.groups {
-    for member in group.members { group_of[member] = index }
-  }
+  claim result.lays_out(site)
+  claim result.sources.size == site.groups.size
 
+  group_of = groups_by_hole(site)
   var spots = List.filled_by(site.holes.size, hole => {
     Spot { hole, x_m: site.holes[hole].x_m, y_m: site.holes[hole].y_m }
   })
 
   gather_neighbors(edit spots)
-  tiles = spots.chunks(lanes).map(run => make_tile(site.holes, group_of, run))
+  tiles = List.filled_by(spots.size.ceil_div(lanes), tile => {
+    make_tile(site.holes, group_of, spots.chunk_up_to(tile, lanes))
+  })
 
-  var places = List.filled(site.holes.size, Place { tile: 0, lane: 0 })
-  for index, spot in spots {
-    places[spot.hole] = Place { tile: index / lanes, lane: index % lanes }
-  }
+  places = places_of(spots)
 
   sources = site.groups.map(group => Sources {
     x_m: group.members.map(member => site.holes[member].x_m),
     y_m: group.members.map(member => site.holes[member].y_m),
   })
 
-  part_count = min(tiles.size, max_parts)
-  parts = List.filled_by(part_count + 1, part => part * tiles.size / max(part_count, 1))
-  Tiling { parts, tiles, places, sources, span_m2: squared_span(spots) }
+  Tiling { parts: part_bounds(tiles.size), tiles, places, sources, span_m2: squared_span(spots) }
+}
+
+fn groups_by_hole(site: Site) -> List<Size> {
+  claim result.size == site.holes.size
+  claim every hole, group in result { is_member(site, group, hole) }
+
+  var group_of = List.filled(site.holes.size, Size(0))
+  for index, group in site.groups {
+    invariant every earlier in 0..index {
+      every hole in site.groups[earlier].members {
+        hole < group_of.size and is_member(site, group_of[hole], hole)
+      }
+    }
+
+    for at, member in group.members {
+      invariant every earlier in 0..index {
+        every hole in site.groups[earlier].members {
+          hole < group_of.size and is_member(site, group_of[hole], hole)
+        }
+      }
+
+      invariant every hole in group.members[..at] {
+        hole < group_of.size and group_of[hole] == index
+      }
+
+      group_of[member] = index
+    }
+  }
+
+  group_of
+}
+
+fn part_bounds(tiles: Size) -> List<Int> {
+  claim result.size >= 1 and result[0] == 0 and result[result.size - 1] == tiles
+  claim every part in 1..result.size { 0 <= result[part - 1] <= result[part] <= tiles }
+
+  count = min(tiles, max_parts)
+  List.filled_by(count + 1, part => part * tiles / max(count, 1))
+}
+
+spec fn is_place_of(spots: [Spot], hole: Int, place: Place) -> Bool {
+  position = place.tile * lanes + place.lane
+  place.lane < lanes and position < spots.size and spots[position].hole == hole
+}
+
+// The spots fill the tiles in turn.
+fn places_of(spots: [Spot]) -> List<Place> {
+  claim result.size == spots.size
+  claim every spot in spots {
+    spot.hole < result.size and is_place_of(spots, spot.hole, result[spot.hole])
+  }
+
+  var places = List.filled(spots.size, Place { tile: 0, lane: 0 })
+  for index, spot in spots {
+    invariant every done in spots[..index] {
+      done.hole < places.size and is_place_of(spots, done.hole, places[done.hole])
+    }
+
+    places[spot.hole] = Place { tile: index / lanes, lane: index % lanes }
+  }
+
+  places
 }
 
 data Spot { hole: Size, x_m: F64, y_m: F64 }
@@ -90,6 +175,8 @@ fn squared_span(spots: [Spot]) -> F64 {
 
 // Cuts the spots in two across their longer side, at a whole number of tiles, and so on.
 fn gather_neighbors(edit spots: [Spot]) {
+  claim is_permutation(spots, old spots)
+
   if spots.size <= lanes { return }
 
   bounds = bounds_of(spots)
@@ -101,6 +188,14 @@ fn gather_neighbors(edit spots: [Spot]) {
 }
 
 fn make_tile(holes: [Hole], group_of: [Size], spots: [Spot]) -> Tile {
+  claim result.holes == spots.map(spot => spot.hole)
+  claim every lane in 0..min(spots.size, lanes) {
+    hole = spots[lane].hole
+    hole < min(holes.size, group_of.size)
+      and result.stands_for(lane, holes[hole])
+      and result.groups[lane] == group_of[hole]
+  }
+
   var tile = Tile {
     holes: spots.map(spot => spot.hole),
     x_m: zeros,
@@ -125,6 +220,10 @@ fn make_tile(holes: [Hole], group_of: [Size], spots: [Spot]) -> Tile {
 
 // Whether every hole's range of temperatures is at least `margin` inside its limits.
 pub inline fn Tile.allows(self, lowest: Row, highest: Row, margin: F64) -> Bool {
+  claim result == every lane in 0..lanes {
+    @min_c[lane] + margin <= lowest[lane] and highest[lane] <= @max_c[lane] - margin
+  }
+
   inside = masks.bitmask_x16(lane => {
     (@min_c[lane] + margin <= lowest[lane]) & (highest[lane] <= @max_c[lane] - margin)
   })
