@@ -3,14 +3,16 @@
 //
 // The present month is always checked. Later months seldom limit a load, so only *watched* tiles
 // keep a forecast of them. Afterwards, `doubtful_tiles` says whether any others should have.
+import masks
 import parallel
 import ./forecast { Forecast }
 import ./outlook { Trial }
 import ./past { Batch, Past, block_months }
-import ./readings { Readings, Summary, Tally }
+import ./readings { Readings, Summary, Tally, is_within }
 import ./simd_math { Extremes, Row, lanes, zeros }
+import ./site { Site }
 import ./tables { Tables, TileTables }
-import ./tiling { Tile }
+import ./tiling { Place, Tile }
 
 // The forecast is kept a little inside the limits, by a margin in degrees that covers the tables'
 // error. The margin starts out wider and gives up a step each month. So even a hole that has been
@@ -40,6 +42,52 @@ pub type Ground {
   history: List<List<F64>> = [],
   refused: List<Trial> = [],
 }
+  claim @patches.size == @tables.tiling.tiles.size
+
+// The temperatures in one lane of a tile, in the last month that was taken. A place that doesn't
+// exist has NaN, which is within no limits.
+pub spec fn Ground.fluid_c(self, place: Place) -> F64 {
+  if place.tile < @patches.size and place.lane < lanes {
+    @patches[place.tile].taken[place.lane]
+  } else {
+    F64.nan()
+  }
+}
+
+pub spec fn Ground.wall_c(self, place: Place) -> F64 {
+  if place.tile < @patches.size and place.lane < lanes {
+    wall_at(@tables.tiling.tiles[place.tile], @patches[place.tile].taken, @offsets, place.lane)
+  } else {
+    F64.nan()
+  }
+}
+
+spec fn wall_at(tile: Tile, fluid_c: Row, offsets: [F64], lane: masks.Lane16) -> F64 {
+  fluid_c[lane] - (offsets.get(tile.groups[lane]) else F64.nan())
+}
+
+spec fn is_tile_safe(tile: Tile, fluid_c: Row, offsets: [F64]) -> Bool {
+  every lane in 0..lanes {
+    is_within(tile, lane, fluid_c[lane])
+      and is_within(tile, lane, wall_at(tile, fluid_c, offsets, lane))
+  }
+}
+
+// Whether each hole's wall and fluid are within the limits that the site gives that hole.
+pub spec fn Ground.is_safe(self, site: Site) -> Bool {
+  @tables.tiling.lays_out(site) and every index, hole in site.holes {
+    place = @tables.tiling.places[index]
+    hole.limits.min_c <= @wall_c(place) <= hole.limits.max_c
+      and hole.limits.min_c <= @fluid_c(place) <= hole.limits.max_c
+  }
+}
+
+// The same, of every lane and the limits that it holds.
+pub spec fn Ground.is_checked(self) -> Bool {
+  every index, patch in @patches {
+    is_tile_safe(@tables.tiling.tiles[index], patch.taken, @offsets)
+  }
+}
 
 // One hole, this many months after the present one.
 pub data Checkpoint { hole: Size, delay: Size }
@@ -50,6 +98,8 @@ pub type Outcome = taken(Summary) | refused(List<Checkpoint>)
 // Untouched ground. `is_watched` has an item for each tile.
 pub fn Ground.new(tables: Tables, soil_c: F64, is_watched: [Bool]) -> Ground {
   require is_watched.size == tables.tiles.size
+
+  claim identical(result.tables, tables) and result.month == 0
 
   patches = parallel.map(is_watched, has_forecast => Patch {
     at_rest: List.filled(block_months, [soil_c; lanes]),
@@ -103,6 +153,13 @@ pub inline fn Ground.rooms(self, index: Size, is_storing: Bool) -> Row {
 // hole outside its limits, now or in its forecast, it changes no temperature and says which.
 pub fn Ground.try_loads(edit self, loads: [Int]) -> Outcome {
   require loads.size == @tables.tiling.sources.size, not @has_strayed
+
+  claim identical(@tables, old @tables)
+  claim if result is :taken(_) {
+    @is_checked() and @month == old @month + 1
+  } else {
+    @month == old @month
+  }
 
   (tables, margin) = (@tables, @margin())
   trial = Trial { month: @month, kwh: loads.map(load => F64(load)) }
@@ -174,10 +231,20 @@ fn Patch.worst_delay(
 
 // The temperatures of one tile in the last month that was taken.
 pub inline fn Ground.readings(self, index: Size) -> Readings {
+  claim every lane in 0..lanes {
+    identical(result.wall_c[lane], @wall_c(Place { tile: index, lane }))
+      and identical(result.fluid_c[lane], @fluid_c(Place { tile: index, lane }))
+  }
+
   read_tile(@tables.tiling.tiles[index], @patches[index].taken, @offsets)
 }
 
 inline fn read_tile(tile: Tile, fluid_c: Row, offsets: [F64]) -> Readings {
+  claim is_tile_safe(tile, fluid_c, offsets) and identical(result.fluid_c, fluid_c)
+  claim every lane in 0..lanes {
+    identical(result.wall_c[lane], wall_at(tile, fluid_c, offsets, lane))
+  }
+
   var wall_c = zeros
   for lane in 0..lanes { wall_c[lane] = fluid_c[lane] - offsets[tile.groups[lane]] }
   Readings.checked(tile, wall_c, fluid_c)
@@ -195,6 +262,8 @@ data Advance {
 
 // Takes the loads that were last tried, and sums up the month.
 fn Ground.advance(edit self, take kwh: List<F64>) -> Summary {
+  claim @is_checked() and identical(@tables, old @tables) and @month == old @month + 1
+
   tables = @tables
   for group, edit offset in @offsets {
     offset = tables.source.fluid_offset() * kwh[group] / F64(tables.tiling.sources[group].x_m.size)
@@ -214,6 +283,10 @@ fn Ground.advance(edit self, take kwh: List<F64>) -> Summary {
   }
 
   by_part = parallel.map_parts(edit @patches, tables.tiling.parts, (part, edit patches) => {
+    invariant every index in 0..tables.tiling.parts[part] {
+      is_tile_safe(tables.tiling.tiles[index], @patches[index].taken, step.offsets)
+    }
+
     advance_part(edit patches, tables, tables.tiling.parts[part], step)
   })
 
@@ -244,6 +317,11 @@ simd fn advance_part(
   first: Size,
   step: Advance,
 ) -> (Summary, Bool) {
+  claim every offset, patch in patches {
+    first + offset < tables.tiling.tiles.size
+      and is_tile_safe(tables.tiling.tiles[first + offset], patch.taken, step.offsets)
+  }
+
   if step.month % block_months == 0 {
     for edit patch in patches { patch.at_rest.fill([step.soil_c; lanes]) }
   }

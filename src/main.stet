@@ -3,11 +3,14 @@ import cli
 import cores
 import io
 import system
+import time { YearMonth }
 import ./input
-import ./planner
+import ./planner { Month }
 import ./report
 import ./rounded { Rounded }
+import ./site { Site }
 import ./tables { Tables }
+import ./tiling { Tiling }
 
 type Report = years | months | holes
 
@@ -33,6 +36,32 @@ fn read<T: Owned>(file: cli.File, parse: fn(Str) -> T fails input.Invalid) -> T 
   parse(text) catch e { fail Failure.invalid_input("{file.path()}: {e.message}") }
 }
 
+// Every month that's reported keeps the rules, for the holes and the loads that were read.
+claim before write_report(_, site, _, _, months) {
+  any input.read_holes(_, _) returned as_read { identical(site, as_read) }
+    and any input.read_loads(_, _) returned schedule {
+      months.size == schedule.requests.size and planner.keeps_rules(site, schedule.requests, months)
+    }
+}
+
+claim never uses io.with_stdout except [write_report]
+
+fn write_report(
+  kind: Report,
+  site: Site,
+  tiling: Tiling,
+  dates: [YearMonth],
+  months: [Month<Rounded>],
+) {
+  io.with_stdout(add => match kind {
+    :years => add(report.by_year(dates, months))
+    :months => add(report.by_month(site, dates, months))
+    :holes => report.by_hole(site, tiling, dates, months, add)
+  }) catch e {
+    fail Failure.write_failed("the output is incomplete: {e.text()}")
+  }
+}
+
 fn run(options: Options) {
   settings = read(options.site, text => input.read_settings(text))
   site = read(options.holes, text => input.read_holes(text, settings))
@@ -44,14 +73,7 @@ fn run(options: Options) {
     if wants_holes { Rounded(ground) } else { Rounded.empty() }
   })
 
-  io.with_stdout(add => match options.report {
-    :years => add(report.by_year(dates, months))
-    :months => add(report.by_month(site, dates, months))
-    :holes => report.by_hole(site, tables.tiling, dates, months, add)
-  }) catch e {
-    fail Failure.write_failed("the output is incomplete: {e.text()}")
-  }
-
+  write_report(options.report, site, tables.tiling, dates, months)
   if months.find_where(month => month.may_fall_short()) is some(first) {
     io.print_error(
       "borehole: warning: from {dates[first]}, rounding may leave demand unmet that the field could take"

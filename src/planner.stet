@@ -18,10 +18,22 @@ pub data Month<T> {
   halvings: Size,  // of the groups' capacities, because rounding defeated the margin
   summary: Summary,
   kept: T,
+  ground: ProofOnly<Ground>,  // at the end of the month
 }
 
 // Whether the field might have been able to take some of the demand that's unmet.
 pub fn Month.may_fall_short<T>(self) -> Bool { @halvings > 0 and @shares.unmet != 0 }
+
+// What's proved of a plan, or of the start of one.
+pub spec fn keeps_rules<T>(site: Site, requests: [Request], months: [Month<T>]) -> Bool {
+  months.size <= requests.size and every index, month in months {
+    month.shares.request == requests[index]
+      and month.shares.loads.size == site.groups.size
+      and month.shares.loads.sum() + month.shares.unmet == requests[index]
+      and month.ground.month == index + 1
+      and month.ground.is_safe(site)
+  }
+}
 
 // Only a summary of each month's temperatures is stored, and what `keep` takes from the ground.
 pub fn plan<T: Owned>(
@@ -31,12 +43,11 @@ pub fn plan<T: Owned>(
   keep: fn(Ground) -> T,
 ) -> List<Month<T>> {
   require requests.size == tables.months
+  proved require tables.tiling.lays_out(site)
 
-  claim result.size == requests.size
-  claim every index, month in result {
-    month.shares.request == requests[index]
-      and month.shares.loads.size == site.groups.size
-      and month.shares.loads.sum() + month.shares.unmet == requests[index]
+  claim result.size == requests.size and keeps_rules(site, requests, result)
+  claim every month in result {
+    identical(month.kept, keep(month.ground)) and identical(month.ground.tables, tables)
   }
 
   var is_watched = List.filled(tables.tiles.size, false), attempts = 0
@@ -63,6 +74,13 @@ fn attempt<T: Owned>(
   is_watched: [Bool],
   keep: fn(Ground) -> T,
 ) -> (List<Month<T>>, List<Size>) {
+  proved require tables.tiling.lays_out(site)
+
+  claim keeps_rules(site, requests, result.0)
+  claim every month in result.0 {
+    identical(month.kept, keep(month.ground)) and identical(month.ground.tables, tables)
+  }
+
   var ground = Ground(tables, site.soil.temperature_c, is_watched)
   var solver = Solver(ground, site), months = List<Month<T>>()
   for request in requests {
@@ -82,8 +100,13 @@ fn plan_month<T: Owned>(
   keep: fn(Ground) -> T,
 ) -> Month<T> {
   require not ground.has_strayed
+  proved require ground.tables.tiling.lays_out(site)
 
   claim result.shares.request == request and result.shares.loads.size == site.groups.size
+  claim ground.is_safe(site)
+    and ground.month == old ground.month + 1
+    and identical(ground.tables, old ground.tables)
+  claim identical(result.ground, ground) and identical(result.kept, keep(ground))
 
   // Later months are seldom what limits a load, so each is only added once it has been breached.
   var later = List<Checkpoint>(), halvings: Size = 0
@@ -91,7 +114,13 @@ fn plan_month<T: Owned>(
     capacities = solver.capacities(ground, site, later, request, 0.5.powi(halvings))
     shares = sharing.share(request, capacities)
     match ground.try_loads(shares.loads) {
-      :taken(summary) => return Month { shares, halvings, summary, kept: keep(ground) }
+      :taken(summary) => return Month {
+        shares,
+        halvings,
+        summary,
+        kept: keep(ground),
+        ground: proof_only(ground),
+      }
       :refused(breaches) => {
         fresh = breaches.filter(breach => breach.delay > 0 and not later.has(breach))
 

@@ -34,6 +34,11 @@ fn plan_holes(site: Site, requests: [Request]) -> List<Month<List<samples.Readin
 
 fn loads_of<T>(months: [Month<T>]) -> List<List<Int>> { months.map(month => month.shares.loads) }
 
+// All that the months hold, apart from what's only there for proofs.
+fn values_of<T: Copy>(months: [Month<T>]) -> List<(Shares, Size, Summary, T)> {
+  months.map(month => (month.shares, month.halvings, month.summary, month.kept))
+}
+
 // The most that plain summation has any temperature outside its limits. It's negative if none is.
 fn worst_excess(site: Site, loads: [List<Int>]) -> F64 {
   var worst = -F64.infinity()
@@ -133,7 +138,7 @@ test "later requests change nothing earlier, to the last bit" (seed: u64) {
   past = random_requests(edit rng, 1 + rng.below(20))
   first = plan_holes(site, past + random_requests(edit rng, 8))
   second = plan_holes(site, past + random_requests(edit rng, 8))
-  expect first[..past.size] == second[..past.size]
+  expect values_of(first[..past.size]) == values_of(second[..past.size])
 }
 
 // Twelve tiles in a line, too far apart to feel each other. Each has a group, and a few also have a
@@ -194,7 +199,7 @@ test "nor do they when each future has other tiles watched" (seed: u64) {
   for index, (months, is_watched) in plans {
     for (other_months, other_watched) in plans[..index] {
       expect is_watched != other_watched and is_watched.has(false)
-      expect months[..past.size] == other_months[..past.size]
+      expect values_of(months[..past.size]) == values_of(other_months[..past.size])
     }
   }
 }
@@ -204,12 +209,12 @@ fn expect_as_if_all_were_watched(edit rng: random.Rng, site: Site, requests: [Re
   tables = Tables(site, requests.size)
   all = List.filled(tables.tiles.size, true)
   (expected, _) = attempt(site, tables, requests, all, samples.readings_by_hole)
-  expect plan(site, tables, requests, samples.readings_by_hole) == expected
+  expect values_of(plan(site, tables, requests, samples.readings_by_hole)) == values_of(expected)
 
   // Whichever tiles are watched, an attempt that differs from that plan has a doubtful one.
   is_watched = all.map(_ => rng.below(4) > 0)
   (months, doubtful) = attempt(site, tables, requests, is_watched, samples.readings_by_hole)
-  expect months == expected or not doubtful.is_empty()
+  expect values_of(months) == values_of(expected) or not doubtful.is_empty()
   expect doubtful.all(tile => not is_watched[tile])
 }
 

@@ -1,17 +1,23 @@
 // Temperatures at the end of a month. All that's reported is made from a `Readings`, and the only
 // way to make one is to check it against its holes' limits.
+import masks
 import ./simd_math { Extremes, Row, lanes, zeros }
 import ./tiling { Tile }
 
 // The mean temperatures of one tile's holes.
 pub type Readings { pub readonly wall_c: Row, pub readonly fluid_c: Row }
 
+pub spec fn is_within(tile: Tile, lane: masks.Lane16, celsius: F64) -> Bool {
+  tile.min_c[lane] <= celsius <= tile.max_c[lane]
+}
+
 // The last line of defense, which doesn't depend on how the temperatures were found.
 pub inline fn Readings.checked(tile: Tile, wall_c: Row, fluid_c: Row) -> Readings {
   claim every lane in 0..lanes {
-    tile.min_c[lane] <= result.wall_c[lane] <= tile.max_c[lane]
-      and tile.min_c[lane] <= result.fluid_c[lane] <= tile.max_c[lane]
+    is_within(tile, lane, result.wall_c[lane]) and is_within(tile, lane, result.fluid_c[lane])
   }
+
+  claim identical(result.wall_c, wall_c) and identical(result.fluid_c, fluid_c)
 
   for lane in 0..lanes {
     (lowest, highest) = (tile.min_c[lane], tile.max_c[lane])

@@ -45,10 +45,13 @@ pub type Tables {
   pub readonly bands: List<Band>,
   pub readonly tiles: List<TileTables>,
 }
+  claim @tiles.size == @tiling.tiles.size
 
 // Builds the tables for every delay that's less than `months`.
 pub fn Tables.new(site: Site, months: Size) -> Tables {
   require months >= 1
+
+  claim result.months == months and result.tiling.lays_out(site)
 
   source = LineSource(site.soil, site.bore)
   delay_weights = parallel.filled_by(months, delay => {
