@@ -8,9 +8,9 @@ import parallel
 import ./forecast { Forecast }
 import ./outlook { Trial }
 import ./past { Batch, Past, block_months }
-import ./readings { Readings, Summary, Tally, is_within }
+import ./readings { Readings, Summary, Tally, is_within, row_fits }
 import ./simd_math { Extremes, Row, lanes, zeros }
-import ./site { Site }
+import ./site { Limits, Site }
 import ./tables { Tables, TileTables }
 import ./tiling { Place, Tile }
 
@@ -89,6 +89,22 @@ pub spec fn Ground.is_checked(self) -> Bool {
   }
 }
 
+// Whether a summary has the lowest and the highest fluid temperature in a run of tiles.
+spec fn sums_up(summary: Summary, patches: [Patch], first: Int, end: Int) -> Bool {
+  0 <= first <= end <= patches.size and summary.has_no_nan() and every limits: Limits {
+    summary.fits(limits) == every index in first..end { row_fits(patches[index].taken, limits) }
+  }
+}
+
+pub spec fn Ground.is_summed_up_by(self, summary: Summary) -> Bool {
+  sums_up(summary, @patches, 0, @patches.size)
+}
+
+// Whether these were the last month's loads.
+pub spec fn Ground.has_taken(self, kwh: [F64]) -> Bool {
+  @history.last() is some(last) and identical(last, kwh)
+}
+
 // One hole, this many months after the present one.
 pub data Checkpoint { hole: Size, delay: Size }
 
@@ -155,8 +171,11 @@ pub fn Ground.try_loads(edit self, loads: [Int]) -> Outcome {
   require loads.size == @tables.tiling.sources.size, not @has_strayed
 
   claim identical(@tables, old @tables)
-  claim if result is :taken(_) {
-    @is_checked() and @month == old @month + 1
+  claim if result is :taken(summary) {
+    @is_checked()
+      and @month == old @month + 1
+      and @is_summed_up_by(summary)
+      and @has_taken(loads.map(load => F64(load)))
   } else {
     @month == old @month
   }
@@ -263,6 +282,7 @@ data Advance {
 // Takes the loads that were last tried, and sums up the month.
 fn Ground.advance(edit self, take kwh: List<F64>) -> Summary {
   claim @is_checked() and identical(@tables, old @tables) and @month == old @month + 1
+  claim @is_summed_up_by(result) and @has_taken(old kwh)
 
   tables = @tables
   for group, edit offset in @offsets {
@@ -291,7 +311,13 @@ fn Ground.advance(edit self, take kwh: List<F64>) -> Summary {
   })
 
   var whole = Summary {}
-  for (summary, has_strayed) in by_part {
+  prove every part, (summary, _) in by_part {
+    sums_up(summary, @patches, tables.tiling.parts[part], tables.tiling.parts[part + 1])
+  }
+
+  for part, (summary, has_strayed) in by_part {
+    invariant sums_up(whole, @patches, 0, tables.tiling.parts[part])
+
     whole.add(summary)
     if has_strayed { @has_strayed = true }
   }
@@ -322,6 +348,8 @@ simd fn advance_part(
       and is_tile_safe(tables.tiling.tiles[first + offset], patch.taken, step.offsets)
   }
 
+  claim sums_up(result.0, patches, 0, patches.size)
+
   if step.month % block_months == 0 {
     for edit patch in patches { patch.at_rest.fill([step.soil_c; lanes]) }
   }
@@ -332,6 +360,10 @@ simd fn advance_part(
 
   var tally = Tally(), has_strayed = false
   for offset, edit patch in patches {
+    invariant every limits: Limits {
+      tally.fits(limits) == every done in 0..offset { row_fits(patches[done].taken, limits) }
+    }
+
     tile = tables.tiling.tiles[first + offset]
     patch.taken = patch.tried
     tally.add(read_tile(tile, patch.taken, step.offsets), tile.holes.size)

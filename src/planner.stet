@@ -31,7 +31,9 @@ pub spec fn keeps_rules<T>(site: Site, requests: [Request], months: [Month<T>]) 
       and month.shares.loads.size == site.groups.size
       and month.shares.loads.sum() + month.shares.unmet == requests[index]
       and month.ground.month == index + 1
+      and month.ground.has_taken(month.shares.loads.map(load => F64(load)))
       and month.ground.is_safe(site)
+      and month.ground.is_summed_up_by(month.summary)
   }
 }
 
@@ -106,6 +108,8 @@ fn plan_month<T: Owned>(
   claim ground.is_safe(site)
     and ground.month == old ground.month + 1
     and identical(ground.tables, old ground.tables)
+  claim ground.has_taken(result.shares.loads.map(load => F64(load)))
+    and ground.is_summed_up_by(result.summary)
   claim identical(result.ground, ground) and identical(result.kept, keep(ground))
 
   // Later months are seldom what limits a load, so each is only added once it has been breached.

@@ -1,11 +1,13 @@
 // Temperatures at the end of a month. All that's reported is made from a `Readings`, and the only
 // way to make one is to check it against its holes' limits.
 import masks
-import ./simd_math { Extremes, Row, lanes, zeros }
+import ./simd_math { Extremes, Row, has_no_nan, lanes, zeros }
+import ./site { Limits }
 import ./tiling { Tile }
 
 // The mean temperatures of one tile's holes.
 pub type Readings { pub readonly wall_c: Row, pub readonly fluid_c: Row }
+  claim has_no_nan(@fluid_c)
 
 pub spec fn is_within(tile: Tile, lane: masks.Lane16, celsius: F64) -> Bool {
   tile.min_c[lane] <= celsius <= tile.max_c[lane]
@@ -37,7 +39,26 @@ pub data Summary {
   max_fluid_c: F64 = -F64.infinity(),
 }
 
+// A summary has the right lowest and highest fluid if it fits just those limits that its rows fit.
+pub spec fn Summary.fits(self, limits: Limits) -> Bool {
+  limits.min_c <= @min_fluid_c and @max_fluid_c <= limits.max_c
+}
+
+pub spec fn row_fits(row: Row, limits: Limits) -> Bool {
+  every celsius in row { limits.min_c <= celsius <= limits.max_c }
+}
+
+pub spec fn Summary.has_no_nan(self) -> Bool {
+  not @min_fluid_c.is_nan() and not @max_fluid_c.is_nan()
+}
+
 pub fn Summary.add(edit self, other: Summary) {
+  claim if (old self).has_no_nan() and other.has_no_nan() {
+    @has_no_nan() and every limits: Limits {
+      @fits(limits) == ((old self).fits(limits) and other.fits(limits))
+    }
+  }
+
   @count += other.count
   @wall_total_c += other.wall_total_c
   @min_fluid_c = min(@min_fluid_c, other.min_fluid_c)
@@ -46,10 +67,21 @@ pub fn Summary.add(edit self, other: Summary) {
 
 // A summary that's being gathered a tile at a time.
 pub type Tally { count: Int = 0, wall_totals: Row = zeros, fluid: Extremes = Extremes {} }
+  claim has_no_nan(@fluid.lowest) and has_no_nan(@fluid.highest)
+
+pub spec fn Tally.fits(self, limits: Limits) -> Bool {
+  every lane in 0..lanes {
+    limits.min_c <= @fluid.lowest[lane] and @fluid.highest[lane] <= limits.max_c
+  }
+}
 
 pub inline fn Tally.new() -> Tally { Tally {} }
 
 pub inline fn Tally.add(edit self, readings: Readings, holes: Size) {
+  claim every limits: Limits {
+    @fits(limits) == ((old self).fits(limits) and row_fits(readings.fluid_c, limits))
+  }
+
   @count += holes
   @fluid.widen(readings.fluid_c)
   for lane in 0..lanes {
@@ -58,6 +90,8 @@ pub inline fn Tally.add(edit self, readings: Readings, holes: Size) {
 }
 
 pub inline fn Tally.summary(self) -> Summary {
+  claim result.has_no_nan() and every limits: Limits { result.fits(limits) == @fits(limits) }
+
   Summary {
     count: @count,
     wall_total_c: simd_math.sum_of_lanes(@wall_totals),

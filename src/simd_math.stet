@@ -76,7 +76,17 @@ pub fn strips(height: Size, width: Size, entry: fn(Size, Size) -> F64) -> List<[
 // The lowest and the highest value in each lane.
 pub data Extremes { lowest: Row = [F64.infinity(); lanes], highest: Row = [-F64.infinity(); lanes] }
 
+pub spec fn has_no_nan(row: Row) -> Bool {
+  every value in row { not value.is_nan() }
+}
+
 pub inline fn Extremes.widen(edit self, row: Row) {
+  claim every lane in 0..lanes {
+    (low, high, value) = (old @lowest[lane], old @highest[lane], row[lane])
+    identical(@lowest[lane], if value < low { value } else { low })
+      and identical(@highest[lane], if value > high { value } else { high })
+  }
+
   for lane in 0..lanes {
     @lowest[lane] = smaller(row[lane], @lowest[lane])
     @highest[lane] = larger(row[lane], @highest[lane])
@@ -162,8 +172,24 @@ inline fn fold_lanes(row: Row, join: fn(F64, F64) -> F64) -> F64 {
 }
 
 pub inline fn sum_of_lanes(row: Row) -> F64 { fold_lanes(row, (a, b) => a + b) }
-pub inline fn least_lane(row: Row) -> F64 { fold_lanes(row, smaller) }
-pub inline fn greatest_lane(row: Row) -> F64 { fold_lanes(row, larger) }
+
+pub inline fn least_lane(row: Row) -> F64 {
+  claim any value in row { identical(value, result) }
+  claim if has_no_nan(row) {
+    every value in row { result <= value }
+  }
+
+  fold_lanes(row, smaller)
+}
+
+pub inline fn greatest_lane(row: Row) -> F64 {
+  claim any value in row { identical(value, result) }
+  claim if has_no_nan(row) {
+    every value in row { value <= result }
+  }
+
+  fold_lanes(row, larger)
+}
 
 pub inline fn magnitude(row: Row) -> F64 {
   var sizes = zeros
