@@ -44,6 +44,14 @@ claim before write_report(_, site, _, _, months) {
     }
 }
 
+// The report by hole has those months' own temperatures.
+claim before write_report(kind, _, tiling, _, months) {
+  every month in months {
+    identical(month.ground.tables.tiling, tiling)
+      and if kind is :holes { month.kept.is_of(month.ground) }
+  }
+}
+
 claim never uses io.with_stdout except [write_report]
 
 fn write_report(

@@ -49,7 +49,9 @@ pub fn plan<T: Owned>(
 
   claim result.size == requests.size and keeps_rules(site, requests, result)
   claim every month in result {
-    identical(month.kept, keep(month.ground)) and identical(month.ground.tables, tables)
+    kept_from(month.ground, keep) returns _
+      and identical(month.kept, kept_from(month.ground, keep))
+      and identical(month.ground.tables, tables)
   }
 
   var is_watched = List.filled(tables.tiles.size, false), attempts = 0
@@ -80,7 +82,9 @@ fn attempt<T: Owned>(
 
   claim keeps_rules(site, requests, result.0)
   claim every month in result.0 {
-    identical(month.kept, keep(month.ground)) and identical(month.ground.tables, tables)
+    kept_from(month.ground, keep) returns _
+      and identical(month.kept, kept_from(month.ground, keep))
+      and identical(month.ground.tables, tables)
   }
 
   var ground = Ground(tables, site.soil.temperature_c, is_watched)
@@ -110,7 +114,9 @@ fn plan_month<T: Owned>(
     and identical(ground.tables, old ground.tables)
   claim ground.has_taken(result.shares.loads.map(load => F64(load)))
     and ground.is_summed_up_by(result.summary)
-  claim identical(result.ground, ground) and identical(result.kept, keep(ground))
+  claim identical(result.ground, ground)
+    and kept_from(ground, keep) returns _
+    and identical(result.kept, kept_from(ground, keep))
 
   // Later months are seldom what limits a load, so each is only added once it has been breached.
   var later = List<Checkpoint>(), halvings: Size = 0
@@ -122,7 +128,7 @@ fn plan_month<T: Owned>(
         shares,
         halvings,
         summary,
-        kept: keep(ground),
+        kept: kept_from(ground, keep),
         ground: proof_only(ground),
       }
       :refused(breaches) => {
@@ -136,3 +142,6 @@ fn plan_month<T: Owned>(
     }
   }
 }
+
+// A claim can say that this call returns, but not that a closure's does.
+fn kept_from<T: Owned>(ground: Ground, keep: fn(Ground) -> T) -> T { keep(ground) }

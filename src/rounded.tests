@@ -11,16 +11,21 @@ fn text_of(code: Code) -> Text {
   out[..end].utf8_lossy()
 }
 
-fn expect_as_to_fixed(celsius: F64) {
-  code = Code(code_of(celsius).to_int() else panic("it's a number"))
-  expect text_of(code) == "{celsius.to_fixed(3)},"
-}
+fn expect_as_to_fixed(celsius: F64) { expect text_of(code_of(celsius)) == "{celsius.to_fixed(3)}," }
 
 test "the ends of the range, ties and zeros are written as to_fixed writes them" {
   expect_as_to_fixed(each(-273.15, 1000.0, 999.9996, 0.0, -0.0, -1e-9, 0.0625, -0.0625, 0.0005))
 }
 
-test "so are numbers that are next to a tie" (seed: u64) {
+test "every code is written as its digits" {
+  for thousandths in 0..=1_000_000 {
+    digits = "{thousandths / 1000}.{(thousandths % 1000).zero_pad(3)},"
+    expect text_of(thousandths) == digits
+    if thousandths <= 273_150 { expect text_of(-1 - thousandths) == "-{digits}" }
+  }
+}
+
+test "numbers that are next to a tie are written as to_fixed writes them" (seed: u64) {
   var rng = random.new(seed)
   tie = (F64(rng.below(1_273_000) - 273_000) + 0.5) / 1000.0
   for bits in tie.bits() - 2..=tie.bits() + 2 { expect_as_to_fixed(F64.from_bits(bits)) }
