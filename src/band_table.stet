@@ -1,6 +1,6 @@
 // One tile's table for one band: a row for each group and term. Reading these is most of a plan's
 // work, so each row is kept only as precisely as it needs to be.
-import ./simd_math { FaintRow, Row, lanes }
+import ./simd_math { FaintRow, Row, in_lane, lanes, plain_sum }
 
 // A row's size is measured against how a hole warms itself. Below the first of these sizes, single
 // precision is enough for it, and below the other it's left out.
@@ -35,7 +35,7 @@ fn with_room<T: Plain>(count: Size) -> Rows<T> {
 }
 
 pub inline fn Table.add(edit self, group: Size, term: Size, row: Row, size: F64) {
-  slot = Slot((group / lanes * @term_count + term) * lanes + group % lanes)
+  slot = @slot_of(group, term)
   if size > faint_size {
     @strong.slots.push(slot)
     @strong.rows.push(row)
@@ -58,6 +58,15 @@ pub inline fn Table.each_row(self, visit: fn(Size, Size, Row)) {
   for index, slot in @faint.slots {
     visit(@group_of(slot), @term_of(slot), simd_math.widened(@faint.rows[index]))
   }
+}
+
+inline fn Table.slot_of(self, group: Size, term: Size) -> Slot {
+  // A row is read back as the group and the term that it was added for.
+  claim if term < @term_count <= u32.max_value() {
+    @group_of(result) == group and @term_of(result) == term
+  }
+
+  Slot((group / lanes * @term_count + term) * lanes + group % lanes)
 }
 
 inline fn Table.group_of(self, slot: Slot) -> Size {
@@ -111,6 +120,29 @@ inline fn share_of<T>(items: [T], index: Size, count: Size) -> [T] {
   }
 }
 
+spec fn multiplier<T: Float>(sums: [[T; lanes]], slot: Slot, month: Int, months: Int) -> T {
+  if sums.get(Int(slot) / lanes * months + month) is some(row) {
+    row[Int(slot) % lanes]
+  } else {
+    T(0)
+  }
+}
+
+// Whether each month's total is the plain sum of the rows, each times its own slot's multiplier.
+spec fn is_product<T: Float>(
+  slots: [Slot],
+  rows: [[T; lanes]],
+  sums: [[T; lanes]],
+  totals: [[T; lanes]],
+) -> Bool {
+  every month, total in totals {
+    multipliers = slots.map(slot => multiplier(sums, slot, month, totals.size))
+    every lane in 0..lanes {
+      identical(total[lane], plain_sum(multipliers, in_lane(rows, lane)))
+    }
+  }
+}
+
 inline fn product<T: Float, n>(
   slots: [Slot],
   rows: [[T; lanes]],
@@ -119,15 +151,32 @@ inline fn product<T: Float, n>(
 ) -> [[T; lanes]; n] {
   require slots.size == rows.size
 
+  claim is_product(slots, rows, sums, result)
+
   var totals = [[T(0); lanes]; n]
   for index, slot in slots {
+    invariant is_product(slots[..index], rows[..index], sums, totals)
+
     if ahead.get(index) is some(row) {
       row.prefetch(0)
       row.prefetch(lanes / 2)
     }
 
     (by_month, lane) = (sums.chunk(Int(slot) / lanes, n), Int(slot) % lanes)
+    prove every month in 0..n {
+      identical(by_month[month][lane], multiplier(sums, slot, month, n))
+    }
+
+    spec before = totals
     simd_math.add_outer(edit totals, rows[index], month => by_month[month][lane])
+    prove every month in 0..n {
+      every at in 0..lanes {
+        identical(
+          totals[month][at],
+          multiplier(sums, slot, month, n).mul_add(rows[index][at], before[month][at]),
+        )
+      }
+    }
   }
 
   totals

@@ -58,6 +58,12 @@ pub fn fit(
 ) -> List<Family> {
   require delay_weights.size <= 65_536
 
+  claim every delay in 1..delay_weights.size {
+    any family in result {
+      any band in family.bands { band.start <= delay < band.end }
+    }
+  }
+
   months = delay_weights.size
   count = band_starts.count(starts => starts[0] < months)
   parallel.filled_by(count, index => {
@@ -78,6 +84,11 @@ fn fit_family(
   bounds: [Int],
   span_m2: F64,
 ) -> Family {
+  claim result.bands.size == bounds.size - 1
+  claim every index, band in result.bands {
+    band.start == bounds[index] and band.end == bounds[index + 1]
+  }
+
   (start, end) = (bounds[0], bounds[bounds.size - 1])
   scale = Scale {
     nearest_m2: source.own_m2(),
@@ -92,19 +103,20 @@ fn fit_family(
   longest = eras.map(era => significant_size(era.anchors)).max() else 0
   moment_count = max(longest, 1).round_up(block_size)
   width = moment_count.ceil_div(lanes)
-  bands = parallel.filled_by(bounds.size - 1, index => {
+  terms = parallel.filled_by(bounds.size - 1, index => {
     var responses = List<Row>()
     for delay in bounds[index]..bounds[index + 1] {
       responses.extend(eras[era_of(delay) - first_era].response(delay_weights[delay])[..width])
     }
 
-    Band {
-      start: bounds[index],
-      end: bounds[index + 1],
-      reach_m2: reach_m2(source, bounds[index + 1] - 1),
-      terms: find_terms(responses, width, moment_count),
-    }
+    find_terms(responses, width, moment_count)
   })
+
+  var bands = List<Band>()
+  for index, found in take terms {
+    (from, to) = (bounds[index], bounds[index + 1])
+    bands.push(Band { start: from, end: to, reach_m2: reach_m2(source, to - 1), terms: found })
+  }
 
   shapes = bands.flat_map(band => band.terms.map(term => term.shape[..]))
   Family {

@@ -1,4 +1,5 @@
 // The vector kernels. They work on rows that have one lane for each of 16 holes.
+import masks
 
 pub const lanes = 16
 
@@ -21,12 +22,32 @@ pub inline fn larger(a: F64, b: F64) -> F64 {
 // A matrix product makes this many rows at once, which nearly fills the registers.
 pub const columns = 8
 
+// The plain sum of weights[k] * values[k], in order and with one rounding for each term.
+pub spec fn plain_sum<T: Float>(weights: [T], values: [T]) -> T {
+  if weights.is_empty() or values.is_empty() { return T(0) }
+  last = min(weights.size, values.size) - 1
+  weights[last].mul_add(values[last], plain_sum(weights[..last], values[..last]))
+}
+
+pub spec fn in_lane<T: Float>(rows: [[T; lanes]], lane: masks.Lane16) -> [T] {
+  rows.map(row => row[lane])
+}
+
 // Adds a multiple of `row` to each of `totals`.
 pub inline fn add_outer<T: Float, n>(
   edit totals: [[T; lanes]; n],
   row: [T; lanes],
   weight_of: fn(Size) -> T,
 ) {
+  claim every column in 0..n {
+    every lane in 0..lanes {
+      identical(
+        totals[column][lane],
+        weight_of(column).mul_add(row[lane], (old totals)[column][lane]),
+      )
+    }
+  }
+
   for column in 0..n {
     weight = weight_of(column)
     for lane in 0..lanes {
@@ -39,6 +60,12 @@ pub inline fn add_outer<T: Float, n>(
 pub inline fn add_rows<n>(edit target: [Row], totals: [Row; n]) {
   require target.size == n
 
+  claim every index in 0..n {
+    every lane in 0..lanes {
+      identical(target[index][lane], (old target)[index][lane] + totals[index][lane])
+    }
+  }
+
   for index in 0..n {
     for lane in 0..lanes { target[index][lane] += totals[index][lane] }
   }
@@ -49,14 +76,41 @@ pub inline fn add_rows<n>(edit target: [Row], totals: [Row; n]) {
 pub simd fn multiply(weights: [[F64; columns]], rows: [Row], edit out: [Row]) {
   require weights.size * columns == out.size * rows.size
 
+  claim every index in 0..out.size / columns {
+    is_product(weights.chunk(index, rows.size), rows, out.chunk(index, columns))
+  }
+
   for index in 0..out.size / columns {
-    strip = weights.chunk(index, rows.size)
-    var totals = [zeros; columns]
-    for at, row in rows { add_outer(edit totals, row, column => strip[at][column]) }
-    edit part = out.chunk(index, columns)
-    for column in 0..columns {
-      for lane in 0..lanes { part[column][lane] = totals[column][lane] }
+    invariant every done in 0..index {
+      is_product(weights.chunk(done, rows.size), rows, out.chunk(done, columns))
     }
+
+    multiply_strip(weights.chunk(index, rows.size), rows, edit out.chunk(index, columns))
+  }
+}
+
+spec fn is_product(strip: [[F64; columns]], rows: [Row], out: [Row]) -> Bool {
+  out.size == columns and every column in 0..columns {
+    every lane in 0..lanes {
+      identical(out[column][lane], plain_sum(strip.map(item => item[column]), in_lane(rows, lane)))
+    }
+  }
+}
+
+inline fn multiply_strip(strip: [[F64; columns]], rows: [Row], edit out: [Row]) {
+  require strip.size == rows.size, out.size == columns
+
+  claim is_product(strip, rows, out)
+
+  var totals = [zeros; columns]
+  for at, row in rows {
+    invariant is_product(strip[..at], rows[..at], totals)
+
+    add_outer(edit totals, row, column => strip[at][column])
+  }
+
+  for column in 0..columns {
+    for lane in 0..lanes { out[column][lane] = totals[column][lane] }
   }
 }
 
@@ -135,16 +189,39 @@ const inverse_factorials = [
   1.0 / 362_880.0,
 ]
 
+spec fn is_combination(weights: [F64], rows: [Row], out: [Row]) -> Bool {
+  weights.size * out.size <= rows.size and every at, row in out {
+    every lane in 0..lanes {
+      identical(
+        row[lane],
+        plain_sum(weights, range_list(0, weights.size).map(run => rows[run * out.size + at][lane])),
+      )
+    }
+  }
+}
+
 // Sets `out` to the sum of each weight times its own run of `rows`.
 pub simd fn combine(weights: [F64], rows: [Row], edit out: [Row]) {
   require rows.size == weights.size * out.size
 
+  claim is_combination(weights, rows, out)
+
   out.fill(zeros)
-  for index, weight in weights { add_multiple(edit out, weight, rows.chunk(index, out.size)) }
+  for index, weight in weights {
+    invariant is_combination(weights[..index], rows, out)
+
+    add_multiple(edit out, weight, rows.chunk(index, out.size))
+  }
 }
 
 pub inline fn add_multiple(edit target: [Row], factor: F64, rows: [Row]) {
   require target.size == rows.size
+
+  claim every index, row in target {
+    every lane in 0..lanes {
+      identical(row[lane], factor.mul_add(rows[index][lane], (old target)[index][lane]))
+    }
+  }
 
   for index, edit row in target {
     for lane in 0..lanes { row[lane] = factor.mul_add(rows[index][lane], row[lane]) }

@@ -11,7 +11,7 @@ import ./band_table { Table }
 import ./bands { Band, Family }
 import ./line_source { LineSource, anchors_per_era }
 import ./series { Moments }
-import ./simd_math { Row, lanes, smaller, zeros }
+import ./simd_math { Row, in_lane, lanes, plain_sum, smaller, zeros }
 import ./site { Site }
 import ./tiling { Sources, Tile, Tiling }
 
@@ -21,12 +21,27 @@ const same_month_exponent = 33.0
 // How each group warms one tile's fluid in the month of its load. Those out of reach are left out.
 pub data SameMonth { groups: List<Size>, rows: List<Row> }
 
+spec fn loads_of(groups: [Size], kwh: [F64]) -> [F64] {
+  groups.map(group => kwh.get(group) else F64.nan())
+}
+
 // Adds each group's load times its row to `start`.
 pub inline fn SameMonth.weigh(self, kwh: [F64], start: Row) -> Row {
   require @rows.size == @groups.size
 
+  claim every lane in 0..lanes {
+    identical(result[lane], plain_sum(loads_of(@groups, kwh), in_lane(@rows, lane)) + start[lane])
+  }
+
   var total = zeros
   for index, group in @groups {
+    invariant every lane in 0..lanes {
+      identical(
+        total[lane],
+        plain_sum(loads_of(@groups[..index], kwh), in_lane(@rows[..index], lane)),
+      )
+    }
+
     load = kwh[group]
     for lane in 0..lanes { total[lane] = load.mul_add(@rows[index][lane], total[lane]) }
   }
@@ -46,6 +61,10 @@ pub type Tables {
   pub readonly tiles: List<TileTables>,
 }
   claim @tiles.size == @tiling.tiles.size
+  // No delay is left out.
+  claim every delay in 1..@months {
+    any band in @bands { band.start <= delay < band.end }
+  }
 
 // Builds the tables for every delay that's less than `months`.
 pub fn Tables.new(site: Site, months: Size) -> Tables {
