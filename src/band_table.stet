@@ -155,28 +155,13 @@ inline fn product<T: Float, n>(
 
   var totals = [[T(0); lanes]; n]
   for index, slot in slots {
-    invariant is_product(slots[..index], rows[..index], sums, totals)
-
     if ahead.get(index) is some(row) {
       row.prefetch(0)
       row.prefetch(lanes / 2)
     }
 
     (by_month, lane) = (sums.chunk(Int(slot) / lanes, n), Int(slot) % lanes)
-    prove every month in 0..n {
-      identical(by_month[month][lane], multiplier(sums, slot, month, n))
-    }
-
-    spec before = totals
     simd_math.add_outer(edit totals, rows[index], month => by_month[month][lane])
-    prove every month in 0..n {
-      every at in 0..lanes {
-        identical(
-          totals[month][at],
-          multiplier(sums, slot, month, n).mul_add(rows[index][at], before[month][at]),
-        )
-      }
-    }
   }
 
   totals

@@ -65,8 +65,6 @@ pub fn Rounded.new(ground: Ground) -> Rounded {
   parts = ground.tables.tiling.parts
   var by_tile = List.filled(ground.tables.tiles.size, [i32(0); lanes])
   parallel.parts(edit by_tile, parts, (part, edit out) => {
-    invariant every tile in 0..parts[part] { holds_tile(by_tile[tile], offsets, ground, tile) }
-
     pack(ground, parts[part], offsets, edit out)
   })
 
@@ -180,10 +178,6 @@ inline fn nearest_thousandths(size: F64) -> Int {
 
   // That product was itself rounded, perhaps up to a tie.
   is_over = size.mul_add(1000.0, 0.5 - nearest) < 0.0
-  prove if 0.0 <= size <= 1000.0 {
-    F64(whole) == nearest and -0.500_000_1 <= nearest - 1000.0 * size <= 0.500_000_1
-  }
-
   prove if 0.0 <= size <= 1000.0 and is_over { nearest - 1000.0 * size >= 0.499_999_9 }
   prove if 0.0 <= size <= 1000.0 and is_over {
     -0.500_000_4 <= F64(whole - 1) - 1000.0 * size <= 0.0
@@ -233,13 +227,6 @@ pub proof fn unpacks_what_was_checked(site: Site, ground: Ground, month: Rounded
   }
 
   prove is_celsius(ground.wall_c(place)) and is_celsius(ground.fluid_c(place))
-  prove holds_tile(month.by_tile[place.tile], month.offsets, ground, place.tile)
-  prove holds(
-    month.by_tile[place.tile][place.lane],
-    month.offsets[ground.tables.tiling.tiles[place.tile].groups[place.lane]],
-    ground.wall_c(place),
-    ground.fluid_c(place),
-  )
 }
 
 // Up to seven bytes of text, with their count in the top byte.

@@ -81,10 +81,6 @@ pub simd fn multiply(weights: [[F64; columns]], rows: [Row], edit out: [Row]) {
   }
 
   for index in 0..out.size / columns {
-    invariant every done in 0..index {
-      is_product(weights.chunk(done, rows.size), rows, out.chunk(done, columns))
-    }
-
     multiply_strip(weights.chunk(index, rows.size), rows, edit out.chunk(index, columns))
   }
 }

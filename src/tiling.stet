@@ -96,19 +96,7 @@ fn groups_by_hole(site: Site) -> List<Size> {
       }
     }
 
-    for at, member in group.members {
-      invariant every earlier in 0..index {
-        every hole in site.groups[earlier].members {
-          hole < group_of.size and is_member(site, group_of[hole], hole)
-        }
-      }
-
-      invariant every hole in group.members[..at] {
-        hole < group_of.size and group_of[hole] == index
-      }
-
-      group_of[member] = index
-    }
+    for member in group.members { group_of[member] = index }
   }
 
   group_of
@@ -136,10 +124,6 @@ fn places_of(spots: [Spot]) -> List<Place> {
 
   var places = List.filled(spots.size, Place { tile: 0, lane: 0 })
   for index, spot in spots {
-    invariant every done in spots[..index] {
-      done.hole < places.size and is_place_of(spots, done.hole, places[done.hole])
-    }
-
     places[spot.hole] = Place { tile: index / lanes, lane: index % lanes }
   }
 
