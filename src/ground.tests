@@ -137,3 +137,15 @@ test "a store that's far from its limits isn't doubtful" {
 
   expect ground.doubtful_tiles().is_empty()
 }
+
+// A month's lowest and highest fluid are taken over whole tiles.
+test "a tile's spare lanes have its last hole's temperatures" {
+  site = grid(19, 5, 3, wide)
+  tables = Tables(site, 20)
+  var ground = watching(tables, site, each(false, true))
+  for loads in random_loads(site, 20, 5) {
+    expect ground.try_loads(loads) is :taken(_)
+    fluid_c = ground.readings(1).fluid_c
+    expect fluid_c[3..].all(celsius => celsius == fluid_c[2])
+  }
+}
