@@ -3,6 +3,11 @@
 ## Open questions
 The spec is a brief, so these were decided here. Each is worth a look from the owner.
 
+- **Should a hole be refused if its heat takes years to reach its own wall?** Here it's accepted. That
+  takes a radius of meters and no resistance, which a line source doesn't describe anyway. Almost
+  nothing limits such a hole near the end of a study, so it can be given trillions of kilowatt-hours,
+  and the tables' rounding then comes to whole degrees. Rules 4 and 5 don't hold there, and rule 2 only
+  holds of the temperatures that are printed. The warning below may be given, but needn't be.
 - **Which temperature do the limits apply to?** Here, both the borehole's wall and the fluid in it,
   averaged over its length, at the end of each month. A month's load is steady, so peaks of a few
   hours aren't modeled, and the limits that an engineer gives have to leave room for them.

@@ -20,7 +20,8 @@ each hole's temperatures. *Wall* is the ground at a hole's wall and *fluid* is w
 it, both averaged over the hole's length at the end of a month.
 
 The exit code is 0 for a plan, even with unmet demand, 1 for a mistake in a file, 2 for a wrong
-option or a file that can't be read, and 3 if output was lost.
+option or a file that can't be read, and 3 if output was lost. If rounding may have left demand
+unmet that the field could take, there's a warning on standard error.
 
 ## The three files
 **The site** is JSON. All holes are drilled alike, and `top_m` is the depth at which they start to
@@ -68,17 +69,28 @@ test/stores.py makes and times those two. 20,000 holes in 20 groups take 1.4 s a
 years. Holes whose limits are tight enough for later months to matter make a plan several times slower.
 
 ## What's proved, and what isn't
-**Proved,** for every plan that's made:
-- Each month, the groups' loads and the unmet demand add up to the request exactly.
+The proofs start from the holes and loads as they were read, and end at the numbers that a report is
+written from. They cover the runs that print a plan, and don't say that every run does.
+
+**Proved,** for every month of the plan that's reported:
+- The groups' loads and the unmet demand add up to the request exactly.
 - No group stores heat in a month that draws it, or the reverse, and together they never exceed the
   request.
-- Demand is only unmet once every group has been given its whole capacity. Finding the capacities is
-  only tested.
+- Every hole's wall and fluid, as the program works them out, are within that hole's own limits. This
+  is **checked on every run**, and the proof is that no hole and no month can miss the check. If it
+  failed, the program would stop and print no plan. That it never fails is only tested.
+- The month's lowest and highest fluid are those of the temperatures that were checked. Those include
+  the last tile's spare lanes, which are only tested to repeat its last hole.
+- The temperatures that are unpacked for a hole are the ones that were checked, to within half a
+  thousandth of a degree and a billionth for rounding.
 
-**Checked on every run:** each wall and fluid temperature is within its hole's limits. It's proved that
-the check lets none through that's outside the limits it's given. That every month's temperatures go
-through it, with each hole's own limits, is only tested. If it failed, the program would stop and
-print no plan.
+**Proved of the parts,** though putting them together is only tested:
+- Sharing only leaves demand unmet once every group has been given its whole capacity. Finding the
+  capacities is only tested.
+- Each hole has a lane of its own, with its position, its limits and its group, and the tables have a
+  band for every delay.
+- The inner loops of the vector products give each lane the plain sum, to the last bit. Which loads and
+  rows they're given is only tested, and so are the numbers in the tables.
 
 **Only tested:**
 - Temperatures match plain summation, by a different formula, to a millionth of a degree. By that
@@ -87,8 +99,13 @@ print no plan.
   afresh (src/plain_planner.tests). The rough model's error stays within its bound, which is measured
   at sample distances.
 - Later loads don't change earlier loads or temperatures, to the last bit. The code that plans a month
-  isn't given them. They can change which tiles get a full forecast, which doesn't change a plan.
-- When demand is unmet, the field couldn't have taken more.
-- The files are read, and the reports are written, correctly.
+  isn't given them. They can change which tiles get a full forecast, so that's tried on fields where
+  they do, and plans are compared with those that watching every tile gives.
+- When demand is unmet, no split among the groups could have taken more. That's judged by a ceiling
+  that shares no code with the solvers (src/ceiling.tests), on up to 70 holes in 20 groups.
+- Ordinary plans never halve their capacities, and one that does still fits.
+- The files are read, and the reports are written, correctly. That includes the mean wall, the years'
+  totals and extremes, and the digits of every temperature that the report by hole can print.
 
-NOTES.md has the decisions that the spec left open.
+The millionth of a degree doesn't hold for holes so wide that heat takes years to reach their walls.
+NOTES.md has that, and the decisions that the spec left open.
