@@ -89,8 +89,9 @@ written from. They cover the runs that print a plan, and don't say that every ru
   capacities is only tested.
 - Each hole has a lane of its own, with its position, its limits and its group, and the tables have a
   band for every delay.
-- The inner loops of the vector products give each lane the plain sum, to the last bit. Which loads and
-  rows they're given is only tested, and so are the numbers in the tables.
+- Four vector products give each lane the plain sum, to the last bit: `multiply`, `combine`,
+  `SameMonth.weigh` and a band table's `product`. Which loads and rows they're given is only tested, and
+  so are the other kernels and the numbers in the tables.
 
 **Only tested:**
 - Temperatures match plain summation, by a different formula, to a millionth of a degree. By that
