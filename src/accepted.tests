@@ -1,11 +1,12 @@
 // Whatever the files are allowed to say, the plan for them has to keep the rules.
 import json
+import random
 import ./input
 import ./plain
 import ./planner
 import ./samples { loads_csv }
 import ./sharing { max_kwh }
-import ./site { Bore, Limits }
+import ./site { Bore, Limits, Soil }
 import ./tables { Tables }
 
 // Holes in rows of three, each in a group of its own.
@@ -52,4 +53,38 @@ test "a hole whose heat takes years to reach its wall isn't sent past its limits
   }
 
   expect_refused_or_right(settings, holes_csv(1, 0.0), List.filled(12, max_kwh))
+}
+
+// Either end of a range, or anywhere in it by orders of magnitude.
+fn anywhere(edit rng: random.Rng, low: F64, high: F64) -> F64 {
+  match rng.below(6) {
+    0 => low
+    1 => high
+    else => min(low * (high / low).pow(rng.float()), high)
+  }
+}
+
+test "any soil and bore is either refused, or planned right when it's overloaded" (seed: u64) {
+  var rng = random.new(seed)
+  soil = Soil {
+    conductivity_w_mk: anywhere(edit rng, 0.01, 100.0),
+    heat_capacity_mj_m3k: anywhere(edit rng, 0.01, 100.0),
+    temperature_c: 10.0,
+  }
+
+  bore = Bore {
+    length_m: anywhere(edit rng, 1.0, 10_000.0),
+    top_m: if rng.below(2) == 0 { 0.0 } else { anywhere(edit rng, 0.1, 10_000.0) },
+    radius_m: anywhere(edit rng, 0.001, 10.0),
+    resistance_mk_w: if rng.below(2) == 0 { 0.0 } else { anywhere(edit rng, 1e-4, 100.0) },
+  }
+
+  limits = Limits {
+    min_c: 10.0 - anywhere(edit rng, 1.0, 280.0),
+    max_c: 10.0 + anywhere(edit rng, 1.0, 990.0),
+  }
+
+  settings = input.Settings { soil, bore, limits, years: 1, rest_years: rng.below(2) }
+  holes = holes_csv(1 + rng.below(9), bore.radius_m * anywhere(edit rng, 2.01, 100.0))
+  expect_refused_or_right(settings, holes, List.filled_by(12, _ => (rng.below(3) - 1) * max_kwh))
 }
