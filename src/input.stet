@@ -2,6 +2,7 @@
 import csv
 import json { Json }
 import time { YearMonth }
+import ./line_source
 import ./sharing { Request }
 import ./site { Bore, Celsius, Hole, HoleProblem, Limits, Position, Site, Soil, min_leeway }
 
@@ -22,9 +23,19 @@ pub data Settings {
 Settings is Json
 
 pub fn read_settings(text: Str) -> Settings {
-  json.decode_strict<Settings>(text, accepts_non_finite: false) catch e {
+  settings = json.decode_strict<Settings>(text, accepts_non_finite: false) catch e {
     fail Invalid { message: "{e}" }
   }
+
+  // It's cut to whole millimeters, so that the message can give it exactly.
+  widest = (1000.0 * line_source.max_radius_m(settings.soil)).floor() / 1000.0
+  if settings.bore.radius_m > widest {
+    fail Invalid {
+      message: "\"bore.radius_m\": must be at most {widest}, which is how far heat spreads through this soil in a month",
+    }
+  }
+
+  settings
 }
 
 // Returns each row with its line number. A column that isn't known is refused, since a misspelled

@@ -33,6 +33,18 @@ test settings_problem {
   "\"years\": 2", "\"years\": 0" => `"years": must be 1 to 1000`
 }
 
+test "a hole can be as wide as heat spreads in a month, and no wider" {
+  expect settings_problem("0.06", "1.728") == "none"
+  expect settings_problem("0.06", "1.729")
+    == `"bore.radius_m": must be at most 1.728, which is how far heat spreads through this soil in a month`
+}
+
+test "a borehole in peat and a wide pile in clay are accepted" {
+  (conductivity, radius) = each(("0.2", "0.15"), ("0.9", "0.75"))
+  text = settings_json.replace("2.5", conductivity).replace("2.2", "3.8").replace("0.06", radius)
+  expect read_settings(text) succeeds
+}
+
 test "holes take the site's limits unless they have their own" {
   site =
     read_holes("name, x_m, y_m, group, max_c\r\na, 0, 0, in, \r\nb, 3, -4.5, out, 25\r\n", settings)

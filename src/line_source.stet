@@ -53,10 +53,16 @@ pub fn LineSource.fluid_offset(self) -> F64 { @watts_per_meter() * @bore.resista
 // A hole warms its own wall from one radius away. No other hole is that near.
 pub fn LineSource.own_m2(self) -> F64 { @bore.radius_m * @bore.radius_m }
 
-// Per square meter. It's 1 / (4 * diffusivity * time).
+// In square meters per second.
+fn diffusivity(soil: Soil) -> F64 { soil.conductivity_w_mk / (soil.heat_capacity_mj_m3k * 1e6) }
+
+// How far heat spreads in a month. A wider hole would barely feel its own load in that month, so it
+// could be given one so large that the interpolation's error came to whole degrees.
+pub fn max_radius_m(soil: Soil) -> F64 { (diffusivity(soil) * hours_per_month * 3600.0).sqrt() }
+
+// Per square meter.
 fn LineSource.falloff(self, months: F64) -> F64 {
-  diffusivity = @soil.conductivity_w_mk / (@soil.heat_capacity_mj_m3k * 1e6)
-  1.0 / (4.0 * diffusivity * months * hours_per_month * 3600.0)
+  1.0 / (4.0 * diffusivity(@soil) * months * hours_per_month * 3600.0)
 }
 
 // An endless line's strength, less the heat that has left past the hole's ends by this time.

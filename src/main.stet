@@ -71,6 +71,11 @@ fn write_report(
 }
 
 fn run(options: Options) {
+  // No file is known to need the warning, so no test can see that it's given.
+  claim after write_report(_, _, _, dates, months) returned _ {
+    warn_of_shortfall(dates, months) called
+  }
+
   settings = read(options.site, text => input.read_settings(text))
   site = read(options.holes, text => input.read_holes(text, settings))
   schedule = read(options.loads, text => input.read_loads(text, settings))
@@ -82,11 +87,14 @@ fn run(options: Options) {
   })
 
   write_report(options.report, site, tables.tiling, dates, months)
-  if months.find_where(month => month.may_fall_short()) is some(first) {
-    io.print_error(
-      "borehole: warning: from {dates[first]}, rounding may leave demand unmet that the field could take"
-    )
-  }
+  warn_of_shortfall(dates, months)
+}
+
+fn warn_of_shortfall(dates: [YearMonth], months: [Month<Rounded>]) {
+  first = months.find_where(month => month.may_fall_short()) else return
+  io.print_error(
+    "borehole: warning: from {dates[first]}, rounding may leave demand unmet that the field could take"
+  )
 }
 
 // Prints the message on standard error, with any control characters escaped, and returns the code.

@@ -7,7 +7,8 @@ pub const granite = Soil { conductivity_w_mk: 2.5, heat_capacity_mj_m3k: 2.2, te
 pub const bore = Bore { length_m: 100.0, top_m: 2.0, radius_m: 0.06, resistance_mk_w: 0.1 }
 pub const usual_limits = Limits { min_c: 0.0, max_c: 60.0 }
 
-// In this soil, heat takes many years to get from the middle of such a hole to its wall.
+// In this soil, heat takes many years to get from the middle of such a hole to its wall. A site's
+// file can't ask for one, but it's the only known way to make rounding defeat the planner's margin.
 pub const insulator = Soil { ..granite, conductivity_w_mk: 0.01 }
 pub const wide_bore = Bore { ..bore, radius_m: 5.0, resistance_mk_w: 0.0 }
 
