@@ -422,3 +422,34 @@ test "a hole whose heat takes years to reach its wall is still filled" {
   request = Request(each(max_kwh, -max_kwh))
   expect_no_better_split(site, plan_holes(site, [request] + List.filled(239, Request(0))))
 }
+
+// Piles in exact rows, whose groups are runs of them.
+fn piles(
+  drilled: Bore,
+  limits: Limits,
+  count: Int,
+  columns: Int,
+  spacing: F64,
+  groups: Int,
+) -> Site {
+  var site = Site(Soil { ..granite, temperature_c: 9.0 }, drilled)
+  for index in 0..count {
+    (x, y) = (spacing * F64(index % columns), spacing * F64(index / columns))
+    site.add_hole(hole("h{index}", x, y, limits), "g{index * groups / count}")
+  }
+
+  site
+}
+
+test "piles that mirror each other get all the heat that they can take" {
+  drilled = Bore { ..bore, length_m: 3000.0, radius_m: 1.2, resistance_mk_w: 0.01 }
+  site = piles(drilled, Limits { min_c: 6.0, max_c: 300.0 }, 24, 8, 4.0, 15)
+  expect_no_better_split(site, plan_holes(site, [Request(max_kwh)] + List.filled(23, Request(0))))
+}
+
+test "piles that mirror each other get a plan, year after year" {
+  drilled = Bore { ..bore, length_m: 300.0, radius_m: 1.2, resistance_mk_w: 0.0 }
+  site = piles(drilled, Limits { min_c: 6.0, max_c: 70.0 }, 72, 9, 2.5, 72)
+  year = [0, 1, 0, 1, -1, 1, 0, -1, 1, 0, -1, 1].map(sign => Request(sign * max_kwh))
+  expect plan_holes(site, year + year + List.filled(12, Request(0))).size == 36
+}
