@@ -1,6 +1,9 @@
 import math
 import random
 import ./ceiling
+import ./plain_planner
+import ./samples { bore, granite, hole }
+import ./site { Bore, Site }
 
 fn at_most(room: F64, take rates: List<F64>) -> Constraint { Constraint { rates, room } }
 
@@ -116,4 +119,44 @@ test "rates of very different sizes don't spoil the answer" (seed: u64) {
   }
 
   expect constraints.any(each => total / F64(groups) * math.sum(each.rates) >= each.room)
+}
+
+// Holes in exact rows. Those that mirror each other have rates that agree to ten digits or more.
+fn regular_field(edit rng: random.Rng) -> Site {
+  radius_m = [0.06, 0.3, 1.2, 1.7][rng.below(4)]
+  var site = Site(granite, Bore { ..bore, length_m: 3000.0, radius_m, resistance_mk_w: 0.0 })
+  (columns, spacing) = (3 + rng.below(6), 3.5 + 0.5 * F64(rng.below(4)))
+  holes = columns * (3 + rng.below(6))
+  groups = holes * (2 + rng.below(5)) / 6
+  for index in 0..holes {
+    (x, y) = (spacing * F64(index % columns), spacing * F64(index / columns))
+    site.add_hole(hole("h{index}", x, y), "g{index * groups / holes}")
+  }
+
+  site
+}
+
+test "on a regular field, month after month, the loads fit and no split could take more" (
+  seed: u64,
+) {
+  var rng = random.new(seed)
+  rates = plain_planner.warming(regular_field(edit rng), 3)
+  var rooms = List.filled(3, List.filled(rates[0].size, [60.0, 300.0, 1200.0][rng.below(3)]))
+  for now in 0..3 {
+    var constraints = List<Constraint>()
+    for delay, by_hole in rooms[now..] {
+      for hole, room in by_hole {
+        constraints.push(at_most(room, rates[delay][hole].map(rate => max(rate, 0.0))))
+      }
+    }
+
+    loads = largest_loads(rates[0][0].size, constraints)
+    expect fits(constraints, loads)
+    expect math.sum(loads) >= (1.0 - 1e-6) * ceiling.most_kwh(constraints)
+
+    // As in a plan, a hole that's been filled has a little room again in the next month.
+    for delay, edit by_hole in rooms[now..] {
+      for hole, edit room in by_hole { room += 1e-7 - math.dot(rates[delay][hole], loads) }
+    }
+  }
 }
