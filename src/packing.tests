@@ -89,7 +89,7 @@ test "many groups get as much as any split could take" (seed: u64) {
   expect math.sum(loads).is_near(ceiling.most_kwh(constraints), 0.01)
 }
 
-test "rates of very different sizes don't spoil the answer" (seed: u64) {
+fn solve_uneven_rates(seed: u64) {
   var rng = random.new(seed)
   groups = 1 + rng.below(12)
   var constraints = List.filled_by(rng.below(40), _ => {
@@ -119,6 +119,12 @@ test "rates of very different sizes don't spoil the answer" (seed: u64) {
   }
 
   expect constraints.any(each => total / F64(groups) * math.sum(each.rates) >= each.room)
+}
+
+test "rates of very different sizes don't spoil the answer" (seed: u64) { solve_uneven_rates(seed) }
+
+test "nor do gains so large that the tolerance for a tie is lost in their rounding" {
+  solve_uneven_rates(each(1940, 260_207, 549_755_813_900))
 }
 
 // Holes in exact rows. Those that mirror each other have rates that agree to ten digits or more.
