@@ -1,4 +1,5 @@
-import ./samples { grid }
+import random
+import ./samples { bore, granite, grid, hole }
 import ./tables { Tables }
 
 // Whether the first month is settled at a corner. If not, it takes the general solver, and the
@@ -13,4 +14,19 @@ fn finds_a_corner(site: Site) -> Bool {
 
 test "a square field with a group for each hole doesn't need the general solver" {
   expect finds_a_corner(grid(900, 30, 900))
+}
+
+// Holes that are 4 m apart or more warm themselves far more than each other, so there's one best
+// split, and nothing for rounding to magnify.
+test "nor does any field in exact rows, of any shape or spacing that's usual" (seed: u64) {
+  var rng = random.new(seed), site = Site(granite, bore)
+  (columns, rows, spacing) = (1 + rng.below(20), 1 + rng.below(20), 4.0 + 0.5 * F64(rng.below(8)))
+  shift = [0.0, 0.5][rng.below(2)]
+  for index in 0..columns * rows {
+    (column, row) = (index % columns, index / columns)
+    (x, y) = (spacing * (F64(column) + shift * F64(row % 2)), spacing * F64(row))
+    site.add_hole(hole("h{index}", x, y), "g{index}")
+  }
+
+  expect finds_a_corner(site)
 }
