@@ -75,8 +75,13 @@ pub fn Corner.settle(edit self, constraints: any Constraints) -> List<F64>? {
 
     answer = List.filled_by(@units.size, group => loads[group / lanes][group % lanes])
     var broken = constraints.overfilled(answer).map(number => Bound.constraint(number))
-    for group, load in answer {
-      if load * @units[group] < -noise { broken.push(:floor(group)) }
+
+    // A load is often below 0 only because its neighbors' are still too high. Holding it at 0 then
+    // would leave them to be fixed by their faint effects on its holes, which magnifies rounding.
+    if broken.all(bound => @bounds.has(bound)) {
+      for group, load in answer {
+        if load * @units[group] < -noise { broken.push(:floor(group)) }
+      }
     }
 
     if broken.is_empty() {
@@ -84,6 +89,7 @@ pub fn Corner.settle(edit self, constraints: any Constraints) -> List<F64>? {
       return answer.map(load => max(load, 0.0))
     }
 
+    var has_moved = false
     for bound in broken {
       @write_rates(bound, constraints, edit rates)
       room = room_of(bound, constraints)
@@ -94,17 +100,18 @@ pub fn Corner.settle(edit self, constraints: any Constraints) -> List<F64>? {
 
       // Only rounding can break a bound that the loads were made to meet.
       if @bounds.has(bound) {
-        if is_corrected { return none }
         has_missed = true
-        break
+        continue
       }
 
       slot = try @pivot(rates)
       @bounds[slot] = bound
       rooms[slot] = room
       simd_math.add_multiple(edit loads, -excess, @slopes.chunk(slot, rates.size))
+      has_moved = true
     }
 
+    if is_corrected and not has_moved { return none }
     @drift = @measure_drift()
   }
 

@@ -62,7 +62,11 @@ test "as the rooms change, the loads are the best, and those that packing finds 
 }
 
 test "loads are corrected when the slopes have drifted, or have missed a bound" {
-  follow_changing_rooms(each(6, 5_895_903_124_473_554_817))
+  follow_changing_rooms(each(6, 16, 5_895_903_124_473_554_817))
+}
+
+test "a bound that rounding breaks on the way doesn't stop the search" {
+  follow_changing_rooms(each(23_982, 1_435_567_292))
 }
 
 test "a tie is left to packing" {
