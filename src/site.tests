@@ -47,3 +47,14 @@ test "crowded holes around a corner of four cells meet the earliest problem" (se
     expect problem_adding(edit site, added) == expected
   }
 }
+
+test "limits of 8.095 and 8.105 are far enough from soil at 8.1" {
+  var site = Site(Soil { ..granite, temperature_c: 8.1 }, bore)
+  expect site.add_hole(hole("a", 0.0, 0.0, Limits { min_c: 8.095, max_c: 8.105 }), "all") succeeds
+}
+
+test "holes may touch away from the origin" {
+  var site = Site(granite, bore)
+  site.add_hole(hole("a", 10.0, 0.0), "all")
+  expect site.add_hole(hole("b", 10.12, 0.0), "all") succeeds
+}
