@@ -58,3 +58,30 @@ test "holes may touch away from the origin" {
   site.add_hole(hole("a", 10.0, 0.0), "all")
   expect site.add_hole(hole("b", 10.12, 0.0), "all") succeeds
 }
+
+// The float that a file gives for a number with three places.
+fn written(thousandths: Int) -> F64 { F64(thousandths) / 1000.0 }
+
+test "a value on a bound is accepted wherever it is, and a thousandth past it is refused" (
+  seed: u64,
+) {
+  var rng = random.new(seed)
+  (soil, x, radius) =
+    (rng.below(1_200_000) - 250_000, rng.below(10.pow(1 + rng.below(10))), 1 + rng.below(1000))
+  var site = Site(
+    Soil { ..granite, temperature_c: written(soil) },
+    Bore { ..bore, radius_m: written(radius) },
+  )
+  (below, above) = each((5, 5), (4, 5), (5, 4))
+  limits = Limits { min_c: written(soil - below), max_c: written(soil + above) }
+  first = problem_adding(edit site, hole("a", written(x), 0.0, limits))
+  if min(below, above) < 5 {
+    expect first == :limits_exclude_soil
+    return
+  }
+
+  expect first is none
+  expect problem_adding(edit site, hole("b", written(x + 2 * radius - 1), 0.0, limits))
+    == :overlaps("a")
+  expect problem_adding(edit site, hole("b", written(x + 2 * radius), 0.0, limits)) is none
+}
