@@ -57,9 +57,8 @@ pub fn Site.add_hole(edit self, take hole: Hole, group_name: Str) {
   claim identical(@holes, if succeeds { old @holes + [old hole] } else { old @holes })
 
   soil_c = @soil.temperature_c
-  if hole.limits.min_c > soil_c - min_leeway or hole.limits.max_c < soil_c + min_leeway {
-    fail HoleProblem.limits_exclude_soil
-  }
+  leeway = min(soil_c - hole.limits.min_c, hole.limits.max_c - soil_c)
+  if is_short_of(min_leeway, leeway, soil_c.abs()) { fail HoleProblem.limits_exclude_soil }
 
   // The problem that's reported is the one with the earliest hole.
   namesake = @hole_by_name.get(hole.name) else @holes.size
@@ -78,6 +77,12 @@ pub fn Site.add_hole(edit self, take hole: Hole, group_name: Str) {
   @holes.push(hole)
 }
 
+// Whether the gap between two numbers of about this size is less than what's needed, and not just
+// because their decimals were rounded as they were read.
+fn is_short_of(needed: F64, gap: F64, size: F64) -> Bool {
+  gap < needed - 4.0 * F64.epsilon() * (size + needed)
+}
+
 // Cells are squares that are many holes wide, so that most holes are clear of their cell's edges.
 fn Site.cell_of(self, meters: F64) -> Int {
   (meters / (64.0 * @bore.radius_m)).floor().to_int() else panic("a position is bounded")
@@ -92,7 +97,8 @@ fn Site.first_overlap(self, hole: Hole) -> Size? {
       neighbors = @holes_by_cell.get((column, row)) else continue
       for index in neighbors {
         other = @holes[index]
-        if (other.x_m - hole.x_m).powi(2) + (other.y_m - hole.y_m).powi(2) < diameter * diameter {
+        distance = ((other.x_m - hole.x_m).powi(2) + (other.y_m - hole.y_m).powi(2)).sqrt()
+        if is_short_of(diameter, distance, hole.x_m.abs() + hole.y_m.abs()) {
           first = min(first else index, index)
         }
       }
