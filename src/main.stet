@@ -52,7 +52,8 @@ claim before write_report(kind, _, tiling, _, months) {
   }
 }
 
-claim never uses io.with_stdout except [write_report]
+// Nothing else is printed, apart from the help.
+claim never uses Stdout except [write_report, cli.read, cli.report]
 
 fn write_report(
   kind: Report,
