@@ -3,17 +3,19 @@
 ## Open questions
 The spec is a brief, so these were decided here. Each is worth a look from the owner.
 
-- **Should a hole be refused if its heat takes years to reach its own wall?** Here it's accepted. That
-  takes a radius of meters and no resistance, which a line source doesn't describe anyway. Almost
-  nothing limits such a hole near the end of a study, so it can be given trillions of kilowatt-hours,
-  and the tables' rounding then comes to whole degrees. Rules 4 and 5 don't hold there, and rule 2 only
-  holds of the temperatures that are printed. The warning below may be given, but needn't be.
+- **May a hole be refused for being wider than heat spreads in a month?** Here it is, which allows a
+  radius of 1.7 m in rock and about 0.4 m in peat. A line source doesn't describe a wider hole, and the
+  tables can't keep rules 2 and 4 for one. Accepting them would take another model.
 - **Which temperature do the limits apply to?** Here, both the borehole's wall and the fluid in it,
   averaged over its length, at the end of each month. A month's load is steady, so peaks of a few
-  hours aren't modeled, and the limits that an engineer gives have to leave room for them.
+  hours aren't modeled, and the limits that an engineer gives have to leave room for them. A
+  neighbor's heat can also peak between two months' ends: a hole with 1 degree of room, 3 m from one
+  that's loaded for a month, goes 0.14 degrees over. Checking within months would hold back more heat.
 - **For how long do the limits hold?** Heat can reach a neighbor years after it was stored. Here they
   hold for the site's `years`, and then for `rest_years` with no load. A longer study can therefore
-  hold back heat that a shorter one accepts.
+  hold back heat that a shorter one accepts, and nothing is promised after the study. With the default
+  10 years of rest, a well 100 m from the example's field that's limited to 9.2 °C reaches 9.22 °C in
+  year 53. A longer default would protect it, and take more time.
 - **May a plan look at later requests?** Here it may not, since later loads would then change earlier
   temperatures. So each month delivers all that it safely can, which may not be the most over the
   years, and stored heat has to be safe even if no winter ever draws it out.
@@ -23,12 +25,14 @@ The spec is a brief, so these were decided here. Each is worth a look from the o
   as rounding allows. The tuned planner's temperatures are within about 1e-11 degrees of the first
   version's, and nearly every plan is the same to the byte. But a load can round the other way, and
   where holes sit at their limits for decades, one kilowatt-hour can grow into thousands in later
-  months. Either plan keeps every rule below.
+  months. Where several splits are equally good, versions may choose different ones. Either plan
+  keeps every rule below.
 
 ## Rules that always hold
 1. No heat goes missing. Each month, the groups' loads and the unmet demand add up to my request,
    exactly, in whole kilowatt-hours.
-2. No borehole ever leaves its temperature limits, in the month of a load or in any later one.
+2. No borehole ever leaves its temperature limits, at the end of a load's month or of any later one in
+   the study.
 3. What I ask for later never changes an earlier load or temperature.
 4. The temperatures are those that I'd get by adding up every hole's effect on every other, month by
    month, within the tolerance.
@@ -44,7 +48,8 @@ The spec is a brief, so these were decided here. Each is worth a look from the o
   If that leaves demand unmet, a warning on standard error names the first such month, and the exit code
   is still 0.
 - A hole's limits have to be at least 0.005 degrees below and above the soil's temperature.
-- Holes can't overlap or share a name. Names are compared exactly, so `Core` and `core` are two groups.
+- Holes may touch, but can't overlap or share a name. Names are compared exactly, so `Core` and `core`
+  are two groups.
 - Groups are reported in the order in which the holes file first names them.
 - In the report by month, loads and unmet demand have the request's sign.
 - A temperature that's within rounding of 0 may be printed as either `0.000` or `-0.000`.

@@ -26,7 +26,8 @@ unmet that the field could take, there's a warning on standard error.
 ## The three files
 **The site** is JSON. All holes are drilled alike, and `top_m` is the depth at which they start to
 exchange heat. After `years` of loads the field rests for `rest_years` (10 if it's left out), and the
-limits hold then too.
+limits hold then too. `radius_m` can be at most the distance that heat spreads through the soil in a
+month, which is 1.728 m here.
 
 ```json
 {
@@ -66,7 +67,9 @@ On four cores with AVX-512, for 50 years of loads and 10 of rest:
 | 1,000 holes in 100 groups | 0.12 s | 0.13 s | 55 MB |
 
 test/stores.py makes and times those two. 20,000 holes in 20 groups take 1.4 s and 180 MB for 100
-years. Holes whose limits are tight enough for later months to matter make a plan several times slower.
+years. Holes whose limits are tight enough for later months to matter make a plan several times slower,
+and far more with hundreds of groups: one such well takes 400 groups from 0.15 s to 5 s for 30 years,
+and 900 groups from 0.7 s to 50 s.
 
 ## What's proved, and what isn't
 The proofs start from the holes and loads as they were read, and end at the numbers that a report is
@@ -94,8 +97,9 @@ written from. They cover the runs that print a plan, and don't say that every ru
   so are the other kernels and the numbers in the tables.
 
 **Only tested:**
-- Temperatures match plain summation, by a different formula, to a millionth of a degree. By that
-  summation too, no hole leaves its limits.
+- Temperatures match plain summation, by a different formula, to a millionth of a degree for each 100
+  degrees between the limits. By that summation too, no hole leaves its limits. Both are tried on soils
+  and bores from the whole of each range that's accepted.
 - Plans are those of a plain planner that keeps every hole's whole forecast and solves each month
   afresh (src/plain_planner.tests). The rough model's error stays within its bound, which is measured
   at sample distances.
@@ -104,9 +108,9 @@ written from. They cover the runs that print a plan, and don't say that every ru
   they do, and plans are compared with those that watching every tile gives.
 - When demand is unmet, no split among the groups could have taken more. That's judged by a ceiling
   that shares no code with the solvers (src/ceiling.tests), on up to 70 holes in 20 groups.
-- Ordinary plans never halve their capacities, and one that does still fits.
+- Ordinary plans never halve their capacities, and one that does still fits. No files are known that
+  need halving, so that's tried on a hole that's too wide to be accepted.
 - The files are read, and the reports are written, correctly. That includes the mean wall, the years'
   totals and extremes, and the digits of every temperature that the report by hole can print.
 
-The millionth of a degree doesn't hold for holes so wide that heat takes years to reach their walls.
-NOTES.md has that, and the decisions that the spec left open.
+NOTES.md has the decisions that the spec left open.
