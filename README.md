@@ -97,9 +97,9 @@ written from. They cover the runs that print a plan, and don't say that every ru
   so are the other kernels and the numbers in the tables.
 
 **Only tested:**
-- Temperatures match plain summation, by a different formula, to a millionth of a degree for each 100
-  degrees between the limits. By that summation too, no hole leaves its limits. Both are tried on soils
-  and bores from the whole of each range that's accepted.
+- Temperatures match plain summation, by a different formula, to a millionth of a degree, or in
+  proportion if the limits are over 100 degrees apart. By that summation too, no hole leaves its limits.
+  Both are also tried on up to nine holes with any soil and bore that's accepted.
 - Plans are those of a plain planner that keeps every hole's whole forecast and solves each month
   afresh (src/plain_planner.tests). The rough model's error stays within its bound, which is measured
   at sample distances.
