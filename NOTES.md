@@ -1,52 +1,45 @@
 # Notes
 
 ## Open questions
-The spec is a brief, so these were decided here. Each is worth a look from the owner.
-
-- **May a hole be refused for being wider than heat spreads in a month?** Here it is, which allows a
-  radius of 1.7 m in rock and about 0.4 m in peat. A line source doesn't describe a wider hole, and the
-  tables can't keep rules 2 and 4 for one. Accepting them would take another model.
-- **Which temperature do the limits apply to?** Here, both the borehole's wall and the fluid in it,
-  averaged over its length, at the end of each month. A month's load is steady, so peaks of a few
-  hours aren't modeled, and the limits that an engineer gives have to leave room for them. A
-  neighbor's heat can also peak between two months' ends: a hole with 1 degree of room, 3 m from one
-  that's loaded for a month, goes 0.14 degrees over. Checking within months would hold back more heat.
-- **For how long do the limits hold?** Heat can reach a neighbor years after it was stored. Here they
-  hold for the site's `years`, and then for `rest_years` with no load. A longer study can therefore
-  hold back heat that a shorter one accepts, and nothing is promised after the study. With the default
-  10 years of rest, a well 100 m from the example's field that's limited to 9.2 °C reaches 9.22 °C in
-  year 53. A longer default would protect it, and take more time.
-- **May a plan look at later requests?** Here it may not, since later loads would then change earlier
-  temperatures. So each month delivers all that it safely can, which may not be the most over the
-  years, and stored heat has to be safe even if no winter ever draws it out.
-- **How close is "within tolerance"?** Here, a millionth of a degree, for a field whose
-  temperatures swing by up to about 100 degrees. The error grows with the swing.
-- **Does a plan have to repeat to the kilowatt-hour from one version to the next?** Here it's as near
-  as rounding allows. The tuned planner's temperatures are within about 1e-11 degrees of the first
-  version's, and nearly every plan is the same to the byte. But a load can round the other way, and
-  where holes sit at their limits for decades, one kilowatt-hour can grow into thousands in later
-  months. Where several splits are equally good, versions may choose different ones. Either plan
-  keeps every rule below.
+None.
 
 ## Rules that always hold
 1. No heat goes missing. Each month, the groups' loads and the unmet demand add up to my request,
    exactly, in whole kilowatt-hours.
 2. No borehole ever leaves its temperature limits, at the end of a load's month or of any later one in
-   the study.
-3. What I ask for later never changes an earlier load or temperature.
-4. The temperatures are those that I'd get by adding up every hole's effect on every other, month by
-   month, within the tolerance.
-5. I'm only told that demand is unmet when the field can't safely take it, give or take the margin
-   below and a kilowatt-hour for each group.
+   the study, whether its group works or rests.
+3. What I ask for later never changes an earlier load or temperature, and nor does a later month's
+   network temperature.
+4. The temperatures, a group's fluid among them, are those that I'd get by adding up every hole's effect
+   on every other, month by month, within the tolerance.
+5. I'm only told that demand is unmet when the field can't safely take it. In a month with a network
+   temperature, that's when the working groups couldn't take more, alone or with one more group
+   started. Both are give or take the margin below and a kilowatt-hour for each group.
 6. No group works against my request, by storing heat in a month when I draw it or the reverse.
+7. No group ever draws heat colder, or stores it hotter, than that month's network temperature allows.
 
 ## Other rules
+- A hole that's wider than heat spreads in a month is refused, which allows a radius of 1.7 m in rock and
+  about 0.4 m in peat. A line source doesn't describe a wider one.
+- Limits apply to both the wall and the fluid, averaged over the hole's length, at months' ends. Peaks
+  within a month aren't modeled, so the limits that an engineer gives have to leave room for them.
+- Limits hold until the years of rest are over, and nothing is promised after that. So a longer study can
+  hold back heat that a shorter one accepts.
+- A plan doesn't look at later requests. Each month delivers all that it safely can, which may not be the
+  most over the years, and stored heat has to be safe even if no winter ever draws it out.
+- The tolerance is a millionth of a degree, for a field whose temperatures swing by up to about 100
+  degrees. The error grows with the swing.
+- Plans repeat between versions as nearly as rounding allows. A load can round the other way, and where
+  holes sit at their limits for decades, one kilowatt-hour can grow into thousands in later months. Where
+  several splits are equally good, versions may choose different ones.
 - Every month lasts 730.5 hours, a twelfth of a year. Its name is only a label.
 - A report's years are counted from the first month of the loads, and include the years of rest.
-- Plans stay a margin inside each limit: 0.00001 degrees, and 0.0000001 more for each month that's left
-  in the study. If rounding ever defeats that margin, the month's capacities are halved until they fit.
-  If that leaves demand unmet, a warning on standard error names the first such month, and the exit code
-  is still 0.
+- Plans stay a margin inside each limit and each network temperature: 0.00001 degrees, and 0.0000001 more
+  for each month that's left in the study. If rounding ever defeats that margin, the month's capacities
+  are halved until they fit. If that leaves demand unmet, a warning on standard error names the first
+  such month, and the exit code is still 0.
+- A group whose largest load comes to less than a whole kilowatt-hour rests, so the network's temperature
+  doesn't bind it.
 - A hole's limits have to be at least 0.005 degrees below and above the soil's temperature.
 - Holes may touch, but can't overlap or share a name. Names are compared exactly, so `Core` and `core`
   are two groups.
