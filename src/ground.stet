@@ -10,7 +10,7 @@ import ./outlook { Trial }
 import ./past { Batch, Past, block_months }
 import ./readings { Readings, Summary, Tally, is_within, row_fits }
 import ./simd_math { Extremes, Row, lanes, zeros }
-import ./site { Limits, Site }
+import ./site { Group, Limits, Site }
 import ./tables { Tables, TileTables }
 import ./tiling { Place, Tile }
 
@@ -64,6 +64,22 @@ pub spec fn Ground.wall_c(self, place: Place) -> F64 {
 
 spec fn wall_at(tile: Tile, fluid_c: Row, offsets: [F64], lane: masks.Lane16) -> F64 {
   fluid_c[lane] - (offsets.get(tile.groups[lane]) else F64.nan())
+}
+
+// The mean of a group's holes' fluid temperatures, in the last month that was taken.
+pub spec fn Ground.group_fluid_c(self, group: Group) -> F64 {
+  @total_fluid_c(group.members) / F64(group.members.size)
+}
+
+spec fn Ground.total_fluid_c(self, holes: [Size]) -> F64 {
+  last = holes.last() else return 0.0
+  place = @tables.tiling.places.get(last) else return F64.nan()
+  @total_fluid_c(holes[..holes.size - 1]) + @fluid_c(place)
+}
+
+pub spec fn Ground.has_group_fluids(self, site: Site, fluids: [F64]) -> Bool {
+  fluids.size == site.groups.size
+    and every index, group in site.groups { identical(fluids[index], @group_fluid_c(group)) }
 }
 
 spec fn is_tile_safe(tile: Tile, fluid_c: Row, offsets: [F64]) -> Bool {
@@ -256,6 +272,19 @@ pub inline fn Ground.readings(self, index: Size) -> Readings {
   }
 
   read_tile(@tables.tiling.tiles[index], @patches[index].taken, @offsets)
+}
+
+// Each group's fluid in the last month that was taken.
+pub fn Ground.group_fluids(self, site: Site) -> List<F64> {
+  claim @has_group_fluids(site, result)
+
+  site.groups.map(group => @group_mean(group, place => @patches[place.tile].taken[place.lane]))
+}
+
+inline fn Ground.group_mean(self, group: Group, celsius_at: fn(Place) -> F64) -> F64 {
+  var total = 0.0
+  for hole in group.members { total += celsius_at(@tables.tiling.places[hole]) }
+  total / F64(group.members.size)
 }
 
 inline fn read_tile(tile: Tile, fluid_c: Row, offsets: [F64]) -> Readings {

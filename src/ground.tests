@@ -21,6 +21,11 @@ fn worst_error(site: Site, loads: [List<Int>]) -> F64 {
       worst = max(worst, (reading.wall_c - expected[index].wall).abs())
       worst = max(worst, (reading.fluid_c - expected[index].fluid).abs())
     }
+
+    fluids = ground.group_fluids(site)
+    for group, fluid_c in plain.group_fluids(site, expected) {
+      worst = max(worst, (fluids[group] - fluid_c).abs())
+    }
   }
 
   worst

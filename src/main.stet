@@ -1,4 +1,4 @@
-// borehole SITE HOLES LOADS [--report years|months|holes]
+// borehole SITE HOLES LOADS [--report years|months|groups|holes]
 import cli
 import cores
 import io
@@ -6,13 +6,13 @@ import system
 import time { YearMonth }
 import ./input
 import ./planner { Month }
-import ./report
+import ./report { Details }
 import ./rounded { Rounded }
 import ./site { Site }
 import ./tables { Tables }
 import ./tiling { Tiling }
 
-type Report = years | months | holes
+type Report = years | months | groups | holes
 
 // Shares a borehole field's monthly loads among its groups of holes, within each hole's temperature
 // limits, and predicts the ground's temperature over the years.
@@ -21,7 +21,7 @@ data Options {
   holes: cli.File,  // CSV with name, x_m, y_m, group, and optionally min_c and max_c
   // CSV with month and kwh, which is positive to store heat and negative to draw it
   loads: cli.File,
-  report: Report = :years,  // a table of years, or CSV by month or by hole
+  report: Report = :years,  // a table of years, or CSV by month, by group or by hole
 }
 
 Options is cli.Cli {
@@ -44,11 +44,12 @@ claim before write_report(_, site, _, _, months) {
     }
 }
 
-// The report by hole has those months' own temperatures.
-claim before write_report(kind, _, tiling, _, months) {
+// The reports by group and by hole have those months' own temperatures.
+claim before write_report(kind, site, tiling, _, months) {
   every month in months {
     identical(month.ground.tables.tiling, tiling)
-      and if kind is :holes { month.kept.is_of(month.ground) }
+      and (if kind is :groups { month.ground.has_group_fluids(site, month.kept.group_fluids) })
+      and if kind is :holes { month.kept.holes.is_of(month.ground) }
   }
 }
 
@@ -60,11 +61,12 @@ fn write_report(
   site: Site,
   tiling: Tiling,
   dates: [YearMonth],
-  months: [Month<Rounded>],
+  months: [Month<Details>],
 ) {
   io.with_stdout(add => match kind {
     :years => add(report.by_year(dates, months))
     :months => add(report.by_month(site, dates, months))
+    :groups => report.by_group(site, dates, months, add)
     :holes => report.by_hole(site, tiling, dates, months, add)
   }) catch e {
     fail Failure.write_failed("the output is incomplete: {e.text()}")
@@ -82,16 +84,17 @@ fn run(options: Options) {
   schedule = read(options.loads, text => input.read_loads(text, settings))
   (dates, requests) = (schedule.months, schedule.requests)
   tables = Tables(site, requests.size)
-  wants_holes = options.report is :holes
-  months = planner.plan(site, tables, requests, ground => {
-    if wants_holes { Rounded(ground) } else { Rounded.empty() }
+  months = planner.plan(site, tables, requests, ground => match options.report {
+    :years | :months => Details {}
+    :groups => Details { group_fluids: ground.group_fluids(site) }
+    :holes => Details { holes: Rounded(ground) }
   })
 
   write_report(options.report, site, tables.tiling, dates, months)
   warn_of_shortfall(dates, months)
 }
 
-fn warn_of_shortfall(dates: [YearMonth], months: [Month<Rounded>]) {
+fn warn_of_shortfall(dates: [YearMonth], months: [Month<Details>]) {
   first = months.find_where(month => month.may_fall_short()) else return
   io.print_error(
     "borehole: warning: from {dates[first]}, rounding may leave demand unmet that the field could take"

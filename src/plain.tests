@@ -93,6 +93,13 @@ pub fn temperatures(site: Site, loads: [List<Int>]) -> List<List<Reading>> {
   readings
 }
 
+// Returns each group's fluid, given each hole's temperatures in one month.
+pub fn group_fluids(site: Site, readings: [Reading]) -> List<F64> {
+  site.groups.map(group => {
+    math.sum_of(group.members, hole => readings[hole].fluid) / F64(group.members.size)
+  })
+}
+
 // How much a kilowatt-hour warms the fluid, by delay, then hole, then group.
 pub fn warming(site: Site, months: Int) -> List<List<List<F64>>> {
   var rates = List.filled(months, List.filled(site.holes.size, List.filled(site.groups.size, 0.0)))

@@ -1,4 +1,4 @@
-// Writes a plan as a table of years for people, or as CSV by month or by hole.
+// Writes a plan as a table of years for people, or as CSV by month, by group or by hole.
 import csv
 import time { YearMonth }
 import unicode
@@ -7,6 +7,9 @@ import ./readings { Summary }
 import ./rounded { Address, Rounded }
 import ./site { Site }
 import ./tiling { Tiling }
+
+// What's kept of a month's temperatures. Each part is empty unless its report is wanted.
+pub data Details { holes: Rounded = Rounded.empty(), group_fluids: List<F64> = [] }
 
 fn temperature_cells<T>(months: [Month<T>], places: Int) -> List<Text> {
   var summary = Summary {}
@@ -71,12 +74,31 @@ pub fn by_month<T>(site: Site, dates: [YearMonth], months: [Month<T>]) -> Text {
   writer.take_text()
 }
 
+pub fn by_group<E>(
+  site: Site,
+  dates: [YearMonth],
+  months: [Month<Details>],
+  add: fn([u8]) fails E,
+) {
+  add("month,group,load_kwh,fluid_c,network_c\n")
+  var writer = csv.Writer.for_programs(',', line_ending: :lf)
+  for index, month in months {
+    date = "{dates[index]}"
+    for number, group in site.groups {
+      (load, fluid_c) = (month.shares.loads[number], month.kept.group_fluids[number])
+      writer.write_row([date, group.name, "{load}", fluid_c.to_fixed(3), ""])
+    }
+
+    add(writer.take_text())
+  }
+}
+
 // This can run to millions of rows. So it's made on all cores, a few months at a time.
 pub fn by_hole<E>(
   site: Site,
   tiling: Tiling,
   dates: [YearMonth],
-  months: [Month<Rounded>],
+  months: [Month<Details>],
   add: fn([u8]) fails E,
 ) {
   add("month,hole,wall_c,fluid_c\n")
@@ -85,7 +107,7 @@ pub fn by_hole<E>(
   for first in 0..months.size by pages.size {
     edit batch = pages.first_items(months.size - first)
     batch.parallel_each((index, edit page) => {
-      page.fill("{dates[first + index]},", labels, addresses, months[first + index].kept)
+      page.fill("{dates[first + index]},", labels, addresses, months[first + index].kept.holes)
     })
 
     for page in batch { add(page.bytes[..page.size]) }

@@ -31,7 +31,7 @@ test "the report by hole is each checked reading, plainly written" (seed: u64) {
   }
 
   var written = List<u8>()
-  months = planner.plan(site, tables, requests, ground => Rounded(ground))
+  months = planner.plan(site, tables, requests, ground => Details { holes: Rounded(ground) })
   by_hole(site, tables.tiling, dates, months, bytes => written.extend(bytes))
   expect written.utf8_lossy() == expected.take_text()
 }
