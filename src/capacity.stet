@@ -77,8 +77,7 @@ Problem is Constraints {
 
     if @later.is_empty() { return found }
 
-    var rows = List.filled(loads.size.ceil_div(lanes), zeros)
-    for group, load in loads { rows[group / lanes][group % lanes] = load }
+    rows = simd_math.in_rows(loads)
     for index, rates in @later_rates {
       number = @site.holes.size + index
       if simd_math.dot(rates, rows) > @room(number) + corner.noise { found.push(number) }

@@ -123,6 +123,13 @@ pub fn strips(height: Size, width: Size, entry: fn(Size, Size) -> F64) -> List<[
   })
 }
 
+// Gives each value a lane, and fills the last row with zeros.
+pub fn in_rows(values: [F64]) -> List<Row> {
+  var rows = List.filled(values.size.ceil_div(lanes), zeros)
+  for index, value in values { rows[index / lanes][index % lanes] = value }
+  rows
+}
+
 // The lowest and the highest value in each lane.
 pub data Extremes { lowest: Row = [F64.infinity(); lanes], highest: Row = [-F64.infinity(); lanes] }
 
