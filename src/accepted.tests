@@ -26,7 +26,8 @@ fn expect_refused_or_right(written: input.Settings, holes: Str, requests: [Int])
   site = input.read_holes(holes, settings)
   schedule = input.read_loads(loads_csv(requests), settings)
   tables = Tables(site, schedule.requests.size)
-  months = planner.plan(site, tables, schedule.requests, samples.readings_by_hole)
+  months =
+    planner.plan(site, tables, schedule.requests, schedule.networks, samples.readings_by_hole)
 
   Limits { min_c, max_c } = settings.limits
   tolerance = 1e-6 * max((max_c - min_c) / 100.0, 1.0)

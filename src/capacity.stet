@@ -2,32 +2,43 @@
 import parallel
 import ./corner { Constraints, Corner }
 import ./ground { Checkpoint, Ground }
+import ./network { Choice, Conditions }
 import ./packing { Constraint }
 import ./sharing { Capacity, Request, max_kwh }
 import ./simd_math { Row, lanes, zeros }
-import ./site { Site }
+import ./site { Celsius, Site }
 
-// A constraint for each hole in the present month, and then some for later months.
+// A constraint for each hole in the present month, then any for the network, and then some for
+// later months.
 type Problem {
   ground: read Ground,
   site: read Site,
+  choice: Choice,
   later: [Checkpoint],
   later_rates: [List<Row>],
   is_storing: Bool,
 }
 
-fn Problem.size(self) -> Size { @site.holes.size + @later.size }
+fn Problem.first_later(self) -> Size { @site.holes.size + @choice.size() }
 
-fn Problem.checkpoint(self, number: Size) -> Checkpoint {
-  holes = @site.holes.size
-  if number < holes { Checkpoint { hole: number, delay: 0 } } else { @later[number - holes] }
+fn Problem.size(self) -> Size { @first_later() + @later.size }
+
+// Without the tie breaker.
+fn Problem.plain_room(self, number: Size) -> F64 {
+  if number < @site.holes.size {
+    @ground.room(Checkpoint { hole: number, delay: 0 }, @is_storing)
+  } else if number < @first_later() {
+    @choice.room(number - @site.holes.size)
+  } else {
+    @ground.room(@later[number - @first_later()], @is_storing)
+  }
 }
 
 fn Problem.constraint(self, number: Size) -> Constraint {
   var rows = List.filled(@site.groups.size.ceil_div(lanes), zeros)
   @write_rates(number, edit rows)
   rates = List.filled_by(@site.groups.size, group => rows[group / lanes][group % lanes])
-  Constraint { rates, room: @ground.room(@checkpoint(number), @is_storing) }
+  Constraint { rates, room: @plain_room(number) }
 }
 
 fn add_rates(ground: Ground, point: Checkpoint, edit out: [Row]) {
@@ -56,30 +67,44 @@ simd fn Problem.most_overfilled(self, first: Size, end: Size, loads: [F64]) -> L
   found
 }
 
+simd fn Problem.overfilled_for_network(self, loads: [Row]) -> List<Size> {
+  var found = List<Size>()
+  for index in 0..@choice.size() {
+    number = @site.holes.size + index
+    if @choice.taken(index, loads) > @room(number) + corner.noise { found.push(number) }
+  }
+
+  found
+}
+
 Problem is Constraints {
   fn write_rates(self, number: Size, edit out: [Row]) {
     if number < @site.holes.size {
-      add_rates(@ground, @checkpoint(number), edit out)
+      add_rates(@ground, Checkpoint { hole: number, delay: 0 }, edit out)
+    } else if number < @first_later() {
+      @choice.write_rates(number - @site.holes.size, edit out)
     } else {
-      out.copy_from(@later_rates[number - @site.holes.size])
+      out.copy_from(@later_rates[number - @first_later()])
     }
   }
 
   fn room(self, number: Size) -> F64 {
-    @ground.room(@checkpoint(number), @is_storing) + packing.tie_breaker(F64(number), @size())
+    @plain_room(number) + packing.tie_breaker(F64(number), @size())
   }
 
   fn overfilled(self, loads: [F64]) -> List<Size> {
+    // These cost far less to test than the holes, and mending them seldom leaves a hole overfilled.
+    rows = simd_math.in_rows(loads)
+    for_network = @overfilled_for_network(rows)
+    if not for_network.is_empty() { return for_network }
+
     parts = @ground.tables.tiling.parts
     var found = parallel
       .filled_by(parts.size - 1, part => { @most_overfilled(parts[part], parts[part + 1], loads) })
       .flatten()
 
-    if @later.is_empty() { return found }
-
-    rows = simd_math.in_rows(loads)
     for index, rates in @later_rates {
-      number = @site.holes.size + index
+      number = @first_later() + index
       if simd_math.dot(rates, rows) > @room(number) + corner.noise { found.push(number) }
     }
 
@@ -87,9 +112,26 @@ Problem is Constraints {
   }
 }
 
+// Returns the loads with the largest sum. It moves `start` to their corner, or leaves it as none.
+fn Problem.solve(self, units: [F64], edit start: Corner?) -> List<F64> {
+  var moved = start.take() else Corner(units)
+
+  // If a hole's own load doesn't warm it within the month, the corner has nowhere to start.
+  settled = if units.all(unit => unit > 1e-30) { moved.settle(self) } else { none }
+  if settled is not none { start = moved }
+
+  loads = settled else {
+    packing.largest_loads(units.size, List.filled_by(@size(), number => @constraint(number)))
+  }
+
+  // No request is over max_kwh, so a larger capacity would be no more use.
+  loads.map(load => min(load, F64(max_kwh)))
+}
+
 pub type Solver {
   units: List<F64>,
-  corners: List<Corner?>,  // where each month of the year was last solved
+  corners: List<Corner?>,             // where each month of the year was last solved
+  group_rates: List<List<Row>> = [],  // from the first month that has a network temperature
   // Later checkpoints are numbered afresh each month, so these only last until the next.
   later_rates: List<List<Row>> = [],
   later_corner: Corner? = none,
@@ -103,18 +145,20 @@ pub fn Solver.new(ground: Ground, site: Site) -> Solver {
     }
   }
 
-  Solver { units, corners: List.filled(12, none) }
+  Solver { units, corners: List.filled(2 * 12, none) }
 }
 
 // Returns loads with the largest sum that keep the present temperatures, and those at `later`,
 // within their limits, times `trust`. Each month's first call has none at `later`, and any further
-// calls only add to them.
+// calls only add to them. With a network temperature, the sum is only the largest that `network`
+// finds.
 pub fn Solver.capacities(
   edit self,
   ground: Ground,
   site: Site,
   later: [Checkpoint],
   request: Request,
+  network_c: Celsius?,
   trust: F64,
 ) -> List<Capacity> {
   claim result.size == site.groups.size
@@ -128,33 +172,69 @@ pub fn Solver.capacities(
     @later_rates.push(rates)
   }
 
-  month = ground.month % 12
-  var start = @take_corner(month, later.is_empty())
-  problem = Problem { ground, site, later, later_rates: @later_rates, is_storing: request > 0 }
+  if network_c is not none and @group_rates.is_empty() { @group_rates = group_rates(ground, site) }
 
-  // If a hole's own load doesn't warm it within the month, the corner has nowhere to start.
-  settled = if @units.all(unit => unit > 1e-30) { start.settle(problem) } else { none }
-  if settled is not none {
-    if later.is_empty() { @corners[month] = start } else { @later_corner = start }
+  (is_storing, has_network) = (request > 0, network_c is not none)
+  var start: Corner? = @take_corner(ground.month, has_network, later.is_empty())
+  problem = Problem {
+    ground,
+    site,
+    choice: Choice { conditions: Conditions { rates: [], rooms: [] }, is_working: [] },
+    later,
+    later_rates: @later_rates,
+    is_storing,
   }
 
-  loads = settled else {
-    constraints = List.filled_by(problem.size(), number => problem.constraint(number))
-    packing.largest_loads(site.groups.size, constraints)
+  loads = if network_c is some(celsius) {
+    rooms = ground.network_rooms(site, celsius, is_storing)
+    conditions = Conditions { rates: @group_rates, rooms }
+    conditions.largest_loads(is_working => {
+      var found =
+        Problem { ..problem, choice: Choice { conditions, is_working } }.solve(@units, edit start)
+
+      // The tie breaker leaves a resting group a trace of room.
+      for group, edit load in found {
+        if not is_working[group] { load = 0.0 }
+      }
+
+      found
+    })
+  } else {
+    problem.solve(@units, edit start)
   }
 
-  // No request is over max_kwh, so a larger capacity would be no more use.
+  if later.is_empty() {
+    @corners[slot_of(ground.month, has_network)] = start
+  } else {
+    @later_corner = start
+  }
+
   List.filled_by(site.groups.size, group => {
-    Capacity((trust * min(loads[group], F64(max_kwh))).to_int() else panic("a load is a number"))
+    Capacity((trust * loads[group]).to_int() else panic("a load is a number"))
   })
 }
 
+// For each group, the mean of its holes' rates in the present month.
+fn group_rates(ground: Ground, site: Site) -> List<List<Row>> {
+  site.groups.map(group => {
+    var total = List.filled(site.groups.size.ceil_div(lanes), zeros)
+    for hole in group.members { add_rates(ground, Checkpoint { hole, delay: 0 }, edit total) }
+    total.map(row => simd_math.scaled(row, 1.0 / F64(group.members.size)))
+  })
+}
+
+// A month with a network temperature has other constraints, so its corners are kept apart.
+fn slot_of(month: Size, has_network: Bool) -> Size {
+  month % 12 + if has_network { 12 } else { 0 }
+}
+
 // Returns the corner that's likely to be nearest to the answer.
-fn Solver.take_corner(edit self, month: Size, is_first_try: Bool) -> Corner {
+fn Solver.take_corner(edit self, month: Size, has_network: Bool, is_first_try: Bool) -> Corner? {
+  slot = slot_of(month, has_network)
   if is_first_try {
     @later_corner = none
-    return @corners[month].take() else @corners[(month + 11) % 12] else Corner(@units)
+    return @corners[slot].take() else @corners[slot_of(month + 11, has_network)]
   }
 
-  @later_corner.take() else @corners[month] else Corner(@units)
+  @later_corner.take() else @corners[slot]
 }

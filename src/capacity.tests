@@ -8,7 +8,7 @@ fn finds_a_corner(site: Site) -> Bool {
   tables = Tables(site, 1)
   ground = Ground(tables, site.soil.temperature_c, List.filled(tables.tiles.size, false))
   var solver = Solver(ground, site)
-  _ = solver.capacities(ground, site, [], max_kwh, 1.0)
+  _ = solver.capacities(ground, site, [], max_kwh, none, 1.0)
   solver.corners[0] is not none
 }
 

@@ -18,7 +18,7 @@ pub trait Constraints {
 pub const noise = 1e-11
 
 // More degrees than any hole has room for.
-const ceiling_c = 4096.0
+pub const ceiling_c = 4096.0
 
 // Rounding gathers in the slopes with each pivot. Past the first of these relative errors, loads
 // get a second step to correct them, and past the other, the corner is given up.

@@ -103,15 +103,15 @@ fn describe(problem: HoleProblem, soil: Soil) -> Text {
   }
 }
 
-data LoadRow { month: YearMonth, kwh: Request }
+data LoadRow { month: YearMonth, kwh: Request, network_c: Celsius? }
 LoadRow is csv.Csv
 
 // Every month of the study, with the years of rest at the end.
-pub data Schedule { months: List<YearMonth>, requests: List<Request> }
+pub data Schedule { months: List<YearMonth>, requests: List<Request>, networks: List<Celsius?> }
 
 // The file's last twelve months are repeated until the settings' years are up.
 pub fn read_loads(text: Str, settings: Settings) -> Schedule {
-  rows = read_rows<LoadRow>(text, [])
+  rows = read_rows<LoadRow>(text, ["network_c"])
   loaded_months = 12 * settings.years
   if rows.size < 12 {
     fail Invalid { message: "expected at least 12 months, but found {rows.size}" }
@@ -128,16 +128,22 @@ pub fn read_loads(text: Str, settings: Settings) -> Schedule {
     else fail Invalid { message: "the study would end after the year 9999" }
   months = first.through(last)
 
-  var requests = List<Request>()
+  var requests = List<Request>(), networks = List<Celsius?>()
   for index, (line, row) in rows {
     if row.month != months[index] {
       fail Invalid { message: "expected {months[index]}, but found {row.month}, on line {line}" }
     }
 
     requests.push(row.kwh)
+    networks.push(row.network_c)
   }
 
-  while requests.size < loaded_months { requests.push(requests[requests.size - 12]) }
+  for month in rows.size..loaded_months {
+    requests.push(requests[month - 12])
+    networks.push(networks[month - 12])
+  }
+
   requests.grow_to(months.size, 0)
-  Schedule { months, requests }
+  networks.grow_to(months.size, none)
+  Schedule { months, requests, networks }
 }

@@ -75,6 +75,27 @@ test "the last twelve months repeat, and then the field rests" {
   expect schedule.months.size == 36 and "{schedule.months[35]}" == "2033-04"
 }
 
+test "network temperatures repeat too, blanks and all, and the years of rest have none" {
+  cells: [Str] = ["-273.15", "", "1000", " 45.5 ", " "]
+  networks = read_loads(loads_csv(List.filled(14, 0), cells), settings).networks
+  expect networks[..5] == [-273.15, none, 1000.0, 45.5, none]
+  expect networks[14..24] == networks[2..12]
+  expect networks.size == 36 and networks[24..].all(network_c => network_c is none)
+}
+
+fn network_problem(cell: Str) -> Text {
+  _ = read_loads(loads_csv(List.filled(12, 7), ["60", cell]), settings) catch e { return e.message }
+  "none"
+}
+
+test network_problem {
+  "-273.16" => "network_c: must be from -273.15 to 1000, on line 3"
+  "NaN"     => "network_c: must be from -273.15 to 1000, on line 3"
+  "inf"     => "network_c: must be from -273.15 to 1000, on line 3"
+  "60 C"    => "network_c: must be a number, on line 3"
+  "null"    => "network_c: must be a number, on line 3"
+}
+
 test "loads past the site's years are refused, and not dropped" {
   expect read_loads(loads_csv(List.filled(24, 1)), settings) succeeds
   expect read_loads(loads_csv(List.filled(25, 1)), settings) fails Invalid {

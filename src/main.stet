@@ -19,7 +19,7 @@ type Report = years | months | groups | holes
 data Options {
   site: cli.File,   // JSON with the soil, the bore, the limits and the years
   holes: cli.File,  // CSV with name, x_m, y_m, group, and optionally min_c and max_c
-  // CSV with month and kwh, which is positive to store heat and negative to draw it
+  // CSV with month, kwh (positive to store heat, negative to draw it), and optionally network_c
   loads: cli.File,
   report: Report = :years,  // a table of years, or CSV by month, by group or by hole
 }
@@ -40,7 +40,8 @@ fn read<T: Owned>(file: cli.File, parse: fn(Str) -> T fails input.Invalid) -> T 
 claim before write_report(_, site, _, _, months) {
   any input.read_holes(_, _) returned as_read { identical(site, as_read) }
     and any input.read_loads(_, _) returned schedule {
-      months.size == schedule.requests.size and planner.keeps_rules(site, schedule.requests, months)
+      months.size == schedule.requests.size
+        and planner.keeps_rules(site, schedule.requests, schedule.networks, months)
     }
 }
 
@@ -84,7 +85,7 @@ fn run(options: Options) {
   schedule = read(options.loads, text => input.read_loads(text, settings))
   (dates, requests) = (schedule.months, schedule.requests)
   tables = Tables(site, requests.size)
-  months = planner.plan(site, tables, requests, ground => match options.report {
+  months = planner.plan(site, tables, requests, schedule.networks, ground => match options.report {
     :years | :months => Details {}
     :groups => Details { group_fluids: ground.group_fluids(site) }
     :holes => Details { holes: Rounded(ground) }

@@ -1,6 +1,7 @@
 // Chooses which groups work in a month that has a network temperature. Only a working group's fluid
 // is bound by it, so each choice is a linear program of its own, and there are too many to try.
 import math
+import ./corner
 import ./simd_math { Row, lanes }
 
 // What the network asks of each group, if it works.
@@ -11,12 +12,49 @@ pub data Conditions {
   rooms: [F64],
 }
 
-pub fn Conditions.own_rate(self, group: Size) -> F64 { @rates[group][group / lanes][group % lanes] }
+fn Conditions.own_rate(self, group: Size) -> F64 { @rates[group][group / lanes][group % lanes] }
 
 // Whether a group could take one more kilowatt-hour on top of these loads, for all the network
 // cares.
 fn Conditions.has_room(self, group: Size, loads: [Row]) -> Bool {
   simd_math.dot(@rates[group], loads) + @own_rate(group) <= @rooms[group]
+}
+
+// One choice of working groups, as two constraints for each group: a cap on its own load, and then
+// its condition. Only their rooms depend on the choice, so one's answer is a start for the next.
+pub data Choice { conditions: Conditions, is_working: [Bool] }
+
+pub fn Choice.size(self) -> Size { 2 * @is_working.size }
+
+// `out` starts as zeros.
+pub fn Choice.write_rates(self, number: Size, edit out: [Row]) {
+  groups = @is_working.size
+  if number < groups {
+    out[number / lanes][number % lanes] = @conditions.own_rate(number)
+  } else {
+    out.copy_from(@conditions.rates[number - groups])
+  }
+}
+
+// A working group's cap is looser than its condition, and no hole's limits let a resting group's
+// fluid get as far as its room.
+pub fn Choice.room(self, number: Size) -> F64 {
+  (group, is_cap) = (number % @is_working.size, number < @is_working.size)
+  if @is_working[group] {
+    @conditions.rooms[group] + if is_cap { 1.0 } else { 0.0 }
+  } else {
+    if is_cap { 0.0 } else { corner.ceiling_c }
+  }
+}
+
+// Returns how much of a constraint's room the loads take.
+pub inline fn Choice.taken(self, number: Size, loads: [Row]) -> F64 {
+  groups = @is_working.size
+  if number < groups {
+    @conditions.own_rate(number) * loads[number / lanes][number % lanes]
+  } else {
+    simd_math.dot(@conditions.rates[number - groups], loads)
+  }
 }
 
 // Returns loads that the working groups can't add to, and that starting any one other group would

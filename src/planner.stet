@@ -4,7 +4,7 @@ import ./capacity { Solver }
 import ./ground { Checkpoint, Ground }
 import ./readings { Summary }
 import ./sharing { Request, Shares }
-import ./site { Site }
+import ./site { Celsius, Site }
 import ./tables { Tables }
 
 // After this many plans that didn't stand, every tile is watched.
@@ -15,6 +15,7 @@ const few_tiles = 8
 
 pub data Month<T> {
   shares: Shares,
+  network_c: Celsius?,
   halvings: Size,  // of the groups' capacities, because rounding defeated the margin
   summary: Summary,
   kept: T,
@@ -25,8 +26,13 @@ pub data Month<T> {
 pub fn Month.may_fall_short<T>(self) -> Bool { @halvings > 0 and @shares.unmet != 0 }
 
 // What's proved of a plan, or of the start of one.
-pub spec fn keeps_rules<T>(site: Site, requests: [Request], months: [Month<T>]) -> Bool {
-  months.size <= requests.size and every index, month in months {
+pub spec fn keeps_rules<T>(
+  site: Site,
+  requests: [Request],
+  networks: [Celsius?],
+  months: [Month<T>],
+) -> Bool {
+  months.size <= requests.size and months.size <= networks.size and every index, month in months {
     month.shares.request == requests[index]
       and month.shares.loads.size == site.groups.size
       and month.shares.loads.sum() + month.shares.unmet == requests[index]
@@ -34,20 +40,26 @@ pub spec fn keeps_rules<T>(site: Site, requests: [Request], months: [Month<T>]) 
       and month.ground.has_taken(month.shares.loads.map(load => F64(load)))
       and month.ground.is_safe(site)
       and month.ground.is_summed_up_by(month.summary)
+      and identical(month.network_c, networks[index])
+      and if networks[index] is some(celsius) {
+        month.ground.suits(site, celsius, month.shares.loads)
+      }
   }
 }
 
 // Only a summary of each month's temperatures is stored, and what `keep` takes from the ground.
+// `networks` has each month's network temperature, if any.
 pub fn plan<T: Owned>(
   site: Site,
   tables: Tables,
   requests: [Request],
+  networks: [Celsius?],
   keep: fn(Ground) -> T,
 ) -> List<Month<T>> {
-  require requests.size == tables.months
+  require requests.size == tables.months, networks.size == tables.months
   proved require tables.tiling.lays_out(site)
 
-  claim result.size == requests.size and keeps_rules(site, requests, result)
+  claim result.size == requests.size and keeps_rules(site, requests, networks, result)
   claim every month in result {
     kept_from(month.ground, keep) returns _
       and identical(month.kept, kept_from(month.ground, keep))
@@ -57,7 +69,7 @@ pub fn plan<T: Owned>(
   var is_watched = List.filled(tables.tiles.size, false), attempts = 0
   loop {
     // A plan only stands if it's the one that watching every tile would give.
-    (months, doubtful) = attempt(site, tables, requests, is_watched, keep)
+    (months, doubtful) = attempt(site, tables, requests, networks, is_watched, keep)
     if doubtful.is_empty() and months.size == requests.size { return months }
 
     attempts += 1
@@ -75,12 +87,13 @@ fn attempt<T: Owned>(
   site: Site,
   tables: Tables,
   requests: [Request],
+  networks: [Celsius?],
   is_watched: [Bool],
   keep: fn(Ground) -> T,
 ) -> (List<Month<T>>, List<Size>) {
   proved require tables.tiling.lays_out(site)
 
-  claim keeps_rules(site, requests, result.0)
+  claim keeps_rules(site, requests, networks, result.0)
   claim every month in result.0 {
     kept_from(month.ground, keep) returns _
       and identical(month.kept, kept_from(month.ground, keep))
@@ -89,20 +102,22 @@ fn attempt<T: Owned>(
 
   var ground = Ground(tables, site.soil.temperature_c, is_watched)
   var solver = Solver(ground, site), months = List<Month<T>>()
-  for request in requests {
+  for index, request in requests {
     if ground.has_strayed { break }
-    months.push(plan_month(edit ground, edit solver, site, request, keep))
+    months.push(plan_month(edit ground, edit solver, site, request, networks[index], keep))
   }
 
   (months, ground.doubtful_tiles())
 }
 
-// This is given only its own month's request, so that later ones can't affect it.
+// This is given only its own month's request and network temperature, so that later ones can't
+// affect it.
 fn plan_month<T: Owned>(
   edit ground: Ground,
   edit solver: Solver,
   site: Site,
   request: Request,
+  network_c: Celsius?,
   keep: fn(Ground) -> T,
 ) -> Month<T> {
   require not ground.has_strayed
@@ -114,6 +129,8 @@ fn plan_month<T: Owned>(
     and identical(ground.tables, old ground.tables)
   claim ground.has_taken(result.shares.loads.map(load => F64(load)))
     and ground.is_summed_up_by(result.summary)
+  claim identical(result.network_c, network_c)
+    and if network_c is some(celsius) { ground.suits(site, celsius, result.shares.loads) }
   claim identical(result.ground, ground)
     and kept_from(ground, keep) returns _
     and identical(result.kept, kept_from(ground, keep))
@@ -121,15 +138,27 @@ fn plan_month<T: Owned>(
   // Later months are seldom what limits a load, so each is only added once it has been breached.
   var later = List<Checkpoint>(), halvings: Size = 0
   loop {
-    capacities = solver.capacities(ground, site, later, request, 0.5.powi(halvings))
+    capacities = solver.capacities(ground, site, later, request, network_c, 0.5.powi(halvings))
     shares = sharing.share(request, capacities)
+
+    // The solver always has the network's conditions, so only a gross rounding error could break
+    // one.
+    if network_c is some(celsius) and not ground.would_suit(site, celsius, shares.loads) {
+      halvings += 1
+      continue
+    }
+
     match ground.try_loads(shares.loads) {
-      :taken(summary) => return Month {
-        shares,
-        halvings,
-        summary,
-        kept: kept_from(ground, keep),
-        ground: proof_only(ground),
+      :taken(summary) => {
+        if network_c is some(celsius) { ground.check_network(site, celsius, shares.loads) }
+        return Month {
+          shares,
+          network_c,
+          halvings,
+          summary,
+          kept: kept_from(ground, keep),
+          ground: proof_only(ground),
+        }
       }
       :refused(breaches) => {
         fresh = breaches.filter(breach => breach.delay > 0 and not later.has(breach))

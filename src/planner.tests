@@ -4,16 +4,19 @@ import ./ceiling
 import ./packing { Constraint }
 import ./plain
 import ./plain_planner
-import ./samples { bore, granite, grid, hole, random_field, usual_limits }
+import ./samples { bore, granite, grid, hole, no_networks, random_field, usual_limits }
 import ./sharing { max_kwh }
 import ./site { Bore, Limits, Soil, min_leeway }
 
 fn allows(limits: Limits, celsius: F64) -> Bool { limits.min_c <= celsius <= limits.max_c }
 
 // It also checks that every temperature in the plan is within its own hole's limits.
-fn plan_any_site(site: Site, requests: [Request]) -> List<Month<List<samples.Reading>>> {
-  months =
-    plan(site, Tables(site, requests.size), requests, ground => samples.readings_by_hole(ground))
+fn plan_any_site(
+  site: Site,
+  requests: [Request],
+  networks: [Celsius?],
+) -> List<Month<List<samples.Reading>>> {
+  months = plan(site, Tables(site, requests.size), requests, networks, samples.readings_by_hole)
   for month in months {
     expect month.kept.size == site.holes.size
     for index, hole in site.holes {
@@ -26,10 +29,18 @@ fn plan_any_site(site: Site, requests: [Request]) -> List<Month<List<samples.Rea
 }
 
 // On an ordinary site, no month may fall back on halving its capacities.
-fn plan_holes(site: Site, requests: [Request]) -> List<Month<List<samples.Reading>>> {
-  months = plan_any_site(site, requests)
+fn plan_for_network(
+  site: Site,
+  requests: [Request],
+  networks: [Celsius?],
+) -> List<Month<List<samples.Reading>>> {
+  months = plan_any_site(site, requests, networks)
   expect months.all(month => month.halvings == 0)
   months
+}
+
+fn plan_holes(site: Site, requests: [Request]) -> List<Month<List<samples.Reading>>> {
+  plan_for_network(site, requests, no_networks(requests))
 }
 
 fn loads_of<T>(months: [Month<T>]) -> List<List<Int>> { months.map(month => month.shares.loads) }
@@ -175,7 +186,7 @@ fn plan_and_watched(
   requests: [Request],
 ) -> (List<Month<List<samples.Reading>>>, List<Bool>) {
   var is_watched = List<Bool>()
-  months = plan(site, tables, requests, ground => {
+  months = plan(site, tables, requests, no_networks(requests), ground => {
     is_watched = List.filled_by(tables.tiles.size, tile => ground.is_watching(tile))
     samples.readings_by_hole(ground)
   })
@@ -205,15 +216,22 @@ test "nor do they when each future has other tiles watched" (seed: u64) {
 }
 
 // This is why rule 3 holds. With every tile watched, no month's plan depends on a later request.
-fn expect_as_if_all_were_watched(edit rng: random.Rng, site: Site, requests: [Request]) {
+fn expect_as_if_all_were_watched(
+  edit rng: random.Rng,
+  site: Site,
+  requests: [Request],
+  networks: [Celsius?],
+) {
   tables = Tables(site, requests.size)
   all = List.filled(tables.tiles.size, true)
-  (expected, _) = attempt(site, tables, requests, all, samples.readings_by_hole)
-  expect values_of(plan(site, tables, requests, samples.readings_by_hole)) == values_of(expected)
+  (expected, _) = attempt(site, tables, requests, networks, all, samples.readings_by_hole)
+  expect values_of(plan(site, tables, requests, networks, samples.readings_by_hole))
+    == values_of(expected)
 
   // Whichever tiles are watched, an attempt that differs from that plan has a doubtful one.
   is_watched = all.map(_ => rng.below(4) > 0)
-  (months, doubtful) = attempt(site, tables, requests, is_watched, samples.readings_by_hole)
+  (months, doubtful) =
+    attempt(site, tables, requests, networks, is_watched, samples.readings_by_hole)
   expect values_of(months) == values_of(expected) or not doubtful.is_empty()
   expect doubtful.all(tile => not is_watched[tile])
 }
@@ -228,7 +246,8 @@ test "a plan is the one that watching every tile gives, to the last bit" (seed: 
 
   size = site.holes.size * [30, 300, 3000][rng.below(3)]
   requests = List.filled_by(1 + rng.below(20), _ => Request(size * (rng.below(6) - 2)))
-  expect_as_if_all_were_watched(edit rng, site, requests + List.filled(rng.below(20), Request(0)))
+  study = requests + List.filled(rng.below(20), Request(0))
+  expect_as_if_all_were_watched(edit rng, site, study, no_networks(study))
 }
 
 test "when demand is unmet, no group could have taken more" (seed: u64) {
@@ -403,7 +422,8 @@ test "limits can be as near to the soil's temperature as is allowed, in the long
 test "when rounding defeats the margin, capacities are halved until they fit" {
   var site = Site(samples.insulator, samples.wide_bore)
   site.add_hole(hole("a", 0.0, 0.0, Limits { min_c: 9.99, max_c: 1000.0 }), "a")
-  months = plan_any_site(site, [Request(max_kwh)] + List.filled(17, Request(0)))
+  requests = [Request(max_kwh)] + List.filled(17, Request(0))
+  months = plan_any_site(site, requests, no_networks(requests))
   Month { shares, halvings, .. } = months[0]
   expect halvings > 0 and shares.loads == [max_kwh >> halvings] and months[0].may_fall_short()
 

@@ -83,10 +83,11 @@ pub fn by_group<E>(
   add("month,group,load_kwh,fluid_c,network_c\n")
   var writer = csv.Writer.for_programs(',', line_ending: :lf)
   for index, month in months {
-    date = "{dates[index]}"
+    (date, network_c) =
+      ("{dates[index]}", month.network_c.map(celsius => celsius.to_fixed(3)) else "")
     for number, group in site.groups {
       (load, fluid_c) = (month.shares.loads[number], month.kept.group_fluids[number])
-      writer.write_row([date, group.name, "{load}", fluid_c.to_fixed(3), ""])
+      writer.write_row([date, group.name, "{load}", fluid_c.to_fixed(3), network_c])
     }
 
     add(writer.take_text())

@@ -20,10 +20,10 @@ test "the report by hole is each checked reading, plainly written" (seed: u64) {
 
   first = YearMonth.parse("2030-05") else panic("it's a month")
   dates = first.through(first.plus_months(requests.size - 1) else panic("it's not far off"))
-  tables = Tables(site, requests.size)
+  (tables, networks) = (Tables(site, requests.size), samples.no_networks(requests))
   var expected = csv.Writer.for_programs(',', line_ending: :lf)
   expected.write_row(["month", "hole", "wall_c", "fluid_c"])
-  for index, month in planner.plan(site, tables, requests, samples.readings_by_hole) {
+  for index, month in planner.plan(site, tables, requests, networks, samples.readings_by_hole) {
     for number, reading in month.kept {
       (wall, fluid) = (reading.wall_c.to_fixed(3), reading.fluid_c.to_fixed(3))
       expected.write_row(["{dates[index]}", site.holes[number].name, wall, fluid])
@@ -31,7 +31,8 @@ test "the report by hole is each checked reading, plainly written" (seed: u64) {
   }
 
   var written = List<u8>()
-  months = planner.plan(site, tables, requests, ground => Details { holes: Rounded(ground) })
+  months =
+    planner.plan(site, tables, requests, networks, ground => Details { holes: Rounded(ground) })
   by_hole(site, tables.tiling, dates, months, bytes => written.extend(bytes))
   expect written.utf8_lossy() == expected.take_text()
 }

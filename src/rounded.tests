@@ -44,6 +44,7 @@ test "every hole's temperatures are unpacked, on both sides of 0" (seed: u64) {
     site,
     tables,
     requests,
+    samples.no_networks(requests),
     ground => (Rounded(ground), samples.readings_by_hole(ground)),
   )
   for month in months {

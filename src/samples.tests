@@ -1,7 +1,8 @@
 // Sites that several modules' tests use.
 import random
 import ./ground { Ground }
-import ./site { Bore, Hole, Limits, Site, Soil }
+import ./sharing { Request }
+import ./site { Bore, Celsius, Hole, Limits, Site, Soil }
 
 pub const granite = Soil { conductivity_w_mk: 2.5, heat_capacity_mj_m3k: 2.2, temperature_c: 10.0 }
 pub const bore = Bore { length_m: 100.0, top_m: 2.0, radius_m: 0.06, resistance_mk_w: 0.1 }
@@ -42,6 +43,8 @@ pub fn random_field(edit rng: random.Rng, holes: Int, spacing: F64) -> Site {
   site
 }
 
+pub fn no_networks(requests: [Request]) -> List<Celsius?> { List.filled(requests.size, none) }
+
 pub data Reading { wall_c: F64, fluid_c: F64 }
 
 // Each hole's temperatures in the last month that was taken, in the site's order.
@@ -62,11 +65,13 @@ pub const settings_json = `
   }
   `
 
-// A loads file that starts in May 2030.
-pub fn loads_csv(requests: [Int]) -> Text {
-  var text = "month,kwh\n"
+// A loads file that starts in May 2030. Any cells for the network repeat down their column.
+pub fn loads_csv(requests: [Int], network_cells: [Str] = []) -> Text {
+  var text = if network_cells.is_empty() { "month,kwh\n" } else { "month,kwh,network_c\n" }
   for index, kwh in requests {
-    text.add("{2030 + (index + 4) / 12}-{((index + 4) % 12 + 1).zero_pad(2)},{kwh}\n")
+    text.add("{2030 + (index + 4) / 12}-{((index + 4) % 12 + 1).zero_pad(2)},{kwh}")
+    if not network_cells.is_empty() { text.add(",{network_cells[index % network_cells.size]}") }
+    text.add("\n")
   }
 
   text
