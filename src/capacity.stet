@@ -112,16 +112,15 @@ Problem is Constraints {
   }
 }
 
-// Returns the loads with the largest sum. It moves `start` to their corner, or leaves it as none.
-fn Problem.solve(self, units: [F64], edit start: Corner?) -> List<F64> {
-  var moved = start.take() else Corner(units)
-
-  // If a hole's own load doesn't warm it within the month, the corner has nowhere to start.
-  settled = if units.all(unit => unit > 1e-30) { moved.settle(self) } else { none }
-  if settled is not none { start = moved }
+// Returns the loads with the largest sum, and moves `start` to their corner. If that fails, `start`
+// is left as none, since a new corner would most likely fail on the next choice of groups too.
+fn Problem.solve(self, edit start: Corner?) -> List<F64> {
+  settled = if edit start is some(moving) { moving.settle(self) } else { none }
+  if settled is none { start = none }
 
   loads = settled else {
-    packing.largest_loads(units.size, List.filled_by(@size(), number => @constraint(number)))
+    constraints = List.filled_by(@size(), number => @constraint(number))
+    packing.largest_loads(@site.groups.size, constraints)
   }
 
   // No request is over max_kwh, so a larger capacity would be no more use.
@@ -179,7 +178,7 @@ pub fn Solver.capacities(
   problem = Problem {
     ground,
     site,
-    choice: Choice { conditions: Conditions { rates: [], rooms: [] }, is_working: [] },
+    choice: Choice { conditions: Conditions { rates: [], rooms: [] }, roles: [] },
     later,
     later_rates: @later_rates,
     is_storing,
@@ -188,19 +187,11 @@ pub fn Solver.capacities(
   loads = if network_c is some(celsius) {
     rooms = ground.network_rooms(site, celsius, is_storing)
     conditions = Conditions { rates: @group_rates, rooms }
-    conditions.largest_loads(is_working => {
-      var found =
-        Problem { ..problem, choice: Choice { conditions, is_working } }.solve(@units, edit start)
-
-      // The tie breaker leaves a resting group a trace of room.
-      for group, edit load in found {
-        if not is_working[group] { load = 0.0 }
-      }
-
-      found
+    conditions.largest_loads(roles => {
+      Problem { ..problem, choice: Choice { conditions, roles } }.solve(edit start)
     })
   } else {
-    problem.solve(@units, edit start)
+    problem.solve(edit start)
   }
 
   if later.is_empty() {
@@ -230,11 +221,14 @@ fn slot_of(month: Size, has_network: Bool) -> Size {
 
 // Returns the corner that's likely to be nearest to the answer.
 fn Solver.take_corner(edit self, month: Size, has_network: Bool, is_first_try: Bool) -> Corner? {
+  // If a hole's own load doesn't warm it within the month, the corner has nowhere to start.
+  if not @units.all(unit => unit > 1e-30) { return none }
+
   slot = slot_of(month, has_network)
   if is_first_try {
     @later_corner = none
-    return @corners[slot].take() else @corners[slot_of(month + 11, has_network)]
+    return @corners[slot].take() else @corners[slot_of(month + 11, has_network)] else Corner(@units)
   }
 
-  @later_corner.take() else @corners[slot]
+  @later_corner.take() else @corners[slot] else Corner(@units)
 }

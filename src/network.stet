@@ -14,81 +14,91 @@ pub data Conditions {
 
 fn Conditions.own_rate(self, group: Size) -> F64 { @rates[group][group / lanes][group % lanes] }
 
-// Whether a group could take one more kilowatt-hour on top of these loads, for all the network
-// cares.
+// Whether a group's condition would let it take one more kilowatt-hour, on top of these loads.
 fn Conditions.has_room(self, group: Size, loads: [Row]) -> Bool {
   simd_math.dot(@rates[group], loads) + @own_rate(group) <= @rooms[group]
 }
 
-// One choice of working groups, as two constraints for each group: a cap on its own load, and then
-// its condition. Only their rooms depend on the choice, so one's answer is a start for the next.
-pub data Choice { conditions: Conditions, is_working: [Bool] }
+// An *unbound* group may have a load without keeping its condition. That's no plan, but it shows
+// what starting the group could gain.
+pub type Role = resting | working | unbound
 
-pub fn Choice.size(self) -> Size { 2 * @is_working.size }
+// A role for each group, as two constraints for each: a cap on its own load, and then its
+// condition. Only their rooms depend on the roles, so one choice's answer is a start for the next.
+pub data Choice { conditions: Conditions, roles: [Role] }
+
+pub fn Choice.size(self) -> Size { 2 * @roles.size }
 
 // `out` starts as zeros.
 pub fn Choice.write_rates(self, number: Size, edit out: [Row]) {
-  groups = @is_working.size
-  if number < groups {
+  if number < @roles.size {
     out[number / lanes][number % lanes] = @conditions.own_rate(number)
   } else {
-    out.copy_from(@conditions.rates[number - groups])
+    out.copy_from(@conditions.rates[number - @roles.size])
   }
 }
 
-// A working group's cap is looser than its condition, and no hole's limits let a resting group's
-// fluid get as far as its room.
+// No hole's limits let a fluid move by as much as the ceiling, so that room never binds.
 pub fn Choice.room(self, number: Size) -> F64 {
-  (group, is_cap) = (number % @is_working.size, number < @is_working.size)
-  if @is_working[group] {
-    @conditions.rooms[group] + if is_cap { 1.0 } else { 0.0 }
-  } else {
-    if is_cap { 0.0 } else { corner.ceiling_c }
+  (group, is_cap) = (number % @roles.size, number < @roles.size)
+  room = @conditions.rooms[group]
+  match @roles[group] {
+    :resting => if is_cap { 0.0 } else { corner.ceiling_c }
+    :working => if is_cap { 2.0 * room } else { room }  // The cap is loose, so that they don't tie.
+    :unbound => if is_cap { room } else { corner.ceiling_c }
   }
 }
 
 // Returns how much of a constraint's room the loads take.
 pub inline fn Choice.taken(self, number: Size, loads: [Row]) -> F64 {
-  groups = @is_working.size
-  if number < groups {
+  if number < @roles.size {
     @conditions.own_rate(number) * loads[number / lanes][number % lanes]
   } else {
-    simd_math.dot(@conditions.rates[number - groups], loads)
+    simd_math.dot(@conditions.rates[number - @roles.size], loads)
   }
 }
 
 // Returns loads that the working groups can't add to, and that starting any one other group would
 // add at most a kilowatt-hour to. Each is 0 or at least 1.
 //
-// `solve` returns the loads with the largest sum if just the given groups may work, and each of
-// those keeps its condition.
-pub fn Conditions.largest_loads(self, solve: fn([Bool]) -> List<F64>) -> List<F64> {
-  groups = @rooms.size
-  could_work = List.filled_by(groups, group => @own_rate(group) <= @rooms[group])
-  var best = @without_idlers(could_work, solve)
+// `solve` returns the loads with the largest sum that a choice of roles allows.
+pub fn Conditions.largest_loads(self, solve: fn([Role]) -> List<F64>) -> List<F64> {
+  able = @groups_where(group => @own_rate(group) <= @rooms[group])
+  at_rest = List.filled(@rooms.size, Role.resting)
+  var best = @without_idlers(with_role(at_rest, able, :working), solve), untried = copy able
+  loop {
+    untried.retain(group => best[group] == 0.0)
+    if untried.is_empty() { return best }
 
-  // Groups are tried in turn, until they've all been tried since the last gain.
-  var group = 0, untried = groups
-  while untried > 0 {
-    untried -= 1
-    if could_work[group] and best[group] == 0.0 {
-      var is_working = working(best)
-      is_working[group] = true
-      trial = @without_idlers(is_working, solve)
+    // No one start can gain more than starting them all unbound. That gain is at most their loads.
+    unbound = solve(with_role(roles_of(best), untried, :unbound))
+    hopeful = untried.filter(group => unbound[group] * F64(untried.size) >= 1.0)
+    if hopeful.is_empty() or math.sum(unbound) <= math.sum(best) + 1.0 { return best }
+
+    untried.retain(group => not hopeful.has(group))
+    for group in hopeful {
+      trial = @without_idlers(with_role(roles_of(best), [group], :working), solve)
 
       // If the same groups work, any gain is only rounding.
-      if merit(trial) > merit(best) and working(trial) != working(best) {
-        (best, untried) = (trial, groups)
+      if merit(trial) > merit(best) and roles_of(trial) != roles_of(best) {
+        (best, untried) = (trial, copy able)
       }
     }
-
-    group = (group + 1) % groups
   }
-
-  best
 }
 
-fn working(loads: [F64]) -> List<Bool> { loads.map(load => load > 0.0) }
+fn Conditions.groups_where(self, is_wanted: fn(Size) -> Bool) -> List<Size> {
+  List.filled_by(@rooms.size, group => Size(group)).filter(is_wanted)
+}
+
+fn roles_of(loads: [F64]) -> List<Role> {
+  loads.map(load => if load > 0.0 { Role.working } else { Role.resting })
+}
+
+fn with_role(take roles: List<Role>, groups: [Size], role: Role) -> List<Role> {
+  for group in groups { roles[group] = role }
+  roles
+}
 
 // Each working group is charged a kilowatt-hour, which is more than resting an idler can lose. So
 // if starting a group gains more than that, it's still a gain once the idlers are resting.
@@ -98,19 +108,21 @@ fn merit(loads: [F64]) -> F64 { math.sum(loads) - F64(loads.count(load => load >
 // mustn't hold the others back. This rests them and solves again, until there are none.
 fn Conditions.without_idlers(
   self,
-  take is_working: List<Bool>,
-  solve: fn([Bool]) -> List<F64>,
+  take roles: List<Role>,
+  solve: fn([Role]) -> List<F64>,
 ) -> List<F64> {
   loop {
-    loads = solve(is_working)
-    idlers = List
-      .filled_by(loads.size, group => group)
-      .filter(group => is_working[group] and loads[group] < 1.0)
+    var loads = solve(roles)
+
+    // A solver's slack can leave a resting group a trace of load.
+    for group in @groups_where(each => roles[each] is :resting) { loads[group] = 0.0 }
+
+    idlers = @groups_where(group => roles[group] is :working and loads[group] < 1.0)
     if idlers.is_empty() { return loads }
 
     // Those with room may only be idle for the others' sake, so they get another chance.
     rows = simd_math.in_rows(loads)
     spent = idlers.filter(group => not @has_room(group, rows))
-    for group in if spent.is_empty() { idlers } else { spent } { is_working[group] = false }
+    roles = with_role(roles, if spent.is_empty() { idlers } else { spent }, :resting)
   }
 }

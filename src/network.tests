@@ -13,18 +13,31 @@ fn Problem.among(self, is_working: [Bool]) -> List<Constraint> {
   })
 }
 
-fn Problem.search(self) -> List<F64> {
+// Also returns how many linear programs it took.
+fn Problem.counted_search(self) -> (List<F64>, Int) {
   rates = @conditions.map(each => simd_math.in_rows(each.rates))
   rooms = @conditions.map(each => each.room)
-  Conditions { rates, rooms }.largest_loads(is_working => {
-    var loads = packing.largest_loads(is_working.count(each => each), @among(is_working))
-    for group, works in is_working {
-      if not works { loads.insert(group, 0.0) }
-    }
+  conditions = Conditions { rates, rooms }
+  var solved = 0
+  best = conditions.largest_loads(roles => {
+    solved += 1
+    choice = Choice { conditions, roles }
+    for_network = List.filled_by(choice.size(), number => {
+      var rows = List.filled(rates[0].size, simd_math.zeros)
+      choice.write_rates(number, edit rows)
+      at_most(
+        choice.room(number),
+        List.filled_by(roles.size, group => rows[group / lanes][group % lanes]),
+      )
+    })
 
-    loads
+    packing.largest_loads(roles.size, @limits + for_network)
   })
+
+  (best, solved)
 }
+
+fn Problem.search(self) -> List<F64> { @counted_search().0 }
 
 fn at_most(room: F64, take rates: List<F64>) -> Constraint { Constraint { rates, room } }
 
@@ -47,6 +60,18 @@ test "an edge that rests doesn't hold back the core, even if the core uses up it
 test "if no group has room for a kilowatt-hour, none works" {
   conditions = [at_most(0.009, [0.01, 0.001]), at_most(-1.0, [0.001, 0.01])]
   expect Problem { limits: [], conditions }.search() == [0.0, 0.0]
+}
+
+// Only the first group is worth its effect on the well.
+test "groups that only a hole's limit keeps idle aren't tried one by one" {
+  conditions = List.filled_by(20, own => {
+    at_most(50.0, List.filled_by(20, group => if group == own { 0.01 } else { 0.0 }))
+  })
+
+  well = at_most(1.0, List.filled_by(20, group => 0.001 * F64(1 + group)))
+  (loads, solved) = Problem { limits: [well], conditions }.counted_search()
+  expect loads[0].is_near(1000.0, 1e-3) and loads[1..].all(load => load == 0.0)
+  expect solved == 3
 }
 
 // Groups may warm each other as much as themselves, and rooms go from less than none to ample.
