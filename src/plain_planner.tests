@@ -1,9 +1,11 @@
 // The planner as it was before it was tuned, less its vectors and threads. It keeps a whole
 // forecast of every hole, tries every load on all of it, and solves each linear program afresh.
+// For a network temperature, it solves one for every choice of working groups.
+import math
 import ./line_source { LineSource, era_of }
 import ./packing { Constraint }
 import ./sharing { Capacity, Request, Shares, max_kwh }
-import ./site { Site }
+import ./site { Celsius, Group, Limits, Site }
 
 pub data Month { shares: Shares, fluid_c: List<F64> }
 
@@ -72,41 +74,105 @@ fn breaches(site: Site, forecast: [List<F64>], margin: F64) -> List<(Int, Int)> 
   found
 }
 
-pub fn plan(site: Site, requests: [Request]) -> List<Month> {
+// One month, before its loads.
+data Present {
+  site: read Site,
+  rates: [List<List<F64>>],
+  forecast: [List<F64>],
+  margin: F64,
+  request: Request,
+  network_c: Celsius?,
+}
+
+fn Present.at_most(self, rates: [F64], at_rest: F64, bound: F64) -> Constraint {
+  gap = if @request > 0 { bound - at_rest } else { at_rest - bound }
+  Constraint { rates: rates.map(rate => max(rate, 0.0)), room: gap - @margin - 5e-8 }
+}
+
+fn Present.condition(self, group: Group, network_c: Celsius) -> Constraint {
+  count = F64(group.members.size)
+  rates = List.filled_by(@site.groups.size, source => {
+    math.sum_of(group.members, hole => @rates[0][hole][source]) / count
+  })
+
+  @at_most(rates, math.sum_of(group.members, hole => @forecast[hole][0]) / count, network_c)
+}
+
+// Returns the largest loads for every choice of working groups that the rules allow. A choice has a
+// bit for each group.
+fn Present.largest_loads(self, watched: [(Int, Int)]) -> List<List<F64>> {
+  groups = @site.groups.size
+  limits = watched.map(((hole, delay)) => {
+    Limits { min_c, max_c } = @site.holes[hole].limits
+    @at_most(@rates[delay][hole], @forecast[hole][delay], if @request > 0 { max_c } else { min_c })
+  })
+
+  network_c = @network_c else return [packing.largest_loads(groups, limits)]
+  conditions = @site.groups.map(group => @condition(group, network_c))
+  by_choice = List.filled_by(1 << groups, choice => {
+    working = List.filled_by(groups, group => group).filter(group => ((choice >> group) & 1) == 1)
+    var loads = List.filled(groups, 0.0)
+    if working.any(group => conditions[group].room < 0.0) { return loads }
+
+    constraints = (limits + working.map(group => conditions[group])).map(each => {
+      Constraint { rates: working.map(group => each.rates[group]), room: each.room }
+    })
+
+    for index, load in packing.largest_loads(working.size, constraints) {
+      loads[working[index]] = load
+    }
+
+    loads
+  })
+
+  var allowed = List<List<F64>>()
+  for choice, loads in by_choice {
+    all_work = loads.count(load => load >= 1.0) == u64(choice).count_ones()
+    most =
+      List.filled_by(groups, group => math.sum(by_choice[choice | (1 << group)])).max() else 0.0
+    if all_work and most <= math.sum(loads) + 1.001 { allowed.push(loads) }
+  }
+
+  allowed
+}
+
+// Returns all the ways in which the month may be shared.
+fn Present.outcomes(self, watched: [(Int, Int)]) -> List<Shares> {
+  @largest_loads(watched).flat_map(loads => {
+    capacities = loads.map(load => {
+      Capacity(min(load, F64(max_kwh)).to_int() else panic("a load is a number"))
+    })
+
+    shares = sharing.share(@request, capacities)
+    found = breaches(@site, with_loads(@forecast, @rates, shares.loads), @margin)
+    if found.is_empty() { return [shares].list() }
+
+    fresh = found.filter(point => not watched.has(point))
+    if fresh.is_empty() { panic("rounding has defeated the margin") }
+    @outcomes(watched + fresh)
+  })
+}
+
+// With a network temperature, the rules may allow several choices of working groups. It then takes
+// the preferred shares, if those are among them.
+pub fn plan(
+  site: Site,
+  requests: [Request],
+  networks: [Celsius?],
+  preferred: [Shares],
+) -> List<Month> {
   rates = warming(site, requests.size)
   var forecast =
     List.filled(site.holes.size, List.filled(requests.size, F64(site.soil.temperature_c)))
   var months = List<Month>()
   for now, request in requests {
     margin = 1e-5 + 1e-7 * F64(requests.size - now)
-    var watched = List.filled_by(site.holes.size, hole => (hole, 0))
-    loop {
-      constraints = watched.map(((hole, delay)) => {
-        (limits, at_rest) = (site.holes[hole].limits, forecast[hole][delay])
-        gap = if request > 0 { limits.max_c - at_rest } else { at_rest - limits.min_c }
-        Constraint {
-          rates: rates[delay][hole].map(rate => max(rate, 0.0)),
-          room: gap - margin - 5e-8,
-        }
-      })
-
-      capacities = packing.largest_loads(site.groups.size, constraints).map(load => {
-        Capacity(min(load, F64(max_kwh)).to_int() else panic("a load is a number"))
-      })
-
-      shares = sharing.share(request, capacities)
-      trial = with_loads(forecast, rates, shares.loads)
-      found = breaches(site, trial, margin)
-      if found.is_empty() {
-        months.push(Month { shares, fluid_c: trial.map(future => future[0]) })
-        forecast = trial.map(future => future[1..].list())
-        break
-      }
-
-      fresh = found.filter(point => not watched.has(point))
-      if fresh.is_empty() { panic("rounding has defeated the margin") }
-      watched.append(fresh)
-    }
+    present = Present { site, rates, forecast, margin, request, network_c: networks[now] }
+    outcomes = present.outcomes(List.filled_by(site.holes.size, hole => (hole, 0)))
+    shares = outcomes[outcomes.find(preferred[now]) else 0]
+    trial = with_loads(forecast, rates, shares.loads)
+    months.push(Month { shares, fluid_c: trial.map(future => future[0]) })
+    forecast = trial.map(future => future[1..].list())
   }
 
   months

@@ -91,8 +91,13 @@ test "by plain summation, no hole leaves its limits, even once the loads stop" (
 }
 
 fn expect_plain_plan(site: Site, requests: [Request]) {
-  expected = plain_planner.plan(site, requests)
-  for index, month in plan_holes(site, requests) {
+  expect_plain_plan_for_network(site, requests, no_networks(requests))
+}
+
+fn expect_plain_plan_for_network(site: Site, requests: [Request], networks: [Celsius?]) {
+  months = plan_for_network(site, requests, networks)
+  expected = plain_planner.plan(site, requests, networks, months.map(month => month.shares))
+  for index, month in months {
     expect month.shares == expected[index].shares
     for hole, reading in month.kept {
       expect reading.fluid_c.is_near(expected[index].fluid_c[hole], 1e-9)
@@ -472,4 +477,150 @@ test "piles that mirror each other get a plan, year after year" {
   site = piles(drilled, Limits { min_c: 6.0, max_c: 70.0 }, 72, 9, 2.5, 72)
   year = [0, 1, 0, 1, -1, 1, 0, -1, 1, 0, -1, 1].map(sign => Request(sign * max_kwh))
   expect plan_holes(site, year + year + List.filled(12, Request(0))).size == 36
+}
+
+// Seasons of storing and drawing. The network is mostly near the ground's temperature, where one
+// group's load can decide whether another may work.
+fn random_seasons(edit rng: random.Rng, holes: Int, count: Int) -> (List<Request>, List<Celsius?>) {
+  var requests = List<Request>(), networks = List<Celsius?>()
+  for month in 0..count {
+    kwh = [0, holes * rng.below(3000), max_kwh, max_kwh, max_kwh][rng.below(5)]
+    requests.push(Request(if month % 12 < 4 { kwh } else { -kwh }))
+    above = if month % 12 < 2 { 60.0 } else { [1.0, 4.0, 16.0][rng.below(3)] }
+    networks.push(if rng.below(6) == 0 { none } else { Celsius(10.0 + above * rng.float()) })
+  }
+
+  (requests, networks)
+}
+
+test "with a network, a field gets one of the plain planner's plans" (seed: u64) {
+  var rng = random.new(seed)
+  site = random_field(edit rng, 1 + rng.below(20), [1.0, 2.0, 4.0][rng.below(3)])
+  (requests, networks) = random_seasons(edit rng, site.holes.size, 1 + rng.below(26))
+  expect_plain_plan_for_network(site, requests, networks)
+}
+
+// What the network asks of each group, from the holes' rates and temperatures by plain summation.
+// It's less the margin and the tolerance.
+fn plain_conditions(
+  site: Site,
+  rates: [List<List<F64>>],
+  earlier: [List<Int>],
+  network_c: F64,
+  sign: F64,
+) -> List<Constraint> {
+  margin = 1e-5 + 1e-7 * F64(rates.size - earlier.size) + 1e-6
+  site.groups.map(group => {
+    var total_c = 0.0, own = List.filled(site.groups.size, 0.0)
+    for hole in group.members {
+      for source, edit rate in own { rate += rates[0][hole][source] / F64(group.members.size) }
+      for then, loads in earlier {
+        total_c += math.dot(rates[earlier.size - then][hole], loads.map(load => F64(load)))
+      }
+    }
+
+    at_rest = site.soil.temperature_c + total_c / F64(group.members.size)
+    Constraint { rates: own, room: sign * (network_c - at_rest) - margin }
+  })
+}
+
+// By plain summation, it checks the limits, the network's condition, and that demand is only unmet
+// if the working groups couldn't take more, alone or with one more started.
+fn expect_network_rules(site: Site, requests: [Request], networks: [Celsius?]) {
+  months = plan_for_network(site, requests, networks)
+  (rates, loads) = (plain.warming(site, months.size), loads_of(months))
+  expect worst_excess(site, loads) <= 0.0
+  for now, readings in plain.temperatures(site, loads) {
+    network_c = networks[now] else continue
+    for group, fluid_c in plain.group_fluids(site, readings) {
+      if loads[now][group] < 0 { expect fluid_c >= network_c + 9e-6 }
+      if loads[now][group] > 0 { expect fluid_c <= network_c - 9e-6 }
+    }
+
+    if months[now].shares.unmet == 0 { continue }
+    limits = room_ahead(site, rates, loads[..now], requests[now] > 0)
+    conditions = plain_conditions(site, rates, loads[..now], network_c, F64(requests[now].sign()))
+    groups = List.filled_by(site.groups.size, group => group)
+    for started in groups {
+      if conditions[started].room < 0.0 { continue }
+      working = groups.filter(group => loads[now][group] != 0 or group == started)
+      constraints = (limits + working.map(group => conditions[group])).map(each => {
+        Constraint { rates: working.map(group => each.rates[group]), room: max(each.room, 1e-8) }
+      })
+
+      expect ceiling.most_kwh(constraints) <= F64(loads[now].sum().abs() + site.groups.size)
+    }
+  }
+}
+
+test "with a network, groups only work where it can use them, and take all that they can" (
+  seed: u64,
+) {
+  var rng = random.new(seed)
+  site = field_with_wells(edit rng, 1 + rng.below(24), 1 + rng.below(8), [8, 1000][rng.below(2)])
+  (requests, networks) = random_seasons(edit rng, site.holes.size, 1 + rng.below(10))
+  expect_network_rules(site, requests, networks)
+}
+
+// After a few months of loads, the network leaves one group between no room and a few degrees.
+fn leave_a_group_little_room(seed: u64) {
+  var rng = random.new(seed)
+  site = random_field(edit rng, 2 + rng.below(16), [0.5, 1.0, 2.0][rng.below(3)])
+  sign = [1, -1][rng.below(2)]
+  past = List.filled(1 + rng.below(3), Request(-sign * max_kwh))
+  rested = plain.temperatures(site, loads_of(plan_holes(site, past + [Request(0)])))[past.size]
+  fluid_c = plain.group_fluids(site, rested)[rng.below(site.groups.size)]
+  network_c = Celsius(fluid_c + F64(sign) * 4.0 * (-9.0 * rng.float()).exp())
+  (requests, networks) = (past + [Request(sign * max_kwh)], no_networks(past) + [some(network_c)])
+  expect_network_rules(site, requests, networks)
+  expect_plain_plan_for_network(site, requests, networks)
+}
+
+test "so do those of a close field, when one has hardly any room" (seed: u64) {
+  leave_a_group_little_room(seed)
+}
+
+test "a group that rested for another's sake is started again" {
+  leave_a_group_little_room(16_835_956_265_691_470_176)
+}
+
+// There are more groups than a row has lanes, and the second year starts from the first's answers.
+test "so do those of a field of many tiles and groups, year after year" {
+  var rng = random.new(each(1, 2))
+  site = field_with_wells(edit rng, 50, 20, each(10, 1000))
+  (requests, networks) = random_seasons(edit rng, site.holes.size, 20)
+  expect_network_rules(site, requests, networks)
+}
+
+test "a network that no group can work for leaves a month wholly unmet, with no halving" {
+  (request, network_c) = each((5000, 10.0), (-5000, 10.0), (5000, -273.15), (-5000, 1000.0))
+  shares = plan_for_network(grid(4, 2, 2), [Request(request)], [Celsius(network_c)])[0].shares
+  expect shares.loads == [0, 0] and shares.unmet == request
+}
+
+test "a network beyond the limits changes no load" {
+  site = grid(6, 3, 3)
+  requests = [Request(max_kwh), Request(-max_kwh)]
+  expect loads_of(plan_for_network(site, requests, [1000.0, -273.15]))
+    == loads_of(plan_holes(site, requests))
+}
+
+test "later network temperatures change nothing earlier, to the last bit" (seed: u64) {
+  var rng = random.new(seed)
+  site = field_with_wells(edit rng, 1 + rng.below(40), 1 + rng.below(8), 16)
+  (requests, networks) = random_seasons(edit rng, site.holes.size, 20)
+  now = 1 + rng.below(19)
+  past = if rng.below(3) == 0 { no_networks(requests[..now]) } else { networks[..now].list() }
+  plans = [networks, no_networks(requests), random_seasons(edit rng, 0, 20).1].map(future => {
+    values_of(plan_for_network(site, requests, past + future[now..])[..now])
+  })
+
+  expect plans[0] == plans[1] and plans[0] == plans[2]
+}
+
+test "with a network too, a plan is the one that watching every tile gives" (seed: u64) {
+  var rng = random.new(seed)
+  site = scattered_tiles(edit rng)
+  (requests, networks) = random_seasons(edit rng, site.holes.size, 1 + rng.below(16))
+  expect_as_if_all_were_watched(edit rng, site, requests, networks)
 }
