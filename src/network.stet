@@ -12,7 +12,11 @@ pub data Conditions {
   rooms: [F64],
 }
 
-fn Conditions.own_rate(self, group: Size) -> F64 { @rates[group][group / lanes][group % lanes] }
+fn Conditions.rate(self, group: Size, source: Size) -> F64 {
+  @rates[group][source / lanes][source % lanes]
+}
+
+fn Conditions.own_rate(self, group: Size) -> F64 { @rate(group, group) }
 
 // Whether a group's condition would let it take one more kilowatt-hour, on top of these loads.
 fn Conditions.has_room(self, group: Size, loads: [Row]) -> Bool {
@@ -65,7 +69,21 @@ pub inline fn Choice.taken(self, number: Size, loads: [Row]) -> F64 {
 pub fn Conditions.largest_loads(self, solve: fn([Role]) -> List<F64>) -> List<F64> {
   able = @groups_where(group => @own_rate(group) <= @rooms[group])
   at_rest = List.filled(@rooms.size, Role.resting)
-  var best = @without_idlers(with_role(at_rest, able, :working), solve), untried = copy able
+  var best = @without_idlers(with_role(at_rest, able, :working), solve)
+  loop {
+    best = @with_starts(best, able, solve)
+    best = @with_way_made(best, able, solve) else return best
+  }
+}
+
+// Starts resting groups one at a time, until none of those that are able to work would gain.
+fn Conditions.with_starts(
+  self,
+  take best: List<F64>,
+  able: [Size],
+  solve: fn([Role]) -> List<F64>,
+) -> List<F64> {
+  var untried = copy able
   loop {
     untried.retain(group => best[group] == 0.0)
     if untried.is_empty() { return best }
@@ -85,6 +103,29 @@ pub fn Conditions.largest_loads(self, solve: fn([Role]) -> List<F64>) -> List<F6
       }
     }
   }
+}
+
+// An edge that closely rings a core can feel the core's load more than its own. While it works, its
+// little room is then best spent on itself, and starting the core gains nothing. This returns
+// better loads, if resting such groups to make way for one other gives any.
+fn Conditions.with_way_made(
+  self,
+  best: [F64],
+  able: [Size],
+  solve: fn([Role]) -> List<F64>,
+) -> List<F64>? {
+  rows = simd_math.in_rows(best)
+  spent = able.filter(group => best[group] > 0.0 and not @has_room(group, rows))
+  for group in able {
+    in_way = spent.filter(other => @rate(other, group) > @own_rate(other))
+    if in_way.is_empty() { continue }
+
+    roles = with_role(with_role(roles_of(best), in_way, :resting), [group], :working)
+    trial = @without_idlers(roles, solve)
+    if merit(trial) > merit(best) { return trial }
+  }
+
+  none
 }
 
 fn Conditions.groups_where(self, is_wanted: fn(Size) -> Bool) -> List<Size> {

@@ -624,3 +624,26 @@ test "with a network too, a plan is the one that watching every tile gives" (see
   (requests, networks) = random_seasons(edit rng, site.holes.size, 1 + rng.below(16))
   expect_as_if_all_were_watched(edit rng, site, requests, networks)
 }
+
+// Six of the edge's holes ring the core, and the rest stand alone.
+test "a cool edge doesn't hold back a warm core that it feels more than itself" {
+  var site = Site(granite, bore)
+  site.add_hole(hole("core", 0.0, 0.0), "core")
+  for index in 0..36 {
+    (radius, angle) = (if index < 6 { 0.7 } else { 10.0 * F64(index) }, F64(index) * math.pi / 3.0)
+    site.add_hole(hole("h{index}", radius * angle.cos(), radius * angle.sin()), "edge")
+  }
+
+  requests = [Request(max_kwh), Request(max_kwh), Request(-max_kwh)]
+  rested = plain.temperatures(site, loads_of(plan_holes(site, requests[..2] + [Request(0)])))[2]
+  edge_c = plain.group_fluids(site, rested)[1]
+  with_room = [-0.05, 0.05, 1.0].map(room => {
+    networks: List<Celsius?> = [none, none, Celsius(edge_c - room)]
+    expect_network_rules(site, requests, networks)
+    loads_of(plan_for_network(site, requests, networks))[2]
+  })
+
+  // A little room for the edge costs the core nothing, and with more the edge can outdo it.
+  expect with_room[1][0] < with_room[0][0] < -1000 and with_room[1][1] == 0
+  expect with_room[2][0] == 0 and with_room[2][1] < with_room[1][0]
+}
