@@ -219,7 +219,7 @@ simd fn Ground.group_fluids_with(self, site: Site, loads: [Int]) -> List<F64> {
     by_tile.push(@tables.tiles[index].same_month.weigh(kwh, patch.at_rest[@month % block_months]))
   }
 
-  site.groups.map(group => @group_mean(group, place => by_tile[place.tile][place.lane]))
+  site.groups.map(group => @group_mean(group, by_tile))
 }
 
 // Gives each group its load for the present month, and moves on to the next. If that would take a
@@ -319,7 +319,8 @@ pub inline fn Ground.readings(self, index: Size) -> Readings {
 pub fn Ground.group_fluids(self, site: Site) -> List<F64> {
   claim @has_group_fluids(site, result)
 
-  site.groups.map(group => @group_mean(group, place => @patches[place.tile].taken[place.lane]))
+  by_tile = @patches.map(patch => patch.taken)
+  site.groups.map(group => @group_mean(group, by_tile))
 }
 
 // The last line of defense for the network, which looks at the temperatures that are reported.
@@ -336,9 +337,18 @@ pub fn Ground.check_network(self, site: Site, network_c: Celsius, loads: [Int]) 
   }
 }
 
-inline fn Ground.group_mean(self, group: Group, celsius_at: fn(Place) -> F64) -> F64 {
+fn Ground.group_mean(self, group: Group, by_tile: [Row]) -> F64 {
+  spec is_taken = identical(by_tile, @patches.map(patch => patch.taken))
+  claim if is_taken { identical(result, @group_fluid_c(group)) }
+
   var total = 0.0
-  for hole in group.members { total += celsius_at(@tables.tiling.places[hole]) }
+  for index, hole in group.members {
+    invariant if is_taken { identical(total, @total_fluid_c(group.members[..index])) }
+
+    place = @tables.tiling.places[hole]
+    total += by_tile[place.tile][place.lane]
+  }
+
   total / F64(group.members.size)
 }
 
