@@ -20,11 +20,16 @@ fn holes_csv(count: Int, spacing_m: F64) -> Text {
 }
 
 // Unless the site is refused, plain summation has to agree with its plan, and find every hole
-// within its limits.
-fn expect_refused_or_right(written: input.Settings, holes: Str, requests: [Int]) {
+// within its limits, and every working group at a temperature that the network can use.
+fn expect_refused_or_right(
+  written: input.Settings,
+  holes: Str,
+  requests: [Int],
+  network_cells: [Str] = [],
+) {
   settings = input.read_settings(json.encode(written)) catch _ { return }
   site = input.read_holes(holes, settings)
-  schedule = input.read_loads(loads_csv(requests), settings)
+  schedule = input.read_loads(loads_csv(requests, network_cells), settings)
   tables = Tables(site, schedule.requests.size)
   months =
     planner.plan(site, tables, schedule.requests, schedule.networks, samples.readings_by_hole)
@@ -40,6 +45,11 @@ fn expect_refused_or_right(written: input.Settings, holes: Str, requests: [Int])
     for hole, reading in month.kept {
       plain.Reading { wall, fluid } = expected[index][hole]
       expect reading.wall_c.is_near(wall, tolerance) and reading.fluid_c.is_near(fluid, tolerance)
+    }
+
+    network_c = month.network_c else continue
+    for group, fluid_c in plain.group_fluids(site, expected[index]) {
+      expect F64(month.shares.loads[group]) * (network_c - fluid_c) >= 0.0
     }
   }
 }
@@ -87,5 +97,9 @@ test "any soil and bore is either refused, or planned right when it's overloaded
 
   settings = input.Settings { soil, bore, limits, years: 1, rest_years: rng.below(2) }
   holes = holes_csv(1 + rng.below(9), bore.radius_m * anywhere(edit rng, 2.01, 100.0))
-  expect_refused_or_right(settings, holes, List.filled_by(12, _ => (rng.below(3) - 1) * max_kwh))
+  requests = List.filled_by(12, _ => (rng.below(3) - 1) * max_kwh)
+  expect_refused_or_right(settings, holes, requests)
+
+  networks = requests.map(kwh => "{10.0 + F64(kwh.sign()) * anywhere(edit rng, 0.01, 280.0)}")
+  expect_refused_or_right(settings, holes, requests, networks.map(cell => cell[..]))
 }
