@@ -19,7 +19,7 @@ type Report = years | months | groups | holes
 data Options {
   site: cli.File,   // JSON with the soil, the bore, the limits and the years
   holes: cli.File,  // CSV with name, x_m, y_m, group, and optionally min_c and max_c
-  // CSV with month, kwh (positive to store heat, negative to draw it), and optionally network_c
+  // CSV with month, kwh (stored if positive, drawn if negative), and optionally network_c
   loads: cli.File,
   report: Report = :years,  // a table of years, or CSV by month, by group or by hole
 }

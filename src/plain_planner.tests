@@ -114,7 +114,14 @@ fn Present.largest_loads(self, watched: [(Int, Int)]) -> List<List<F64>> {
     var loads = List.filled(groups, 0.0)
     if working.any(group => conditions[group].room < 0.0) { return loads }
 
-    constraints = (limits + working.map(group => conditions[group])).map(each => {
+    // A constraint's place decides its tie breaker, which can be worth a kilowatt-hour to a group
+    // that a full hole barely feels. So blanks keep each one in the place that the program gives
+    // it.
+    var for_network =
+      List.filled(2 * groups, Constraint { rates: List.filled(groups, 0.0), room: 1.0 })
+    for group in working { for_network[groups + group] = conditions[group] }
+    holes = @site.holes.size
+    constraints = (limits[..holes] + for_network + limits[holes..]).map(each => {
       Constraint { rates: working.map(group => each.rates[group]), room: each.room }
     })
 

@@ -493,11 +493,19 @@ fn random_seasons(edit rng: random.Rng, holes: Int, count: Int) -> (List<Request
   (requests, networks)
 }
 
-test "with a network, a field gets one of the plain planner's plans" (seed: u64) {
+fn plan_seasons_plainly(seed: u64) {
   var rng = random.new(seed)
   site = random_field(edit rng, 1 + rng.below(20), [1.0, 2.0, 4.0][rng.below(3)])
   (requests, networks) = random_seasons(edit rng, site.holes.size, 1 + rng.below(26))
   expect_plain_plan_for_network(site, requests, networks)
+}
+
+test "with a network, a field gets one of the plain planner's plans" (seed: u64) {
+  plan_seasons_plainly(seed)
+}
+
+test "so does one where a full hole barely feels the group that it limits" {
+  plan_seasons_plainly(4_128_768)
 }
 
 // What the network asks of each group, from the holes' rates and temperatures by plain summation.
