@@ -49,3 +49,6 @@ None.
 - An unknown setting or column is refused, and so are loads that run past the site's `years`.
 - A load has at most 15 digits, `years` and `rest_years` are at most 1,000 each, and a study has to end
   by the year 9999. Physical values have wide ranges (src/site.stet), and a refusal names the range.
+- Several choices of working groups may keep rule 5, and then any of them may be made. Besides single
+  starts, the planner tries resting the groups that feel another's load more than their own, so that a
+  cool edge that closely rings a warm core doesn't hold it back.

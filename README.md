@@ -15,9 +15,10 @@ Year from      Stored  Unmet       Drawn    Unmet  Mean wall  Min fluid  Max flu
 All        30,300,000      0  23,723,885  276,115       20.2        6.0       45.3
 ```
 
-Add `--report months` for CSV with each group's load in each month, or `--report holes` for CSV with
-each hole's temperatures. *Wall* is the ground at a hole's wall and *fluid* is what circulates in
-it, both averaged over the hole's length at the end of a month.
+Add `--report months` for CSV with each group's load in each month, `--report groups` for CSV with each
+group's load and fluid, or `--report holes` for CSV with each hole's temperatures. *Wall* is the ground
+at a hole's wall and *fluid* is what circulates in it, both averaged over the hole's length at the end
+of a month. A group's fluid is the mean of its holes'.
 
 The exit code is 0 for a plan, even with unmet demand, 1 for a mistake in a file, 2 for a wrong
 option or a file that can't be read, and 3 if output was lost. If rounding may have left demand
@@ -43,7 +44,42 @@ Optional columns `min_c` and `max_c` give a hole limits of its own.
 
 **The loads** are CSV with the columns `month,kwh`, as in `2030-05,170000`, for twelve or more months
 in a row. A positive load stores heat, and a negative one draws it. The last twelve months repeat
-until the years are up.
+until the years are up. An optional column `network_c` gives the network's temperature.
+
+## The network's temperature
+A district network can't use heat that's colder than its return water, or store heat in ground that's
+hotter than its supply. So in a month with a `network_c`, from -273.15 to 1000, a group only draws with
+its fluid at or above it, and only stores with its fluid at or below it. A blank means no condition
+that month. The column repeats with the last twelve months, and the years of rest have none.
+
+```text
+month,kwh,network_c
+2030-05,170000,55
+...
+2030-11,-110000,22
+2030-12,-170000,20
+```
+
+    tmp/borehole example/site.json example/holes.csv example/network_loads.csv --report groups
+
+```text
+month,group,load_kwh,fluid_c,network_c
+2030-05,core,52449,20.450,55.000
+...
+2030-11,core,-10219,22.000,22.000
+2030-11,middle,0,21.597,22.000
+2030-11,edge,0,17.831,22.000
+2030-12,core,-15388,20.000,20.000
+2030-12,middle,-3725,20.000,20.000
+2030-12,edge,0,17.434,20.000
+```
+
+A group with a load of 0 *rests*, and isn't bound by `network_c`, though its holes' limits still hold.
+Nothing is held back for a later month's network. If no group can work, the month is wholly unmet.
+
+When demand is unmet, the working groups can take no more together, and starting any one resting group
+wouldn't let the field take more, give or take the margin in NOTES.md and a kilowatt-hour for each
+group. **Not every choice of working groups is tried,** so another choice might take more.
 
 ## How it works
 Each hole is a finite line source in uniform ground, with no groundwater flow, under a surface that
@@ -53,6 +89,9 @@ and take the long delays for many months at once (src/past.stet).
 
 Each month, linear programming finds the most that the groups could take together, starting from last
 year's answer, and that's scaled down to the request. So groups with more room take more.
+
+With a network temperature, it starts with every group that has room, rests those that get under a
+kilowatt-hour, and then starts resting groups one at a time while that gains (src/network.stet).
 
 Heat can reach a neighbor years after it was stored, so loads also have to be safe in every month to
 come. That seldom limits them, so a plan is first made without looking ahead, and a rough model with
@@ -71,6 +110,10 @@ years. Holes whose limits are tight enough for later months to matter make a pla
 and far more with hundreds of groups: one such well takes 400 groups from 0.15 s to 5 s for 30 years,
 and 900 groups from 0.7 s to 50 s.
 
+With network temperatures, 1,000 holes in 100 groups take 0.1 to 0.9 s for 50 years, by how the groups
+are laid out. test/network.py times one such field. Tight limits slow this too: with one to ten such
+wells, most layouts took 0.3 to 6 s. Holes 2 m apart took up to 10 s, against 7 s without the column.
+
 ## What's proved, and what isn't
 The proofs start from the holes and loads as they were read, and end at the numbers that a report is
 written from. They cover the runs that print a plan, and don't say that every run does.
@@ -82,6 +125,10 @@ written from. They cover the runs that print a plan, and don't say that every ru
 - Every hole's wall and fluid, as the program works them out, are within that hole's own limits. This
   is **checked on every run**, and the proof is that no hole and no month can miss the check. If it
   failed, the program would stop and print no plan. That it never fails is only tested.
+- In a month with a network temperature, each group that draws has its fluid at or above it, and each
+  that stores at or below it. That's of the program's own temperatures, and is checked on every run in
+  the same way. The margin inside it is only tested.
+- The fluid that's kept for the report by group is the mean of that group's holes' checked fluids.
 - The month's lowest and highest fluid are those of the temperatures that were checked. Those include
   the last tile's spare lanes, which are only tested to repeat its last hole.
 - The temperatures that are unpacked for a hole are the ones that were checked, to within half a
@@ -98,18 +145,22 @@ written from. They cover the runs that print a plan, and don't say that every ru
 
 **Only tested:**
 - Temperatures match plain summation, by a different formula, to a millionth of a degree, or in
-  proportion if the limits are over 100 degrees apart. By that summation too, no hole leaves its limits.
-  Both are also tried on up to nine holes with any soil and bore that's accepted.
+  proportion if the limits are over 100 degrees apart. So does a group's fluid. By that summation too, no
+  hole leaves its limits, and no group works past the network's temperature. The holes' temperatures and
+  those two rules are also tried on up to nine holes with any soil and bore that's accepted.
 - Plans are those of a plain planner that keeps every hole's whole forecast and solves each month
-  afresh (src/plain_planner.tests). The rough model's error stays within its bound, which is measured
-  at sample distances.
-- Later loads don't change earlier loads or temperatures, to the last bit. The code that plans a month
-  isn't given them. They can change which tiles get a full forecast, so that's tried on fields where
-  they do, and plans are compared with those that watching every tile gives.
+  afresh (src/plain_planner.tests). With a network, it tries every choice of up to seven groups, and the
+  plan has to be one that the rules allow. The rough model's error stays within its bound, which is
+  measured at sample distances.
+- Later loads and network temperatures don't change earlier loads or temperatures, to the last bit. The
+  code that plans a month isn't given them. They can change which tiles get a full forecast, so that's
+  tried on fields where later loads do, and plans are compared with those that watching every tile gives.
 - When demand is unmet, no split among the groups could have taken more. That's judged by a ceiling
-  that shares no code with the solvers (src/ceiling.tests), on up to 70 holes in 20 groups.
+  that shares no code with the solvers (src/ceiling.tests), on up to 70 holes in 20 groups. With a
+  network, it judges the working groups, alone and with each other group started, on up to 50 holes.
 - Ordinary plans never halve their capacities, and one that does still fits. No files are known that
-  need halving, so that's tried on a hole that's too wide to be accepted.
+  need halving, so that's tried on a hole that's too wide to be accepted. No test halves them for a
+  network's sake.
 - The files are read, and the reports are written, correctly. That includes the mean wall, the years'
   totals and extremes, and the digits of every temperature that the report by hole can print.
 

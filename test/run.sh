@@ -24,6 +24,10 @@ cp "$example/site.json" "$example/holes.csv" "$example/loads.csv" .
 expect_exit 0 "$PROGRAM" site.json holes.csv loads.csv
 expect_text out 'All        30,300,000      0  23,723,885  276,115       20.2        6.0       45.3'
 
+expect_exit 0 "$PROGRAM" site.json holes.csv "$example/network_loads.csv" --report groups
+expect_text out '2030-11,core,-10219,22.000,22.000'
+expect_text out '2030-11,middle,0,21.597,22.000'
+
 expect_exit 1 "$PROGRAM" site.json loads.csv holes.csv
 expect_text err "loads.csv: \"month\" isn't one of the columns"
 
