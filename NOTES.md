@@ -1,7 +1,10 @@
 # Notes
 
 ## Open questions
-None.
+- **Should `--store-first` fill its group even if demand then goes unmet?** Its ticket gives the group all
+  that it can safely take. But a group at its limit leaves its neighbors almost no room, since their heat
+  warms it too, and that breaks rule 5, which the ticket doesn't name. For now rule 5 wins, in just those
+  months, and the group gives way as the last rule below says.
 
 ## Rules that always hold
 1. No heat goes missing. Each month, the groups' loads and the unmet demand add up to my request,
@@ -17,6 +20,8 @@ None.
    started. Both are give or take the margin below and a kilowatt-hour for each group.
 6. No group works against my request, by storing heat in a month when I draw it or the reverse.
 7. No group ever draws heat colder, or stores it hotter, than that month's network temperature allows.
+8. With `--store-first`, a request to store heat that the named group can safely take alone goes to that
+   group alone.
 
 ## Other rules
 - A hole that's wider than heat spreads in a month is refused, which allows a radius of 1.7 m in rock and
@@ -52,3 +57,8 @@ None.
 - Several choices of working groups may keep rule 5, and then any of them may be made. Besides single
   starts, the planner tries resting the groups that feel another's load more than their own, so that a
   cool edge that closely rings a warm core doesn't hold it back.
+- With `--store-first`, a month that stores heat gives the named group all that it can safely take, in
+  whole kilowatt-hours and inside the margin. The others share the rest in proportion to their largest
+  loads beside that one. If it can take nothing, it rests. Months that draw heat don't favor it.
+- If that would break rule 5, the named group gives way. It gets the most that still lets the field meet
+  the request, or take as much as it would without the option if that's less. That may be nothing.
