@@ -50,3 +50,24 @@ pub fn share(request: Request, capacities: [Capacity]) -> Shares {
 
   Shares { request, loads, unmet: request - sign * Int(met) }
 }
+
+// Stores all that one group's capacity allows in that group, and shares the rest among the others.
+pub fn share_after(first: Size, request: Request, capacities: [Capacity]) -> Shares {
+  require first < capacities.size, request >= 0
+
+  claim result.request == request and result.loads.size == capacities.size
+  claim every group, load in result.loads { load <= capacities[group] }
+  claim result.unmet == max(request - capacities.sum(), 0)
+  claim result.loads[first] == min(request, capacities[first])
+
+  // No other group works while the first has capacity to spare.
+  claim if request <= capacities[first] {
+    every group, load in result.loads { group == first or load == 0 }
+  }
+
+  var others = capacities.list()
+  own = min(request, replace(edit others[first], 0))
+  var loads = copy share(request - own, others).loads
+  loads[first] = own
+  Shares { request, loads, unmet: request - loads.sum() }
+}

@@ -28,3 +28,20 @@ test "each load is within a kilowatt-hour of its exact share" (request: i16, siz
     expect (load * total - met * Int(sizes[group])).abs() < max(total, 1)
   }
 }
+
+fn split_after(first: Size, request: Request, take capacities: List<Capacity>) -> (List<Int>, Int) {
+  shares = share_after(first, request, capacities)
+  (shares.loads, shares.unmet)
+}
+
+test split_after {
+  1, 49, [100, 50, 200]          => ([0, 49, 0], 0)
+  1, 50, [100, 50, 200]          => ([0, 50, 0], 0)
+  1, 110, [100, 50, 200]         => ([20, 50, 40], 0)
+  1, 500, [100, 50, 200]         => ([100, 50, 200], 150)
+  1, 60, [100, 0, 200]           => ([20, 0, 40], 0)
+  2, 8, [7, 7, 7]                => ([0, 1, 7], 0)
+  0, 9, [7]                      => ([7], 2)
+  0, 0, [7, 7]                   => ([0, 0], 0)
+  0, max_kwh, [max_kwh, max_kwh] => ([max_kwh, 0], 0)
+}
