@@ -1,4 +1,4 @@
-// borehole SITE HOLES LOADS [--report years|months|groups|holes]
+// borehole SITE HOLES LOADS [--report years|months|groups|holes] [--store-first GROUP]
 import cli
 import cores
 import io
@@ -22,18 +22,28 @@ data Options {
   // CSV with month, kwh (stored if positive, drawn if negative), and optionally network_c
   loads: cli.File,
   report: Report = :years,  // a table of years, or CSV by month, by group or by hole
+  store_first: Text?,       // store heat in this group before the others
 }
 
 Options is cli.Cli {
-  site as "SITE", holes as "HOLES", loads as "LOADS", report as "--report"
+  site as "SITE",
+  holes as "HOLES",
+  loads as "LOADS",
+  report as "--report",
+  store_first as "--store-first GROUP"
 }
 
 // Each one holds the message for the user.
-type Failure = invalid_input(Text) | read_failed(Text) | write_failed(Text)
+type Failure = invalid_input(Text) | wrong_option(Text) | read_failed(Text) | write_failed(Text)
 
 fn read<T: Owned>(file: cli.File, parse: fn(Str) -> T fails input.Invalid) -> T {
   text = io.read_text(file.path()) catch e { fail Failure.read_failed(e.unquoted()) }
   parse(text) catch e { fail Failure.invalid_input("{file.path()}: {e.message}") }
+}
+
+fn find_first_group(site: Site, name: Str) -> Size {
+  site.groups.find_where(group => group.name == name)
+    else fail Failure.wrong_option("--store-first: no hole is in a group named \"{name}\"")
 }
 
 // Every month that's reported keeps the rules, for the holes and the loads that were read.
@@ -82,14 +92,22 @@ fn run(options: Options) {
 
   settings = read(options.site, text => input.read_settings(text))
   site = read(options.holes, text => input.read_holes(text, settings))
+  first: Size? = if options.store_first is some(name) { find_first_group(site, name) } else { none }
   schedule = read(options.loads, text => input.read_loads(text, settings))
   (dates, requests) = (schedule.months, schedule.requests)
   tables = Tables(site, requests.size)
-  months = planner.plan(site, tables, requests, schedule.networks, ground => match options.report {
-    :years | :months => Details {}
-    :groups => Details { group_fluids: ground.group_fluids(site) }
-    :holes => Details { holes: Rounded(ground) }
-  })
+  months = planner.plan(
+    site,
+    tables,
+    requests,
+    schedule.networks,
+    ground => match options.report {
+      :years | :months => Details {}
+      :groups => Details { group_fluids: ground.group_fluids(site) }
+      :holes => Details { holes: Rounded(ground) }
+    },
+    first,
+  )
 
   write_report(options.report, site, tables.tiling, dates, months)
   warn_of_shortfall(dates, months)
@@ -113,7 +131,7 @@ fn main() -> u8 {
   run(options) catch failure {
     return match failure {
       :invalid_input(message) => report_error(1, message)
-      :read_failed(message) => report_error(2, message)
+      :wrong_option(message) | :read_failed(message) => report_error(2, message)
       :write_failed(message) => report_error(3, message)
     }
   }

@@ -24,6 +24,7 @@ fn sample_site() -> Site {
   site
 }
 
+// Other options may follow the report's name.
 fn lines_of(report: Str) -> List<Text> {
   ran = run_command("site holes loads --report {report}")
   expect ran.exit_code == 0 and ran.stderr == ""
@@ -56,9 +57,10 @@ test "all four reports add up, and agree with plain summation" (seed: u64) with 
   var rng = random.new(seed)
   year = List.filled_by(12, _ => rng.below(40_000) - 15_000)
   requests = year + year + List.filled(12, 0)
+  option = each("", "--store-first in", "--store-first out")
   with_tool(() => {
     write_file("loads", loads_csv(year))
-    months = lines_of("months")
+    months = lines_of("months {option}")
     expect months.size == 1 + 36
     rows = months[1..].map(line => line.split(',').list())
     loads: List<List<Int>> = rows.map(row => row[2..4].map(cell => whole(cell)))
@@ -69,7 +71,7 @@ test "all four reports add up, and agree with plain summation" (seed: u64) with 
       expect summarizes(row[5..], expected[month], 0.001)
     }
 
-    groups = lines_of("groups")
+    groups = lines_of("groups {option}")
     expect groups.size == 1 + 36 * 2
     for index, line in groups[1..] {
       (month, group, cells) = (index / 2, index % 2, line.split(',').list())
@@ -78,7 +80,7 @@ test "all four reports add up, and agree with plain summation" (seed: u64) with 
       expect is_rounded(cells[3], fluid_c, 0.001) and cells[4..] == [""]
     }
 
-    holes = lines_of("holes")
+    holes = lines_of("holes {option}")
     expect holes.size == 1 + 36 * 3
     for index, line in holes[1..] {
       name = ["a", "b", "\"c, east\""][index % 3]
@@ -88,7 +90,7 @@ test "all four reports add up, and agree with plain summation" (seed: u64) with 
       expect is_rounded(wall, reading.wall, 0.001) and is_rounded(fluid, reading.fluid, 0.001)
     }
 
-    years = lines_of("years")
+    years = lines_of("years {option}")
     expect years.size == 2 + 3 + 1
     for index, (start, end) in [(0, 12), (12, 24), (24, 36), (0, 36)] {
       cells = years[2 + index].words().list()
@@ -138,6 +140,7 @@ test "each way of failing has its exit code, and prints no plan" with scenarios 
     expect run_command("site holes loads --report days").exit_code == 2
     help = run_command("--help").stdout
     expect help.contains("usage") and help.contains("network_c") and help.contains("groups, holes")
+    expect help.contains("--store-first GROUP")
   })
 }
 
@@ -176,12 +179,17 @@ test "a plan that fell back on halving comes with a warning" with scenarios {
   })
 }
 
-// The owner's examples all have this site.
-fn site_json(years: Int, rest_years: Int) -> Text {
+// The owner's examples differ in no other settings.
+fn site_json(
+  years: Int,
+  rest_years: Int,
+  length_m: F64 = 35.0,
+  limits: Limits = Limits { min_c: 4.0, max_c: 80.0 },
+) -> Text {
   settings = input.Settings {
     soil: Soil { ..granite, temperature_c: 9.0 },
-    bore: Bore { ..bore, length_m: 35.0 },
-    limits: Limits { min_c: 4.0, max_c: 80.0 },
+    bore: Bore { ..bore, length_m },
+    limits,
     years,
     rest_years,
   }
@@ -537,5 +545,285 @@ test "a blank network column changes no report" with scenarios {
     expected = lines_of(kind)
     write_file("loads", loads_csv(seasons, [""]))
     expect lines_of(kind) == expected
+  })
+}
+
+fn deep_site_json(years: Int, rest_years: Int) -> Text {
+  site_json(years, rest_years, 120.0, Limits { min_c: 6.0, max_c: 70.0 })
+}
+
+const core_and_edge_csv = """
+  name,x_m,y_m,group
+  A,0,0,core
+  B,4,0,core
+  C,-4.5,1,edge
+  D,8.5,-0.5,edge
+  E,2,5,edge
+
+  """
+
+const far_apart_csv = """
+  name,x_m,y_m,group,max_c
+  A,0,0,north,
+  B,5,0,north,
+  C,2000,0,old,
+  D,4000,0,south,40
+
+  """
+
+test "heat that the first group can take alone goes to it alone, and drawing is as usual"
+    with scenarios {
+  loads = """
+    month,kwh
+    2030-05,6000
+    2030-06,9000
+    2030-07,11000
+    2030-08,8000
+    2030-09,1
+    2030-10,0
+    2030-11,-2000
+    2030-12,-4000
+    2031-01,-9000
+    2031-02,-3000
+    2031-03,-1000
+    2031-04,0
+
+    """
+  expected = """
+    month,request_kwh,load_core_kwh,load_edge_kwh,unmet_kwh,mean_wall_c,min_fluid_c,max_fluid_c
+    2030-05,6000,6000,0,0,12.365,9.059,20.729
+    2030-06,9000,9000,0,0,14.603,9.332,27.619
+    2030-07,11000,11000,0,0,16.437,9.712,32.720
+    2030-08,8000,8000,0,0,15.514,10.105,28.044
+    2030-09,1,1,0,0,11.377,10.311,12.781
+    2030-10,0,0,0,0,10.953,10.275,11.783
+    2030-11,-2000,-901,-1099,0,9.554,8.762,9.446
+    2030-12,-4000,-1741,-2259,0,8.073,7.039,7.273
+    2031-01,-9000,-2050,-2820,-4130,7.148,6.001,6.168
+    2031-02,-3000,-1222,-1778,0,7.765,7.038,7.135
+    2031-03,-1000,-399,-601,0,8.674,8.419,8.460
+    2031-04,0,0,0,0,9.201,9.188,9.208
+    2031-05,0,0,0,0,9.234,9.218,9.248
+    2031-06,0,0,0,0,9.247,9.226,9.265
+    2031-07,0,0,0,0,9.251,9.230,9.271
+    2031-08,0,0,0,0,9.250,9.230,9.271
+    2031-09,0,0,0,0,9.246,9.228,9.267
+    2031-10,0,0,0,0,9.241,9.224,9.261
+    2031-11,0,0,0,0,9.235,9.220,9.254
+    2031-12,0,0,0,0,9.229,9.215,9.247
+    2032-01,0,0,0,0,9.222,9.209,9.240
+    2032-02,0,0,0,0,9.216,9.203,9.232
+    2032-03,0,0,0,0,9.210,9.197,9.225
+    2032-04,0,0,0,0,9.203,9.192,9.218
+
+    """
+  expect_report(
+    "months --store-first core",
+    deep_site_json(1, 1),
+    core_and_edge_csv,
+    loads,
+    expected,
+  )
+}
+
+test "the others share what the first group can't take" with scenarios {
+  loads = """
+    month,kwh
+    2030-05,10000
+    2030-06,20001
+    2030-07,30000
+    2030-08,90000
+    2030-09,500
+    2030-10,0
+    2030-11,-1500
+    2030-12,-30000
+    2031-01,-700
+    2031-02,0
+    2031-03,0
+    2031-04,25000
+
+    """
+  expected = """
+    month,request_kwh,load_north_kwh,load_old_kwh,load_south_kwh,unmet_kwh,mean_wall_c,min_fluid_c,max_fluid_c
+    2030-05,10000,0,10000,0,0,15.808,9.000,47.639
+    2030-06,20001,3865,15149,987,0,23.247,12.814,69.999
+    2030-07,30000,12384,14450,3166,0,31.117,21.476,69.999
+    2030-08,90000,30276,14043,7784,37897,47.639,39.998,69.999
+    2030-09,500,0,500,0,0,14.996,11.471,18.767
+    2030-10,0,0,0,0,0,12.877,10.510,14.401
+    2030-11,-1500,-795,-447,-258,0,10.950,9.097,11.375
+    2030-12,-30000,-2902,-1607,-982,-24509,7.567,6.000,6.002
+    2031-01,-700,-365,-204,-131,0,10.118,8.921,10.545
+    2031-02,0,0,0,0,0,10.428,9.400,11.085
+    2031-03,0,0,0,0,0,10.307,9.382,10.894
+    2031-04,25000,7677,15342,1981,0,27.240,17.008,69.997
+
+    """
+  expect_report("months --store-first old", deep_site_json(1, 0), far_apart_csv, loads, expected)
+}
+
+test "the first group takes what the network allows, and rests when it's too hot" with scenarios {
+  loads = """
+    month,kwh,network_c
+    2030-05,5000,45
+    2030-06,15000,45
+    2030-07,15000,35
+    2030-08,4000,10.5
+    2030-09,9000,
+    2030-10,0,
+    2030-11,-1000,9.5
+    2030-12,-2000,9
+    2031-01,0,
+    2031-02,0,
+    2031-03,0,
+    2031-04,0,
+
+    """
+  expected = """
+    month,group,load_kwh,fluid_c,network_c
+    2030-05,north,0,9.000,45.000
+    2030-05,old,5000,28.319,45.000
+    2030-05,south,0,9.000,45.000
+    2030-06,north,4190,17.127,45.000
+    2030-06,old,8998,45.000,45.000
+    2030-06,south,1812,16.001,45.000
+    2030-07,north,5997,21.268,35.000
+    2030-07,old,5969,34.997,35.000
+    2030-07,south,3034,21.170,35.000
+    2030-08,north,83,10.498,10.500
+    2030-08,old,0,12.263,10.500
+    2030-08,south,127,10.498,10.500
+    2030-09,north,0,9.951,
+    2030-09,old,9000,45.926,
+    2030-09,south,0,9.648,
+    2030-10,north,0,9.741,
+    2030-10,old,0,12.837,
+    2030-10,south,0,9.465,
+    2030-11,north,-56,9.500,9.500
+    2030-11,old,-540,9.501,9.500
+    2030-11,south,0,9.363,9.500
+    2030-12,north,-261,9.002,9.000
+    2030-12,old,-481,9.002,9.000
+    2030-12,south,-77,9.001,9.000
+    2031-01,north,0,9.403,
+    2031-01,old,0,10.436,
+    2031-01,south,0,9.234,
+    2031-02,north,0,9.365,
+    2031-02,old,0,10.262,
+    2031-02,south,0,9.208,
+    2031-03,north,0,9.330,
+    2031-03,old,0,10.113,
+    2031-03,south,0,9.185,
+    2031-04,north,0,9.301,
+    2031-04,old,0,9.994,
+    2031-04,south,0,9.167,
+
+    """
+  expect_report("groups --store-first old", deep_site_json(1, 0), far_apart_csv, loads, expected)
+}
+
+test "a core that's too hot for the network leaves the whole request to the edge" with scenarios {
+  loads = """
+    month,kwh,network_c
+    2030-05,15000,65
+    2030-06,15000,65
+    2030-07,300,13
+    2030-08,2000,40
+    2030-09,0,
+    2030-10,0,
+    2030-11,-500,10
+    2030-12,0,
+    2031-01,0,
+    2031-02,0,
+    2031-03,0,
+    2031-04,0,
+
+    """
+  expected = """
+    month,group,load_kwh,fluid_c,network_c
+    2030-05,core,15000,38.322,65.000
+    2030-05,edge,0,9.175,65.000
+    2030-06,core,15000,40.888,65.000
+    2030-06,edge,0,9.784,65.000
+    2030-07,core,0,13.263,13.000
+    2030-07,edge,300,10.672,13.000
+    2030-08,core,2000,15.886,40.000
+    2030-08,edge,0,10.367,40.000
+    2030-09,core,0,11.642,
+    2030-09,edge,0,10.328,
+    2030-10,core,0,11.100,
+    2030-10,edge,0,10.229,
+    2030-11,core,-383,10.000,10.000
+    2030-11,edge,-92,10.000,10.000
+    2030-12,core,0,10.432,
+    2030-12,edge,0,10.004,
+    2031-01,core,0,10.267,
+    2031-01,edge,0,9.920,
+    2031-02,core,0,10.132,
+    2031-02,edge,0,9.849,
+    2031-03,core,0,10.022,
+    2031-03,edge,0,9.787,
+    2031-04,core,0,9.930,
+    2031-04,edge,0,9.733,
+
+    """
+  expect_report(
+    "groups --store-first core",
+    deep_site_json(1, 0),
+    core_and_edge_csv,
+    loads,
+    expected,
+  )
+}
+
+test "the first group's name is compared exactly" with scenarios {
+  holes = """
+    name,x_m,y_m,group
+    A,0,0,core
+    B,6,0,Core
+    C,6,5,Core
+
+    """
+  loads = """
+    month,kwh
+    2030-05,4000
+    2030-06,7000
+    2030-07,8000
+    2030-08,6000
+    2030-09,2000
+    2030-10,-500
+    2030-11,-1500
+    2030-12,-2500
+    2031-01,-3000
+    2031-02,-2000
+    2031-03,-1000
+    2031-04,0
+
+    """
+  expected = """
+    Year from  Stored  Unmet   Drawn  Unmet  Mean wall  Min fluid  Max fluid
+                  kWh    kWh     kWh    kWh         °C         °C         °C
+    2030-05    27,000      0  10,337    163       11.2        6.0       26.0
+    2031-05    27,000      0  10,487     13       11.3        6.0       26.3
+    2032-05    27,000      0  10,500      0       11.5        6.1       26.4
+    2033-05         0      0       0      0        9.5        9.4        9.6
+    All        81,000      0  31,324    176       10.9        6.0       26.4
+
+    """
+  expect_report("years --store-first Core", deep_site_json(3, 1), holes, loads, expected)
+}
+
+test "a first group that the holes don't have is a wrong option" with scenarios {
+  name = each("Core", "cor", "core,edge", "A", "")
+  with_tool(() => {
+    write_file("site", deep_site_json(1, 1))
+    write_file("holes", core_and_edge_csv)
+    write_file("loads", loads_csv([
+      6000, 9000, 11_000, 8000, 1, 0, -2000, -4000, -9000, -3000, -1000, 0,
+    ]))
+    expect run_command("site holes loads --store-first={name}") == CommandResult {
+      exit_code: 2,
+      stderr: "borehole: --store-first: no hole is in a group named \"{name}\"\n",
+    }
   })
 }

@@ -14,11 +14,11 @@ pub data Conditions {
   filled: Size? = none,
 }
 
-fn Conditions.rate(self, group: Size, source: Size) -> F64 {
+pub fn Conditions.rate(self, group: Size, source: Size) -> F64 {
   @rates[group][source / lanes][source % lanes]
 }
 
-fn Conditions.own_rate(self, group: Size) -> F64 { @rate(group, group) }
+pub fn Conditions.own_rate(self, group: Size) -> F64 { @rate(group, group) }
 
 // Whether a group's condition would let it take one more kilowatt-hour, on top of these loads.
 fn Conditions.has_room(self, group: Size, loads: [Row]) -> Bool {

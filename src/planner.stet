@@ -48,13 +48,15 @@ pub spec fn keeps_rules<T>(
 }
 
 // Only a summary of each month's temperatures is stored, and what `keep` takes from the ground.
-// `networks` has each month's network temperature, if any.
+// `networks` has each month's network temperature, if any, and `store_first` is a group that's
+// given heat to store before the others are.
 pub fn plan<T: Owned>(
   site: Site,
   tables: Tables,
   requests: [Request],
   networks: [Celsius?],
   keep: fn(Ground) -> T,
+  store_first: Size? = none,
 ) -> List<Month<T>> {
   require requests.size == tables.months, networks.size == tables.months
   proved require tables.tiling.lays_out(site)
@@ -69,7 +71,7 @@ pub fn plan<T: Owned>(
   var is_watched = List.filled(tables.tiles.size, false), attempts = 0
   loop {
     // A plan only stands if it's the one that watching every tile would give.
-    (months, doubtful) = attempt(site, tables, requests, networks, is_watched, keep)
+    (months, doubtful) = attempt(site, tables, requests, networks, is_watched, keep, store_first)
     if doubtful.is_empty() and months.size == requests.size { return months }
 
     attempts += 1
@@ -90,6 +92,7 @@ fn attempt<T: Owned>(
   networks: [Celsius?],
   is_watched: [Bool],
   keep: fn(Ground) -> T,
+  store_first: Size? = none,
 ) -> (List<Month<T>>, List<Size>) {
   proved require tables.tiling.lays_out(site)
 
@@ -104,7 +107,8 @@ fn attempt<T: Owned>(
   var solver = Solver(ground, site), months = List<Month<T>>()
   for index, request in requests {
     if ground.has_strayed { break }
-    months.push(plan_month(edit ground, edit solver, site, request, networks[index], keep))
+    first = if request > 0 { store_first } else { none }
+    months.push(plan_month(edit ground, edit solver, site, request, networks[index], first, keep))
   }
 
   (months, ground.doubtful_tiles())
@@ -118,6 +122,7 @@ fn plan_month<T: Owned>(
   site: Site,
   request: Request,
   network_c: Celsius?,
+  first: Size?,
   keep: fn(Ground) -> T,
 ) -> Month<T> {
   require not ground.has_strayed
@@ -138,8 +143,13 @@ fn plan_month<T: Owned>(
   // Later months are seldom what limits a load, so each is only added once it has been breached.
   var later = List<Checkpoint>(), halvings: Size = 0
   loop {
-    capacities = solver.capacities(ground, site, later, request, network_c, 0.5.powi(halvings))
-    shares = sharing.share(request, capacities)
+    capacities =
+      solver.capacities(ground, site, later, request, network_c, 0.5.powi(halvings), first)
+    shares = if first is some(group) {
+      sharing.share_after(group, request, capacities)
+    } else {
+      sharing.share(request, capacities)
+    }
 
     // The solver always has the network's conditions, so only a gross rounding error could break
     // one.
