@@ -82,6 +82,8 @@ data Present {
   margin: F64,
   request: Request,
   network_c: Celsius?,
+  first: Size?,  // the group that's stored in first, if the month stores heat
+  preferred: read Shares,
 }
 
 fn Present.at_most(self, rates: [F64], at_rest: F64, bound: F64) -> Constraint {
@@ -98,59 +100,131 @@ fn Present.condition(self, group: Group, network_c: Celsius) -> Constraint {
   @at_most(rates, math.sum_of(group.members, hole => @forecast[hole][0]) / count, network_c)
 }
 
-// Returns the largest loads for every choice of working groups that the rules allow. A choice has a
-// bit for each group.
-fn Present.largest_loads(self, watched: [(Int, Int)]) -> List<List<F64>> {
-  groups = @site.groups.size
+// The constraints on a month's loads. There are no conditions without a network temperature.
+data Rules { groups: Size, holes: Size, limits: List<Constraint>, conditions: List<Constraint> }
+
+fn Present.rules(self, watched: [(Int, Int)]) -> Rules {
   limits = watched.map(((hole, delay)) => {
     Limits { min_c, max_c } = @site.holes[hole].limits
     @at_most(@rates[delay][hole], @forecast[hole][delay], if @request > 0 { max_c } else { min_c })
   })
 
-  network_c = @network_c else return [packing.largest_loads(groups, limits)]
-  conditions = @site.groups.map(group => @condition(group, network_c))
-  by_choice = List.filled_by(1 << groups, choice => {
-    working = List.filled_by(groups, group => group).filter(group => ((choice >> group) & 1) == 1)
-    var loads = List.filled(groups, 0.0)
-    if working.any(group => conditions[group].room < 0.0) { return loads }
+  conditions = @network_c.map(celsius => @site.groups.map(group => @condition(group, celsius)))
+  Rules {
+    groups: @site.groups.size,
+    holes: @site.holes.size,
+    limits,
+    conditions: conditions else [],
+  }
+}
 
-    // A constraint's place decides its tie breaker, which can be worth a kilowatt-hour to a group
-    // that a full hole barely feels. So blanks keep each one in the place that the program gives
-    // it.
-    var for_network =
-      List.filled(2 * groups, Constraint { rates: List.filled(groups, 0.0), room: 1.0 })
-    for group in working { for_network[groups + group] = conditions[group] }
-    holes = @site.holes.size
-    constraints = (limits[..holes] + for_network + limits[holes..]).map(each => {
-      Constraint { rates: working.map(group => each.rates[group]), room: each.room }
-    })
+// Returns the largest loads for a choice of working groups, which has a bit for each. A group that
+// `has_load` is bound by its condition too, though it gets no more.
+fn Rules.solve(self, choice: Int, has_load: Size? = none) -> List<F64> {
+  working = List.filled_by(@groups, group => group).filter(group => ((choice >> group) & 1) == 1)
+  var loads = List.filled(@groups, 0.0)
 
-    for index, load in packing.largest_loads(working.size, constraints) {
-      loads[working[index]] = load
-    }
+  // A constraint's place decides its tie breaker, which can be worth a kilowatt-hour to a group
+  // that a full hole barely feels. So blanks keep each one in the place that the program gives it.
+  var for_network =
+    List.filled(2 * @groups, Constraint { rates: List.filled(@groups, 0.0), room: 1.0 })
+  for group, condition in @conditions {
+    if working.has(group) and condition.room < 0.0 { return loads }
+    if working.has(group) or has_load == group { for_network[@groups + group] = condition }
+  }
 
-    loads
+  constraints = (@limits[..@holes] + for_network + @limits[@holes..]).map(each => {
+    Constraint { rates: working.map(group => each.rates[group]), room: each.room }
   })
 
+  for index, load in packing.largest_loads(working.size, constraints) {
+    loads[working[index]] = load
+  }
+
+  loads
+}
+
+// Returns the largest loads for every choice of working groups that the rules allow.
+fn Rules.largest_loads(self, has_load: Size? = none) -> List<List<F64>> {
+  free = (1 << @groups) - 1 - (has_load.map(group => 1 << group) else 0)
+  if @conditions.is_empty() { return [@solve(free)] }
+
+  by_choice = List.filled_by(1 << @groups, choice => @solve(choice & free, has_load))
   var allowed = List<List<F64>>()
   for choice, loads in by_choice {
     all_work = loads.count(load => load >= 1.0) == u64(choice).count_ones()
     most =
-      List.filled_by(groups, group => math.sum(by_choice[choice | (1 << group)])).max() else 0.0
+      List.filled_by(@groups, group => math.sum(by_choice[choice | (1 << group)])).max() else 0.0
     if all_work and most <= math.sum(loads) + 1.001 { allowed.push(loads) }
   }
 
   allowed
 }
 
+// The most whole kilowatt-hours that a group can take alone, up to the request.
+fn Rules.most_alone(self, group: Size, request: Request) -> Int {
+  var most = F64(request)
+  for each in @limits + if @conditions.is_empty() { [] } else { [@conditions[group]] } {
+    most = min(most, each.room / each.rates[group])
+  }
+
+  whole(max(most, 0.0))
+}
+
+fn Rules.after(self, group: Size, kwh: Int) -> Rules {
+  Rules {
+    ..self,
+    limits: @limits.map(each => less_load(each, group, kwh)),
+    conditions: @conditions.map(each => less_load(each, group, kwh)),
+  }
+}
+
+pub fn less_load(constraint: Constraint, group: Size, kwh: Int) -> Constraint {
+  Constraint { ..constraint, room: constraint.room - F64(kwh) * constraint.rates[group] }
+}
+
+// Whether the field could take more than these loads, by rule 5.
+fn Rules.could_take_more(self, loads: [Int]) -> Bool {
+  var working = 0
+  for group, load in loads {
+    if load > 0 or @conditions.is_empty() { working += 1 << group }
+  }
+
+  List
+    .filled_by(@groups, started => math.sum(@solve(working | (1 << started))))
+    .any(kwh => kwh > F64(loads.sum() + @groups))
+}
+
+fn whole(load: F64) -> Capacity {
+  Capacity(min(load, F64(max_kwh)).to_int() else panic("a load is a number"))
+}
+
+// Returns the shares that the rules allow, supposing that no other month or hole objects.
+fn Present.splits(self, rules: Rules) -> List<Shares> {
+  if @first is some(first) and rules.most_alone(first, @request) > 0 {
+    own = rules.most_alone(first, @request)
+    return rules.after(first, own).largest_loads(first).map(others => {
+      var loads = copy sharing.share(@request - own, others.map(load => whole(load))).loads
+      loads[first] = own
+
+      // How far the group gives way is tested against a ceiling, in planner.tests.
+      if loads.sum() < @request and rules.could_take_more(loads) { return @preferred }
+      sharing.share(@request, loads.map(load => Capacity(load)))
+    })
+  }
+
+  by_choice = if @network_c is none and @first is none {
+    [packing.largest_loads(rules.groups, rules.limits)].list()
+  } else {
+    rules.largest_loads()
+  }
+
+  by_choice.map(loads => sharing.share(@request, loads.map(load => whole(load))))
+}
+
 // Returns all the ways in which the month may be shared.
 fn Present.outcomes(self, watched: [(Int, Int)]) -> List<Shares> {
-  @largest_loads(watched).flat_map(loads => {
-    capacities = loads.map(load => {
-      Capacity(min(load, F64(max_kwh)).to_int() else panic("a load is a number"))
-    })
-
-    shares = sharing.share(@request, capacities)
+  @splits(@rules(watched)).flat_map(shares => {
     found = breaches(@site, with_loads(@forecast, @rates, shares.loads), @margin)
     if found.is_empty() { return [shares].list() }
 
@@ -161,12 +235,14 @@ fn Present.outcomes(self, watched: [(Int, Int)]) -> List<Shares> {
 }
 
 // With a network temperature, the rules may allow several choices of working groups. It then takes
-// the preferred shares, if those are among them.
+// the preferred shares, if those are among them. It also takes them if the group that's stored in
+// first has to give way.
 pub fn plan(
   site: Site,
   requests: [Request],
   networks: [Celsius?],
   preferred: [Shares],
+  store_first: Size?,
 ) -> List<Month> {
   rates = warming(site, requests.size)
   var forecast =
@@ -174,7 +250,17 @@ pub fn plan(
   var months = List<Month>()
   for now, request in requests {
     margin = 1e-5 + 1e-7 * F64(requests.size - now)
-    present = Present { site, rates, forecast, margin, request, network_c: networks[now] }
+    present = Present {
+      site,
+      rates,
+      forecast,
+      margin,
+      request,
+      network_c: networks[now],
+      first: if request > 0 { store_first } else { none },
+      preferred: preferred[now],
+    }
+
     outcomes = present.outcomes(List.filled_by(site.holes.size, hole => (hole, 0)))
     shares = outcomes[outcomes.find(preferred[now]) else 0]
     trial = with_loads(forecast, rates, shares.loads)

@@ -15,8 +15,10 @@ fn plan_any_site(
   site: Site,
   requests: [Request],
   networks: [Celsius?],
+  first: Size? = none,
 ) -> List<Month<List<samples.Reading>>> {
-  months = plan(site, Tables(site, requests.size), requests, networks, samples.readings_by_hole)
+  months =
+    plan(site, Tables(site, requests.size), requests, networks, samples.readings_by_hole, first)
   for month in months {
     expect month.kept.size == site.holes.size
     for index, hole in site.holes {
@@ -33,8 +35,9 @@ fn plan_for_network(
   site: Site,
   requests: [Request],
   networks: [Celsius?],
+  first: Size? = none,
 ) -> List<Month<List<samples.Reading>>> {
-  months = plan_any_site(site, requests, networks)
+  months = plan_any_site(site, requests, networks, first)
   expect months.all(month => month.halvings == 0)
   months
 }
@@ -94,9 +97,14 @@ fn expect_plain_plan(site: Site, requests: [Request]) {
   expect_plain_plan_for_network(site, requests, no_networks(requests))
 }
 
-fn expect_plain_plan_for_network(site: Site, requests: [Request], networks: [Celsius?]) {
-  months = plan_for_network(site, requests, networks)
-  expected = plain_planner.plan(site, requests, networks, months.map(month => month.shares))
+fn expect_plain_plan_for_network(
+  site: Site,
+  requests: [Request],
+  networks: [Celsius?],
+  first: Size? = none,
+) {
+  months = plan_for_network(site, requests, networks, first)
+  expected = plain_planner.plan(site, requests, networks, months.map(month => month.shares), first)
   for index, month in months {
     expect month.shares == expected[index].shares
     for hole, reading in month.kept {
@@ -654,4 +662,29 @@ test "a cool edge doesn't hold back a warm core that it feels more than itself" 
   // A little room for the edge costs the core nothing, and with more the edge can outdo it.
   expect with_room[1][0] < with_room[0][0] < -1000 and with_room[1][1] == 0
   expect with_room[2][0] == 0 and with_room[2][1] < with_room[1][0]
+}
+
+// Requests to store heat that run from what one group can take to more than the field can.
+fn random_summers(edit rng: random.Rng, holes: Int, count: Int) -> (List<Request>, List<Celsius?>) {
+  (seasons, networks) = random_seasons(edit rng, holes, count)
+  requests = seasons.map(kwh => {
+    if kwh > 0 and rng.below(4) > 0 {
+      Request(rng.below(holes * [1000, 8000][rng.below(2)]))
+    } else {
+      kwh
+    }
+  })
+
+  (requests, if rng.below(2) == 0 { networks } else { no_networks(requests) })
+}
+
+fn store_first_plainly(seed: u64) {
+  var rng = random.new(seed)
+  site = random_field(edit rng, 1 + rng.below(20), [1.0, 4.0, 10.0, 30.0][rng.below(4)])
+  (requests, networks) = random_summers(edit rng, site.holes.size, 1 + rng.below(16))
+  expect_plain_plan_for_network(site, requests, networks, rng.below(site.groups.size))
+}
+
+test "with a group that's stored in first, a field gets the plain planner's plan" (seed: u64) {
+  store_first_plainly(seed)
 }
