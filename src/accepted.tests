@@ -26,13 +26,15 @@ fn expect_refused_or_right(
   holes: Str,
   requests: [Int],
   network_cells: [Str] = [],
+  first: Size? = none,
 ) {
   settings = input.read_settings(json.encode(written)) catch _ { return }
   site = input.read_holes(holes, settings)
   schedule = input.read_loads(loads_csv(requests, network_cells), settings)
   tables = Tables(site, schedule.requests.size)
-  months =
-    planner.plan(site, tables, schedule.requests, schedule.networks, samples.readings_by_hole)
+  months = planner.plan(
+    site, tables, schedule.requests, schedule.networks, samples.readings_by_hole, first,
+  )
 
   Limits { min_c, max_c } = settings.limits
   tolerance = 1e-6 * max((max_c - min_c) / 100.0, 1.0)
@@ -102,4 +104,9 @@ test "any soil and bore is either refused, or planned right when it's overloaded
 
   networks = requests.map(kwh => "{10.0 + F64(kwh.sign()) * anywhere(edit rng, 0.01, 280.0)}")
   expect_refused_or_right(settings, holes, requests, networks.map(cell => cell[..]))
+
+  // Some months are met, with or without help from the other groups.
+  modest = requests.map(kwh => kwh >> rng.below(50))
+  expect_refused_or_right(settings, holes, modest, first: 0)
+  expect_refused_or_right(settings, holes, modest, networks.map(cell => cell[..]), 0)
 }

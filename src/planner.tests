@@ -234,17 +234,18 @@ fn expect_as_if_all_were_watched(
   site: Site,
   requests: [Request],
   networks: [Celsius?],
+  first: Size? = none,
 ) {
   tables = Tables(site, requests.size)
   all = List.filled(tables.tiles.size, true)
-  (expected, _) = attempt(site, tables, requests, networks, all, samples.readings_by_hole)
-  expect values_of(plan(site, tables, requests, networks, samples.readings_by_hole))
+  (expected, _) = attempt(site, tables, requests, networks, all, samples.readings_by_hole, first)
+  expect values_of(plan(site, tables, requests, networks, samples.readings_by_hole, first))
     == values_of(expected)
 
   // Whichever tiles are watched, an attempt that differs from that plan has a doubtful one.
   is_watched = all.map(_ => rng.below(4) > 0)
   (months, doubtful) =
-    attempt(site, tables, requests, networks, is_watched, samples.readings_by_hole)
+    attempt(site, tables, requests, networks, is_watched, samples.readings_by_hole, first)
   expect values_of(months) == values_of(expected) or not doubtful.is_empty()
   expect doubtful.all(tile => not is_watched[tile])
 }
@@ -310,10 +311,11 @@ fn room_ahead(
   constraints
 }
 
+// Months with a network temperature have a rule of their own, in `expect_network_rules`.
 fn expect_no_better_split<T>(site: Site, months: [Month<T>]) {
   (rates, loads) = (plain.warming(site, months.size), loads_of(months))
   for now, month in months {
-    if month.shares.unmet == 0 { continue }
+    if month.shares.unmet == 0 or month.network_c is not none { continue }
     most = ceiling.most_kwh(room_ahead(site, rates, loads[..now], month.shares.request > 0))
     expect most <= F64(loads[now].sum().abs() + site.groups.size)
   }
@@ -542,8 +544,13 @@ fn plain_conditions(
 
 // By plain summation, it checks the limits, the network's condition, and that demand is only unmet
 // if the working groups couldn't take more, alone or with one more started.
-fn expect_network_rules(site: Site, requests: [Request], networks: [Celsius?]) {
-  months = plan_for_network(site, requests, networks)
+fn expect_network_rules(
+  site: Site,
+  requests: [Request],
+  networks: [Celsius?],
+  first: Size? = none,
+) {
+  months = plan_for_network(site, requests, networks, first)
   (rates, loads) = (plain.warming(site, months.size), loads_of(months))
   expect worst_excess(site, loads) <= 0.0
   for now, readings in plain.temperatures(site, loads) {
@@ -687,4 +694,111 @@ fn store_first_plainly(seed: u64) {
 
 test "with a group that's stored in first, a field gets the plain planner's plan" (seed: u64) {
   store_first_plainly(seed)
+}
+
+// By plain summation, it checks that a request that the first group can take goes to it alone. It
+// may only get less than it could if the field couldn't take as much with it given any more.
+fn expect_first_rules(site: Site, requests: [Request], networks: [Celsius?], first: Size) {
+  months = plan_for_network(site, requests, networks, first)
+  expect_no_better_split(site, months)
+  expect_network_rules(site, requests, networks, first)
+
+  (rates, loads) = (plain.warming(site, months.size), loads_of(months))
+  for now, request in requests {
+    if request <= 0 or loads[now][first] == request { continue }
+
+    var constraints = room_ahead(site, rates, loads[..now], true)
+    var others = List.filled_by(site.groups.size, group => group).filter(group => group != first)
+    if networks[now] is some(network_c) {
+      conditions = plain_conditions(site, rates, loads[..now], network_c, 1.0)
+      others.retain(group => loads[now][group] > 0)
+      constraints.extend((others + [first]).map(group => conditions[group]))
+    }
+
+    more = loads[now][first] + 1
+    constraints = constraints.map(each => plain_planner.less_load(each, first, more))
+    if constraints.any(each => each.room < 0.0) { continue }
+
+    expect more < request and not others.is_empty()
+    most = ceiling.most_kwh(constraints.map(each => {
+      Constraint { rates: others.map(group => each.rates[group]), room: each.room }
+    }))
+
+    // With demand unmet, it's enough that the field would take no more than it does.
+    expect F64(more) + most < F64(loads[now].sum() + site.groups.size)
+  }
+}
+
+fn store_first_among_wells(seed: u64) {
+  var rng = random.new(seed)
+  site = field_with_wells(edit rng, 1 + rng.below(24), 1 + rng.below(8), [8, 1000][rng.below(2)])
+  (requests, networks) = random_summers(edit rng, site.holes.size, 1 + rng.below(10))
+  expect_first_rules(site, requests, networks, rng.below(site.groups.size))
+}
+
+test "the first group gets all that it can, short of leaving demand unmet" (seed: u64) {
+  store_first_among_wells(seed)
+}
+
+// There are more groups than a row has lanes, and the second year starts from the first's answers.
+test "so does one in a field of many tiles and groups, year after year" {
+  var rng = random.new(each(1, 2))
+  site = field_with_wells(edit rng, 50, 20, each(10, 1000))
+  (requests, networks) = random_summers(edit rng, site.holes.size, 18)
+  expect_first_rules(site, requests, networks, 17)
+}
+
+fn store_first_once(site: Site, first: Size, kwh: Int, rest_months: Int = 0) -> Shares {
+  requests = [Request(kwh)] + List.filled(rest_months, Request(0))
+  plan_for_network(site, requests, no_networks(requests), first)[0].shares
+}
+
+// One hole alone takes 10,789 kWh, and then has no room for the heat of another that's 4 m away.
+test "a full group gives way to its neighbor, rather than leave demand unmet" {
+  site = grid(2, 2, 2)
+  expect store_first_once(site, 1, 10_789).loads == [0, 10_789]
+  expect store_first_once(site, 1, 10_790).loads == [1, 10_789]
+
+  shares = store_first_once(site, 1, 15_000)
+  expect shares.unmet == 0 and 10_700 < shares.loads[1] < 10_789
+  expect store_first_once(site, 1, max_kwh) == plan_holes(site, [max_kwh])[0].shares
+}
+
+// The well is as far from one hole as from the other, and is all that limits their sum.
+test "of splits that take as much as each other, the first group gets the best" {
+  var site = Site(granite, bore)
+  for (group, x) in [("west", -2.0), ("east", 2.0)] { site.add_hole(hole(group, x, 0.0), group) }
+  site.add_hole(hole("well", 0.0, 6.0, Limits { min_c: 0.0, max_c: 10.7 }), "well")
+  usual = plan_holes(site, [Request(max_kwh)] + List.filled(5, Request(0)))[0].shares
+  (west, east) = (store_first_once(site, 0, max_kwh, 5), store_first_once(site, 1, max_kwh, 5))
+  expect 10_700 < west.loads[0] < 10_789 and west.loads[0] == east.loads[1]
+  expect (west.unmet - usual.unmet).abs() <= 1 and (east.unmet - usual.unmet).abs() <= 1
+}
+
+test "the first group takes no heat that would later overheat a well" {
+  var site = Site(granite, bore)
+  site.add_hole(hole("near", 10.0, 0.0), "near")
+  site.add_hole(hole("far", 900.0, 0.0), "far")
+  site.add_hole(hole("well", 0.0, 0.0, Limits { min_c: 0.0, max_c: 10.02 }), "well")
+  shares = store_first_once(site, 0, 5000, 23)
+  expect shares.unmet == 0 and shares.loads[0] > 0
+  for (extra, is_safe) in [(0, true), (1, false)] {
+    loads = [[shares.loads[0] + extra, 0, 0].list()] + List.filled(23, List.filled(3, 0))
+    expect (worst_excess(site, loads) < -1.24e-5) == is_safe
+  }
+}
+
+test "with a first group, later months change nothing earlier, and nor does what's watched" (
+  seed: u64,
+) {
+  var rng = random.new(seed)
+  site = scattered_tiles(edit rng)
+  (requests, networks) = random_summers(edit rng, site.holes.size, 2 + rng.below(14))
+  (first, now) = (rng.below(site.groups.size), 1 + rng.below(requests.size - 1))
+  expect_as_if_all_were_watched(edit rng, site, requests, networks, first)
+
+  (later, later_networks) = random_summers(edit rng, site.holes.size, requests.size - now)
+  changed = plan_for_network(site, requests[..now] + later, networks[..now] + later_networks, first)
+  expect values_of(changed[..now])
+    == values_of(plan_for_network(site, requests, networks, first)[..now])
 }
