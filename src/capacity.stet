@@ -179,6 +179,8 @@ type Storing {
   has_network: Bool,
   first: Filled,  // with no load yet
   start: Corner?,
+  // A full group leaves so little room that rounding often spoils a corner, so it gets a copy.
+  beside_start: Corner? = none,
 }
 
 // The most whole kilowatt-hours that the first group could take by itself.
@@ -197,8 +199,21 @@ fn Storing.most_alone(self) -> Int {
   max(most, 0.0).to_int() else panic("a load is a number")
 }
 
+// The others' loads are only worked out if they're needed.
+fn Storing.largest_loads(edit self, request: Request) -> List<F64> {
+  (first, alone) = (@first.group, @most_alone())
+  if alone < request {
+    return precedence.largest_loads(edit self, first, alone, request)
+  }
+
+  List.filled_by(@conditions.rooms.size, group => if group == first { F64(alone) } else { 0.0 })
+}
+
 Storing is Field {
-  fn usual(edit self) -> List<F64> { @problem.search(@conditions, @has_network, edit @start) }
+  fn usual(edit self) -> List<F64> {
+    @beside_start = none  // The next loads to be tried are nearer to these than to a full group's.
+    @problem.search(@conditions, @has_network, edit @start)
+  }
 
   fn beside(edit self, kwh: Int) -> List<F64> {
     filled = Filled { ..@first, kwh: F64(kwh) }
@@ -207,7 +222,8 @@ Storing is Field {
     })
 
     conditions = Conditions { rates: @conditions.rates, rooms, filled: filled.group }
-    var loads = Problem { ..@problem, filled }.search(conditions, @has_network, edit @start)
+    if @beside_start is none { @beside_start = @start }
+    var loads = Problem { ..@problem, filled }.search(conditions, @has_network, edit @beside_start)
     loads[filled.group] = filled.kwh
     loads
   }
@@ -298,14 +314,8 @@ pub fn Solver.capacities(
   loads = if first is some(group) {
     filled = Filled { group, kwh: 0.0, hole_rates: @first_rates }
     var month = Storing { problem, conditions, has_network, first: filled, start }
-    alone = month.most_alone()
-    found = if alone >= request {
-      List.filled_by(site.groups.size, each => if each == group { F64(alone) } else { 0.0 })
-    } else {
-      precedence.largest_loads(edit month, group, alone, request)
-    }
-
-    start = month.start
+    found = month.largest_loads(request)
+    start = month.beside_start else month.start
     found
   } else {
     problem.search(conditions, has_network, edit start)
