@@ -61,4 +61,5 @@
   whole kilowatt-hours and inside the margin. The others share the rest in proportion to their largest
   loads beside that one. If it can take nothing, it rests. Months that draw heat don't favor it.
 - If that would break rule 5, the named group gives way. It gets the most that still lets the field meet
-  the request, or take as much as it would without the option if that's less. That may be nothing.
+  the request, or take as much as it would without the option if that's less. That may be nothing. The
+  field's total is judged give or take a kilowatt-hour for each group, as in rule 5.

@@ -81,6 +81,34 @@ When demand is unmet, the working groups can take no more together, and starting
 wouldn't let the field take more, give or take the margin in NOTES.md and a kilowatt-hour for each
 group. **Not every choice of working groups is tried,** so another choice might take more.
 
+## Storing in one group first
+A store that's charged from its core gets hot enough to use sooner. With `--store-first GROUP`, a month
+that stores heat gives that group all that it can safely take, and the others share what's left in
+proportion to their largest loads. If it can take nothing, it rests. Months that draw heat are shared
+as usual. The name has to be exactly as in the holes file, or it's a wrong option.
+
+    tmp/borehole example/site.json example/holes.csv example/network_loads.csv --report groups \
+      --store-first core
+
+```text
+month,group,load_kwh,fluid_c,network_c
+2030-05,core,170000,45.424,55.000
+2030-05,middle,0,9.710,55.000
+2030-05,edge,0,9.012,55.000
+2030-06,core,230429,65.000,65.000
+2030-06,middle,0,11.837,65.000
+2030-06,edge,9571,10.791,65.000
+...
+2030-11,core,-48123,22.000,22.000
+```
+
+The first winter then draws 262,433 kWh, against 127,912 without the option.
+
+**The group gives way rather than leave demand unmet** that the field could take. A group at its limit
+has no room for its neighbors' heat, so filling it can shut them out. It then gets the most that still
+lets the field meet the request. If the field can't meet it anyway, that's usually the group's load
+without the option.
+
 ## How it works
 Each hole is a finite line source in uniform ground, with no groundwater flow, under a surface that
 stays at the soil's temperature. Tables hold how each group warms each hole after each delay, for
@@ -92,6 +120,9 @@ year's answer, and that's scaled down to the request. So groups with more room t
 
 With a network temperature, it starts with every group that has room, rests those that get under a
 kilowatt-hour, and then starts resting groups one at a time while that gains (src/network.stet).
+
+A group that's stored in first is held at its load while the others' are found. If it has to give way,
+its load is found by bisection (src/precedence.stet).
 
 Heat can reach a neighbor years after it was stored, so loads also have to be safe in every month to
 come. That seldom limits them, so a plan is first made without looking ahead, and a rough model with
@@ -113,6 +144,10 @@ and 900 groups from 0.7 s to 50 s.
 With network temperatures, 1,000 holes in 100 groups take 0.1 to 0.9 s for 50 years, by how the groups
 are laid out. test/network.py times one such field. Tight limits slow this too: with one to ten such
 wells, most layouts took 0.3 to 6 s. Holes 2 m apart took up to 10 s, against 7 s without the column.
+
+With `--store-first`, most such fields take 0.1 to 2 s, and up to 5 s if groups are interleaved in exact
+rows. One tight well makes that 0.2 to 5 s. With ten wells, or three among holes 2 m apart, it's 1 to
+19 s, against 0.3 to 5 s without the option.
 
 ## What's proved, and what isn't
 The proofs start from the holes and loads as they were read, and end at the numbers that a report is
@@ -137,6 +172,9 @@ written from. They cover the runs that print a plan, and don't say that every ru
 **Proved of the parts,** though putting them together is only tested:
 - Sharing only leaves demand unmet once every group has been given its whole capacity. Finding the
   capacities is only tested.
+- Sharing gives a group that's stored in first the whole request if its capacity allows, with nothing for
+  the others, and otherwise its whole capacity. That this capacity is all it can safely take, short of
+  leaving demand unmet, is only tested.
 - Each hole has a lane of its own, with its position, its limits and its group, and the tables have a
   band for every delay.
 - Four vector products give each lane the plain sum, to the last bit: `multiply`, `combine`,
@@ -158,6 +196,10 @@ written from. They cover the runs that print a plan, and don't say that every ru
 - When demand is unmet, no split among the groups could have taken more. That's judged by a ceiling
   that shares no code with the solvers (src/ceiling.tests), on up to 70 holes in 20 groups. With a
   network, it judges the working groups, alone and with each other group started, on up to 50 holes.
+- With `--store-first`, plans are the plain planner's, apart from the months in which the group gives
+  way. By plain summation and the ceiling, on up to 50 holes, a request that it can take goes to it alone,
+  the rule on unmet demand holds, and with any more for that group the field couldn't take as much, give
+  or take a kilowatt-hour for each group. Later months still change nothing earlier.
 - Ordinary plans never halve their capacities, and one that does still fits. No files are known that
   need halving, so that's tried on a hole that's too wide to be accepted. No test halves them for a
   network's sake.
