@@ -150,36 +150,38 @@ rows. One tight well makes that 0.2 to 5 s. With ten wells, or three among holes
 19 s, against 0.3 to 5 s without the option.
 
 ## What's proved, and what isn't
-The proofs start from the holes and loads as they were read, and end at the numbers that a report is
-written from. They cover the runs that print a plan, and don't say that every run does.
+The proofs are about a plan that's printed, and these gaps apply to them all:
+- They use the temperatures that the program works out. That those are the right ones for the loads is
+  only tested.
+- They don't say that any demand is met. That the field takes all it safely can is only tested.
+- They start once the files are read and the last twelve months are repeated, and stop before the
+  report's text is written. They don't say that every run ends with a plan, or how soon.
 
-**Proved,** for every month of the plan that's reported:
+**Proved,** for every month of the plan:
 - The groups' loads and the unmet demand add up to the request exactly.
 - No group stores heat in a month that draws it, or the reverse, and together they never exceed the
   request.
-- Every hole's wall and fluid, as the program works them out, are within that hole's own limits. This
-  is **checked on every run**, and the proof is that no hole and no month can miss the check. If it
-  failed, the program would stop and print no plan. That it never fails is only tested.
-- In a month with a network temperature, each group that draws has its fluid at or above it, and each
-  that stores at or below it. That's of the program's own temperatures, and is checked on every run in
-  the same way. The margin inside it is only tested.
-- The fluid that's kept for the report by group is the mean of that group's holes' checked fluids.
-- The month's lowest and highest fluid are those of the temperatures that were checked. Those include
-  the last tile's spare lanes, which are only tested to repeat its last hole.
-- The temperatures that are unpacked for a hole are the ones that were checked, to within half a
-  thousandth of a degree and a billionth for rounding.
+- A group's fluid, in the report by group, is the mean of its holes' fluids.
+- The report by hole is given each hole's temperatures to the nearest thousandth of a degree, give or
+  take a billionth.
+- Every hole's fluid lies between the month's lowest and highest fluid. That those two are real holes'
+  temperatures is only tested.
 
-**Proved of the parts,** though putting them together is only tested:
-- Sharing only leaves demand unmet once every group has been given its whole capacity. Finding the
-  capacities is only tested.
-- Sharing gives a group that's stored in first the whole request if its capacity allows, with nothing for
-  the others, and otherwise its whole capacity. That this capacity is all it can safely take, short of
-  leaving demand unmet, is only tested.
-- Each hole has a lane of its own, with its position, its limits and its group, and the tables have a
-  band for every delay.
-- Four vector products give each lane the plain sum, to the last bit: `multiply`, `combine`,
-  `SameMonth.weigh` and a band table's `product`. Which loads and rows they're given is only tested, and
-  so are the other kernels and the numbers in the tables.
+**Checked on every run,** with a proof that no hole, group or month can miss the check. If a check
+failed, the program would stop and print no plan. That they never fail is only tested.
+- At the end of each month of the study, every hole's wall and fluid are within that hole's own limits.
+- At the end of a month with a network temperature, each group that drew heat has its fluid at or above
+  it, and each that stored heat at or below it. The margin inside it is only tested.
+
+**Proved of single steps,** though putting them together is only tested. A group's *capacity* is the
+largest load that the planner found for it that month, and finding it is only tested too.
+- Demand is only left unmet once every group has been given its whole capacity.
+- With `--store-first`, the named group is given the whole request if its capacity allows, and the others
+  nothing. Otherwise it's given its whole capacity.
+- Every hole gets temperatures of its own, with its own position, limits and group, and the tables cover
+  every delay in the study. That every hole's heat is counted in those tables is only tested.
+- Four of the SIMD products match a plain sum to the last bit: `multiply`, `combine`, `SameMonth.weigh`
+  and a band table's `product`. The numbers that they're given, and the other SIMD code, are only tested.
 
 **Only tested:**
 - Temperatures match plain summation, by a different formula, to a millionth of a degree, or in
@@ -197,9 +199,10 @@ written from. They cover the runs that print a plan, and don't say that every ru
   that shares no code with the solvers (src/ceiling.tests), on up to 70 holes in 20 groups. With a
   network, it judges the working groups, alone and with each other group started, on up to 50 holes.
 - With `--store-first`, plans are the plain planner's, apart from the months in which the group gives
-  way. By plain summation and the ceiling, on up to 50 holes, a request that it can take goes to it alone,
-  the rule on unmet demand holds, and with any more for that group the field couldn't take as much, give
-  or take a kilowatt-hour for each group. Later months still change nothing earlier.
+  way. On up to 50 holes, plain summation and the ceiling show that a request that the group can take
+  goes to it alone, and that the rule on unmet demand holds. They also show that it gives way no more
+  than it has to, give or take a kilowatt-hour for each group. With a network, that's judged only beside
+  the groups that work. Later months still change nothing earlier.
 - Ordinary plans never halve their capacities, and one that does still fits. No files are known that
   need halving, so that's tried on a hole that's too wide to be accepted. No test halves them for a
   network's sake.
