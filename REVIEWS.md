@@ -76,3 +76,74 @@ README.md or NOTES.md names each of these gaps, so none is counted as a bug.
 - Byte order marks, CRLF, repeated columns and keys, odd numbers, odd names, other encodings, and files
   that were empty, doubled or piped. Each was read rightly or refused clearly, and lost output gave
   exit code 3. A loads file that's cut inside its last number is read as that smaller number.
+
+## 2027-01-09, a second look, at f3e9dda
+The code is the same as above, so those three bugs stand. This review looked at larger fields, longer
+studies and small changes to the input. It found one more bug of speed, and one surprise for the owner.
+Again, no wrong temperature, broken limit, lost heat or panic was found.
+
+### Bug
+**A study of 200 years takes a large field over 30 times as long as one of 110, with ordinary limits.**
+- Input: 19,600 holes 4 m apart in 20 groups, with the example's soil and limits, and its loads for each
+  hole. There's no network, well or option.
+
+  ```sh
+  awk 'BEGIN { print "name,x_m,y_m,group"
+    for (i = 0; i < 19600; i++) print "h" i "," 4 * (i % 140) "," 4 * int(i / 140) ",g" int(i / 980) }' > tmp/c.csv
+  awk -F, 'NR == 1 { print; next } { print $1 "," 320 * $2 }' example/loads.csv > tmp/c_loads.csv
+  sed 's/"years": 30/"years": 100, "rest_years": 100/' example/site.json > tmp/c.json
+  tmp/main tmp/c.json tmp/c.csv tmp/c_loads.csv
+  ```
+- Right: a few seconds. README.md gives 1.4 s and 180 MB for this size and 100 years, and warns only of
+  tight limits. The extra rest hardly limits the plan: the heat stored changes by 3 parts in 10 million.
+- Seen, alone on four cores:
+
+  | `years` | `rest_years` | Time | Memory |
+  |-|-|-|-|
+  | 100 | 10 | 0.6 s | 150 MB |
+  | 100 | 100 | 23 s | 960 MB |
+  | 200 | 10 | 37 s | 960 MB |
+  | 300 | 10 | 70 s | 1,500 MB |
+
+  The 5,000 holes of test/stores.py go from 0.12 s to 17 s if they rest for 200 years in place of 10, and
+  take 102 s for 500 years of loads. The spec speaks of decades, so this may matter less than those above.
+
+### For the owner to decide
+**With `--store-first`, the other groups' split turns on a fraction of a kilowatt-hour.** On the example
+(`example/loads.csv --store-first core --report months`), change only the first month's request:
+
+| Request in 2030-05 | `middle` in 2030-07 | `middle` in 2030-08 |
+|-|-|-|
+| 170,000 | 9,814 | 20,449 |
+| 170,001 | 3,767 | 14,267 |
+| 170,002 | 21,956 | 1,127 |
+
+Without the option, those months don't change at all. Listing the example's holes in reverse order does
+the same: `middle` stores 652 kWh in 2055-08 in place of 35,555, and its fluid is at 28.3 °C in place of
+35.9. Without the option, that moves no load by more than 2 kWh, and no group's fluid by more than 0.001.
+
+It isn't counted as a bug, since every plan is safe, and a separate linear program gives the table's
+splits from NOTES.md's rule. The others' "largest loads beside" a full group depend on the room that's
+left when its load is cut to whole kilowatt-hours. But an engineer who compares two runs would see
+differences of several degrees that mean nothing, and NOTES.md only warns of this after decades at the
+limits. Is that what the ticket meant by sharing the remainder "in the usual way"?
+
+### What was tried
+- 26,000 generated sites for panics, warnings and time, with up to about 6,000 holes or 1,000 years of
+  loads. They had two fields in one file, map coordinates, lines, frames, clusters, very uneven groups,
+  limits by hole or group, and loads that only draw, only store or change at random. None panicked or
+  warned. Five were stopped after 60 s. Each had over 1,900 holes at most 2 m apart, and tighter limits
+  on some of them. The only one with no first group takes 118 s alone.
+- 7,500 more, of up to about 3,000 holes, 100 groups or 300 years, against a new plain summation and
+  linear program (not committed). Groups' fluids, limits and network temperatures agreed in every month,
+  and so did unmet demand and the first group's claim to a whole request, in about 40 months of each.
+- 100,000 with a first group and up to about seven groups, against every choice of working groups. Where
+  the request was met, no choice met it with clearly more (2%) in the first group.
+- 3,800 of up to about 2,500 holes with their later loads changed, which changed nothing earlier.
+- 4,000 grids with ordinary limits and no option, for time. Timed alone, 1,000 holes 2 m apart in 100
+  rings took 9 s, drawing all year with a network. One other site, of 147 holes in 69 groups, took 16 s
+  with `resistance_mk_w` at 0, and 0.2 s with it at 0.1.
+- The example under valgrind, which has no AVX-512, printed the same bytes. The years 0000 and 9999, loads
+  that end mid-year, group names such as `-1` and `none`, a linked file, a file replaced during a run, and
+  a report given back as input were all handled rightly. A holes file that's cut at the end of a line is
+  read as a smaller field, and if `--store-first` is given twice, the last one counts.
