@@ -827,3 +827,192 @@ test "a first group that the holes don't have is a wrong option" with scenarios 
     }
   })
 }
+
+const three_rings_csv = """
+  name,x_m,y_m,group
+  A,0,0,core
+  B,3,0,core
+  C,-3,1,middle
+  D,6,-1,middle
+  E,1,8,edge
+  F,2,-8.5,edge
+  G,12,2,edge
+
+  """
+
+test "beside a first group, the others keep the proportions that they'd have without it"
+    with scenarios {
+  loads = loads_csv([20_000, 39_200, 49_300, 29_300, 3000, 0, -5000, 0, 0, 0, 0, 0])
+  expected = """
+    month,request_kwh,load_core_kwh,load_middle_kwh,load_edge_kwh,unmet_kwh,mean_wall_c,min_fluid_c,max_fluid_c
+    2030-05,20000,20000,0,0,0,17.438,9.000,48.852
+    2030-06,39200,28540,4132,6528,0,26.871,17.436,69.999
+    2030-07,49300,26146,8809,14345,0,33.190,28.185,69.999
+    2030-08,29300,24735,1713,2852,0,27.512,14.636,69.999
+    2030-09,3000,3000,0,0,0,17.433,10.959,28.385
+    2030-10,0,0,0,0,0,15.124,10.928,19.528
+    2030-11,-5000,-1987,-1627,-1386,0,12.249,9.200,13.345
+    2030-12,0,0,0,0,0,13.379,10.900,15.501
+    2031-01,0,0,0,0,0,13.000,10.945,14.685
+    2031-02,0,0,0,0,0,12.666,10.942,14.035
+    2031-03,0,0,0,0,0,12.379,10.916,13.515
+    2031-04,0,0,0,0,0,12.134,10.878,13.091
+
+    """
+  expect_report("months --store-first core", deep_site_json(1, 0), three_rings_csv, loads, expected)
+}
+
+test "the split is much the same with the holes reversed and two more kilowatt-hours"
+    with scenarios {
+  holes = """
+    name,x_m,y_m,group
+    G,12,2,edge
+    F,2,-8.5,edge
+    E,1,8,edge
+    D,6,-1,middle
+    C,-3,1,middle
+    B,3,0,core
+    A,0,0,core
+
+    """
+  loads = loads_csv([20_002, 39_200, 49_300, 29_300, 3000, 0, -5000, 0, 0, 0, 0, 0])
+  expected = """
+    month,request_kwh,load_edge_kwh,load_middle_kwh,load_core_kwh,unmet_kwh,mean_wall_c,min_fluid_c,max_fluid_c
+    2030-05,20002,0,0,20002,0,17.438,9.000,48.856
+    2030-06,39200,6527,4133,28540,0,26.871,17.435,70.000
+    2030-07,49300,14344,8810,26146,0,33.190,28.184,69.999
+    2030-08,29300,2851,1714,24735,0,27.512,14.634,69.999
+    2030-09,3000,0,0,3000,0,17.433,10.959,28.386
+    2030-10,0,0,0,0,0,15.124,10.928,19.529
+    2030-11,-5000,-1385,-1627,-1988,0,12.249,9.202,13.343
+    2030-12,0,0,0,0,0,13.379,10.900,15.501
+    2031-01,0,0,0,0,0,13.000,10.945,14.685
+    2031-02,0,0,0,0,0,12.666,10.942,14.035
+    2031-03,0,0,0,0,0,12.380,10.917,13.515
+    2031-04,0,0,0,0,0,12.134,10.878,13.091
+
+    """
+  expect_report("months --store-first core", deep_site_json(1, 0), holes, loads, expected)
+}
+
+test "the others keep their proportions with a network too" with scenarios {
+  loads = """
+    month,kwh,network_c
+    2030-05,15000,55
+    2030-06,30300,55
+    2030-07,9400,30
+    2030-08,2200,15
+    2030-09,0,
+    2030-10,0,
+    2030-11,-800,10
+    2030-12,0,
+    2031-01,0,
+    2031-02,0,
+    2031-03,0,
+    2031-04,0,
+
+    """
+  expected = """
+    month,group,load_kwh,fluid_c,network_c
+    2030-05,core,15000,38.889,55.000
+    2030-05,middle,0,9.813,55.000
+    2030-05,edge,0,9.002,55.000
+    2030-06,core,21522,54.999,55.000
+    2030-06,middle,3402,17.977,55.000
+    2030-06,edge,5376,15.983,55.000
+    2030-07,core,7324,29.999,30.000
+    2030-07,middle,752,14.140,30.000
+    2030-07,edge,1324,11.400,30.000
+    2030-08,core,70,14.998,15.000
+    2030-08,middle,530,13.481,15.000
+    2030-08,edge,1600,11.944,15.000
+    2030-09,core,0,13.360,
+    2030-09,middle,0,12.016,
+    2030-09,edge,0,10.100,
+    2030-10,core,0,12.496,
+    2030-10,middle,0,11.602,
+    2030-10,edge,0,10.101,
+    2030-11,core,-457,11.002,10.000
+    2030-11,middle,-307,10.672,10.000
+    2030-11,edge,-36,10.048,10.000
+    2030-12,core,0,11.410,
+    2030-12,middle,0,10.967,
+    2030-12,edge,0,10.067,
+    2031-01,core,0,11.140,
+    2031-01,middle,0,10.787,
+    2031-01,edge,0,10.032,
+    2031-02,core,0,10.918,
+    2031-02,middle,0,10.631,
+    2031-02,edge,0,9.993,
+    2031-03,core,0,10.737,
+    2031-03,middle,0,10.499,
+    2031-03,edge,0,9.954,
+    2031-04,core,0,10.585,
+    2031-04,middle,0,10.386,
+    2031-04,edge,0,9.915,
+
+    """
+  expect_report("groups --store-first core", deep_site_json(1, 0), three_rings_csv, loads, expected)
+}
+
+test "a month that the field can't meet is shared as it would be with no first group"
+    with scenarios {
+  holes = """
+    name,x_m,y_m,group
+    A,0,0,a
+    B,2,0,b
+    C,4,0.5,c
+    D,0.5,2,c
+    E,2.5,2,a
+    F,4.5,3.8,b
+
+    """
+  loads = loads_csv([31_367, 34_900, 200_000, 20_000, 0, 0, 0, 0, 0, 0, 0, 0])
+  expected = """
+    month,request_kwh,load_a_kwh,load_b_kwh,load_c_kwh,unmet_kwh,mean_wall_c,min_fluid_c,max_fluid_c
+    2030-05,31367,0,31366,1,0,26.859,12.478,69.999
+    2030-06,34900,3328,27844,3728,0,33.719,23.963,69.999
+    2030-07,200000,20177,20900,22952,135971,55.140,61.187,69.999
+    2030-08,20000,0,20000,0,0,36.724,26.754,65.626
+    2030-09,0,0,0,0,0,23.750,22.097,25.541
+    2030-10,0,0,0,0,0,20.310,19.300,21.356
+    2030-11,0,0,0,0,0,18.194,17.515,18.878
+    2030-12,0,0,0,0,0,16.749,16.261,17.231
+    2031-01,0,0,0,0,0,15.695,15.327,16.053
+    2031-02,0,0,0,0,0,14.892,14.604,15.169
+    2031-03,0,0,0,0,0,14.259,14.027,14.479
+    2031-04,0,0,0,0,0,13.746,13.556,13.926
+
+    """
+  expect_report("months --store-first b", deep_site_json(1, 0), holes, loads, expected)
+}
+
+test "a first group leaves a neighbor with a tight limit room for its share" with scenarios {
+  holes = """
+    name,x_m,y_m,group,max_c
+    A,0,0,core,
+    B,3,0,core,
+    C,-2.5,0.5,old,25
+    E,1,9,edge,
+    F,12,2,edge,
+
+    """
+  loads = loads_csv([39_500, 30_900, 24_300, 0, -1000, 0, 0, 0, 0, 0, 0, 0])
+  expected = """
+    month,request_kwh,load_core_kwh,load_old_kwh,load_edge_kwh,unmet_kwh,mean_wall_c,min_fluid_c,max_fluid_c
+    2030-05,39500,30533,869,8098,0,31.871,15.277,70.000
+    2030-06,30900,27518,259,3123,0,30.564,16.042,69.999
+    2030-07,24300,24300,0,0,0,28.629,10.140,66.770
+    2030-08,0,0,0,0,0,15.341,10.039,20.127
+    2030-09,-1000,-552,-223,-225,0,13.288,9.704,15.829
+    2030-10,0,0,0,0,0,12.965,10.221,15.110
+    2030-11,0,0,0,0,0,12.453,10.304,14.065
+    2030-12,0,0,0,0,0,12.069,10.342,13.328
+    2031-01,0,0,0,0,0,11.769,10.352,12.779
+    2031-02,0,0,0,0,0,11.525,10.342,12.355
+    2031-03,0,0,0,0,0,11.322,10.320,12.016
+    2031-04,0,0,0,0,0,11.150,10.291,11.739
+
+    """
+  expect_report("months --store-first core", deep_site_json(1, 0), holes, loads, expected)
+}
