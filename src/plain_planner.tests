@@ -118,9 +118,8 @@ fn Present.rules(self, watched: [(Int, Int)]) -> Rules {
   }
 }
 
-// Returns the largest loads for a choice of working groups, which has a bit for each. A group that
-// `has_load` is bound by its condition too, though it gets no more.
-fn Rules.solve(self, choice: Int, has_load: Size? = none) -> List<F64> {
+// Returns the largest loads for a choice of working groups, which has a bit for each.
+fn Rules.solve(self, choice: Int) -> List<F64> {
   working = List.filled_by(@groups, group => group).filter(group => ((choice >> group) & 1) == 1)
   var loads = List.filled(@groups, 0.0)
 
@@ -130,7 +129,7 @@ fn Rules.solve(self, choice: Int, has_load: Size? = none) -> List<F64> {
     List.filled(2 * @groups, Constraint { rates: List.filled(@groups, 0.0), room: 1.0 })
   for group, condition in @conditions {
     if working.has(group) and condition.room < 0.0 { return loads }
-    if working.has(group) or has_load == group { for_network[@groups + group] = condition }
+    if working.has(group) { for_network[@groups + group] = condition }
   }
 
   constraints = (@limits[..@holes] + for_network + @limits[@holes..]).map(each => {
@@ -145,11 +144,10 @@ fn Rules.solve(self, choice: Int, has_load: Size? = none) -> List<F64> {
 }
 
 // Returns the largest loads for every choice of working groups that the rules allow.
-fn Rules.largest_loads(self, has_load: Size? = none) -> List<List<F64>> {
-  free = (1 << @groups) - 1 - (has_load.map(group => 1 << group) else 0)
-  if @conditions.is_empty() { return [@solve(free)] }
+fn Rules.largest_loads(self) -> List<List<F64>> {
+  if @conditions.is_empty() { return [packing.largest_loads(@groups, @limits)] }
 
-  by_choice = List.filled_by(1 << @groups, choice => @solve(choice & free, has_load))
+  by_choice = List.filled_by(1 << @groups, choice => @solve(choice))
   var allowed = List<List<F64>>()
   for choice, loads in by_choice {
     all_work = loads.count(load => load >= 1.0) == u64(choice).count_ones()
@@ -161,82 +159,89 @@ fn Rules.largest_loads(self, has_load: Size? = none) -> List<List<F64>> {
   allowed
 }
 
-// The most whole kilowatt-hours that a group can take alone, up to the request.
-fn Rules.most_alone(self, group: Size, request: Request) -> Int {
-  var most = F64(request)
-  for each in @limits + if @conditions.is_empty() { [] } else { [@conditions[group]] } {
-    most = min(most, each.room / each.rates[group])
-  }
-
-  whole(max(most, 0.0))
-}
-
-fn Rules.after(self, group: Size, kwh: Int) -> Rules {
-  Rules {
-    ..self,
-    limits: @limits.map(each => less_load(each, group, kwh)),
-    conditions: @conditions.map(each => less_load(each, group, kwh)),
-  }
-}
-
-pub fn less_load(constraint: Constraint, group: Size, kwh: Int) -> Constraint {
-  Constraint { ..constraint, room: constraint.room - F64(kwh) * constraint.rates[group] }
-}
-
-// Whether the field could take more than these loads, by rule 5.
-fn Rules.could_take_more(self, loads: [Int]) -> Bool {
-  var working = 0
-  for group, load in loads {
-    if load > 0 or @conditions.is_empty() { working += 1 << group }
-  }
-
-  List
-    .filled_by(@groups, started => math.sum(@solve(working | (1 << started))))
-    .any(kwh => kwh > F64(loads.sum() + @groups))
-}
-
 fn whole(load: F64) -> Capacity {
   Capacity(min(load, F64(max_kwh)).to_int() else panic("a load is a number"))
 }
 
-// Returns the shares that the rules allow, supposing that no other month or hole objects.
-fn Present.splits(self, rules: Rules) -> List<Shares> {
-  if @first is some(first) and rules.most_alone(first, @request) > 0 {
-    own = rules.most_alone(first, @request)
-    return rules.after(first, own).largest_loads(first).map(others => {
-      var loads = copy sharing.share(@request - own, others.map(load => whole(load))).loads
-      loads[first] = own
-
-      // How far the group gives way is tested against a ceiling, in planner.tests.
-      if loads.sum() < @request and rules.could_take_more(loads) { return @preferred }
-      sharing.share(@request, loads.map(load => Capacity(load)))
-    })
-  }
-
-  by_choice = if @network_c is none and @first is none {
-    [packing.largest_loads(rules.groups, rules.limits)].list()
-  } else {
-    rules.largest_loads()
-  }
-
-  by_choice.map(loads => sharing.share(@request, loads.map(load => whole(load))))
-}
-
-// Returns all the ways in which the month may be shared.
-fn Present.outcomes(self, watched: [(Int, Int)]) -> List<Shares> {
-  @splits(@rules(watched)).flat_map(shares => {
-    found = breaches(@site, with_loads(@forecast, @rates, shares.loads), @margin)
-    if found.is_empty() { return [shares].list() }
+// Returns all the largest loads that the month may have, with no group stored in first.
+fn Present.capacities(self, watched: [(Int, Int)]) -> List<List<Capacity>> {
+  @rules(watched).largest_loads().flat_map(loads => {
+    capacities = loads.map(load => whole(load))
+    found = @breaches_by(sharing.share(@request, capacities))
+    if found.is_empty() { return [capacities].list() }
 
     fresh = found.filter(point => not watched.has(point))
     if fresh.is_empty() { panic("rounding has defeated the margin") }
-    @outcomes(watched + fresh)
+    @capacities(watched + fresh)
   })
 }
 
-// With a network temperature, the rules may allow several choices of working groups. It then takes
-// the preferred shares, if those are among them. It also takes them if the group that's stored in
-// first has to give way.
+fn Present.breaches_by(self, shares: Shares) -> List<(Int, Int)> {
+  breaches(@site, with_loads(@forecast, @rates, shares.loads), @margin)
+}
+
+fn Present.is_safe(self, shares: Shares) -> Bool {
+  kwh = shares.loads.map(load => F64(load))
+  for group, each in @rules([]).conditions {
+    if kwh[group] > 0.0 and math.dot(each.rates, kwh) > each.room + 5e-8 { return false }
+  }
+
+  @breaches_by(shares).is_empty()
+}
+
+// Gives the first group `kwh`, and the others the rest in proportion to their capacities.
+fn Present.split(self, first: Size, kwh: Int, capacities: [Capacity]) -> Shares {
+  var others = capacities.list()
+  others[first] = 0
+  var loads = copy sharing.share(Request(@request - kwh), others).loads
+  loads[first] = kwh
+  sharing.share(@request, loads.map(load => Capacity(load)))
+}
+
+// The most that the first group can have, even if each other share is rounded up by a whole
+// kilowatt-hour. It's 0 if nothing is that safe.
+fn Present.surely_safe(self, first: Size, capacities: [Capacity]) -> Int {
+  others = List
+    .filled_by(capacities.size, group => group)
+    .filter(group => group != first and capacities[group] > 0)
+  if others.is_empty() { return 0 }
+
+  months = @forecast[0].size
+  rules = @rules(List.filled_by(@site.holes.size * months, at => (at / months, at % months)))
+  total = math.sum_of(others, group => F64(capacities[group]))
+  var low = 0.0, high = F64(@request)
+  for each in rules.limits + (others + [first]).filter_map(group => rules.conditions.get(group)) {
+    shared = math.sum_of(others, group => each.rates[group] * F64(capacities[group])) / total
+    room = each.room - shared * F64(@request) - math.sum_of(others, group => each.rates[group])
+    slope = each.rates[first] - shared
+    if slope > 0.0 { high = min(high, room / slope) }
+    if slope <= 0.0 and room < 0.0 { low = max(low, room.abs() / slope.abs()) }
+  }
+
+  if low <= high.floor() { whole(high) } else { 0 }
+}
+
+// Returns ways in which the month may be shared. They include the preferred one if it's allowed.
+fn Present.outcomes(self) -> List<Shares> {
+  if @first is some(first) {
+    alone = @split(first, @request, List.filled(@site.groups.size, 0))
+    if @is_safe(alone) { return [alone] }
+  }
+
+  @capacities(List.filled_by(@site.holes.size, hole => (hole, 0))).flat_map(capacities => {
+    usual = sharing.share(@request, capacities)
+    first = @first else return [usual].list()
+    if usual.unmet > 0 { return [usual].list() }
+
+    least = @surely_safe(first, capacities)
+    ([least, @preferred.loads[first]].map(kwh => @split(first, kwh, capacities)) + [usual]).filter(
+      shares => shares.unmet == 0 and shares.loads[first] >= least and @is_safe(shares)
+    )
+  })
+}
+
+// The rules may allow several choices of working groups with a network temperature, and several
+// loads for a group that's stored in first. It then takes the preferred shares, if they're allowed.
 pub fn plan(
   site: Site,
   requests: [Request],
@@ -261,7 +266,7 @@ pub fn plan(
       preferred: preferred[now],
     }
 
-    outcomes = present.outcomes(List.filled_by(site.holes.size, hole => (hole, 0)))
+    outcomes = present.outcomes()
     shares = outcomes[outcomes.find(preferred[now]) else 0]
     trial = with_loads(forecast, rates, shares.loads)
     months.push(Month { shares, fluid_c: trial.map(future => future[0]) })

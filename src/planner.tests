@@ -696,36 +696,74 @@ test "with a group that's stored in first, a field gets the plain planner's plan
   store_first_plainly(seed)
 }
 
-// By plain summation, it checks that a request that the first group can take goes to it alone. It
-// may only get less than it could if the field couldn't take as much with it given any more.
+// Returns each month's shares, and those that it would have from the same ground with no first
+// group.
+fn with_and_without(
+  site: Site,
+  requests: [Request],
+  networks: [Celsius?],
+  first: Size,
+) -> List<(Shares, Shares)> {
+  tables = Tables(site, requests.size)
+  var ground = Ground(tables, site.soil.temperature_c, List.filled(tables.tiles.size, true))
+  var solver = Solver(ground, site), pairs = List<(Shares, Shares)>()
+  for now, request in requests {
+    var same_ground = copy ground, same_solver = copy solver
+    usual =
+      plan_month(edit same_ground, edit same_solver, site, request, networks[now], none, _ => 0)
+    group: Size? = if request > 0 { first } else { none }
+    month = plan_month(edit ground, edit solver, site, request, networks[now], group, _ => 0)
+    pairs.push((month.shares, usual.shares))
+  }
+
+  pairs
+}
+
+fn expect_usual_proportions(shares: Shares, usual: Shares, first: Size) {
+  expect shares.unmet == 0 and shares.loads[first] >= usual.loads[first]
+
+  // Each of the two splits is rounded, and so is the first group's usual load.
+  part = F64(shares.request - shares.loads[first]) / F64(usual.request - usual.loads[first])
+  for group, load in shares.loads {
+    if group != first {
+      expect F64(load).is_near(part * F64(usual.loads[group]), 3.0)
+    }
+  }
+}
+
+// The first group takes a request alone if plain summation says that it can. If not, the option
+// costs the month no heat, the others keep their proportions, and there's no room to give it more.
 fn expect_first_rules(site: Site, requests: [Request], networks: [Celsius?], first: Size) {
   months = plan_for_network(site, requests, networks, first)
   expect_no_better_split(site, months)
   expect_network_rules(site, requests, networks, first)
 
   (rates, loads) = (plain.warming(site, months.size), loads_of(months))
-  for now, request in requests {
-    if request <= 0 or loads[now][first] == request { continue }
+  for now, (shares, usual) in with_and_without(site, requests, networks, first) {
+    expect shares == months[now].shares
+    if shares.request <= 0 or shares.loads[first] == shares.request { continue }
 
-    var constraints = room_ahead(site, rates, loads[..now], true)
-    var others = List.filled_by(site.groups.size, group => group).filter(group => group != first)
-    if networks[now] is some(network_c) {
-      conditions = plain_conditions(site, rates, loads[..now], network_c, 1.0)
-      others.retain(group => loads[now][group] > 0)
-      constraints.extend((others + [first]).map(group => conditions[group]))
+    limits = room_ahead(site, rates, loads[..now], true)
+    conditions = networks[now].map(
+      celsius => plain_conditions(site, rates, loads[..now], celsius, 1.0)
+    ) else []
+    own = limits + [first].filter_map(group => conditions.get(group))
+    expect own.any(each => each.rates[first] * F64(shares.request) > each.room)
+    if usual.unmet > 0 {
+      expect shares == usual
+      continue
     }
 
-    more = loads[now][first] + 1
-    constraints = constraints.map(each => plain_planner.less_load(each, first, more))
-    if constraints.any(each => each.room < 0.0) { continue }
+    expect_usual_proportions(shares, usual, first)
 
-    expect more < request and not others.is_empty()
-    most = ceiling.most_kwh(constraints.map(each => {
-      Constraint { rates: others.map(group => each.rates[group]), room: each.room }
-    }))
+    // Rounding the other way could add up to 2 kWh to each other group's share.
+    more = List.filled_by(site.groups.size, group => {
+      F64(shares.loads[group] + if group == first { 1 } else { 2 })
+    })
 
-    // With demand unmet, it's enough that the field would take no more than it does.
-    expect F64(more) + most < F64(loads[now].sum() + site.groups.size)
+    expect (own + conditions.filter(each => each.room > 0.0)).any(
+      each => math.dot(each.rates, more) > each.room
+    )
   }
 }
 
@@ -736,7 +774,9 @@ fn store_first_among_wells(seed: u64) {
   expect_first_rules(site, requests, networks, rng.below(site.groups.size))
 }
 
-test "the first group gets all that it can, short of leaving demand unmet" (seed: u64) {
+test "the first group gets all that it can, while the others keep their usual proportions" (
+  seed: u64,
+) {
   store_first_among_wells(seed)
 }
 
@@ -765,14 +805,12 @@ test "a full group gives way to its neighbor, rather than leave demand unmet" {
 }
 
 // The well is as far from one hole as from the other, and is all that limits their sum.
-test "of splits that take as much as each other, the first group gets the best" {
+test "a month that can't be met is split as usual, even if another split is as good" {
   var site = Site(granite, bore)
   for (group, x) in [("west", -2.0), ("east", 2.0)] { site.add_hole(hole(group, x, 0.0), group) }
   site.add_hole(hole("well", 0.0, 6.0, Limits { min_c: 0.0, max_c: 10.7 }), "well")
   usual = plan_holes(site, [Request(max_kwh)] + List.filled(5, Request(0)))[0].shares
-  (west, east) = (store_first_once(site, 0, max_kwh, 5), store_first_once(site, 1, max_kwh, 5))
-  expect 10_700 < west.loads[0] < 10_789 and west.loads[0] == east.loads[1]
-  expect (west.unmet - usual.unmet).abs() <= 1 and (east.unmet - usual.unmet).abs() <= 1
+  expect store_first_once(site, each(0, 1), max_kwh, 5) == usual
 }
 
 test "the first group takes no heat that would later overheat a well" {
