@@ -1,0 +1,68 @@
+#!/usr/bin/env python3
+"""Checks that an option or a setting doesn't make a run many times slower than it is without it.
+
+Runs are compared by their processor time, so that it holds on a slow or a busy machine.
+"""
+import json
+import math
+import os
+import pathlib
+import resource
+import subprocess
+
+EXAMPLE = pathlib.Path(__file__).resolve().parent.parent / "example"
+PERCENTS = [60, 90, 100, 80, 40, -15, -40, -60, -70, -60, -40, -10]
+
+
+def write_site(**settings):
+    site = json.loads((EXAMPLE / "site.json").read_text())
+    pathlib.Path("site.json").write_text(json.dumps(dict(site, **settings)))
+
+
+def write_holes(count, columns, spacing, group_of, max_c_of=lambda _: ""):
+    rows = [
+        f"h{i},{spacing * (i % columns)},{spacing * (i // columns)},g{group_of(i)},{max_c_of(i)}\n"
+        for i in range(count)
+    ]
+    pathlib.Path("holes.csv").write_text("name,x_m,y_m,group,max_c\n" + "".join(rows))
+
+
+def write_loads(year_kwh, year_network_c=[""] * 12):
+    rows = [f"2030-{i + 1:02},{year_kwh[i]},{year_network_c[i]}\n" for i in range(12)]
+    pathlib.Path("loads.csv").write_text("month,kwh,network_c\n" + "".join(rows))
+
+
+def seasons(peak):
+    return [peak * percent // 100 for percent in PERCENTS]
+
+
+def run(name, *options, limit=120):
+    """Returns the seconds of processor time that a plan takes. It's stopped at the limit."""
+    command = [os.environ["PROGRAM"], "site.json", "holes.csv", "loads.csv", *options]
+    stop = math.ceil(limit) + 1
+    before = sum(os.times()[2:4])
+    ran = subprocess.run(
+        command,
+        capture_output=True,
+        preexec_fn=lambda: resource.setrlimit(resource.RLIMIT_CPU, (stop, stop)),
+    )
+    seconds = sum(os.times()[2:4]) - before
+    print(name, *options, f"took {seconds:.1f} s of processor time")
+    assert seconds <= limit, f"{name}: over the limit of {limit:.1f} s"
+    assert (ran.returncode, ran.stderr) == (0, b""), ran.stderr  # A halved capacity gets a warning.
+    return seconds
+
+
+def time_first_group(name, first):
+    run(name, "--store-first", f"g{first}", limit=2 * run(name) + 1)
+
+
+write_site(years=50)
+write_holes(1000, 40, 2.5, lambda i: i % 100, lambda i: 30 if i == 507 else 90)
+write_loads(seasons(12_000_000))
+time_first_group("interleaved groups with a well", 0)
+
+write_site()
+write_holes(900, 30, 3, lambda i: i)
+write_loads(seasons(6_300_000))
+time_first_group("900 groups", 465)
