@@ -7,6 +7,7 @@ import json
 import math
 import os
 import pathlib
+import random
 import resource
 import subprocess
 
@@ -53,6 +54,17 @@ def run(name, *options, limit=120):
     return seconds
 
 
+def draw_field(rng):
+    """Writes a field in exact rows, whose holes mirror each other. Returns its size and groups."""
+    columns, rows = rng.randint(16, 24), rng.randint(16, 24)
+    count = columns * rows
+    groups = rng.choice([count, count, count // 2, count // 4])
+    group_of = rng.choice([lambda i: i % groups, lambda i: i * groups // count])
+    write_site(years=10)
+    write_holes(count, columns, rng.choice([2.5, 3, 4]), group_of)
+    return count, groups
+
+
 def time_first_group(name, first):
     run(name, "--store-first", f"g{first}", limit=2 * run(name) + 1)
 
@@ -66,3 +78,9 @@ write_site()
 write_holes(900, 30, 3, lambda i: i)
 write_loads(seasons(6_300_000))
 time_first_group("900 groups", 465)
+
+for seed in range(6):
+    rng = random.Random(seed)
+    count, groups = draw_field(rng)
+    write_loads(seasons(count * rng.randint(3000, 12_000)))
+    time_first_group(f"field {seed}", rng.randrange(groups))
