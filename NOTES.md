@@ -1,10 +1,11 @@
 # Notes
 
 ## Open questions
-- **Should `--store-first` fill its group even if demand then goes unmet?** Its ticket gives the group all
-  that it can safely take. But a group at its limit leaves its neighbors almost no room, since their heat
-  warms it too, and that breaks rule 5, which the ticket doesn't name. For now rule 5 wins, in just those
-  months, and the group gives way as the last rule below says.
+- **Is `middle` meant to store 39,801 kWh in the example's 2030-07, with `--store-first core`?** The ticket
+  that steadied the split expects about 33,628. Its rule gives that only if the edge's own `max_c` of 55
+  is left out of example/holes.csv. With that limit, the largest loads that month are 243,920 for `middle`
+  and 265,079 for `edge`, so `middle` gets 39,801 of the 83,055 that `core` leaves. The program follows
+  the rule, as the ticket's five cases do, and test/steady.py has both figures.
 
 ## Rules that always hold
 1. No heat goes missing. Each month, the groups' loads and the unmet demand add up to my request,
@@ -22,6 +23,9 @@
 7. No group ever draws heat colder, or stores it hotter, than that month's network temperature allows.
 8. With `--store-first`, a request to store heat that the named group can safely take alone goes to that
    group alone.
+9. `--store-first` never leaves more of a month's request unmet than the same ground would without it.
+10. Whatever the named group doesn't take, the others share in the proportions that they'd have without
+    the option, give or take rounding.
 
 ## Other rules
 - A hole that's wider than heat spreads in a month is refused, which allows a radius of 1.7 m in rock and
@@ -57,9 +61,6 @@
 - Several choices of working groups may keep rule 5, and then any of them may be made. Besides single
   starts, the planner tries resting the groups that feel another's load more than their own, so that a
   cool edge that closely rings a warm core doesn't hold it back.
-- With `--store-first`, a month that stores heat gives the named group all that it can safely take, in
-  whole kilowatt-hours and inside the margin. The others share the rest in proportion to their largest
-  loads beside that one. If it can take nothing, it rests. Months that draw heat don't favor it.
-- If that would break rule 5, the named group gives way. It gets the most that still lets the field meet
-  the request, or take as much as it would without the option if that's less. That may be nothing. The
-  field's total is judged give or take a kilowatt-hour for each group, as in rule 5.
+- With `--store-first`, the named group's load is the most for which the split is safe, give or take
+  what rounding the others' shares can change. It's never less than it would get without the option.
+- A group that would rest without `--store-first` still rests with it, unless it's the named one.

@@ -83,9 +83,15 @@ group. **Not every choice of working groups is tried,** so another choice might 
 
 ## Storing in one group first
 A store that's charged from its core gets hot enough to use sooner. With `--store-first GROUP`, a month
-that stores heat gives that group all that it can safely take, and the others share what's left in
-proportion to their largest loads. If it can take nothing, it rests. Months that draw heat are shared
-as usual. The name has to be exactly as in the holes file, or it's a wrong option.
+that stores heat is shared like this:
+- If that group can safely take the whole request alone, it does.
+- Otherwise, if the field can't meet the request, the month is shared just as it is without the option.
+- Otherwise, the other groups share whatever it doesn't take, in proportion to the largest loads that
+  they'd have without the option. It gets the most for which that split is safe, give or take what
+  rounding their shares can change. Safe covers every limit, later months and the network's temperature.
+
+Months that draw heat are shared as usual. The name has to be exactly as in the holes file, or it's a
+wrong option.
 
     tmp/borehole example/site.json example/holes.csv example/network_loads.csv --report groups \
       --store-first core
@@ -95,19 +101,18 @@ month,group,load_kwh,fluid_c,network_c
 2030-05,core,170000,45.424,55.000
 2030-05,middle,0,9.710,55.000
 2030-05,edge,0,9.012,55.000
-2030-06,core,230429,65.000,65.000
-2030-06,middle,0,11.837,65.000
-2030-06,edge,9571,10.791,65.000
+2030-06,core,230342,65.000,65.000
+2030-06,middle,4511,12.808,65.000
+2030-06,edge,5147,10.082,65.000
 ...
-2030-11,core,-48123,22.000,22.000
+2030-11,core,-49887,22.000,22.000
 ```
 
-The first winter then draws 262,433 kWh, against 127,912 without the option.
+The first winter then draws 269,678 kWh, against 127,912 without the option.
 
-**The group gives way rather than leave demand unmet** that the field could take. A group at its limit
-has no room for its neighbors' heat, so filling it can shut them out. It then gets the most that still
-lets the field meet the request. If the field can't meet it anyway, that's usually the group's load
-without the option.
+**Meeting demand comes before filling the named group.** The option never leaves more of a month's
+request unmet than the same ground would without it. But it leaves the heat in other places, and a plan
+doesn't look at later requests, so **it may store less over the years.**
 
 ## How it works
 Each hole is a finite line source in uniform ground, with no groundwater flow, under a surface that
@@ -121,8 +126,8 @@ year's answer, and that's scaled down to the request. So groups with more room t
 With a network temperature, it starts with every group that has room, rests those that get under a
 kilowatt-hour, and then starts resting groups one at a time while that gains (src/network.stet).
 
-A group that's stored in first is held at its load while the others' are found. If it has to give way,
-its load is found by bisection (src/precedence.stet).
+A group that's stored in first needs no linear program of its own. Its load is cut from the whole request
+by as much as each broken limit calls for, until the split is safe (src/precedence.stet).
 
 Heat can reach a neighbor years after it was stored, so loads also have to be safe in every month to
 come. That seldom limits them, so a plan is first made without looking ahead, and a rough model with
@@ -145,9 +150,7 @@ With network temperatures, 1,000 holes in 100 groups take 0.1 to 0.9 s for 50 ye
 are laid out. test/network.py times one such field. Tight limits slow this too: with one to ten such
 wells, most layouts took 0.3 to 6 s. Holes 2 m apart took up to 10 s, against 7 s without the column.
 
-With `--store-first`, most such fields take 0.1 to 2 s, and up to 5 s if groups are interleaved in exact
-rows. One tight well makes that 0.2 to 5 s. With ten wells, or three among holes 2 m apart, it's 1 to
-19 s, against 0.3 to 5 s without the option.
+`--store-first` adds little to any of these times, and test/speed.py checks that.
 
 ## What's proved, and what isn't
 The proofs are about a plan that's printed, and these gaps apply to them all:
@@ -198,11 +201,11 @@ largest load that the planner found for it that month, and finding it is only te
 - When demand is unmet, no split among the groups could have taken more. That's judged by a ceiling
   that shares no code with the solvers (src/ceiling.tests), on up to 70 holes in 20 groups. With a
   network, it judges the working groups, alone and with each other group started, on up to 50 holes.
-- With `--store-first`, plans are the plain planner's, apart from the months in which the group gives
-  way. On up to 50 holes, plain summation and the ceiling show that a request that the group can take
-  goes to it alone, and that the rule on unmet demand holds. They also show that it gives way no more
-  than it has to, give or take a kilowatt-hour for each group. With a network, that's judged only beside
-  the groups that work. Later months still change nothing earlier.
+- With `--store-first`, plans are the plain planner's, give or take what rounding can change in the named
+  group's load. On up to 50 holes, each month is also planned from the same ground without the option, to
+  compare what's unmet and the others' proportions. Plain summation shows that a request that the group
+  can take goes to it alone. Later months still change nothing earlier, and a kilowatt-hour more or the
+  holes' order barely changes the example's plan.
 - Ordinary plans never halve their capacities, and one that does still fits. No files are known that
   need halving, so that's tried on a hole that's too wide to be accepted. No test halves them for a
   network's sake.

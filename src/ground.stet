@@ -40,7 +40,8 @@ pub type Ground {
   patches: List<Patch>,
   past: Past,
   history: List<List<F64>> = [],
-  refused: List<Trial> = [],
+  untaken: List<Trial> = [],  // loads that were tried, but not taken
+  passed: List<F64>? = none,  // the loads that were last tried, if they may be taken
 }
   claim @patches.size == @tables.tiling.tiles.size
 
@@ -197,14 +198,16 @@ pub fn Ground.network_rooms(self, site: Site, network_c: Celsius, is_storing: Bo
     .map(at_rest => @room_in(network_gap(at_rest, network_c, is_storing)))
 }
 
-// Whether the loads would leave each working group the margin short of the network's temperature.
-pub fn Ground.would_suit(self, site: Site, network_c: Celsius, loads: [Int]) -> Bool {
+// Returns the working groups that the loads wouldn't leave the margin short of the network's
+// temperature.
+pub fn Ground.unsuited(self, site: Site, network_c: Celsius, loads: [Int]) -> List<Size> {
+  var found = List<Size>()
   for group, fluid_c in @group_fluids_with(site, loads) {
     gap = network_gap(fluid_c, network_c, loads[group] > 0)
-    if loads[group] != 0 and not gap >= @margin() { return false }
+    if loads[group] != 0 and not gap >= @margin() { found.push(group) }
   }
 
-  true
+  found
 }
 
 fn network_gap(fluid_c: F64, network_c: Celsius, is_storing: Bool) -> F64 {
@@ -237,20 +240,34 @@ pub fn Ground.try_loads(edit self, loads: [Int]) -> Outcome {
     @month == old @month
   }
 
+  kwh = loads.map(load => F64(load))
+  if @passed != kwh {
+    found = @breaches(loads)
+    if not found.is_empty() { return :refused(found) }
+  }
+
+  @untaken.pop()
+  @passed = none
+  :taken(@advance(kwh))
+}
+
+// Returns what `try_loads` would refuse the loads for, without taking them.
+pub fn Ground.breaches(edit self, loads: [Int]) -> List<Checkpoint> {
+  require loads.size == @tables.tiling.sources.size, not @has_strayed
+
+  claim identical(@tables, old @tables) and @month == old @month
+
   (tables, margin) = (@tables, @margin())
   trial = Trial { month: @month, kwh: loads.map(load => F64(load)) }
-  breaches = parallel
+  found = parallel
     .map_parts(edit @patches, tables.tiling.parts, (part, edit patches) => {
       try_part(edit patches, tables, tables.tiling.parts[part], trial, margin)
     })
     .flatten()
 
-  if not breaches.is_empty() {
-    @refused.push(trial)
-    return :refused(breaches.sorted_by(breach => breach.hole))
-  }
-
-  :taken(@advance(trial.kwh))
+  @passed = if found.is_empty() { trial.kwh } else { none }
+  @untaken.push(trial)
+  found.sorted_by(breach => breach.hole)
 }
 
 simd fn try_part(
@@ -485,7 +502,7 @@ simd fn advance_part(
 pub fn Ground.doubtful_tiles(self) -> List<Size> {
   if @patches.all(patch => patch.forecast is not none) { return [] }
 
-  trials = (season_ends(@history) + @refused).sorted_by(trial => trial.month)
+  trials = (season_ends(@history) + @untaken).sorted_by(trial => trial.month)
   var doubtful = List<Size>()
   for index, ahead in outlook.by_tile(@tables, @history, trials) {
     if @is_watching(index) { continue }

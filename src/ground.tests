@@ -162,7 +162,6 @@ test "only a working group has to keep the margin from the network" {
   networks = [2e-5, 5e-6, -5.0].map(gap => Celsius(fluid_c + F64(sign) * gap))
   tables = Tables(site, 1)
   ground = watching(tables, site, false)
-  expect networks.map(network_c => ground.would_suit(site, network_c, loads))
-    == [true, false, false]
-  expect networks.all(network_c => ground.would_suit(site, network_c, [0, 0]))
+  expect networks.map(network_c => ground.unsuited(site, network_c, loads)) == [[], [0], [0]]
+  expect networks.all(network_c => ground.unsuited(site, network_c, [0, 0]).is_empty())
 }

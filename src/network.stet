@@ -10,15 +10,13 @@ pub data Conditions {
   rates: [List<Row>],
   // How many degrees the loads may add to each group's fluid, or take away if they draw heat.
   rooms: [F64],
-  // A group that already has its load, which the rooms allow for. It works, and gets no more.
-  filled: Size? = none,
 }
 
-pub fn Conditions.rate(self, group: Size, source: Size) -> F64 {
+fn Conditions.rate(self, group: Size, source: Size) -> F64 {
   @rates[group][source / lanes][source % lanes]
 }
 
-pub fn Conditions.own_rate(self, group: Size) -> F64 { @rate(group, group) }
+fn Conditions.own_rate(self, group: Size) -> F64 { @rate(group, group) }
 
 // Whether a group's condition would let it take one more kilowatt-hour, on top of these loads.
 fn Conditions.has_room(self, group: Size, loads: [Row]) -> Bool {
@@ -48,10 +46,6 @@ pub fn Choice.write_rates(self, number: Size, edit out: [Row]) {
 pub fn Choice.room(self, number: Size) -> F64 {
   (group, is_cap) = (number % @roles.size, number < @roles.size)
   room = @conditions.rooms[group]
-  if @conditions.filled == group {
-    return if is_cap { 0.0 } else { room }
-  }
-
   match @roles[group] {
     :resting => if is_cap { 0.0 } else { corner.ceiling_c }
     :working => if is_cap { 2.0 * room } else { room }  // The cap is loose, so that they don't tie.
@@ -73,36 +67,12 @@ pub inline fn Choice.taken(self, number: Size, loads: [Row]) -> F64 {
 //
 // `solve` returns the loads with the largest sum that a choice of roles allows.
 pub fn Conditions.largest_loads(self, solve: fn([Role]) -> List<F64>) -> List<F64> {
-  able = @groups_where(group => @filled != group and @own_rate(group) <= @rooms[group])
+  able = @groups_where(group => @own_rate(group) <= @rooms[group])
   at_rest = List.filled(@rooms.size, Role.resting)
   var best = @without_idlers(with_role(at_rest, able, :working), solve)
   loop {
     best = @with_starts(best, able, solve)
     best = @with_way_made(best, able, solve) else return best
-  }
-}
-
-// Whether the groups that have loads could take more than `kwh`, alone or with one more started.
-pub fn Conditions.could_exceed(
-  self,
-  kwh: F64,
-  loads: [F64],
-  solve: fn([Role]) -> List<F64>,
-) -> Bool {
-  roles = roles_of(loads)
-  var untried = @groups_where(group => roles[group] is :resting and @rooms[group] >= 0.0)
-  loop {
-    unbound = solve(with_role(copy roles, untried, :unbound))
-    if math.sum(unbound) <= kwh { return false }
-
-    // With none hopeful, the groups that have loads took that much alone.
-    hopeful = untried.filter(group => unbound[group] > 0.0)
-    if hopeful.is_empty() { return true }
-    if hopeful.any(group => math.sum(solve(with_role(copy roles, [group], :working))) > kwh) {
-      return true
-    }
-
-    untried.retain(group => not hopeful.has(group))
   }
 }
 

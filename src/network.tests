@@ -28,10 +28,10 @@ fn Problem.solve(self, choice: Choice) -> List<F64> {
 }
 
 // Also returns how many linear programs it took.
-fn Problem.counted_search(self, filled: Size? = none) -> (List<F64>, Int) {
+fn Problem.counted_search(self) -> (List<F64>, Int) {
   rates = @conditions.map(each => simd_math.in_rows(each.rates))
   rooms = @conditions.map(each => each.room)
-  conditions = Conditions { rates, rooms, filled }
+  conditions = Conditions { rates, rooms }
   var solved = 0
   best = conditions.largest_loads(roles => {
     solved += 1
@@ -59,13 +59,6 @@ test "an edge works while it has room" {
 // With the most room here, the edge could only take half a kilowatt-hour.
 test "an edge that rests doesn't hold back the core, even if the core uses up its room" {
   expect core_and_edge(each(1.005, 0.5, 0.0, -3.0)) == [1000.0, 0.0]
-}
-
-test "an edge that's already filled gets no more, and does hold back the core" {
-  (edge_room, core) = each((0.5, 500.0), (10.0, 1000.0))
-  conditions = [at_most(10.0, [0.01, 0.001]), at_most(edge_room, [0.001, 0.01])]
-  (loads, _) = Problem { limits: [], conditions }.counted_search(filled: 1)
-  expect loads.map(load => load.round_to(3)) == [core, 0.0]
 }
 
 test "if no group has room for a kilowatt-hour, none works" {
@@ -132,26 +125,4 @@ test "the working groups keep their conditions, and can't take more, even with o
 
 test "if a start gains but its group ends up resting, the gain counts and it's tried again" {
   search_at_random(each(2_511_525_346_317_083_027, 3_757_645_088_372_530_757))
-}
-
-test "any working groups could exceed what's just under their best start, and no more" (seed: u64) {
-  var rng = random.new(seed)
-  problem = random_problem(edit rng)
-  rates = problem.conditions.map(each => simd_math.in_rows(each.rates))
-  rooms = problem.conditions.map(each => each.room)
-  is_working = rooms.map(room => room >= 0.0 and rng.below(2) == 0)
-  var most = 0.0
-  for group, room in rooms {
-    if room < 0.0 { continue }
-    var with_it = copy is_working
-    with_it[group] = true
-    most = max(most, ceiling.most_kwh(problem.among(with_it)))
-  }
-
-  (conditions, loads) =
-    (Conditions { rates, rooms }, is_working.map(works => if works { 1.0 } else { 0.0 }))
-  for kwh in [most - 0.01, most + 0.01] {
-    expect conditions.could_exceed(kwh, loads, roles => problem.solve(Choice { conditions, roles }))
-      == (kwh < most)
-  }
 }

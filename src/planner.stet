@@ -2,8 +2,9 @@
 // down to the request, which leaves the worst-off hole as much of its room as possible.
 import ./capacity { Solver }
 import ./ground { Checkpoint, Ground }
+import ./precedence
 import ./readings { Summary }
-import ./sharing { Request, Shares }
+import ./sharing { Capacity, Request, Shares }
 import ./site { Celsius, Site }
 import ./tables { Tables }
 
@@ -140,45 +141,82 @@ fn plan_month<T: Owned>(
     and kept_from(ground, keep) returns _
     and identical(result.kept, kept_from(ground, keep))
 
+  (shares, halvings) = safe_shares(edit ground, edit solver, site, request, network_c, first)
+  :taken(summary) = ground.try_loads(shares.loads) else panic("the shares were found to be safe")
+  if network_c is some(celsius) { ground.check_network(site, celsius, shares.loads) }
+  Month {
+    shares,
+    network_c,
+    halvings,
+    summary,
+    kept: kept_from(ground, keep),
+    ground: proof_only(ground),
+  }
+}
+
+// Also returns how often the capacities were halved.
+fn safe_shares(
+  edit ground: Ground,
+  edit solver: Solver,
+  site: Site,
+  request: Request,
+  network_c: Celsius?,
+  first: Size?,
+) -> (Shares, Size) {
+  claim result.0.request == request and result.0.loads.size == site.groups.size
+  claim identical(ground.tables, old ground.tables) and ground.month == old ground.month
+
+  if first is some(group) {
+    var capacities = List.filled(site.groups.size, Capacity(0))
+    capacities[group] = Capacity(request)
+    alone = sharing.share(request, capacities)
+    if capacity.objections_to(edit ground, site, network_c, alone.loads).is_empty() {
+      return (alone, 0)
+    }
+  }
+
+  (capacities, halvings) = safe_capacities(edit ground, edit solver, site, request, network_c)
+  group = first else return (sharing.share(request, capacities), halvings)
+  shares = precedence.share(group, request, capacities, loads => {
+    capacity.objections_to(edit ground, site, network_c, loads)
+  })
+
+  (shares, halvings)
+}
+
+// Returns the groups' largest loads with none favored, once sharing by them is safe. Also returns
+// how often they were halved.
+fn safe_capacities(
+  edit ground: Ground,
+  edit solver: Solver,
+  site: Site,
+  request: Request,
+  network_c: Celsius?,
+) -> (List<Capacity>, Size) {
+  claim result.0.size == site.groups.size
+  claim identical(ground.tables, old ground.tables) and ground.month == old ground.month
+
   // Later months are seldom what limits a load, so each is only added once it has been breached.
   var later = List<Checkpoint>(), halvings: Size = 0
   loop {
-    capacities =
-      solver.capacities(ground, site, later, request, network_c, 0.5.powi(halvings), first)
-    shares = if first is some(group) {
-      sharing.share_after(group, request, capacities)
-    } else {
-      sharing.share(request, capacities)
-    }
+    capacities = solver.capacities(ground, site, later, request, network_c, 0.5.powi(halvings))
+    loads = sharing.share(request, capacities).loads
 
     // The solver always has the network's conditions, so only a gross rounding error could break
     // one.
-    if network_c is some(celsius) and not ground.would_suit(site, celsius, shares.loads) {
+    if network_c is some(celsius) and not ground.unsuited(site, celsius, loads).is_empty() {
       halvings += 1
       continue
     }
 
-    match ground.try_loads(shares.loads) {
-      :taken(summary) => {
-        if network_c is some(celsius) { ground.check_network(site, celsius, shares.loads) }
-        return Month {
-          shares,
-          network_c,
-          halvings,
-          summary,
-          kept: kept_from(ground, keep),
-          ground: proof_only(ground),
-        }
-      }
-      :refused(breaches) => {
-        fresh = breaches.filter(breach => breach.delay > 0 and not later.has(breach))
+    breaches = ground.breaches(loads)
+    if breaches.is_empty() { return (capacities, halvings) }
 
-        // Only a gross rounding error could breach a checkpoint that the solver had. Backing off
-        // then ends in a rest at worst.
-        if fresh.is_empty() { halvings += 1 }
-        later.append(fresh)
-      }
-    }
+    // Only a gross rounding error could breach a checkpoint that the solver had. Backing off then
+    // ends in a rest at worst.
+    fresh = breaches.filter(breach => breach.delay > 0 and not later.has(breach))
+    if fresh.is_empty() { halvings += 1 }
+    later.append(fresh)
   }
 }
 

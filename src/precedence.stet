@@ -1,65 +1,100 @@
-// Decides how much the group that's stored in first is given. It gets all that it can take, unless
-// that leaves demand unmet that the field could take. That's common, since a group at its limit has
-// no room for its neighbors' heat.
+// Shares a request that the group that's stored in first can't take alone. The others keep the
+// proportions that they'd have without it, so the only thing to find is its own load. Each
+// constraint is a straight line in that load, apart from the rounding of the others' shares.
 import math
-import ./sharing { Request }
+import ./packing { Constraint }
+import ./sharing { Capacity, Request, Shares }
 
-// Sums that differ by fewer kilowatt-hours than this are equally good.
-const tie = 0.01
+// Where only rounding decides what's safe, this many loads are tried one by one. After that, the
+// steps grow with the distance.
+const single_steps = 256
 
-// One month that stores heat. Loads are listed for every group.
-pub trait Field {
-  // Returns the loads with the largest sum, with no group favored.
-  usual(edit self) -> List<F64>
+// A constraint that some loads break. A network's condition only binds while its own group works.
+pub data Objection { constraint: Constraint, group: Size? = none }
 
-  // The same, if the first group has exactly `kwh`.
-  beside(edit self, kwh: Int) -> List<F64>
-
-  // Whether the field could take more than `kwh`. With a network temperature, that's only the
-  // groups that have loads, alone or with one more started.
-  could_exceed(edit self, kwh: F64, loads: [F64]) -> Bool
+fn Objection.applies_to(self, kwh: [F64]) -> Bool {
+  if @group is some(group) and kwh[group] == 0.0 { return false }
+  math.dot(@constraint.rates, kwh) > @constraint.room
 }
 
-// Returns the groups' largest loads. `alone` is the most that the first could take by itself, and
-// it's less than the request.
-pub fn largest_loads(
-  edit field: any Field,
+// Gives the first group the most for which the split is safe. `capacities` are the groups' largest
+// loads with none favored, and sharing by those is known to be safe. `objections_to` returns some
+// objections to any loads that aren't.
+pub fn share(
   first: Size,
-  alone: Int,
   request: Request,
-) -> List<F64> {
-  if alone == 0 { return field.usual() }
+  capacities: [Capacity],
+  objections_to: fn([Int]) -> List<Objection>,
+) -> Shares {
+  require first < capacities.size, request > 0
 
-  full = field.beside(alone)
-  if meets(full, request) or is_all_it_can_take(edit field, full) { return full }
+  claim result.request == request and result.loads.size == capacities.size
 
-  // The more that the first group has beyond its usual load, the less the field can take. So this
-  // bisects for the most that costs nothing. If demand is unmet anyway, that's seldom any more.
-  usual = field.usual()
-  is_overloaded = not meets(usual, request)
-  var best = copy usual, too_much = alone
-  var enough = usual[first].to_int() else panic("a load is a number")
-  var kwh = if is_overloaded { enough + 1 } else { (enough + too_much) / 2 }
-  while enough < kwh < too_much {
-    loads = field.beside(kwh)
-    is_tied = is_overloaded and math.sum(loads) >= math.sum(usual) - tie
-    if meets(loads, request) or (is_tied and is_all_it_can_take(edit field, loads)) {
-      (best, enough) = (loads, kwh)
-    } else {
-      too_much = kwh
+  // Favoring a group never leaves more of the request unmet.
+  claim result.unmet == max(request - capacities.sum(), 0)
+
+  usual = sharing.share(request, capacities)
+  if usual.unmet > 0 or usual.loads[first] == request { return usual }
+
+  line = Line(first, request, capacities)
+  var kwh: Int = request - 1, walked = 0, latest = List<Objection>()
+  while kwh >= usual.loads[first] {
+    var allowed = capacities.list()
+    allowed[first] = Capacity(kwh)
+    shares = sharing.share_after(first, request, allowed)
+    loads = shares.loads.map(load => F64(load))
+
+    // An objection usually stands for several steps, and costs far less to test than to find.
+    latest.retain(objection => objection.applies_to(loads))
+    if latest.is_empty() { latest = objections_to(shares.loads) }
+    if latest.is_empty() { return shares }
+
+    var needed = 0.0, enough = 0.0
+    for objection in latest {
+      cut = line.cut_for(objection, kwh)
+      (needed, enough) = (max(needed, cut.needed), max(enough, cut.enough))
     }
 
-    kwh = (enough + too_much) / 2
+    stride = min(F64(1 + walked / single_steps), max(enough, 1.0))
+    step = min(max(needed, stride), F64(request)).to_int() else panic("a step is a number")
+    walked = if needed > stride { 0 } else { walked + step }
+    kwh -= step
   }
 
-  best
+  usual
 }
 
-fn whole_kwh(loads: [F64]) -> F64 { math.sum_of(loads, load => load.floor()) }
+// The splits before they're rounded. `parts` has each group's part of what the first doesn't take.
+type Line { first: Size, request: Request, parts: List<F64> }
 
-fn meets(loads: [F64], request: Request) -> Bool { whole_kwh(loads) >= F64(request) }
+fn Line.new(first: Size, request: Request, capacities: [Capacity]) -> Line {
+  var others = capacities.map(capacity => F64(capacity))
+  others[first] = 0.0
+  total = math.sum(others)
+  Line { first, request, parts: others.map(capacity => capacity / total) }
+}
 
-// That's give or take a kilowatt-hour for each group.
-fn is_all_it_can_take(edit field: any Field, loads: [F64]) -> Bool {
-  not field.could_exceed(whole_kwh(loads) + F64(loads.size), loads)
+// Kilowatt-hours to take from the first group. Any less than `needed` leaves an objection standing,
+// and `enough` meets it, however the shares are rounded. They're infinite if no cut does that.
+data Cut { needed: F64, enough: F64 }
+
+fn Line.cut_for(self, objection: Objection, kwh: Int) -> Cut {
+  Constraint { rates, room } = objection.constraint
+  (rest, shared_rate) = (F64(@request - kwh), math.dot(rates, @parts))
+  excess = F64(kwh) * rates[@first] + rest * shared_rate - room
+
+  // Each share is within a kilowatt-hour of the line.
+  var rounding = 0.0
+  for group, part in @parts {
+    if part > 0.0 { rounding += rates[group] }
+  }
+
+  may_rest = objection.group is some(group) and group != @first and rest * @parts[group] < 1.0
+  least = if may_rest { 0.0 } else { excess - rounding }
+  relief = rates[@first] - shared_rate
+  if relief > 0.0 {
+    return Cut { needed: least / relief, enough: (excess + rounding) / relief }
+  }
+
+  Cut { needed: if least > 0.0 { F64.infinity() } else { 0.0 }, enough: F64.infinity() }
 }

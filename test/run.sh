@@ -31,8 +31,8 @@ expect_text out '2030-11,middle,0,21.597,22.000'
 expect_exit 0 "$PROGRAM" site.json holes.csv "$example/network_loads.csv" --report groups \
   --store-first core
 expect_text out '2030-05,core,170000,45.424,55.000'
-expect_text out '2030-06,edge,9571,10.791,65.000'
-expect_text out '2030-11,core,-48123,22.000,22.000'
+expect_text out '2030-06,edge,5147,10.082,65.000'
+expect_text out '2030-11,core,-49887,22.000,22.000'
 
 expect_exit 2 "$PROGRAM" site.json holes.csv loads.csv --store-first Core
 expect_text err 'no hole is in a group named "Core"'
