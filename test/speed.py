@@ -13,6 +13,7 @@ import subprocess
 
 EXAMPLE = pathlib.Path(__file__).resolve().parent.parent / "example"
 PERCENTS = [60, 90, 100, 80, 40, -15, -40, -60, -70, -60, -40, -10]
+COOL_NETWORK_C = [35, 40, 45, 40, 35, 25, 22, 20, 18, 18, 16, 15]
 
 
 def write_site(**settings):
@@ -69,6 +70,13 @@ def time_first_group(name, first):
     run(name, "--store-first", f"g{first}", limit=2 * run(name) + 1)
 
 
+def time_network(name, year_kwh):
+    write_loads(year_kwh)
+    limit = 10 * run(name) + 2
+    write_loads(year_kwh, COOL_NETWORK_C)
+    run(f"{name} with a network", limit=limit)
+
+
 write_site(years=50)
 write_holes(1000, 40, 2.5, lambda i: i % 100, lambda i: 30 if i == 507 else 90)
 write_loads(seasons(12_000_000))
@@ -78,6 +86,10 @@ write_site()
 write_holes(900, 30, 3, lambda i: i)
 write_loads(seasons(6_300_000))
 time_first_group("900 groups", 465)
+time_network("900 groups", seasons(6_300_000))
+
+write_holes(400, 20, 3, lambda i: i)
+time_network("400 groups", seasons(2_800_000))
 
 for seed in range(6):
     rng = random.Random(seed)
