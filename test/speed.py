@@ -59,10 +59,10 @@ def draw_field(rng):
     """Writes a field in exact rows, whose holes mirror each other. Returns its size and groups."""
     columns, rows = rng.randint(16, 24), rng.randint(16, 24)
     count = columns * rows
-    groups = rng.choice([count, count, count // 2, count // 4])
+    groups = rng.choice([count, count, count, count // 2, count // 4])
     group_of = rng.choice([lambda i: i % groups, lambda i: i * groups // count])
-    write_site(years=10)
-    write_holes(count, columns, rng.choice([2.5, 3, 4]), group_of)
+    write_site(years=20)
+    write_holes(count, columns, rng.choice([2, 2.5, 3, 4]), group_of)
     return count, groups
 
 
@@ -91,8 +91,11 @@ time_network("900 groups", seasons(6_300_000))
 write_holes(400, 20, 3, lambda i: i)
 time_network("400 groups", seasons(2_800_000))
 
-for seed in range(6):
+for seed in range(12):
     rng = random.Random(seed)
     count, groups = draw_field(rng)
-    write_loads(seasons(count * rng.randint(3000, 12_000)))
-    time_first_group(f"field {seed}", rng.randrange(groups))
+    year_kwh, first = seasons(count * rng.randint(3000, 12_000)), rng.randrange(groups)
+    write_loads(year_kwh)
+    time_first_group(f"field {seed}", first)
+    time_network(f"field {seed}", year_kwh)
+    time_first_group(f"field {seed} with a network", first)
