@@ -9,6 +9,10 @@ import ./sharing { Capacity, Request, max_kwh }
 import ./simd_math { Row, lanes, zeros }
 import ./site { Celsius, Group, Site }
 
+// A tie is left to packing, whose choice doesn't depend on where the last answer was. But a network
+// calls for many choices of groups, and with more groups than this, packing is too slow for them.
+const few_groups = 128
+
 // A constraint for each hole in the present month, then any for the network, and then some for
 // later months.
 type Problem {
@@ -82,7 +86,9 @@ simd fn Problem.overfilled_for_network(self, loads: [Row]) -> List<Size> {
   var found = List<Size>()
   for index in 0..@choice.size() {
     number = @site.holes.size + index
-    if @choice.taken(index, loads) > @room(number) + corner.noise { found.push(number) }
+    if @choice.may_bind(index) and @choice.taken(index, loads) > @room(number) + corner.noise {
+      found.push(number)
+    }
   }
 
   found
@@ -126,8 +132,9 @@ Problem is Constraints {
 // Returns the loads with the largest sum, and moves `start` to their corner. If that fails, `start`
 // is left as none, since a new corner would most likely fail on the next choice of groups too.
 fn Problem.solve(self, edit start: Corner?) -> List<F64> {
-  settled = if edit start is some(moving) { moving.settle(self) } else { none }
+  var settled = if edit start is some(moving) { moving.settle(self) } else { none }
   if settled is none { start = none }
+  if start is some(found) and found.is_tied and @choice.roles.size <= few_groups { settled = none }
 
   loads = settled else {
     constraints = List.filled_by(@size(), number => @constraint(number))

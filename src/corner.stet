@@ -1,6 +1,8 @@
 // Solves packing's problem by the dual simplex method, starting from the answer to an earlier one.
 // The constraints' rates never change, and their rooms are much the same as a year before. So the
 // best loads are usually at the same corner, or a pivot or two away from it.
+import parallel
+import ./packing
 import ./simd_math { Row, lanes, zeros }
 
 // Constraints by number. There can be thousands, so only those that matter are asked for.
@@ -21,9 +23,20 @@ pub const noise = 1e-11
 pub const ceiling_c = 4096.0
 
 // Rounding gathers in the slopes with each pivot. Past the first of these relative errors, loads
-// get a second step to correct them, and past the other, the corner is given up.
+// get a second step to correct them, and past the other, the slopes are worked out afresh.
 const slight_drift = 1e-13
 const max_drift = 1e-10
+
+// Past this, the slopes say nothing about the loads, and more pivots would only wander.
+const hopeless_drift = 1.0
+
+// A price above the first of these is clearly positive, and one below the other clearly negative.
+// Between them it's a tie.
+const least_price = 1e-7
+const least_tied_price = -1e-8
+
+// The bounds are shared among the cores in runs, each with about this many rows of slopes.
+const run_rows = 4096
 
 type Bound = constraint(number: Size) | floor(group: Size) | ceiling
 
@@ -32,14 +45,15 @@ pub type Corner {
   bounds: List<Bound>,
   // For each bound, the kilowatt-hours that each group gains if it has one more degree of room.
   slopes: List<Row>,
-  // For each bound, the sum of its slopes, as kept up by the pivots. They choose so that none is
-  // negative, and then loads that fit are the best ones.
+  // For each bound, the sum of its slopes, times the largest unit, as kept up by the pivots. They
+  // choose so that none is negative, and then loads that fit are the best ones.
   prices: List<F64>,
   units: List<F64>,
   // A known answer to test the slopes on: some loads, and the room that they take at each bound.
   probe_loads: List<Row>,
   probe_rooms: List<F64>,
   drift: F64 = 0.0,
+  pub readonly is_tied: Bool = false,  // whether other loads are as good as those last settled on
 }
 
 // `units` has each group's largest rate.
@@ -51,21 +65,33 @@ pub fn Corner.new(take units: List<F64>) -> Corner {
     probe_loads[group / lanes][group % lanes] = 1.0 / unit
   }
 
+  largest_unit = units.max() else 0.0
   Corner {
     bounds: List.filled(units.size, Bound.ceiling),
     slopes,
-    prices: units.map(unit => 1.0 / unit),
+    prices: units.map(unit => largest_unit / unit),
     probe_loads,
     probe_rooms: List.filled(units.size, 1.0),
     units,
   }
 }
 
-// Moves to the loads with the largest sum, and returns them. It returns none if other loads are as
-// good, or if rounding gets in the way, and then the corner is no more use.
+// Moves to the loads with the largest sum, and returns them. It returns none if rounding gets in
+// the way, and then the corner is no more use.
 pub fn Corner.settle(edit self, constraints: any Constraints) -> List<F64>? {
+  is_new = @bounds.has(:ceiling)
+  loads = @search(constraints)
+  if loads is not none or is_new { return loads }
+
+  // The way from an earlier answer can pass through corners that a new start avoids.
+  self = Corner(@units)
+  @search(constraints)
+}
+
+fn Corner.search(edit self, constraints: any Constraints) -> List<F64>? {
   var rates = List.filled(@probe_loads.size, zeros)
-  var rooms = @bounds.map(bound => room_of(bound, constraints)), has_missed = false
+  var rooms = @bounds.map(bound => room_of(bound, constraints))
+  var has_missed = false, is_renewed = false
 
   // A few pivots for each group is usual, from a new corner.
   for round in 0..100 + 100 * @units.size {
@@ -85,7 +111,19 @@ pub fn Corner.settle(edit self, constraints: any Constraints) -> List<F64>? {
     }
 
     if broken.is_empty() {
-      if round > 0 and not @is_only_best() { return none }
+      if @drift > max_drift {
+        if is_renewed { return none }
+        @renew(constraints)
+        (rooms, is_renewed) = (@bounds.map(bound => room_of(bound, constraints)), true)
+        continue
+      }
+
+      if round > 0 {
+        price = @fresh_prices().min() else F64.infinity()
+        if not price >= least_tied_price { return none }
+        @is_tied = price <= least_price
+      }
+
       return answer.map(load => max(load, 0.0))
     }
 
@@ -98,13 +136,17 @@ pub fn Corner.settle(edit self, constraints: any Constraints) -> List<F64>? {
       // An earlier pivot may have mended it.
       if excess <= noise / 2.0 { continue }
 
-      // Only rounding can break a bound that the loads were made to meet.
-      if @bounds.has(bound) {
+      // A tie leaves a price of 0, which even a distant group's faint effect would take below that.
+      effects = @effects_on(rates)
+      leaving = if @bounds.has(bound) { none } else { packing.tightest(effects, @prices) }
+
+      // Only rounding can break a bound that the loads were made to meet, or that no step mends.
+      slot = leaving else {
         has_missed = true
         continue
       }
 
-      slot = try @pivot(rates)
+      @pivot(slot, rates, effects)
       @bounds[slot] = bound
       rooms[slot] = room
       simd_math.add_multiple(edit loads, -excess, @slopes.chunk(slot, rates.size))
@@ -113,14 +155,25 @@ pub fn Corner.settle(edit self, constraints: any Constraints) -> List<F64>? {
 
     if is_corrected and not has_moved { return none }
     @drift = @measure_drift()
+    if not @drift < hopeless_drift { return none }
   }
 
   none
 }
 
+fn Corner.run_size(self) -> Size { run_rows.ceil_div(max(@probe_loads.size, 1)) }
+
 fn Corner.apply_slopes(self, rooms: [F64]) -> List<Row> {
-  var loads = List.filled(@probe_loads.size, zeros)
-  simd_math.combine(rooms, @slopes, edit loads)
+  (width, size) = (@probe_loads.size, @run_size())
+  by_run = parallel.filled_by(rooms.size.ceil_div(size), run => {
+    var part = List.filled(width, zeros)
+    slopes = @slopes.chunk_up_to(run, size * width)
+    simd_math.combine(rooms.chunk_up_to(run, size), slopes, edit part)
+    part
+  })
+
+  var loads = List.filled(width, zeros)
+  for part in by_run { simd_math.add_multiple(edit loads, 1.0, part) }
   loads
 }
 
@@ -153,19 +206,45 @@ fn Corner.write_rates(self, bound: Bound, constraints: any Constraints, edit out
   }
 }
 
-// Puts a bound with these rates in place of the one whose price first falls to 0, and returns where
-// that is.
-simd fn Corner.pivot(edit self, rates: [Row]) -> Size? {
-  width = rates.size
-  var effects = List.filled(@bounds.size, 0.0), leaving: Size? = none, price = F64.infinity()
-  for slot, edit effect in effects {
-    effect = simd_math.dot(rates, @slopes.chunk(slot, width))
-    if effect > 0.0 and @prices[slot] < price * effect {
-      (leaving, price) = (slot, @prices[slot] / effect)
-    }
+// Works the slopes out afresh for the same bounds, which may then be in another order.
+fn Corner.renew(edit self, constraints: any Constraints) {
+  var fresh = Corner(@units), rates = List.filled(@probe_loads.size, zeros)
+  for bound in @bounds {
+    if bound is :ceiling { continue }
+    @write_rates(bound, constraints, edit rates)
+    effects = fresh.effects_on(rates)
+    slot = List
+        .filled_by(effects.size, each => Size(each))
+        .filter(each => fresh.bounds[each] is :ceiling)
+        .max_by(each => effects[each].abs())
+      else panic("there's a slot for each bound")
+
+    fresh.pivot(slot, rates, effects)
+    fresh.bounds[slot] = bound
   }
 
-  chosen = try leaving
+  fresh.prices = fresh.fresh_prices()
+  fresh.drift = fresh.measure_drift()
+  self = fresh
+}
+
+// For each bound, how much of these rates' room is taken if it has one more degree.
+simd fn Corner.effects_on(self, rates: [Row]) -> List<F64> {
+  // In a field of many groups, most are out of a constraint's reach.
+  first = rates.find_where(row => row != zeros) else 0
+  end = 1 + (rates.find_last_where(row => row != zeros) else 0)
+  var effects = List.filled(@bounds.size, 0.0)
+  for slot, edit effect in effects {
+    effect = simd_math.dot(rates[first..end], @slopes.chunk(slot, rates.size)[first..end])
+  }
+
+  effects
+}
+
+// Gives a slot the slopes of a bound that has these rates.
+simd fn Corner.pivot(edit self, chosen: Size, rates: [Row], effects: [F64]) {
+  width = rates.size
+  price = max(@prices[chosen], 0.0) / effects[chosen]
   scale = 1.0 / effects[chosen]
   var entering = @slopes.chunk(chosen, width).list()
   for edit row in entering {
@@ -175,16 +254,22 @@ simd fn Corner.pivot(edit self, rates: [Row]) -> Size? {
     }
   }
 
-  for slot, effect in effects {
-    if effect.abs() < 1e-40 { continue }
-    simd_math.add_multiple(edit @slopes.chunk(slot, width), -effect, entering)
-    @prices[slot] -= effect * price
-  }
+  @slopes.parallel_chunks(@run_size() * width, (first, edit run) => {
+    eliminate(edit run, effects[first / width..], entering)
+  })
+
+  for slot, effect in effects { @prices[slot] -= effect * price }
 
   @slopes.chunk(chosen, width).copy_from(entering)
   @prices[chosen] = price
   @probe_rooms[chosen] = simd_math.dot(rates, @probe_loads)
-  chosen
+}
+
+simd fn eliminate(edit slopes: [Row], effects: [F64], entering: [Row]) {
+  for slot in 0..slopes.size / entering.size {
+    if effects[slot].abs() < 1e-40 { continue }
+    simd_math.add_multiple(edit slopes.chunk(slot, entering.size), -effects[slot], entering)
+  }
 }
 
 fn Corner.measure_drift(self) -> F64 {
@@ -197,11 +282,11 @@ fn Corner.measure_drift(self) -> F64 {
   (drift / F64(@units.size)).sqrt()
 }
 
-// Whether every step away from this corner clearly lowers the sum. A pivot at a near tie can spoil
-// the prices for good, while later pivots mend the slopes, so this adds the slopes up afresh.
-simd fn Corner.is_only_best(self) -> Bool {
-  least_price = 1e-7 / (@units.max() else 1.0)
-  ones = List.filled(@probe_loads.size, [1.0; lanes])
-  @drift <= max_drift
-    and @slopes.chunks(ones.size).all(slopes => simd_math.dot(slopes, ones) > least_price)
+// A pivot at a near tie can spoil the prices for good, while later pivots mend the slopes, so this
+// adds the slopes up afresh.
+simd fn Corner.fresh_prices(self) -> List<F64> {
+  units = List.filled(@probe_loads.size, [@units.max() else 1.0; lanes])
+  var prices = List<F64>()
+  for slopes in @slopes.chunks(units.size) { prices.push(simd_math.dot(slopes, units)) }
+  prices
 }

@@ -23,6 +23,10 @@ fn Conditions.has_room(self, group: Size, loads: [Row]) -> Bool {
   simd_math.dot(@rates[group], loads) + @own_rate(group) <= @rooms[group]
 }
 
+simd fn Conditions.feels_another_most(self, group: Size) -> Bool {
+  simd_math.greatest_lane(simd_math.Extremes.of(@rates[group]).highest) > @own_rate(group)
+}
+
 // An *unbound* group may have a load without keeping its condition. That's no plan, but it shows
 // what starting the group could gain.
 pub type Role = resting | working | unbound
@@ -52,6 +56,9 @@ pub fn Choice.room(self, number: Size) -> F64 {
     :unbound => if is_cap { room } else { corner.ceiling_c }
   }
 }
+
+// Those that can't aren't worth testing.
+pub fn Choice.may_bind(self, number: Size) -> Bool { @room(number) != corner.ceiling_c }
 
 // Returns how much of a constraint's room the loads take.
 pub inline fn Choice.taken(self, number: Size, loads: [Row]) -> F64 {
@@ -95,10 +102,14 @@ fn Conditions.with_starts(
 
     untried.retain(group => not hopeful.has(group))
     for group in hopeful {
-      trial = @without_idlers(with_role(roles_of(best), [group], :working), solve)
+      // A start usually ends with that group resting again, and then the answer is already known.
+      before = roles_of(best)
+      trial = @without_idlers(with_role(copy before, [group], :working), roles => {
+        if roles == before { best } else { solve(roles) }
+      })
 
       // If the same groups work, any gain is only rounding.
-      if merit(trial) > merit(best) and roles_of(trial) != roles_of(best) {
+      if merit(trial) > merit(best) and roles_of(trial) != before {
         (best, untried) = (trial, copy able)
       }
     }
@@ -115,7 +126,10 @@ fn Conditions.with_way_made(
   solve: fn([Role]) -> List<F64>,
 ) -> List<F64>? {
   rows = simd_math.in_rows(best)
-  spent = able.filter(group => best[group] > 0.0 and not @has_room(group, rows))
+  spent = able.filter(group => {
+    best[group] > 0.0 and @feels_another_most(group) and not @has_room(group, rows)
+  })
+
   for group in able {
     in_way = spent.filter(other => @rate(other, group) > @own_rate(other))
     if in_way.is_empty() { continue }

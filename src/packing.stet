@@ -142,7 +142,7 @@ fn Tableau.make_fit(edit self) {
 
 // Returns which value first reaches 0, as each falls at the rate of its entry. Among near ties, it
 // takes the one with the largest entry, since dividing by a small one would magnify rounding.
-simd fn tightest(entries: [F64], values: [F64]) -> Size? {
+pub simd fn tightest(entries: [F64], values: [F64]) -> Size? {
   require entries.size == values.size
 
   var limit = F64.infinity()
