@@ -77,6 +77,17 @@ def time_network(name, year_kwh):
     run(f"{name} with a network", limit=limit)
 
 
+def time_rest(name, side, groups, years, rest_years):
+    """A square field with the example's loads for each hole. A longer rest may cost its months."""
+    write_holes(side * side, side, 4, lambda i: i * groups // (side * side))
+    rows = (EXAMPLE / "loads.csv").read_text().split()[1:]
+    write_loads([4 * side * side // 245 * int(row.split(",")[1]) for row in rows])
+    write_site(years=years, rest_years=10)
+    limit = 3 * run(name) * (years + rest_years) / (years + 10) + 1
+    write_site(years=years, rest_years=rest_years)
+    run(f"{name} with {rest_years} years of rest", limit=limit)
+
+
 write_site(years=50)
 write_holes(1000, 40, 2.5, lambda i: i % 100, lambda i: 30 if i == 507 else 90)
 write_loads(seasons(12_000_000))
@@ -90,6 +101,8 @@ time_network("900 groups", seasons(6_300_000))
 
 write_holes(400, 20, 3, lambda i: i)
 time_network("400 groups", seasons(2_800_000))
+
+time_rest("19,600 holes", 140, 20, 100, 100)
 
 for seed in range(12):
     rng = random.Random(seed)
