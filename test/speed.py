@@ -83,7 +83,7 @@ def time_rest(name, side, groups, years, rest_years):
     rows = (EXAMPLE / "loads.csv").read_text().split()[1:]
     write_loads([4 * side * side // 245 * int(row.split(",")[1]) for row in rows])
     write_site(years=years, rest_years=10)
-    limit = 3 * run(name) * (years + rest_years) / (years + 10) + 1
+    limit = 2 * run(name) * (years + rest_years) / (years + 10) + 1
     write_site(years=years, rest_years=rest_years)
     run(f"{name} with {rest_years} years of rest", limit=limit)
 
@@ -112,3 +112,8 @@ for seed in range(12):
     time_first_group(f"field {seed}", first)
     time_network(f"field {seed}", year_kwh)
     time_first_group(f"field {seed} with a network", first)
+
+for seed in range(3):
+    rng = random.Random(seed)
+    shape = rng.randint(60, 90), rng.randint(5, 20), rng.randint(20, 60), rng.randint(200, 600)
+    time_rest(f"square {seed}", *shape)
