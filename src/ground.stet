@@ -6,7 +6,7 @@
 import masks
 import parallel
 import ./forecast { Forecast }
-import ./outlook { Trial }
+import ./outlook { Detail, Outlook, Trial }
 import ./past { Batch, Past, block_months }
 import ./readings { Readings, Summary, Tally, is_within, row_fits }
 import ./simd_math { Extremes, Row, lanes, zeros }
@@ -500,27 +500,33 @@ simd fn advance_part(
 // of drawing it, it only falls. So it's at its extremes when a season ends, or when that month
 // comes.
 pub fn Ground.doubtful_tiles(self) -> List<Size> {
-  if @patches.all(patch => patch.forecast is not none) { return [] }
-
+  var doubtful =
+    List.filled_by(@patches.size, tile => Size(tile)).filter(tile => not @is_watching(tile))
   trials = (season_ends(@history) + @untaken).sorted_by(trial => trial.month)
-  var doubtful = List<Size>()
-  for index, ahead in outlook.by_tile(@tables, @history, trials) {
-    if @is_watching(index) { continue }
 
-    var extremes = copy @patches[index].rested
-    for rise in [ahead.extremes.lowest, ahead.extremes.highest, zeros] {
-      var celsius = zeros
-      for lane in 0..lanes { celsius[lane] = @soil_c + rise[lane] }
-      extremes.widen(celsius)
+  // Watching a tile costs far more than a finer look at it.
+  for detail in Detail.all {
+    outlooks = outlook.by_tile(@tables, @history, trials, doubtful, detail)
+    var left = List<Size>()
+    for index, tile in doubtful {
+      if not @is_cleared_by(outlooks[index], tile) { left.push(tile) }
     }
 
-    tile = @tables.tiling.tiles[index]
-    if not tile.allows(extremes.lowest, extremes.highest, @clearance() + ahead.error) {
-      doubtful.push(index)
-    }
+    doubtful = left
   }
 
   doubtful
+}
+
+fn Ground.is_cleared_by(self, ahead: Outlook, index: Size) -> Bool {
+  var extremes = copy @patches[index].rested
+  for rise in [ahead.extremes.lowest, ahead.extremes.highest, zeros] {
+    var celsius = zeros
+    for lane in 0..lanes { celsius[lane] = @soil_c + rise[lane] }
+    extremes.widen(celsius)
+  }
+
+  @tables.tiling.tiles[index].allows(extremes.lowest, extremes.highest, @clearance() + ahead.error)
 }
 
 // Returns each month with loads, unless the next such month only moves heat in the same direction.

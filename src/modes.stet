@@ -9,8 +9,6 @@ import ./line_source { anchors_per_era, era_of }
 import ./simd_math { Row, lanes, zeros }
 import ./tables { Tables }
 
-pub const mode_count = 16
-
 // The error is sampled at squared distances that double every this many samples, and this much is
 // added for what lies between them.
 const samples_per_doubling = 4
@@ -27,8 +25,8 @@ pub type Modes {
   errors: List<F64>,  // by the bits in a squared distance's whole number of units
 }
 
-pub fn Modes.new(tables: Tables) -> Modes {
-  require tables.months >= 2
+pub fn Modes.new(tables: Tables, mode_count: Size) -> Modes {
+  require tables.months >= 2, mode_count >= 2
 
   // The fastest mode is gone in a month or two, and the slowest outlasts the study.
   (fastest, slowest) = (3.0, 1.0 / F64(tables.months + 24))
@@ -120,10 +118,10 @@ simd fn errors_at(
   recipes: [List<F64>],
   squared: [F64],
 ) -> Row {
-  require squared.size == lanes, curves.size == mode_count, recipes.size == mode_count
+  require squared.size == lanes, curves.size == recipes.size
 
   var responses = List.filled(tables.months, zeros), anchors = [zeros; anchors_per_era]
-  var shapes = [zeros; mode_count]
+  var shapes = List.filled(curves.size, zeros)
   for era in 0..=era_of(tables.months - 1) {
     for anchor, edit row in anchors {
       falloff = tables.source.anchor_falloff(era, anchor)
@@ -133,7 +131,9 @@ simd fn errors_at(
 
     for delay in line_source.era_start(era)..min(line_source.era_start(era + 1), tables.months) {
       simd_math.combine(tables.delay_weights[delay], anchors, edit responses[delay..=delay])
-      simd_math.add_outer(edit shapes, responses[delay], mode => recipes[mode][delay])
+      for mode, recipe in recipes {
+        simd_math.add_multiple(edit shapes[mode..=mode], recipe[delay], responses[delay..=delay])
+      }
     }
   }
 

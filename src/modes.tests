@@ -1,5 +1,6 @@
 import random
 import ./line_source { LineSource }
+import ./outlook { Detail }
 import ./samples { bore, granite, hole }
 import ./site { Bore, Site, Soil }
 
@@ -22,7 +23,7 @@ test "the error is within its bound, at any distance and in any ground" (seed: u
   site.add_hole(hole("a", 0.0, 0.0), "all")
   site.add_hole(hole("b", width, 0.0), "all")
   tables = Tables(site, 2 + rng.below(150))
-  modes = Modes(tables)
+  modes = Modes(tables, each(Detail.all).mode_count)
   curves = modes.ratios.map(ratio => curve(ratio, tables.months))
   for _ in 0..4 {
     squared = width * width * (-8.0 * rng.float()).exp()

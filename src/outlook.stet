@@ -1,8 +1,8 @@
 // Bounds every hole's temperature in all the months after some loads, supposing that the field then
-// rests. It's only good to a degree or so, but it costs far less than a forecast.
+// rests. It's far less exact than a forecast, but it costs far less too.
 import math
 import parallel
-import ./modes { Modes, faded, mode_count }
+import ./modes { Modes, faded }
 import ./simd_math { Extremes, Row, columns, lanes, zeros }
 import ./tables { Tables }
 import ./tiling { Tile }
@@ -10,7 +10,12 @@ import ./tiling { Tile }
 // The model is evaluated at this many delays, and it can only bend so far between them.
 const node_count = 24
 
-const mode_strips = mode_count / columns
+// How many modes the model has, in whole strips. The rough one is good to a degree or so, but its
+// error grows with the field and the study. The fine one keeps it to about a tenth of a degree.
+pub table Detail | mode_count: Size {
+  rough          | 2 * columns
+  fine           | 4 * columns
+}
 
 // Loads for a month, which follow the loads that were taken in the months before it.
 pub data Trial { month: Size, kwh: List<F64> }
@@ -21,14 +26,21 @@ pub fn Trial.is_rest(self) -> Bool { @kwh.all(load => load == 0.0) }
 // `error` of the extremes.
 pub data Outlook { extremes: Extremes, error: F64 }
 
-// `history` has each month's loads, and the trials are in the order of their months.
-pub fn by_tile(tables: Tables, history: [List<F64>], trials: [Trial]) -> List<Outlook> {
-  if tables.months < 2 or trials.is_empty() {
-    return List.filled(tables.tiles.size, Outlook { extremes: Extremes.of([zeros]), error: 0.0 })
+// Returns an outlook for each of `tiles`. `history` has each month's loads, and the trials are in
+// the order of their months.
+pub fn by_tile(
+  tables: Tables,
+  history: [List<F64>],
+  trials: [Trial],
+  tiles: [Size],
+  detail: Detail,
+) -> List<Outlook> {
+  if tables.months < 2 or trials.is_empty() or tiles.is_empty() {
+    return List.filled(tiles.size, Outlook { extremes: Extremes.of([zeros]), error: 0.0 })
   }
 
-  model = Model(tables, history, trials)
-  parallel.filled_by(tables.tiles.size, tile => Outlook {
+  model = Model(tables, history, trials, detail.mode_count)
+  parallel.map(tiles, tile => Outlook {
     extremes: model.extremes(model.shapes(tables, tile)),
     error: model.error(tables, tables.tiling.tiles[tile]),
   })
@@ -45,8 +57,8 @@ type Model {
   peaks: List<F64>,                // each group's largest load, for each of its holes
 }
 
-fn Model.new(tables: Tables, history: [List<F64>], trials: [Trial]) -> Model {
-  model = Modes(tables)
+fn Model.new(tables: Tables, history: [List<F64>], trials: [Trial], mode_count: Size) -> Model {
+  model = Modes(tables, mode_count)
   terms = tables.bands.flat_map(band => band.terms.map(term => model.recipes.map(recipe => {
     math.dot(
       recipe[band.start..band.end],
@@ -111,14 +123,15 @@ fn largest_bend(curve: [F64], nodes: [Int]) -> F64 {
 
 // Returns how each group warms a tile in each mode, by mode and then by group.
 simd fn Model.shapes(self, tables: Tables, tile: Size) -> List<Row> {
-  (groups, term_count) = (@peaks.size, @from_terms.size / mode_strips)
+  (groups, mode_count) = (@peaks.size, @totals.size)
+  term_count = @from_terms.size / (mode_count / columns)
   var terms = List.filled(groups * term_count, zeros), first = 0
   for index, own in tables.tiles[tile].by_band {
     own.each_row((group, term, row) => { terms[group * term_count + first + term] = row })
     first += tables.bands[index].terms.size
   }
 
-  var shapes = List.filled(mode_count * groups, zeros), out = [zeros; mode_count]
+  var shapes = List.filled(mode_count * groups, zeros), out = List.filled(mode_count, zeros)
   for group in 0..groups {
     simd_math.multiply(@from_terms, terms.chunk(group, term_count), edit out)
     for mode in 0..mode_count { shapes[mode * groups + group] = out[mode] }
@@ -128,9 +141,9 @@ simd fn Model.shapes(self, tables: Tables, tile: Size) -> List<Row> {
 }
 
 simd fn Model.extremes(self, shapes: [Row]) -> Extremes {
-  groups = @peaks.size
-  var found = Extremes {}, sums = [zeros; mode_count * columns]
-  var parts = [zeros; mode_count], values = [zeros; node_count]
+  (groups, mode_count) = (@peaks.size, @totals.size)
+  var found = Extremes {}, sums = List.filled(mode_count * columns, zeros)
+  var parts = List.filled(mode_count, zeros), values = [zeros; node_count]
   for strip in 0..@totals[0].size / groups {
     for mode, totals in @totals {
       simd_math.multiply(

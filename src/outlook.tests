@@ -34,7 +34,8 @@ test "every hole stays within its tile's outlook, in every month after every tri
     .sorted_by(trial => trial.month)
 
   tables = Tables(site, months)
-  outlooks = by_tile(tables, history, trials)
+  tiles = List.filled_by(tables.tiles.size, tile => Size(tile))
+  outlooks = by_tile(tables, history, trials, tiles, each(Detail.all))
   rates = plain_planner.warming(site, months)
   for hole, place in tables.tiling.places {
     Outlook { extremes, error } = outlooks[place.tile]
@@ -52,7 +53,7 @@ test "the outlook for a store is good to a few percent" {
   history =
     List.filled_by(120, month => List.filled(2, if month % 12 < 5 { 24_000.0 } else { -12_000.0 }))
   trial = Trial { month: 100, kwh: history[100] }
-  outlook = by_tile(Tables(site, 120), history, [trial])[0]
+  outlook = by_tile(Tables(site, 120), history, [trial], [0], each(Detail.all))[0]
   highest = later_rises(plain_planner.warming(site, 120), history, trial, 0).max() else 0.0
   expect highest > 5.0 and outlook.extremes.highest[0] + outlook.error < 1.1 * highest
 }
