@@ -3,6 +3,7 @@
 
 Runs are compared by their processor time, so that it holds on a slow or a busy machine.
 """
+import hashlib
 import json
 import math
 import os
@@ -14,6 +15,15 @@ import subprocess
 EXAMPLE = pathlib.Path(__file__).resolve().parent.parent / "example"
 PERCENTS = [60, 90, 100, 80, 40, -15, -40, -60, -70, -60, -40, -10]
 COOL_NETWORK_C = [35, 40, 45, 40, 35, 25, 22, 20, 18, 18, 16, 15]
+
+# The start of the SHA-256 of some reports, as they were before these runs were made quick.
+EXPECTED = {
+    "interleaved groups with a well": "175b3ea5d43ba2974f0c0b27",
+    "900 groups": "f6acd48217a51fee7717c433",
+    "900 groups with a network": "d5f05de71ba4da10b3c1898c",
+    "400 groups with a network": "c014322302c413309ac7d47a",
+    "19,600 holes with 100 years of rest": "72e52090def36873ba06ce05",
+}
 
 
 def write_site(**settings):
@@ -40,11 +50,11 @@ def seasons(peak):
 
 def run(name, *options, limit=120):
     """Returns the seconds of processor time that a plan takes. It's stopped at the limit."""
-    command = [os.environ["PROGRAM"], "site.json", "holes.csv", "loads.csv", *options]
+    command = [os.environ["PROGRAM"], "site.json", "holes.csv", "loads.csv", "--report", "months"]
     stop = math.ceil(limit) + 1
     before = sum(os.times()[2:4])
     ran = subprocess.run(
-        command,
+        [*command, *options],
         capture_output=True,
         preexec_fn=lambda: resource.setrlimit(resource.RLIMIT_CPU, (stop, stop)),
     )
@@ -52,6 +62,9 @@ def run(name, *options, limit=120):
     print(name, *options, f"took {seconds:.1f} s of processor time")
     assert seconds <= limit, f"{name}: over the limit of {limit:.1f} s"
     assert (ran.returncode, ran.stderr) == (0, b""), ran.stderr  # A halved capacity gets a warning.
+    if name in EXPECTED and not options:
+        assert hashlib.sha256(ran.stdout).hexdigest().startswith(EXPECTED[name]), name
+
     return seconds
 
 
