@@ -30,6 +30,10 @@ exchange heat. After `years` of loads the field rests for `rest_years` (10 if it
 limits hold then too. `radius_m` can be at most the distance that heat spreads through the soil in a
 month, which is 1.728 m here.
 
+**To protect a distant well, give a long rest.** Heat can take decades to reach it, and nothing is promised
+once the rest is over. Raise `rest_years` until `--report holes` shows the well cooling again before the
+study ends. A century of rest adds little to the time that a plan takes.
+
 ```json
 {
   "soil": { "conductivity_w_mk": 2.5, "heat_capacity_mj_m3k": 2.2, "temperature_c": 9 },
@@ -112,7 +116,8 @@ The first winter then draws 269,678 kWh, against 127,912 without the option.
 
 **Meeting demand comes before filling the named group.** The option never leaves more of a month's
 request unmet than the same ground would without it. But it leaves the heat in other places, and a plan
-doesn't look at later requests, so **it may store less over the years.**
+doesn't look at later requests, so **it may store less over the years.** Beside a well with a tight limit,
+one field stored 44% less.
 
 ## How it works
 Each hole is a finite line source in uniform ground, with no groundwater flow, under a surface that
@@ -131,8 +136,8 @@ by as much as each broken limit calls for, until the split is safe (src/preceden
 
 Heat can reach a neighbor years after it was stored, so loads also have to be safe in every month to
 come. That seldom limits them, so a plan is first made without looking ahead, and a rough model with
-a bound on its error then shows which tiles might have objected (src/outlook.stet). If there are any,
-the plan is made again with a full forecast of those.
+a bound on its error then shows which tiles might have objected (src/outlook.stet). Those get a second
+look with a finer model, and if any are left, the plan is made again with a full forecast of them.
 
 On four cores with AVX-512, for 50 years of loads and 10 of rest:
 
@@ -141,16 +146,21 @@ On four cores with AVX-512, for 50 years of loads and 10 of rest:
 | 5,000 holes in 40 groups | 0.16 s | 0.23 s | 84 MB, or 98 MB for holes |
 | 1,000 holes in 100 groups | 0.12 s | 0.13 s | 55 MB |
 
-test/stores.py makes and times those two. 20,000 holes in 20 groups take 1.4 s and 180 MB for 100
-years. Holes whose limits are tight enough for later months to matter make a plan several times slower,
-and far more with hundreds of groups: one such well takes 400 groups from 0.15 s to 5 s for 30 years,
-and 900 groups from 0.7 s to 50 s.
+test/stores.py makes and times those two. The times below are from a slower machine with four cores, and
+test/speed.py checks them against the same fields' plain runs.
 
-With network temperatures, 1,000 holes in 100 groups take 0.1 to 0.9 s for 50 years, by how the groups
-are laid out. test/network.py times one such field. Tight limits slow this too: with one to ten such
-wells, most layouts took 0.3 to 6 s. Holes 2 m apart took up to 10 s, against 7 s without the column.
+| Field | Plain run | With | Time |
+|-|-|-|-|
+| 1,000 holes in 100 groups with a well, for 50 years | 2.8 s | `--store-first` | 2.8 s |
+| 900 holes, each its own group, for 30 years | 1.3 s | `--store-first` | 1.3 s |
+| The same | 1.3 s | a cool network | 4 to 7 s |
+| 400 holes, each its own group, for 30 years | 0.2 s | a cool network | 1.4 s |
+| 19,600 holes in 20 groups, for 100 years | 1.7 s | 100 years of rest | 2.0 s |
 
-`--store-first` adds little to any of these times, and test/speed.py checks that.
+Holes whose limits are tight enough for later months to matter make a plan several times slower. With one
+to ten such wells, 1,000 holes in 100 groups take up to 5 s for 50 years, with or without a network or
+`--store-first`. **A well among hundreds of groups is far slower:** one takes those 400 holes to 7 s, or
+11 s with the network, and the 900 to over 100 s.
 
 ## What's proved, and what isn't
 The proofs are about a plan that's printed, and these gaps apply to them all:
@@ -179,8 +189,9 @@ failed, the program would stop and print no plan. That they never fail is only t
 **Proved of single steps,** though putting them together is only tested. A group's *capacity* is the
 largest load that the planner found for it that month, and finding it is only tested too.
 - Demand is only left unmet once every group has been given its whole capacity.
-- With `--store-first`, the named group is given the whole request if its capacity allows, and the others
-  nothing. Otherwise it's given its whole capacity.
+- With `--store-first`, favoring the named group leaves exactly as much unmet as sharing by the same
+  capacities would. That those are the capacities without the option is only tested, and so are the
+  others' proportions and how much the named group gets.
 - Every hole gets temperatures of its own, with its own position, limits and group, and the tables cover
   every delay in the study. That every hole's heat is counted in those tables is only tested.
 - Four of the SIMD products match a plain sum to the last bit: `multiply`, `combine`, `SameMonth.weigh`
