@@ -2,7 +2,8 @@
 import server/scenarios
 import ../main { Files, expect_output }
 import ../samples { loads_csv }
-import ./sites { site_json }
+import ../site { Limits }
+import ./sites { deep_site_json, site_json }
 
 test "the report by group needs no network temperatures, and has the years of rest" with scenarios {
   holes = """
@@ -67,4 +68,80 @@ test "the report by group needs no network temperatures, and has the years of re
     """
   files = Files { site: site_json(1, 1), holes, loads }
   expect_output(files, "--report groups", expected)
+}
+
+test "the report by hole has each hole in the file's order, within its own limits" with scenarios {
+  site = site_json(1, 0, 120.0, Limits { min_c: -4.0, max_c: 40.0 }, soil_c: 3.0)
+  holes = """
+    name,x_m,y_m,group,min_c
+    B2,0,0,west,
+    A1,5.1,1,east,-1.5
+
+    """
+  loads = loads_csv([4000, 9000, 30_000, 2000, 0, -500, -2500, -9000, -3000, -1200, -100, 0])
+  expected = """
+    month,hole,wall_c,fluid_c
+    2030-05,B2,8.471,10.752
+    2030-05,A1,8.471,10.752
+    2030-06,B2,15.904,21.037
+    2030-06,A1,15.904,21.037
+    2030-07,B2,29.622,39.999
+    2030-07,A1,29.622,39.999
+    2030-08,B2,9.646,10.787
+    2030-08,A1,9.646,10.787
+    2030-09,B2,6.056,6.056
+    2030-09,A1,6.056,6.056
+    2030-10,B2,4.580,4.251
+    2030-10,A1,4.786,4.544
+    2030-11,B2,0.885,-0.774
+    2030-11,A1,2.012,0.820
+    2030-12,B2,-1.589,-3.999
+    2030-12,A1,0.198,-1.498
+    2031-01,B2,-1.326,-3.354
+    2031-01,A1,0.337,-1.058
+    2031-02,B2,1.188,0.372
+    2031-02,A1,2.002,1.450
+    2031-03,B2,2.966,2.899
+    2031-03,A1,3.153,3.106
+    2031-04,B2,3.242,3.242
+    2031-04,A1,3.321,3.321
+
+    """
+  expect_output(Files { site, holes, loads }, "--report holes", expected)
+}
+
+test "the report by year has ten years of rest if the site gives none" with scenarios {
+  site = deep_site_json(3, 10).replace(`,"rest_years":10`, "")
+  expect not site.contains("rest_years")
+
+  holes = """
+    name,x_m,y_m,group
+    A,0,0,a
+    B,4.0,0,b
+    C,2,3.5,b
+
+    """
+  loads = loads_csv([
+    1000, 2000, 3000, 9000, 6000, -500, -2000, -4000, -5000, -3000, -1000, 0, 7000, 12_000, 14_000,
+  ])
+  expected = """
+    Year from   Stored  Unmet   Drawn  Unmet  Mean wall  Min fluid  Max fluid
+                   kWh    kWh     kWh    kWh         °C         °C         °C
+    2030-05     21,000      0  11,493  4,007       10.4        6.0       21.6
+    2031-05     48,000      0  13,938  1,562       13.7        6.0       30.0
+    2032-05     48,000      0  14,283  1,217       14.2        6.0       30.6
+    2033-05          0      0       0      0        9.9        9.8       10.0
+    2034-05          0      0       0      0        9.6        9.5        9.7
+    2035-05          0      0       0      0        9.5        9.4        9.5
+    2036-05          0      0       0      0        9.4        9.3        9.4
+    2037-05          0      0       0      0        9.3        9.3        9.3
+    2038-05          0      0       0      0        9.3        9.2        9.3
+    2039-05          0      0       0      0        9.2        9.2        9.2
+    2040-05          0      0       0      0        9.2        9.2        9.2
+    2041-05          0      0       0      0        9.2        9.2        9.2
+    2042-05          0      0       0      0        9.2        9.1        9.2
+    All        117,000      0  39,714  6,786       10.2        6.0       30.6
+
+    """
+  expect_output(Files { site, holes, loads }, "", expected)
 }

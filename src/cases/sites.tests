@@ -9,9 +9,10 @@ pub fn site_json(
   rest_years: Int,
   length_m: F64 = 35.0,
   limits: Limits = Limits { min_c: 4.0, max_c: 80.0 },
+  soil_c: F64 = 9.0,
 ) -> Text {
   settings = input.Settings {
-    soil: Soil { ..granite, temperature_c: 9.0 },
+    soil: Soil { ..granite, temperature_c: soil_c },
     bore: Bore { ..bore, length_m },
     limits,
     years,

@@ -335,6 +335,67 @@ test "the first group takes what the network allows, and rests when it's too hot
   expect_output(files, "--report groups --store-first old", expected)
 }
 
+test "a first group's holes may lie either side of the network, which binds their mean"
+    with scenarios {
+  holes = """
+    name,x_m,y_m,group
+    A,0,0,core
+    C,4,0.5,edge
+    B,-3,0,core
+
+    """
+  loads = loads_csv(
+    [8000, 24_000, 500, 0, 0, -1000, -4000, 0, 0, 0, 0, 0],
+    ["50", "50", "50", "", "", "11", "10", "", "", "", "", ""],
+  )
+
+  expected = """
+    month,hole,wall_c,fluid_c
+    2030-05,A,20.378,24.941
+    2030-05,C,9.182,9.182
+    2030-05,B,20.378,24.941
+    2030-06,A,38.830,50.091
+    2030-06,C,21.477,26.333
+    2030-06,B,38.646,49.907
+    2030-07,A,14.960,15.245
+    2030-07,C,11.572,11.572
+    2030-07,B,14.622,14.907
+    2030-08,A,12.625,12.625
+    2030-08,C,11.106,11.106
+    2030-08,B,12.390,12.390
+    2030-09,A,11.723,11.723
+    2030-09,C,10.785,10.785
+    2030-09,B,11.564,11.564
+    2030-10,A,11.092,11.056
+    2030-10,C,10.543,10.543
+    2030-10,B,10.979,10.944
+    2030-11,A,10.258,10.041
+    2030-11,C,10.103,10.001
+    2030-11,B,10.179,9.962
+    2030-12,A,10.465,10.465
+    2030-12,C,10.163,10.163
+    2030-12,B,10.408,10.408
+    2031-01,A,10.299,10.299
+    2031-01,C,10.052,10.052
+    2031-01,B,10.253,10.253
+    2031-02,A,10.161,10.161
+    2031-02,C,9.958,9.958
+    2031-02,B,10.123,10.123
+    2031-03,A,10.047,10.047
+    2031-03,C,9.879,9.879
+    2031-03,B,10.016,10.016
+    2031-04,A,9.952,9.952
+    2031-04,C,9.811,9.811
+    2031-04,B,9.926,9.926
+
+    """
+  expect_output(
+    Files { site: deep_site_json(1, 0), holes, loads },
+    "--report holes --store-first core",
+    expected,
+  )
+}
+
 test "a core that's too hot for the network leaves the whole request to the edge" with scenarios {
   loads = loads_csv(
     [15_000, 15_000, 300, 2000, 0, 0, -500, 0, 0, 0, 0, 0],
