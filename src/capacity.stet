@@ -6,7 +6,7 @@ import ./network { Choice, Conditions }
 import ./packing { Constraint }
 import ./precedence { Objection }
 import ./sharing { Capacity, Request, max_kwh }
-import ./simd_math { Row, lanes, zeros }
+import ./simd_math { Row, lanes, zero_rows, zeros }
 import ./site { Celsius, Group, Site }
 
 // A tie is left to packing, whose choice doesn't depend on where the last answer was. But a network
@@ -46,14 +46,13 @@ fn Problem.plain_room(self, number: Size) -> F64 {
 }
 
 fn Problem.constraint(self, number: Size) -> Constraint {
-  var rows = List.filled(@site.groups.size.ceil_div(lanes), zeros)
+  var rows = zero_rows(@site.groups.size)
   @write_rates(number, edit rows)
   constraint_of(@site, rows, @plain_room(number))
 }
 
 fn constraint_of(site: Site, rows: [Row], room: F64) -> Constraint {
-  rates = List.filled_by(site.groups.size, group => rows[group / lanes][group % lanes])
-  Constraint { rates, room }
+  Constraint { rates: simd_math.from_rows(rows, site.groups.size), room }
 }
 
 fn add_rates(ground: Ground, point: Checkpoint, edit out: [Row]) {
@@ -247,14 +246,14 @@ pub fn objections_to(
 }
 
 fn rates_at(ground: Ground, site: Site, point: Checkpoint) -> List<Row> {
-  var rates = List.filled(site.groups.size.ceil_div(lanes), zeros)
+  var rates = zero_rows(site.groups.size)
   add_rates(ground, point, edit rates)
   rates
 }
 
 // The mean of a group's holes' rates in the present month.
 fn group_rates(ground: Ground, site: Site, group: Group) -> List<Row> {
-  var total = List.filled(site.groups.size.ceil_div(lanes), zeros)
+  var total = zero_rows(site.groups.size)
   for hole in group.members { add_rates(ground, Checkpoint { hole, delay: 0 }, edit total) }
   total.map(row => simd_math.scaled(row, 1.0 / F64(group.members.size)))
 }

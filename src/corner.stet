@@ -3,7 +3,7 @@
 // best loads are usually at the same corner, or a pivot or two away from it.
 import parallel
 import ./packing
-import ./simd_math { Row, lanes, zeros }
+import ./simd_math { Row, lanes, value_at, zeros }
 
 // Constraints by number. There can be thousands, so only those that matter are asked for.
 pub trait Constraints {
@@ -58,11 +58,10 @@ pub type Corner {
 
 // `units` has each group's largest rate.
 pub fn Corner.new(take units: List<F64>) -> Corner {
-  width = units.size.ceil_div(lanes)
-  var slopes = List.filled(units.size * width, zeros), probe_loads = List.filled(width, zeros)
+  probe_loads = simd_math.in_rows(units.map(unit => 1.0 / unit))
+  var slopes = List.filled(units.size * probe_loads.size, zeros)
   for group, unit in units {
-    slopes[group * width + group / lanes][group % lanes] = 1.0 / unit
-    probe_loads[group / lanes][group % lanes] = 1.0 / unit
+    value_at(edit slopes.chunk(group, probe_loads.size), group) = 1.0 / unit
   }
 
   largest_unit = units.max() else 0.0
@@ -99,7 +98,7 @@ fn Corner.search(edit self, constraints: any Constraints) -> List<F64>? {
     is_corrected = has_missed or @drift > slight_drift
     if is_corrected { @correct(edit loads, rooms, constraints) }
 
-    answer = List.filled_by(@units.size, group => loads[group / lanes][group % lanes])
+    answer = simd_math.from_rows(loads, @units.size)
     var broken = constraints.overfilled(answer).map(number => Bound.constraint(number))
 
     // A load is often below 0 only because its neighbors' are still too high. Holding it at 0 then
@@ -201,7 +200,7 @@ fn Corner.write_rates(self, bound: Bound, constraints: any Constraints, edit out
   out.fill(zeros)
   match bound {
     :constraint(number) => constraints.write_rates(number, edit out)
-    :floor(group) => out[group / lanes][group % lanes] = -@units[group]
+    :floor(group) => value_at(edit out, group) = -@units[group]
     :ceiling => panic("a ceiling has no rates")
   }
 }
@@ -275,9 +274,7 @@ simd fn eliminate(edit slopes: [Row], effects: [F64], entering: [Row]) {
 fn Corner.measure_drift(self) -> F64 {
   loads = @apply_slopes(@probe_rooms)
   var drift = 0.0
-  for group, unit in @units {
-    drift += (loads[group / lanes][group % lanes] * unit - 1.0).powi(2)
-  }
+  for group, unit in @units { drift += (value_at(loads, group) * unit - 1.0).powi(2) }
 
   (drift / F64(@units.size)).sqrt()
 }

@@ -7,7 +7,7 @@ type Listed { all: List<Constraint> }
 
 Listed is Constraints {
   fn write_rates(self, number: Size, edit out: [Row]) {
-    for group, rate in @all[number].rates { out[group / lanes][group % lanes] = rate }
+    out.copy_from(simd_math.in_rows(@all[number].rates))
   }
 
   fn room(self, number: Size) -> F64 {

@@ -2,7 +2,7 @@
 // is bound by it, so each choice is a linear program of its own, and there are too many to try.
 import math
 import ./corner
-import ./simd_math { Row, lanes }
+import ./simd_math { Row, value_at }
 
 // What the network asks of each group, if it works.
 pub data Conditions {
@@ -12,9 +12,7 @@ pub data Conditions {
   rooms: [F64],
 }
 
-fn Conditions.rate(self, group: Size, source: Size) -> F64 {
-  @rates[group][source / lanes][source % lanes]
-}
+fn Conditions.rate(self, group: Size, source: Size) -> F64 { value_at(@rates[group], source) }
 
 fn Conditions.own_rate(self, group: Size) -> F64 { @rate(group, group) }
 
@@ -40,7 +38,7 @@ pub fn Choice.size(self) -> Size { 2 * @roles.size }
 // `out` starts as zeros.
 pub fn Choice.write_rates(self, number: Size, edit out: [Row]) {
   if number < @roles.size {
-    out[number / lanes][number % lanes] = @conditions.own_rate(number)
+    value_at(edit out, number) = @conditions.own_rate(number)
   } else {
     out.copy_from(@conditions.rates[number - @roles.size])
   }
@@ -63,7 +61,7 @@ pub fn Choice.may_bind(self, number: Size) -> Bool { @room(number) != corner.cei
 // Returns how much of a constraint's room the loads take.
 pub inline fn Choice.taken(self, number: Size, loads: [Row]) -> F64 {
   if number < @roles.size {
-    @conditions.own_rate(number) * loads[number / lanes][number % lanes]
+    @conditions.own_rate(number) * value_at(loads, number)
   } else {
     simd_math.dot(@conditions.rates[number - @roles.size], loads)
   }

@@ -16,12 +16,9 @@ fn Problem.among(self, is_working: [Bool]) -> List<Constraint> {
 fn Problem.solve(self, choice: Choice) -> List<F64> {
   groups = choice.roles.size
   for_network = List.filled_by(choice.size(), number => {
-    var rows = List.filled(groups.ceil_div(lanes), simd_math.zeros)
+    var rows = simd_math.zero_rows(groups)
     choice.write_rates(number, edit rows)
-    at_most(
-      choice.room(number),
-      List.filled_by(groups, group => rows[group / lanes][group % lanes]),
-    )
+    at_most(choice.room(number), simd_math.from_rows(rows, groups))
   })
 
   packing.largest_loads(groups, @limits + for_network)

@@ -61,7 +61,7 @@ const nodes: List<F64> = List.filled_by(node_count, node => node_angle(2 * node 
 // Returns a weight for each of `size` moments. Moment 4j + i is of T(4j) times T(i), which is the
 // mean of T(4j + i) and T(4j - i).
 pub fn moment_weights(coefficients: [Row], size: Size) -> List<F64> {
-  var weights = List.filled_by(size, degree => coefficients[degree / lanes][degree % lanes])
+  var weights = simd_math.from_rows(coefficients, size)
   for degree in reverse 4..size {
     if degree % 4 == 0 { continue }
     weights[degree - 2 * (degree % 4)] -= weights[degree]

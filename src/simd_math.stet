@@ -123,11 +123,21 @@ pub fn strips(height: Size, width: Size, entry: fn(Size, Size) -> F64) -> List<[
   })
 }
 
-// Gives each value a lane, and fills the last row with zeros.
+// A run of rows can also hold a list of values, such as one for each group, with a lane for each.
+pub inline fn value_at(rows: [Row], index: Size) -> edit F64 { rows[index / lanes][index % lanes] }
+
+// Enough rows for this many values.
+pub fn zero_rows(count: Size) -> List<Row> { List.filled(count.ceil_div(lanes), zeros) }
+
+// The last row is filled out with zeros.
 pub fn in_rows(values: [F64]) -> List<Row> {
-  var rows = List.filled(values.size.ceil_div(lanes), zeros)
-  for index, value in values { rows[index / lanes][index % lanes] = value }
+  var rows = zero_rows(values.size)
+  for index, value in values { value_at(edit rows, index) = value }
   rows
+}
+
+pub fn from_rows(rows: [Row], count: Size) -> List<F64> {
+  List.filled_by(count, index => value_at(rows, index))
 }
 
 // The lowest and the highest value in each lane.

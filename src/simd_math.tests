@@ -40,6 +40,13 @@ test "extremes are found down the rows and across the lanes" (seed: u64, count: 
   expect least_lane(rows[0]) == rows[0].min() and greatest_lane(rows[0]) == rows[0].max()
 }
 
+test "values fill one row after another, and are read back in order" {
+  values = List.filled_by(each(0, 1, 16, 17, 40), index => F64(index + 1))
+  rows = in_rows(values)
+  expect rows.flat_map(row => row.list()) == values + List.filled((-values.size).floor_mod(16), 0.0)
+  expect from_rows(rows, values.size) == values
+}
+
 test "decay matches exp" {
   var x = zeros
   for step in 0..500 {

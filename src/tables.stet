@@ -11,7 +11,7 @@ import ./band_table { Table }
 import ./bands { Band, Family }
 import ./line_source { LineSource, anchors_per_era }
 import ./series { Moments }
-import ./simd_math { Row, in_lane, lanes, plain_sum, smaller, zeros }
+import ./simd_math { Row, in_lane, lanes, plain_sum, smaller, value_at, zeros }
 import ./site { Site }
 import ./tiling { Sources, Tile, Tiling }
 
@@ -114,7 +114,7 @@ pub fn Tables.add_warming(self, hole: Size, delay: Size, edit rates: [Row]) {
   tile = @tiles[place.tile]
   if delay == 0 {
     for index, group in tile.same_month.groups {
-      rates[group / lanes][group % lanes] += tile.same_month.rows[index][place.lane]
+      value_at(edit rates, group) += tile.same_month.rows[index][place.lane]
     }
 
     return
@@ -123,8 +123,7 @@ pub fn Tables.add_warming(self, hole: Size, delay: Size, edit rates: [Row]) {
   found = @bands.find_where(band => delay < band.end) else panic("the bands cover every delay")
   band = @bands[found]
   tile.by_band[found].each_row((group, term, row) => {
-    rates[group / lanes][group % lanes] += band.terms[term].weights[band.position(delay)]
-      * row[place.lane]
+    value_at(edit rates, group) += band.terms[term].weights[band.position(delay)] * row[place.lane]
   })
 }
 

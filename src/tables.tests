@@ -4,9 +4,9 @@ import ./plain_planner
 import ./samples { grid, random_field }
 
 fn Tables.warming(self, group: Size, hole: Size, delay: Size) -> F64 {
-  var rates = List.filled(@tiling.sources.size.ceil_div(lanes), zeros)
+  var rates = simd_math.zero_rows(@tiling.sources.size)
   @add_warming(hole, delay, edit rates)
-  rates[group / lanes][group % lanes]
+  value_at(rates, group)
 }
 
 // 19 holes fill one tile and part of another, and 18 months reach into the third era.
