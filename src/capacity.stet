@@ -3,6 +3,7 @@ import parallel
 import ./corner { Constraints, Corner }
 import ./ground { Checkpoint, Ground }
 import ./network { Choice, Conditions }
+import ./network_rule
 import ./packing { Constraint }
 import ./precedence { Objection }
 import ./sharing { Capacity, Request, max_kwh }
@@ -192,7 +193,7 @@ pub fn Solver.capacities(
   var start: Corner? = @take_corner(ground.month, has_network, later.is_empty())
   problem = Problem { ..Problem(ground, site, is_storing), later, later_rates: @later_rates }
   loads = if network_c is some(celsius) {
-    rooms = ground.network_rooms(site, celsius, is_storing)
+    rooms = network_rule.rooms(ground, site, celsius, is_storing)
     conditions = Conditions { rates: @group_rates, rooms }
     conditions.largest_loads(roles => {
       Problem { ..problem, choice: Choice { conditions, roles } }.solve(edit start)
@@ -222,9 +223,9 @@ pub fn objections_to(
   claim identical(ground.tables, old ground.tables) and ground.month == old ground.month
 
   if network_c is some(celsius) {
-    unsuited = ground.unsuited(site, celsius, loads)
+    unsuited = network_rule.unsuited(ground, site, celsius, loads)
     if not unsuited.is_empty() {
-      rooms = ground.network_rooms(site, celsius, true)
+      rooms = network_rule.rooms(ground, site, celsius, true)
       return unsuited.map(group => {
         rates = group_rates(ground, site, site.groups[group])
         Objection { constraint: constraint_of(site, rates, rooms[group]), group }

@@ -10,7 +10,7 @@ import ./outlook { Detail, Outlook, Trial }
 import ./past { Batch, Past, block_months }
 import ./readings { Readings, Summary, Tally, is_within, row_fits }
 import ./simd_math { Extremes, Row, lanes, zeros }
-import ./site { Celsius, Group, Limits, Site }
+import ./site { Group, Limits, Site }
 import ./tables { Tables, TileTables }
 import ./tiling { Place, Tile }
 
@@ -99,15 +99,6 @@ pub spec fn Ground.is_safe(self, site: Site) -> Bool {
   }
 }
 
-// Whether each group that drew heat was at least as warm as the network, and each that stored it
-// was no warmer.
-pub spec fn Ground.suits(self, site: Site, network_c: Celsius, loads: [Int]) -> Bool {
-  loads.size == site.groups.size and every index, group in site.groups {
-    (if loads[index] < 0 { @group_fluid_c(group) >= network_c })
-      and if loads[index] > 0 { @group_fluid_c(group) <= network_c }
-  }
-}
-
 // The same as `is_safe`, of every lane and the limits that it holds.
 pub spec fn Ground.is_checked(self) -> Bool {
   every index, patch in @patches {
@@ -155,13 +146,13 @@ pub fn Ground.new(tables: Tables, soil_c: F64, is_watched: [Bool]) -> Ground {
 
 pub fn Ground.is_watching(self, tile: Size) -> Bool { @patches[tile].forecast is not none }
 
-fn Ground.margin(self) -> F64 { last_margin + margin_step * F64(@tables.months - @month) }
+pub fn Ground.margin(self) -> F64 { last_margin + margin_step * F64(@tables.months - @month) }
 
 // More than any month's margin.
 fn Ground.clearance(self) -> F64 { 2.0 * last_margin + margin_step * F64(@tables.months) }
 
-// Half a step is held back for rounding.
-inline fn Ground.room_in(self, gap: F64) -> F64 { gap - @margin() - margin_step / 2.0 }
+// How much of a gap in degrees this month's loads may use. Half a step is held back for rounding.
+pub inline fn Ground.room_in(self, gap: F64) -> F64 { gap - @margin() - margin_step / 2.0 }
 
 inline fn Ground.room_at(self, tile: Tile, lane: Size, at_rest: F64, is_storing: Bool) -> F64 {
   @room_in(if is_storing { tile.max_c[lane] - at_rest } else { at_rest - tile.min_c[lane] })
@@ -192,30 +183,8 @@ pub inline fn Ground.rooms(self, index: Size, is_storing: Bool) -> Row {
   rooms
 }
 
-// The same for each group's fluid, before it's at the network's temperature.
-pub fn Ground.network_rooms(self, site: Site, network_c: Celsius, is_storing: Bool) -> List<F64> {
-  @group_fluids_with(site, List.filled(site.groups.size, 0))
-    .map(at_rest => @room_in(network_gap(at_rest, network_c, is_storing)))
-}
-
-// Returns the working groups that the loads wouldn't leave the margin short of the network's
-// temperature.
-pub fn Ground.unsuited(self, site: Site, network_c: Celsius, loads: [Int]) -> List<Size> {
-  var found = List<Size>()
-  for group, fluid_c in @group_fluids_with(site, loads) {
-    gap = network_gap(fluid_c, network_c, loads[group] > 0)
-    if loads[group] != 0 and not gap >= @margin() { found.push(group) }
-  }
-
-  found
-}
-
-fn network_gap(fluid_c: F64, network_c: Celsius, is_storing: Bool) -> F64 {
-  if is_storing { network_c - fluid_c } else { fluid_c - network_c }
-}
-
 // What each group's fluid would be at the end of the present month.
-simd fn Ground.group_fluids_with(self, site: Site, loads: [Int]) -> List<F64> {
+pub simd fn Ground.group_fluids_with(self, site: Site, loads: [Int]) -> List<F64> {
   kwh = loads.map(load => F64(load))
   var by_tile = List<Row>()
   for index, patch in @patches {
@@ -338,20 +307,6 @@ pub fn Ground.group_fluids(self, site: Site) -> List<F64> {
 
   by_tile = @patches.map(patch => patch.taken)
   site.groups.map(group => @group_mean(group, by_tile))
-}
-
-// The last line of defense for the network, which looks at the temperatures that are reported.
-pub fn Ground.check_network(self, site: Site, network_c: Celsius, loads: [Int]) {
-  require loads.size == site.groups.size
-
-  claim @suits(site, network_c, loads)
-
-  for group, fluid_c in @group_fluids(site) {
-    is_usable = if loads[group] > 0 { fluid_c <= network_c } else { fluid_c >= network_c }
-    if loads[group] != 0 and not is_usable {
-      panic("a group only works at a temperature that the network can use")
-    }
-  }
 }
 
 fn Ground.group_mean(self, group: Group, by_tile: [Row]) -> F64 {

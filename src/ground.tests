@@ -1,7 +1,7 @@
 import random
 import ./plain
 import ./samples { bore, granite, grid, hole }
-import ./site { Bore, Celsius, Limits, Site, Soil }
+import ./site { Bore, Limits, Site, Soil }
 
 const wide = Limits { min_c: -273.0, max_c: 1000.0 }
 
@@ -153,15 +153,4 @@ test "a tile's spare lanes have its last hole's temperatures" {
     fluid_c = ground.readings(1).fluid_c
     expect fluid_c[3..].all(celsius => celsius == fluid_c[2])
   }
-}
-
-test "only a working group has to keep the margin from the network" {
-  (site, sign) = (grid(4, 2, 2), each(1, -1))
-  loads: List<Int> = [sign * 1000, 0]
-  fluid_c = plain.group_fluids(site, plain.temperatures(site, [loads])[0])[0]
-  networks = [2e-5, 5e-6, -5.0].map(gap => Celsius(fluid_c + F64(sign) * gap))
-  tables = Tables(site, 1)
-  ground = watching(tables, site, false)
-  expect networks.map(network_c => ground.unsuited(site, network_c, loads)) == [[], [0], [0]]
-  expect networks.all(network_c => ground.unsuited(site, network_c, [0, 0]).is_empty())
 }

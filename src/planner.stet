@@ -2,6 +2,7 @@
 // down to the request, which leaves the worst-off hole as much of its room as possible.
 import ./capacity { Solver }
 import ./ground { Checkpoint, Ground }
+import ./network_rule
 import ./precedence
 import ./readings { Summary }
 import ./sharing { Capacity, Request, Shares }
@@ -43,7 +44,7 @@ pub spec fn keeps_rules<T>(
       and month.ground.is_summed_up_by(month.summary)
       and identical(month.network_c, networks[index])
       and if networks[index] is some(celsius) {
-        month.ground.suits(site, celsius, month.shares.loads)
+        network_rule.is_kept(month.ground, site, celsius, month.shares.loads)
       }
   }
 }
@@ -136,14 +137,17 @@ fn plan_month<T: Owned>(
   claim ground.has_taken(result.shares.loads.map(load => F64(load)))
     and ground.is_summed_up_by(result.summary)
   claim identical(result.network_c, network_c)
-    and if network_c is some(celsius) { ground.suits(site, celsius, result.shares.loads) }
+    and if network_c is some(celsius) {
+      network_rule.is_kept(ground, site, celsius, result.shares.loads)
+    }
+
   claim identical(result.ground, ground)
     and kept_from(ground, keep) returns _
     and identical(result.kept, kept_from(ground, keep))
 
   (shares, halvings) = safe_shares(edit ground, edit solver, site, request, network_c, first)
   :taken(summary) = ground.try_loads(shares.loads) else panic("the shares were found to be safe")
-  if network_c is some(celsius) { ground.check_network(site, celsius, shares.loads) }
+  if network_c is some(celsius) { network_rule.confirm(ground, site, celsius, shares.loads) }
   Month {
     shares,
     network_c,
@@ -204,7 +208,8 @@ fn safe_capacities(
 
     // The solver always has the network's conditions, so only a gross rounding error could break
     // one.
-    if network_c is some(celsius) and not ground.unsuited(site, celsius, loads).is_empty() {
+    if network_c is some(celsius)
+        and not network_rule.unsuited(ground, site, celsius, loads).is_empty() {
       halvings += 1
       continue
     }
