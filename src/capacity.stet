@@ -1,7 +1,7 @@
 // Finds the most that the groups could take together in the present month.
 import parallel
 import ./corner { Constraints, Corner }
-import ./ground { Checkpoint, Ground }
+import ./ground { Checkpoint, Ground, SafeLoads }
 import ./network { Choice, Conditions }
 import ./network_rule
 import ./packing { Constraint }
@@ -213,37 +213,37 @@ pub fn Solver.capacities(
   })
 }
 
-// Returns some of the constraints that loads to store would break, if they aren't safe.
-pub fn objections_to(
-  edit ground: Ground,
-  site: Site,
-  network_c: Celsius?,
-  loads: [Int],
-) -> List<Objection> {
+pub type Verdict = safe(SafeLoads) | refused(List<Objection>)
+
+// A refusal has some of the constraints that the loads to store would break.
+pub fn judge(edit ground: Ground, site: Site, network_c: Celsius?, loads: [Int]) -> Verdict {
   claim identical(ground.tables, old ground.tables) and ground.month == old ground.month
 
   if network_c is some(celsius) {
     unsuited = network_rule.unsuited(ground, site, celsius, loads)
     if not unsuited.is_empty() {
       rooms = network_rule.rooms(ground, site, celsius, true)
-      return unsuited.map(group => {
+      return :refused(unsuited.map(group => {
         rates = group_rates(ground, site, site.groups[group])
         Objection { constraint: constraint_of(site, rates, rooms[group]), group }
-      })
+      }))
     }
   }
 
   // Loads that the ground tries count toward its outlook, where wild ones would put it in doubt.
   now = Problem(ground, site, true).overfilled(loads.map(load => F64(load)))
   points = if now.is_empty() {
-    ground.breaches(loads)
+    match ground.try_loads(loads) {
+      :safe(safe) => return :safe(safe)
+      :refused(breaches) => breaches
+    }
   } else {
     now.map(hole => Checkpoint { hole, delay: 0 })
   }
 
-  points.map(point => Objection {
+  :refused(points.map(point => Objection {
     constraint: constraint_of(site, rates_at(ground, site, point), ground.room(point, true)),
-  })
+  }))
 }
 
 fn rates_at(ground: Ground, site: Site, point: Checkpoint) -> List<Row> {

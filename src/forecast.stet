@@ -3,25 +3,33 @@ import ./simd_math { Extremes, Row, columns, lanes, zeros }
 import ./tables { Tables }
 
 pub type Forecast {
-  pub readonly at_rest: List<Row>,  // by month of the study
-  trial: List<Row>,  // with the loads that are being tried, from the present month on
-  pub readonly extremes: Extremes = Extremes {},  // of the trial
+  first_month: Size,
+  by_month: List<Row>,  // from that month to the end of the study
 }
 
 pub fn Forecast.new(soil_c: F64, months: Size) -> Forecast {
-  untouched = List.filled(months, [soil_c; lanes])
-  Forecast { at_rest: untouched, trial: untouched }
+  Forecast { first_month: 0, by_month: List.filled(months, [soil_c; lanes]) }
 }
 
-// Fills the trial from `month` on. It first adds up the groups for each term, so the large product
-// that spreads the loads over the months to come costs the same for any number of groups.
-pub simd fn Forecast.try_loads(edit self, tables: Tables, tile: Size, kwh: [F64], month: Size) {
-  at_rest = @at_rest[month..]
-  edit trial = @trial[month..]
-  trial[0] = tables.tiles[tile].same_month.weigh(kwh, at_rest[0])
+pub fn Forecast.fluid_c(self, month: Size, lane: Size) -> F64 {
+  @by_month[month - @first_month][lane]
+}
 
-  var sums = List<Row>(), extremes = Extremes {}
-  extremes.widen(trial[0])
+// Returns the forecast from `month` on if that month has these loads, and its extremes. It first
+// adds up the groups for each term, so the large product that spreads the loads over the months to
+// come costs the same for any number of groups.
+pub simd fn Forecast.with_loads(
+  self,
+  tables: Tables,
+  tile: Size,
+  kwh: [F64],
+  month: Size,
+) -> (Forecast, Extremes) {
+  at_rest = @by_month[month - @first_month..]
+  var by_month = List<Row>(), sums = List<Row>(), extremes = Extremes {}
+  by_month.reserve(at_rest.size)
+  by_month.push(tables.tiles[tile].same_month.weigh(kwh, at_rest[0]))
+  extremes.widen(by_month[0])
   for index, band in tables.bands {
     own = tables.tiles[tile].by_band[index]
     sums.clear()
@@ -32,7 +40,7 @@ pub simd fn Forecast.try_loads(edit self, tables: Tables, tile: Size, kwh: [F64]
       }
     })
 
-    end = min(band.end, trial.size)
+    end = min(band.end, at_rest.size)
     for first in band.start..end by columns {
       var rises = [zeros; columns]
       position = band.position(first)
@@ -43,27 +51,27 @@ pub simd fn Forecast.try_loads(edit self, tables: Tables, tile: Size, kwh: [F64]
 
       for column in 0..columns {
         if first + column < end {
-          var row = zeros
-          before = at_rest[first + column]
-          for lane in 0..lanes { row[lane] = before[lane] + rises[column][lane] }
+          // Copying a row and then changing it keeps the sums off the stack.
+          by_month.push(at_rest[first + column])
+          edit row = by_month[first + column]
+          for lane in 0..lanes { row[lane] += rises[column][lane] }
           extremes.widen(row)
-          edit after = trial[first + column]
-          for lane in 0..lanes { after[lane] = row[lane] }
         }
       }
     }
   }
 
+  // This goes a lane at a time, since returning `extremes` itself would keep it out of registers.
+  var found = Extremes {}
   for lane in 0..lanes {
-    (@extremes.lowest[lane], @extremes.highest[lane]) =
-      (extremes.lowest[lane], extremes.highest[lane])
+    (found.lowest[lane], found.highest[lane]) = (extremes.lowest[lane], extremes.highest[lane])
   }
+
+  (Forecast { first_month: month, by_month }, found)
 }
 
-pub fn Forecast.accept(edit self) { swap(edit @at_rest, edit @trial) }
-
-// Returns the delay at which the trial has one of its extremes.
-pub fn Forecast.delay_of(self, extreme: F64, lane: Size, month: Size) -> Size {
-  @trial[month..].find_where(row => row[lane] == extreme)
-    else panic("an extreme is one of the trial's temperatures")
+// Returns how long after its first month the forecast has one of its extremes.
+pub fn Forecast.delay_of(self, extreme: F64, lane: Size) -> Size {
+  @by_month.find_where(row => row[lane] == extreme)
+    else panic("an extreme is one of the forecast's temperatures")
 }

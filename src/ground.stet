@@ -1,6 +1,9 @@
 // The ground as months go by. Loads may only be taken if every hole would stay within its limits in
 // every month to come, supposing that the field rests from then on. So resting is always safe.
 //
+// In each month, `try_loads` is called as often as is needed, and then `take_loads` is given one of
+// its safe answers.
+//
 // The present month is always checked. Later months seldom limit a load, so only *watched* tiles
 // keep a forecast of them. Afterwards, `doubtful_tiles` says whether any others should have.
 import masks
@@ -23,7 +26,6 @@ const margin_step = 1e-7
 // One tile's fluid temperatures.
 type Patch {
   at_rest: List<Row>,              // in each month of the present block, from the batches so far
-  tried: Row = zeros,              // in the present month, with the loads that were last tried
   taken: Row,                      // in the month before
   rested: Extremes = Extremes {},  // of every month so far, before its own loads
   forecast: Forecast?,
@@ -40,8 +42,7 @@ pub type Ground {
   patches: List<Patch>,
   past: Past,
   history: List<List<F64>> = [],
-  untaken: List<Trial> = [],  // loads that were tried, but not taken
-  passed: List<F64>? = none,  // the loads that were last tried, if they may be taken
+  trials: List<Trial> = [],  // all the loads that were tried, apart from rests
 }
   claim @patches.size == @tables.tiling.tiles.size
 
@@ -125,8 +126,19 @@ pub spec fn Ground.has_taken(self, kwh: [F64]) -> Bool {
 // One hole, this many months after the present one.
 pub data Checkpoint { hole: Size, delay: Size }
 
+// Loads that keep every hole within its limits, with the temperatures that they lead to. Only
+// `try_loads` makes one, and the ground takes nothing else. It's good until the month ends.
+pub unique type SafeLoads { month: Size, pub readonly kwh: List<F64>, by_part: List<Warming> }
+
+// What some loads do to a run of tiles.
+type Warming {
+  fluid_c: List<Row> = [],                 // at the end of the month
+  forecasts: List<(Size, Forecast)> = [],  // for each tile that's watched, unless the field rests
+  breaches: List<Checkpoint> = [],
+}
+
 // A refusal has the worst month of each hole that would leave its limits.
-pub type Outcome = taken(Summary) | refused(List<Checkpoint>)
+pub type Verdict = safe(SafeLoads) | refused(List<Checkpoint>)
 
 // Untouched ground. `is_watched` has an item for each tile.
 pub fn Ground.new(tables: Tables, soil_c: F64, is_watched: [Bool]) -> Ground {
@@ -166,7 +178,7 @@ pub fn Ground.room(self, point: Checkpoint, is_storing: Bool) -> F64 {
     patch.at_rest[@month % block_months][place.lane]
   } else {
     forecast = patch.forecast else panic("only a forecast finds a later checkpoint")
-    forecast.at_rest[@month + point.delay][place.lane]
+    forecast.fluid_c(@month + point.delay, place.lane)
   }
 
   @room_at(@tables.tiling.tiles[place.tile], place.lane, at_rest, is_storing)
@@ -194,101 +206,71 @@ pub simd fn Ground.group_fluids_with(self, site: Site, loads: [Int]) -> List<F64
   site.groups.map(group => @group_mean(group, by_tile))
 }
 
-// Gives each group its load for the present month, and moves on to the next. If that would take a
-// hole outside its limits, now or in its forecast, it changes no temperature and says which.
-pub fn Ground.try_loads(edit self, loads: [Int]) -> Outcome {
+// Says whether each group can have its load in the present month, with no hole leaving its limits
+// now or in its forecast. It changes no temperature, so any number of loads can be tried.
+pub fn Ground.try_loads(edit self, loads: [Int]) -> Verdict {
   require loads.size == @tables.tiling.sources.size, not @has_strayed
 
-  claim identical(@tables, old @tables)
-  claim if result is :taken(summary) {
-    @is_checked()
-      and @month == old @month + 1
-      and @is_summed_up_by(summary)
-      and @has_taken(loads.map(load => F64(load)))
-  } else {
-    @month == old @month
-  }
+  claim identical(self, Ground { ..old self, trials: @trials })
+  claim if result is :safe(safe) { identical(safe.kwh, loads.map(load => F64(load))) }
 
-  kwh = loads.map(load => F64(load))
-  if @passed != kwh {
-    found = @breaches(loads)
-    if not found.is_empty() { return :refused(found) }
-  }
-
-  @untaken.pop()
-  @passed = none
-  :taken(@advance(kwh))
-}
-
-// Returns what `try_loads` would refuse the loads for, without taking them.
-pub fn Ground.breaches(edit self, loads: [Int]) -> List<Checkpoint> {
-  require loads.size == @tables.tiling.sources.size, not @has_strayed
-
-  claim identical(@tables, old @tables) and @month == old @month
-
-  (tables, margin) = (@tables, @margin())
   trial = Trial { month: @month, kwh: loads.map(load => F64(load)) }
-  found = parallel
-    .map_parts(edit @patches, tables.tiling.parts, (part, edit patches) => {
-      try_part(edit patches, tables, tables.tiling.parts[part], trial, margin)
-    })
-    .flatten()
+  parts = @tables.tiling.parts
+  by_part =
+    parallel.filled_by(parts.size - 1, part => @warming(parts[part], parts[part + 1], trial))
+  if not trial.is_rest() { @trials.push(trial) }
 
-  @passed = if found.is_empty() { trial.kwh } else { none }
-  @untaken.push(trial)
-  found.sorted_by(breach => breach.hole)
+  breaches = by_part.flat_map(warming => warming.breaches)
+  if not breaches.is_empty() { return :refused(breaches.sorted_by(breach => breach.hole)) }
+  :safe(SafeLoads { month: @month, kwh: trial.kwh, by_part })
 }
 
-simd fn try_part(
-  edit patches: [Patch],
-  tables: Tables,
-  first: Size,
-  trial: Trial,
-  margin: F64,
-) -> List<Checkpoint> {
-  (is_rest, is_storing) = (trial.is_rest(), trial.kwh.any(load => load > 0.0))
-  var breaches = List<Checkpoint>()
-  for offset, edit patch in patches {
-    (tile, own) = (tables.tiling.tiles[first + offset], tables.tiles[first + offset])
-    patch.tried = own.same_month.weigh(trial.kwh, patch.at_rest[trial.month % block_months])
+simd fn Ground.warming(self, first: Size, end: Size, trial: Trial) -> Warming {
+  (is_rest, is_storing, margin) = (trial.is_rest(), trial.kwh.any(load => load > 0.0), @margin())
+  var warming = Warming {}
+  warming.fluid_c.reserve(end - first)
+  for index in first..end {
+    (tile, patch) = (@tables.tiling.tiles[index], @patches[index])
+    fluid_c = @tables.tiles[index].same_month.weigh(trial.kwh, patch.at_rest[@month % block_months])
+    warming.fluid_c.push(fluid_c)
 
     // The forecast already supposes a rest.
     if is_rest { continue }
-    if patch.forecast is none and tile.allows(patch.tried, patch.tried, margin) { continue }
-    if edit patch.forecast is some(forecast) {
-      forecast.try_loads(tables, first + offset, trial.kwh, trial.month)
-    }
+    if patch.forecast is none and tile.allows(fluid_c, fluid_c, margin) { continue }
 
+    ahead = patch.forecast.map(forecast => forecast.with_loads(@tables, index, trial.kwh, @month))
     for lane, hole in tile.holes {
-      if patch.worst_delay(tile, lane, trial.month, margin, is_storing) is some(delay) {
-        breaches.push(Checkpoint { hole, delay })
+      if worst_delay(tile, lane, fluid_c, ahead, margin, is_storing) is some(delay) {
+        warming.breaches.push(Checkpoint { hole, delay })
       }
     }
+
+    if take ahead is some((forecast, _)) { warming.forecasts.push((index, forecast)) }
   }
 
-  breaches
+  warming
 }
 
-// Returns the trial's worst month for a hole, if it takes the hole into the margin or past it.
-fn Patch.worst_delay(
-  self,
+// Returns a hole's worst month, if that's in the margin or past it.
+fn worst_delay(
   tile: Tile,
   lane: Size,
-  month: Size,
+  fluid_c: Row,
+  ahead: (Forecast, Extremes)?,
   margin: F64,
   is_storing: Bool,
 ) -> Size? {
   (lowest, highest) = (tile.min_c[lane] + margin, tile.max_c[lane] - margin)
-  if @forecast is some(forecast) {
+  if ahead is some((forecast, extremes)) {
     // The limit that the loads push toward comes first. Only rounding can break the other one, and
     // the solver would learn nothing from that month.
-    (coldest, hottest) = (forecast.extremes.lowest[lane], forecast.extremes.highest[lane])
+    (coldest, hottest) = (extremes.lowest[lane], extremes.highest[lane])
     for extreme in if is_storing { [hottest, coldest] } else { [coldest, hottest] } {
-      if not lowest <= extreme <= highest { return forecast.delay_of(extreme, lane, month) }
+      if not lowest <= extreme <= highest { return forecast.delay_of(extreme, lane) }
     }
   }
 
-  if lowest <= @tried[lane] <= highest { none } else { 0 }
+  if lowest <= fluid_c[lane] <= highest { none } else { 0 }
 }
 
 // The temperatures of one tile in the last month that was taken.
@@ -336,26 +318,27 @@ inline fn read_tile(tile: Tile, fluid_c: Row, offsets: [F64]) -> Readings {
 }
 
 // What every tile needs to move on to a month.
-data Advance {
-  month: Size,
-  batches: List<Batch>,
-  offsets: [F64],
-  had_loads: Bool,
-  soil_c: F64,
-  clearance: F64,
-}
+data Advance { month: Size, batches: List<Batch>, offsets: [F64], soil_c: F64, clearance: F64 }
 
-// Takes the loads that were last tried, and sums up the month.
-fn Ground.advance(edit self, take kwh: List<F64>) -> Summary {
+// Gives each group its load, sums up the month, and moves on to the next.
+pub fn Ground.take_loads(edit self, take safe: SafeLoads) -> Summary {
+  require safe.month == @month
+
   claim @is_checked() and identical(@tables, old @tables) and @month == old @month + 1
-  claim @is_summed_up_by(result) and @has_taken(old kwh)
+  claim @is_summed_up_by(result) and @has_taken(old safe.kwh)
 
-  tables = @tables
+  var warmings = take safe.by_part
+  for edit warming in warmings {
+    for (tile, forecast) in take replace(edit warming.forecasts, []) {
+      @patches[tile].forecast = forecast
+    }
+  }
+
+  (tables, kwh) = (@tables, safe.kwh)
   for group, edit offset in @offsets {
     offset = tables.source.fluid_offset() * kwh[group] / F64(tables.tiling.sources[group].x_m.size)
   }
 
-  had_loads = kwh.any(load => load != 0.0)
   @past.push(kwh)
   @history.push(kwh)
   @month += 1
@@ -363,7 +346,6 @@ fn Ground.advance(edit self, take kwh: List<F64>) -> Summary {
     month: @month,
     batches: @past.batches_due(tables.bands, tables.months - @month),
     offsets: @offsets,
-    had_loads,
     soil_c: @soil_c,
     clearance: @clearance(),
   }
@@ -373,7 +355,7 @@ fn Ground.advance(edit self, take kwh: List<F64>) -> Summary {
       is_tile_safe(tables.tiling.tiles[index], @patches[index].taken, step.offsets)
     }
 
-    advance_part(edit patches, tables, tables.tiling.parts[part], step)
+    advance_part(edit patches, tables, tables.tiling.parts[part], warmings[part].fluid_c, step)
   })
 
   var whole = Summary {}
@@ -407,6 +389,7 @@ simd fn advance_part(
   edit patches: [Patch],
   tables: Tables,
   first: Size,
+  fluid_c: [Row],
   step: Advance,
 ) -> (Summary, Bool) {
   claim every offset, patch in patches {
@@ -431,18 +414,13 @@ simd fn advance_part(
     }
 
     tile = tables.tiling.tiles[first + offset]
-    patch.taken = patch.tried
+    patch.taken = fluid_c[offset]
     tally.add(read_tile(tile, patch.taken, step.offsets), tile.holes.size)
-    if step.month == tables.months { continue }
+    if step.month == tables.months or patch.forecast is not none { continue }
 
     at_rest = patch.at_rest[step.month % block_months]
-
-    if edit patch.forecast is some(forecast) {
-      if step.had_loads { forecast.accept() }
-    } else {
-      patch.rested.widen(at_rest)
-      if not tile.allows(at_rest, at_rest, step.clearance) { has_strayed = true }
-    }
+    patch.rested.widen(at_rest)
+    if not tile.allows(at_rest, at_rest, step.clearance) { has_strayed = true }
   }
 
   (tally.summary(), has_strayed)
@@ -457,7 +435,8 @@ simd fn advance_part(
 pub fn Ground.doubtful_tiles(self) -> List<Size> {
   var doubtful =
     List.filled_by(@patches.size, tile => Size(tile)).filter(tile => not @is_watching(tile))
-  trials = (season_ends(@history) + @untaken).sorted_by(trial => trial.month)
+  untaken = @trials.filter(trial => @history.get(trial.month) != trial.kwh)
+  trials = (season_ends(@history) + untaken).sorted_by(trial => trial.month)
 
   // Watching a tile costs far more than a finer look at it.
   for detail in Detail.all {

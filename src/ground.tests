@@ -9,12 +9,22 @@ fn watching(tables: Tables, site: Site, is_watched: Bool) -> Ground {
   Ground(tables, site.soil.temperature_c, List.filled(tables.tiles.size, is_watched))
 }
 
+type Outcome = taken(Summary) | refused(List<Checkpoint>)
+
+// Takes the loads if they're safe.
+fn Ground.offer(edit self, loads: [Int]) -> Outcome {
+  match @try_loads(loads) {
+    :safe(safe) => :taken(@take_loads(take safe))
+    :refused(breaches) => :refused(breaches)
+  }
+}
+
 // Runs the loads, and returns the furthest that any temperature is from plain summation's.
 fn worst_error(site: Site, loads: [List<Int>]) -> F64 {
   tables = Tables(site, loads.size)
   var ground = watching(tables, site, false), worst = 0.0
   for month, expected in plain.temperatures(site, loads) {
-    :taken(_) = ground.try_loads(loads[month]) else panic("the limits are wide")
+    :taken(_) = ground.offer(loads[month]) else panic("the limits are wide")
     readings = samples.readings_by_hole(ground)
     expect readings.size == expected.size
     for index, reading in readings {
@@ -90,11 +100,23 @@ test "loads that overheat or freeze a hole are refused, and leave no trace" {
   site = grid(2, 2, 2)
   tables = Tables(site, 12)
   var ground = watching(tables, site, each(false, true)), untouched = watching(tables, site, false)
-  expect ground.try_loads([0, 20_000]) == :refused([Checkpoint { hole: 1, delay: 0 }])
-  expect ground.try_loads([-5000, 0]) == :refused([Checkpoint { hole: 0, delay: 0 }])
+  expect ground.offer([0, 20_000]) == :refused([Checkpoint { hole: 1, delay: 0 }])
+  expect ground.offer([-5000, 0]) == :refused([Checkpoint { hole: 0, delay: 0 }])
   for _ in 0..12 {
-    expect ground.try_loads([9, -9]) == untouched.try_loads([9, -9])
+    expect ground.offer([9, -9]) == untouched.offer([9, -9])
     expect samples.readings_by_hole(ground) == samples.readings_by_hole(untouched)
+  }
+}
+
+test "loads that were found safe can still be taken after others are tried" {
+  (site, is_watched) = (grid(2, 2, 2), each(false, true))
+  tables = Tables(site, 12)
+  var ground = watching(tables, site, is_watched), direct = watching(tables, site, is_watched)
+  for _ in 0..12 {
+    :safe(safe) = ground.try_loads([900, 0]) else panic("the load is modest")
+    expect ground.try_loads([0, 500]) is :safe(_) and ground.try_loads([0, 20_000]) is :refused(_)
+    expect direct.offer([900, 0]) == :taken(ground.take_loads(take safe))
+    expect ground.patches == direct.patches
   }
 }
 
@@ -110,12 +132,12 @@ test "a load is refused if its heat would reach a neighbor's limit months later"
 
   tables = Tables(site, 24)
   var ground = watching(tables, site, true)
-  expect ground.try_loads(loads[0]) == :refused([Checkpoint { hole: 1, delay: 8 }])
+  expect ground.offer(loads[0]) == :refused([Checkpoint { hole: 1, delay: 8 }])
 }
 
 fn watched_outcomes(tables: Tables, site: Site, loads: [List<Int>]) -> List<Outcome> {
   var ground = watching(tables, site, true)
-  loads.map(month => ground.try_loads(month))
+  loads.map(month => ground.offer(month))
 }
 
 test "if watching a tile would have refused some loads, it's doubtful" (seed: u64) {
@@ -126,8 +148,7 @@ test "if watching a tile would have refused some loads, it's doubtful" (seed: u6
   loads: List<List<Int>> = List.filled_by(1 + rng.below(16), _ => [5000 * (rng.below(5) - 2), 0])
   tables = Tables(site, loads.size + rng.below(30))
   var ground = watching(tables, site, false)
-  outcomes =
-    loads.filter_map(month => if ground.has_strayed { none } else { ground.try_loads(month) })
+  outcomes = loads.filter_map(month => if ground.has_strayed { none } else { ground.offer(month) })
   expect outcomes == watched_outcomes(tables, site, loads) or ground.doubtful_tiles() == [0]
 }
 
@@ -136,8 +157,7 @@ test "a store that's far from its limits isn't doubtful" {
   tables = Tables(site, 40)
   var ground = watching(tables, site, false)
   for month in 0..40 {
-    expect ground.try_loads(List.filled(2, if month % 12 < 5 { 30_000 } else { -10_000 }))
-      is :taken(_)
+    expect ground.offer(List.filled(2, if month % 12 < 5 { 30_000 } else { -10_000 })) is :taken(_)
   }
 
   expect ground.doubtful_tiles().is_empty()
@@ -149,7 +169,7 @@ test "a tile's spare lanes have its last hole's temperatures" {
   tables = Tables(site, 20)
   var ground = watching(tables, site, each(false, true))
   for loads in random_loads(site, 20, 5) {
-    expect ground.try_loads(loads) is :taken(_)
+    expect ground.offer(loads) is :taken(_)
     fluid_c = ground.readings(1).fluid_c
     expect fluid_c[3..].all(celsius => celsius == fluid_c[2])
   }

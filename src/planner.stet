@@ -1,7 +1,7 @@
 // Plans each month in turn. It finds the most that the groups could take together, and scales that
 // down to the request, which leaves the worst-off hole as much of its room as possible.
 import ./capacity { Solver }
-import ./ground { Checkpoint, Ground }
+import ./ground { Checkpoint, Ground, SafeLoads }
 import ./network_rule
 import ./precedence
 import ./readings { Summary }
@@ -145,8 +145,8 @@ fn plan_month<T: Owned>(
     and kept_from(ground, keep) returns _
     and identical(result.kept, kept_from(ground, keep))
 
-  (shares, halvings) = safe_shares(edit ground, edit solver, site, request, network_c, first)
-  :taken(summary) = ground.try_loads(shares.loads) else panic("the shares were found to be safe")
+  (shares, safe, halvings) = safe_shares(edit ground, edit solver, site, request, network_c, first)
+  summary = ground.take_loads(take safe)
   if network_c is some(celsius) { network_rule.confirm(ground, site, celsius, shares.loads) }
   Month {
     shares,
@@ -166,7 +166,7 @@ fn safe_shares(
   request: Request,
   network_c: Celsius?,
   first: Size?,
-) -> (Shares, Size) {
+) -> (Shares, SafeLoads, Size) {
   claim result.0.request == request and result.0.loads.size == site.groups.size
   claim identical(ground.tables, old ground.tables) and ground.month == old ground.month
 
@@ -174,18 +174,26 @@ fn safe_shares(
     var capacities = List.filled(site.groups.size, Capacity(0))
     capacities[group] = Capacity(request)
     alone = sharing.share(request, capacities)
-    if capacity.objections_to(edit ground, site, network_c, alone.loads).is_empty() {
-      return (alone, 0)
+    if capacity.judge(edit ground, site, network_c, alone.loads) is :safe(safe) {
+      return (alone, safe, 0)
     }
   }
 
-  (capacities, halvings) = safe_capacities(edit ground, edit solver, site, request, network_c)
-  group = first else return (sharing.share(request, capacities), halvings)
+  (capacities, usual, halvings) =
+    safe_capacities(edit ground, edit solver, site, request, network_c)
+  group = first else return (sharing.share(request, capacities), usual, halvings)
+  var chosen = take usual
   shares = precedence.share(group, request, capacities, loads => {
-    capacity.objections_to(edit ground, site, network_c, loads)
+    match capacity.judge(edit ground, site, network_c, loads) {
+      :refused(objections) => objections
+      :safe(safe) => {
+        chosen = safe
+        List<precedence.Objection>()
+      }
+    }
   })
 
-  (shares, halvings)
+  (shares, chosen, halvings)
 }
 
 // Returns the groups' largest loads with none favored, once sharing by them is safe. Also returns
@@ -196,7 +204,7 @@ fn safe_capacities(
   site: Site,
   request: Request,
   network_c: Celsius?,
-) -> (List<Capacity>, Size) {
+) -> (List<Capacity>, SafeLoads, Size) {
   claim result.0.size == site.groups.size
   claim identical(ground.tables, old ground.tables) and ground.month == old ground.month
 
@@ -214,8 +222,10 @@ fn safe_capacities(
       continue
     }
 
-    breaches = ground.breaches(loads)
-    if breaches.is_empty() { return (capacities, halvings) }
+    breaches = match ground.try_loads(loads) {
+      :safe(safe) => return (capacities, safe, halvings)
+      :refused(found) => found
+    }
 
     // Only a gross rounding error could breach a checkpoint that the solver had. Backing off then
     // ends in a rest at worst.
