@@ -5,11 +5,11 @@
 // its safe answers.
 //
 // The present month is always checked. Later months seldom limit a load, so only *watched* tiles
-// keep a forecast of them. Afterwards, `doubtful_tiles` says whether any others should have.
+// keep a forecast of them. Afterwards, watch.stet says whether any others should have.
 import masks
 import parallel
 import ./forecast { Forecast }
-import ./outlook { Detail, Outlook, Trial }
+import ./outlook { Trial }
 import ./past { Batch, Past, block_months }
 import ./readings { Readings, Summary, Tally, is_within, row_fits }
 import ./simd_math { Extremes, Row, lanes, zeros }
@@ -38,11 +38,11 @@ pub type Ground {
   pub readonly has_strayed: Bool = false,
   // For each group, how much warmer the fluid was than the wall in the last month that was taken.
   pub readonly offsets: List<F64>,
-  soil_c: F64,
+  pub readonly soil_c: F64,
+  pub readonly history: List<List<F64>> = [],  // the loads that were taken, by month
+  pub readonly trials: List<Trial> = [],       // all that were tried, apart from rests
   patches: List<Patch>,
   past: Past,
-  history: List<List<F64>> = [],
-  trials: List<Trial> = [],  // all the loads that were tried, apart from rests
 }
   claim @patches.size == @tables.tiling.tiles.size
 
@@ -158,10 +158,13 @@ pub fn Ground.new(tables: Tables, soil_c: F64, is_watched: [Bool]) -> Ground {
 
 pub fn Ground.is_watching(self, tile: Size) -> Bool { @patches[tile].forecast is not none }
 
+// The extremes of a tile that isn't watched, in every month so far, before that month's own loads.
+pub fn Ground.rested(self, tile: Size) -> Extremes { @patches[tile].rested }
+
 pub fn Ground.margin(self) -> F64 { last_margin + margin_step * F64(@tables.months - @month) }
 
 // More than any month's margin.
-fn Ground.clearance(self) -> F64 { 2.0 * last_margin + margin_step * F64(@tables.months) }
+pub fn Ground.clearance(self) -> F64 { 2.0 * last_margin + margin_step * F64(@tables.months) }
 
 // How much of a gap in degrees this month's loads may use. Half a step is held back for rounding.
 pub inline fn Ground.room_in(self, gap: F64) -> F64 { gap - @margin() - margin_step / 2.0 }
@@ -424,58 +427,4 @@ simd fn advance_part(
   }
 
   (tally.summary(), has_strayed)
-}
-
-// Returns the tiles that aren't watched, but whose forecasts might have refused some loads that
-// were tried. If there are none, everything has gone just as if every tile were watched.
-//
-// Through a season of storing heat, the forecast for any one month only rises, and through a season
-// of drawing it, it only falls. So it's at its extremes when a season ends, or when that month
-// comes.
-pub fn Ground.doubtful_tiles(self) -> List<Size> {
-  var doubtful =
-    List.filled_by(@patches.size, tile => Size(tile)).filter(tile => not @is_watching(tile))
-  untaken = @trials.filter(trial => @history.get(trial.month) != trial.kwh)
-  trials = (season_ends(@history) + untaken).sorted_by(trial => trial.month)
-
-  // Watching a tile costs far more than a finer look at it.
-  for detail in Detail.all {
-    outlooks = outlook.by_tile(@tables, @history, trials, doubtful, detail)
-    var left = List<Size>()
-    for index, tile in doubtful {
-      if not @is_cleared_by(outlooks[index], tile) { left.push(tile) }
-    }
-
-    doubtful = left
-  }
-
-  doubtful
-}
-
-fn Ground.is_cleared_by(self, ahead: Outlook, index: Size) -> Bool {
-  var extremes = copy @patches[index].rested
-  for rise in [ahead.extremes.lowest, ahead.extremes.highest, zeros] {
-    var celsius = zeros
-    for lane in 0..lanes { celsius[lane] = @soil_c + rise[lane] }
-    extremes.widen(celsius)
-  }
-
-  @tables.tiling.tiles[index].allows(extremes.lowest, extremes.highest, @clearance() + ahead.error)
-}
-
-// Returns each month with loads, unless the next such month only moves heat in the same direction.
-fn season_ends(history: [List<F64>]) -> List<Trial> {
-  var ends = List<Trial>()
-  for month, kwh in history {
-    trial = Trial { month, kwh }
-    if trial.is_rest() { continue }
-    if ends.last() is some(last) and is_same_season(last.kwh, kwh) { ends.pop() }
-    ends.push(trial)
-  }
-
-  ends
-}
-
-fn is_same_season(a: [F64], b: [F64]) -> Bool {
-  [1.0, -1.0].any(sign => a.all(load => sign * load >= 0.0) and b.all(load => sign * load >= 0.0))
 }

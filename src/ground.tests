@@ -3,18 +3,18 @@ import ./plain
 import ./samples { bore, granite, grid, hole }
 import ./site { Bore, Limits, Site, Soil }
 
-const wide = Limits { min_c: -273.0, max_c: 1000.0 }
+pub const wide = Limits { min_c: -273.0, max_c: 1000.0 }
 
-fn watching(tables: Tables, site: Site, is_watched: Bool) -> Ground {
+pub fn watching(tables: Tables, site: Site, is_watched: Bool) -> Ground {
   Ground(tables, site.soil.temperature_c, List.filled(tables.tiles.size, is_watched))
 }
 
-type Outcome = taken(Summary) | refused(List<Checkpoint>)
+pub type Outcome = taken(Summary) | refused(List<Checkpoint>)
 
 // Takes the loads if they're safe.
-fn Ground.offer(edit self, loads: [Int]) -> Outcome {
-  match @try_loads(loads) {
-    :safe(safe) => :taken(@take_loads(take safe))
+pub fn offer(edit ground: Ground, loads: [Int]) -> Outcome {
+  match ground.try_loads(loads) {
+    :safe(safe) => :taken(ground.take_loads(take safe))
     :refused(breaches) => :refused(breaches)
   }
 }
@@ -24,7 +24,7 @@ fn worst_error(site: Site, loads: [List<Int>]) -> F64 {
   tables = Tables(site, loads.size)
   var ground = watching(tables, site, false), worst = 0.0
   for month, expected in plain.temperatures(site, loads) {
-    :taken(_) = ground.offer(loads[month]) else panic("the limits are wide")
+    :taken(_) = offer(edit ground, loads[month]) else panic("the limits are wide")
     readings = samples.readings_by_hole(ground)
     expect readings.size == expected.size
     for index, reading in readings {
@@ -100,10 +100,10 @@ test "loads that overheat or freeze a hole are refused, and leave no trace" {
   site = grid(2, 2, 2)
   tables = Tables(site, 12)
   var ground = watching(tables, site, each(false, true)), untouched = watching(tables, site, false)
-  expect ground.offer([0, 20_000]) == :refused([Checkpoint { hole: 1, delay: 0 }])
-  expect ground.offer([-5000, 0]) == :refused([Checkpoint { hole: 0, delay: 0 }])
+  expect offer(edit ground, [0, 20_000]) == :refused([Checkpoint { hole: 1, delay: 0 }])
+  expect offer(edit ground, [-5000, 0]) == :refused([Checkpoint { hole: 0, delay: 0 }])
   for _ in 0..12 {
-    expect ground.offer([9, -9]) == untouched.offer([9, -9])
+    expect offer(edit ground, [9, -9]) == offer(edit untouched, [9, -9])
     expect samples.readings_by_hole(ground) == samples.readings_by_hole(untouched)
   }
 }
@@ -115,7 +115,7 @@ test "loads that were found safe can still be taken after others are tried" {
   for _ in 0..12 {
     :safe(safe) = ground.try_loads([900, 0]) else panic("the load is modest")
     expect ground.try_loads([0, 500]) is :safe(_) and ground.try_loads([0, 20_000]) is :refused(_)
-    expect direct.offer([900, 0]) == :taken(ground.take_loads(take safe))
+    expect offer(edit direct, [900, 0]) == :taken(ground.take_loads(take safe))
     expect ground.patches == direct.patches
   }
 }
@@ -132,35 +132,7 @@ test "a load is refused if its heat would reach a neighbor's limit months later"
 
   tables = Tables(site, 24)
   var ground = watching(tables, site, true)
-  expect ground.offer(loads[0]) == :refused([Checkpoint { hole: 1, delay: 8 }])
-}
-
-fn watched_outcomes(tables: Tables, site: Site, loads: [List<Int>]) -> List<Outcome> {
-  var ground = watching(tables, site, true)
-  loads.map(month => ground.offer(month))
-}
-
-test "if watching a tile would have refused some loads, it's doubtful" (seed: u64) {
-  var rng = random.new(seed), site = Site(granite, bore)
-  site.add_hole(hole("store", 0.0, 0.0, wide), "store")
-  limits = Limits { min_c: 9.99 - rng.float(), max_c: 10.01 + rng.float() }
-  site.add_hole(hole("well", 4.0 + 12.0 * rng.float(), 0.0, limits), "well")
-  loads: List<List<Int>> = List.filled_by(1 + rng.below(16), _ => [5000 * (rng.below(5) - 2), 0])
-  tables = Tables(site, loads.size + rng.below(30))
-  var ground = watching(tables, site, false)
-  outcomes = loads.filter_map(month => if ground.has_strayed { none } else { ground.offer(month) })
-  expect outcomes == watched_outcomes(tables, site, loads) or ground.doubtful_tiles() == [0]
-}
-
-test "a store that's far from its limits isn't doubtful" {
-  site = grid(20, 5, 2)
-  tables = Tables(site, 40)
-  var ground = watching(tables, site, false)
-  for month in 0..40 {
-    expect ground.offer(List.filled(2, if month % 12 < 5 { 30_000 } else { -10_000 })) is :taken(_)
-  }
-
-  expect ground.doubtful_tiles().is_empty()
+  expect offer(edit ground, loads[0]) == :refused([Checkpoint { hole: 1, delay: 8 }])
 }
 
 // A month's lowest and highest fluid are taken over whole tiles.
@@ -169,7 +141,7 @@ test "a tile's spare lanes have its last hole's temperatures" {
   tables = Tables(site, 20)
   var ground = watching(tables, site, each(false, true))
   for loads in random_loads(site, 20, 5) {
-    expect ground.offer(loads) is :taken(_)
+    expect offer(edit ground, loads) is :taken(_)
     fluid_c = ground.readings(1).fluid_c
     expect fluid_c[3..].all(celsius => celsius == fluid_c[2])
   }

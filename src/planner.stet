@@ -8,12 +8,7 @@ import ./readings { Summary }
 import ./sharing { Capacity, Request, Shares }
 import ./site { Celsius, Site }
 import ./tables { Tables }
-
-// After this many plans that didn't stand, every tile is watched.
-const max_attempts = 4
-
-// It costs less to watch this many tiles than to risk another attempt.
-const few_tiles = 8
+import ./watch
 
 pub data Month<T> {
   shares: Shares,
@@ -77,11 +72,7 @@ pub fn plan<T: Owned>(
     if doubtful.is_empty() and months.size == requests.size { return months }
 
     attempts += 1
-    for tile in doubtful { is_watched[tile] = true }
-    watched = is_watched.count(each => each)
-    if attempts >= max_attempts or is_watched.size <= max(2 * watched, few_tiles) {
-      is_watched.fill(true)
-    }
+    watch.widen(edit is_watched, doubtful, attempts)
   }
 }
 
@@ -113,7 +104,7 @@ fn attempt<T: Owned>(
     months.push(plan_month(edit ground, edit solver, site, request, networks[index], first, keep))
   }
 
-  (months, ground.doubtful_tiles())
+  (months, watch.doubtful_tiles(ground))
 }
 
 // This is given only its own month's request and network temperature, so that later ones can't
