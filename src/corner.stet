@@ -1,6 +1,7 @@
 // Solves packing's problem by the dual simplex method, starting from the answer to an earlier one.
 // The constraints' rates never change, and their rooms are much the same as a year before. So the
 // best loads are usually at the same corner, or a pivot or two away from it.
+// `capacity.solve` says when each of the two solvers is used.
 import parallel
 import ./packing
 import ./simd_math { Row, lanes, value_at, zeros }

@@ -1,5 +1,5 @@
 // Finds the most heat that the groups can take together, by the simplex method. Its answer is only
-// a proposal, which the ground then checks.
+// a proposal, which the ground then checks. `capacity.solve` says when it's used.
 //
 // Holes that mirror each other give constraints that all but tie. There the method would cycle, or
 // divide by their tiny differences. So it first solves for rooms that are blurred at random, and
