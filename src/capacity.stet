@@ -6,9 +6,93 @@ import ./network_rule
 import ./packing
 import ./precedence { Objection }
 import ./problem { Later, Problem, constraint_of, group_rates, rates_at }
-import ./sharing { Capacity, Request, max_kwh }
+import ./sharing { Request, max_kwh }
 import ./simd_math { Row }
 import ./site { Celsius, Site }
+
+// What lasts from month to month.
+pub type Solver {
+  units: List<F64>,                   // each group's largest rate
+  corners: List<Corner?>,             // where each month of the year was last solved, by `slot_of`
+  group_rates: List<List<Row>> = [],  // from the first month that has a network temperature
+}
+
+pub fn Solver.new(ground: Ground, site: Site) -> Solver {
+  var units = List.filled(site.groups.size, 0.0)
+  for tile in ground.tables.tiles {
+    for index, group in tile.same_month.groups {
+      units[group] = max(units[group], simd_math.greatest_lane(tile.same_month.rows[index]))
+    }
+  }
+
+  Solver { units, corners: List.filled(2 * 12, none) }
+}
+
+// A month with a network has other constraints, so its corners are kept apart.
+fn slot_of(month: Int, has_network: Bool) -> Size {
+  month.floor_mod(12) + if has_network { 12 } else { 0 }
+}
+
+// If a hole's own load doesn't warm it within the month, a corner has nowhere to start.
+fn Solver.new_corner(self) -> Corner? {
+  if @units.all(unit => unit > 1e-30) { Corner(@units) } else { none }
+}
+
+// The limits in later months that one month's loads have to respect. They're seldom what limits a
+// load, so each is only added once it has been breached. The corner knows them by their order, so
+// it's kept with them.
+pub type Lookahead { limits: List<Later> = [], corner: Corner? = none }
+
+pub fn Lookahead.new() -> Lookahead { Lookahead {} }
+
+pub fn Lookahead.has(self, point: Checkpoint) -> Bool { @limits.any(limit => limit.point == point) }
+
+pub fn Lookahead.add(edit self, ground: Ground, site: Site, point: Checkpoint) {
+  @limits.push(Later { point, rates: rates_at(ground, site, point) })
+}
+
+// Returns loads with the largest sum that keep the present temperatures, and those in `ahead`,
+// within their limits. With a network temperature, the sum is only the largest that `network`
+// finds.
+pub fn Solver.largest_loads(
+  edit self,
+  ground: Ground,
+  site: Site,
+  request: Request,
+  network_c: Celsius?,
+  edit ahead: Lookahead,
+) -> List<F64> {
+  if request == 0 { return List.filled(site.groups.size, 0.0) }
+
+  has_network = network_c is not none
+  if has_network and @group_rates.is_empty() {
+    @group_rates = site.groups.map(group => group_rates(ground, site, group))
+  }
+
+  // A corner with later limits is no use to other months, so it isn't kept for next year.
+  (this_month, last_month) =
+    (slot_of(ground.month, has_network), slot_of(ground.month - 1, has_network))
+  looks_ahead = not ahead.limits.is_empty()
+  var start: Corner? = if looks_ahead {
+    ahead.corner.take() else @corners[this_month] else @new_corner()
+  } else {
+    @corners[this_month].take() else @corners[last_month] else @new_corner()
+  }
+
+  problem = Problem { ground, site, is_storing: request > 0, later: ahead.limits }
+  loads = if network_c is some(celsius) {
+    rooms = network_rule.rooms(ground, site, celsius, problem.is_storing)
+    conditions = Conditions { rates: @group_rates, rooms }
+    conditions.largest_loads(roles => {
+      solve(Problem { ..problem, choice: Choice { conditions, roles } }, edit start)
+    })
+  } else {
+    solve(problem, edit start)
+  }
+
+  if looks_ahead { ahead.corner = start } else { @corners[this_month] = start }
+  loads
+}
 
 const few_groups = 128
 
@@ -33,76 +117,6 @@ fn solve(problem: Problem, edit start: Corner?) -> List<F64> {
 
   // No request is over max_kwh, so a larger capacity would be no more use.
   loads.map(load => min(load, F64(max_kwh)))
-}
-
-pub type Solver {
-  units: List<F64>,
-  corners: List<Corner?>,             // where each month of the year was last solved
-  group_rates: List<List<Row>> = [],  // from the first month that has a network temperature
-  // Later checkpoints are numbered afresh each month, so these only last until the next.
-  later: List<Later> = [],
-  later_corner: Corner? = none,
-}
-
-pub fn Solver.new(ground: Ground, site: Site) -> Solver {
-  var units = List.filled(site.groups.size, 0.0)
-  for tile in ground.tables.tiles {
-    for index, group in tile.same_month.groups {
-      units[group] = max(units[group], simd_math.greatest_lane(tile.same_month.rows[index]))
-    }
-  }
-
-  Solver { units, corners: List.filled(2 * 12, none) }
-}
-
-// Returns loads with the largest sum that keep the present temperatures, and those at `later`,
-// within their limits, times `trust`. Each month's first call has none at `later`, and any further
-// calls only add to them. With a network temperature, the sum is only the largest that `network`
-// finds.
-pub fn Solver.capacities(
-  edit self,
-  ground: Ground,
-  site: Site,
-  later: [Checkpoint],
-  request: Request,
-  network_c: Celsius?,
-  trust: F64,
-) -> List<Capacity> {
-  claim result.size == site.groups.size
-
-  if request == 0 { return List.filled(site.groups.size, 0) }
-
-  @later.truncate(later.size)
-  for point in later[@later.size..] {
-    @later.push(Later { point, rates: rates_at(ground, site, point) })
-  }
-
-  (is_storing, has_network) = (request > 0, network_c is not none)
-  if has_network and @group_rates.is_empty() {
-    @group_rates = site.groups.map(group => group_rates(ground, site, group))
-  }
-
-  var start: Corner? = @take_corner(ground.month, has_network, later.is_empty())
-  problem = Problem { ground, site, is_storing, later: @later }
-  loads = if network_c is some(celsius) {
-    rooms = network_rule.rooms(ground, site, celsius, is_storing)
-    conditions = Conditions { rates: @group_rates, rooms }
-    conditions.largest_loads(roles => {
-      solve(Problem { ..problem, choice: Choice { conditions, roles } }, edit start)
-    })
-  } else {
-    solve(problem, edit start)
-  }
-
-  if later.is_empty() {
-    @corners[slot_of(ground.month, has_network)] = start
-  } else {
-    @later_corner = start
-  }
-
-  List.filled_by(site.groups.size, group => {
-    Capacity((trust * loads[group]).to_int() else panic("a load is a number"))
-  })
 }
 
 pub type Verdict = safe(SafeLoads) | refused(List<Objection>)
@@ -136,25 +150,4 @@ pub fn judge(edit ground: Ground, site: Site, network_c: Celsius?, loads: [Int])
   :refused(points.map(point => Objection {
     constraint: constraint_of(site, rates_at(ground, site, point), ground.room(point, true)),
   }))
-}
-
-// A month with a network has other constraints, so its corners are kept apart.
-fn slot_of(month: Size, has_network: Bool) -> Size {
-  month % 12 + if has_network { 12 } else { 0 }
-}
-
-// Returns the corner that's likely to be nearest to the answer.
-fn Solver.take_corner(edit self, month: Size, has_network: Bool, is_first_try: Bool) -> Corner? {
-  slot = slot_of(month, has_network)
-  if is_first_try {
-    @later_corner = none
-    return @corners[slot].take() else @corners[slot_of(month + 11, has_network)] else @new_corner()
-  }
-
-  @later_corner.take() else @corners[slot] else @new_corner()
-}
-
-// If a hole's own load doesn't warm it within the month, a corner has nowhere to start.
-fn Solver.new_corner(self) -> Corner? {
-  if @units.all(unit => unit > 1e-30) { Corner(@units) } else { none }
 }

@@ -7,8 +7,8 @@ import ./tables { Tables }
 fn finds_a_corner(site: Site) -> Bool {
   tables = Tables(site, 1)
   ground = Ground(tables, site.soil.temperature_c, List.filled(tables.tiles.size, false))
-  var solver = Solver(ground, site)
-  _ = solver.capacities(ground, site, [], max_kwh, none, 1.0)
+  var solver = Solver(ground, site), ahead = Lookahead()
+  _ = solver.largest_loads(ground, site, max_kwh, none, edit ahead)
   solver.corners[0] is not none
 }
 

@@ -1,10 +1,10 @@
-// Plans each month in turn. It finds the most that the groups could take together, and scales that
-// down to the request, which leaves the worst-off hole as much of its room as possible.
+// Plans each month in turn.
 import ./capacity { Solver }
-import ./ground { Checkpoint, Ground, SafeLoads }
+import ./ground { Ground }
 import ./network_rule
 import ./precedence
 import ./readings { Summary }
+import ./safe_split { SafeSplit }
 import ./sharing { Capacity, Request, Shares }
 import ./site { Celsius, Site }
 import ./tables { Tables }
@@ -136,8 +136,9 @@ fn plan_month<T: Owned>(
     and kept_from(ground, keep) returns _
     and identical(result.kept, kept_from(ground, keep))
 
-  (shares, safe, halvings) = safe_shares(edit ground, edit solver, site, request, network_c, first)
-  summary = ground.take_loads(take safe)
+  SafeSplit { shares, loads, halvings } =
+    safe_shares(edit ground, edit solver, site, request, network_c, first)
+  summary = ground.take_loads(take loads)
   if network_c is some(celsius) { network_rule.confirm(ground, site, celsius, shares.loads) }
   Month {
     shares,
@@ -149,7 +150,6 @@ fn plan_month<T: Owned>(
   }
 }
 
-// Also returns how often the capacities were halved.
 fn safe_shares(
   edit ground: Ground,
   edit solver: Solver,
@@ -157,8 +157,8 @@ fn safe_shares(
   request: Request,
   network_c: Celsius?,
   first: Size?,
-) -> (Shares, SafeLoads, Size) {
-  claim result.0.request == request and result.0.loads.size == site.groups.size
+) -> SafeSplit {
+  claim result.is_of(site, request)
   claim identical(ground.tables, old ground.tables) and ground.month == old ground.month
 
   if first is some(group) {
@@ -166,14 +166,13 @@ fn safe_shares(
     capacities[group] = Capacity(request)
     alone = sharing.share(request, capacities)
     if capacity.judge(edit ground, site, network_c, alone.loads) is :safe(safe) {
-      return (alone, safe, 0)
+      return SafeSplit { shares: alone, loads: safe }
     }
   }
 
-  (capacities, usual, halvings) =
-    safe_capacities(edit ground, edit solver, site, request, network_c)
-  group = first else return (sharing.share(request, capacities), usual, halvings)
-  var chosen = take usual
+  (usual, capacities) = safe_split.usual(edit ground, edit solver, site, request, network_c)
+  group = first else return usual
+  var chosen = take usual.loads
   shares = precedence.share(group, request, capacities, loads => {
     match capacity.judge(edit ground, site, network_c, loads) {
       :refused(objections) => objections
@@ -184,46 +183,7 @@ fn safe_shares(
     }
   })
 
-  (shares, chosen, halvings)
-}
-
-// Returns the groups' largest loads with none favored, once sharing by them is safe. Also returns
-// how often they were halved.
-fn safe_capacities(
-  edit ground: Ground,
-  edit solver: Solver,
-  site: Site,
-  request: Request,
-  network_c: Celsius?,
-) -> (List<Capacity>, SafeLoads, Size) {
-  claim result.0.size == site.groups.size
-  claim identical(ground.tables, old ground.tables) and ground.month == old ground.month
-
-  // Later months are seldom what limits a load, so each is only added once it has been breached.
-  var later = List<Checkpoint>(), halvings: Size = 0
-  loop {
-    capacities = solver.capacities(ground, site, later, request, network_c, 0.5.powi(halvings))
-    loads = sharing.share(request, capacities).loads
-
-    // The solver always has the network's conditions, so only a gross rounding error could break
-    // one.
-    if network_c is some(celsius)
-        and not network_rule.unsuited(ground, site, celsius, loads).is_empty() {
-      halvings += 1
-      continue
-    }
-
-    breaches = match ground.try_loads(loads) {
-      :safe(safe) => return (capacities, safe, halvings)
-      :refused(found) => found
-    }
-
-    // Only a gross rounding error could breach a checkpoint that the solver had. Backing off then
-    // ends in a rest at worst.
-    fresh = breaches.filter(breach => breach.delay > 0 and not later.has(breach))
-    if fresh.is_empty() { halvings += 1 }
-    later.append(fresh)
-  }
+  SafeSplit { shares, loads: chosen, halvings: usual.halvings }
 }
 
 // A claim can say that this call returns, but not that a closure's does.
