@@ -1,11 +1,10 @@
 // Finds the most that the groups could take together in the present month.
 import ./corner { Corner }
-import ./ground { Checkpoint, Ground, SafeLoads }
+import ./ground { Checkpoint, Ground }
 import ./network { Choice, Conditions }
 import ./network_rule
 import ./packing
-import ./precedence { Objection }
-import ./problem { Later, Problem, constraint_of, group_rates, rates_at }
+import ./problem { Later, Problem, group_rates, rates_at }
 import ./sharing { Request, max_kwh }
 import ./simd_math { Row }
 import ./site { Celsius, Site }
@@ -117,37 +116,4 @@ fn solve(problem: Problem, edit start: Corner?) -> List<F64> {
 
   // No request is over max_kwh, so a larger capacity would be no more use.
   loads.map(load => min(load, F64(max_kwh)))
-}
-
-pub type Verdict = safe(SafeLoads) | refused(List<Objection>)
-
-// A refusal has some of the constraints that the loads to store would break.
-pub fn judge(edit ground: Ground, site: Site, network_c: Celsius?, loads: [Int]) -> Verdict {
-  claim identical(ground.tables, old ground.tables) and ground.month == old ground.month
-
-  if network_c is some(celsius) {
-    unsuited = network_rule.unsuited(ground, site, celsius, loads)
-    if not unsuited.is_empty() {
-      rooms = network_rule.rooms(ground, site, celsius, true)
-      return :refused(unsuited.map(group => {
-        rates = group_rates(ground, site, site.groups[group])
-        Objection { constraint: constraint_of(site, rates, rooms[group]), group }
-      }))
-    }
-  }
-
-  // Loads that the ground tries count toward its outlook, where wild ones would put it in doubt.
-  now = Problem { ground, site, is_storing: true }.overfilled_holes(loads.map(load => F64(load)))
-  points = if now.is_empty() {
-    match ground.try_loads(loads) {
-      :safe(safe) => return :safe(safe)
-      :refused(breaches) => breaches
-    }
-  } else {
-    now.map(hole => Checkpoint { hole, delay: 0 })
-  }
-
-  :refused(points.map(point => Objection {
-    constraint: constraint_of(site, rates_at(ground, site, point), ground.room(point, true)),
-  }))
 }

@@ -2,11 +2,11 @@
 import ./capacity { Solver }
 import ./ground { Ground }
 import ./network_rule
-import ./precedence
 import ./readings { Summary }
 import ./safe_split { SafeSplit }
 import ./sharing { Capacity, Request, Shares }
 import ./site { Celsius, Site }
+import ./store_first
 import ./tables { Tables }
 import ./watch
 
@@ -45,15 +45,15 @@ pub spec fn keeps_rules<T>(
 }
 
 // Only a summary of each month's temperatures is stored, and what `keep` takes from the ground.
-// `networks` has each month's network temperature, if any, and `store_first` is a group that's
-// given heat to store before the others are.
+// `networks` has each month's network temperature, if any, and `first` is the group that
+// `--store-first` names.
 pub fn plan<T: Owned>(
   site: Site,
   tables: Tables,
   requests: [Request],
   networks: [Celsius?],
   keep: fn(Ground) -> T,
-  store_first: Size? = none,
+  first: Size? = none,
 ) -> List<Month<T>> {
   require requests.size == tables.months, networks.size == tables.months
   proved require tables.tiling.lays_out(site)
@@ -68,7 +68,7 @@ pub fn plan<T: Owned>(
   var is_watched = List.filled(tables.tiles.size, false), attempts = 0
   loop {
     // A plan only stands if it's the one that watching every tile would give.
-    (months, doubtful) = attempt(site, tables, requests, networks, is_watched, keep, store_first)
+    (months, doubtful) = attempt(site, tables, requests, networks, is_watched, keep, first)
     if doubtful.is_empty() and months.size == requests.size { return months }
 
     attempts += 1
@@ -85,7 +85,7 @@ fn attempt<T: Owned>(
   networks: [Celsius?],
   is_watched: [Bool],
   keep: fn(Ground) -> T,
-  store_first: Size? = none,
+  first: Size? = none,
 ) -> (List<Month<T>>, List<Size>) {
   proved require tables.tiling.lays_out(site)
 
@@ -100,7 +100,6 @@ fn attempt<T: Owned>(
   var solver = Solver(ground, site), months = List<Month<T>>()
   for index, request in requests {
     if ground.has_strayed { break }
-    first = if request > 0 { store_first } else { none }
     months.push(plan_month(edit ground, edit solver, site, request, networks[index], first, keep))
   }
 
@@ -135,9 +134,16 @@ fn plan_month<T: Owned>(
   claim identical(result.ground, ground)
     and kept_from(ground, keep) returns _
     and identical(result.kept, kept_from(ground, keep))
+  claim if first is some(group) and request > 0 {
+    store_first.is_alone_if_safe(result.shares, network_c, group)
+  }
 
-  SafeSplit { shares, loads, halvings } =
-    safe_shares(edit ground, edit solver, site, request, network_c, first)
+  SafeSplit { shares, loads, halvings } = if first is some(group) and request > 0 {
+    store_first.share(edit ground, edit solver, site, request, network_c, group)
+  } else {
+    safe_split.usual(edit ground, edit solver, site, request, network_c).0
+  }
+
   summary = ground.take_loads(take loads)
   if network_c is some(celsius) { network_rule.confirm(ground, site, celsius, shares.loads) }
   Month {
@@ -148,42 +154,6 @@ fn plan_month<T: Owned>(
     kept: kept_from(ground, keep),
     ground: proof_only(ground),
   }
-}
-
-fn safe_shares(
-  edit ground: Ground,
-  edit solver: Solver,
-  site: Site,
-  request: Request,
-  network_c: Celsius?,
-  first: Size?,
-) -> SafeSplit {
-  claim result.is_of(site, request)
-  claim identical(ground.tables, old ground.tables) and ground.month == old ground.month
-
-  if first is some(group) {
-    var capacities = List.filled(site.groups.size, Capacity(0))
-    capacities[group] = Capacity(request)
-    alone = sharing.share(request, capacities)
-    if capacity.judge(edit ground, site, network_c, alone.loads) is :safe(safe) {
-      return SafeSplit { shares: alone, loads: safe }
-    }
-  }
-
-  (usual, capacities) = safe_split.usual(edit ground, edit solver, site, request, network_c)
-  group = first else return usual
-  var chosen = take usual.loads
-  shares = precedence.share(group, request, capacities, loads => {
-    match capacity.judge(edit ground, site, network_c, loads) {
-      :refused(objections) => objections
-      :safe(safe) => {
-        chosen = safe
-        List<precedence.Objection>()
-      }
-    }
-  })
-
-  SafeSplit { shares, loads: chosen, halvings: usual.halvings }
 }
 
 // A claim can say that this call returns, but not that a closure's does.

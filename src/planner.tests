@@ -711,8 +711,7 @@ fn with_and_without(
     var same_ground = copy ground, same_solver = copy solver
     usual =
       plan_month(edit same_ground, edit same_solver, site, request, networks[now], none, _ => 0)
-    group: Size? = if request > 0 { first } else { none }
-    month = plan_month(edit ground, edit solver, site, request, networks[now], group, _ => 0)
+    month = plan_month(edit ground, edit solver, site, request, networks[now], first, _ => 0)
     pairs.push((month.shares, usual.shares))
   }
 

@@ -51,23 +51,35 @@ pub fn share(request: Request, capacities: [Capacity]) -> Shares {
   Shares { request, loads, unmet: request - sign * Int(met) }
 }
 
-// Stores all that one group's capacity allows in that group, and shares the rest among the others.
-pub fn share_after(first: Size, request: Request, capacities: [Capacity]) -> Shares {
-  require first < capacities.size, request >= 0
+// Whether one group has the whole request, and every other rests.
+pub spec fn Shares.is_all_for(self, group: Size) -> Bool {
+  @unmet == 0 and group < @loads.size and every each, load in @loads {
+    load == if each == group { @request } else { 0 }
+  }
+}
+
+pub fn all_for(group: Size, request: Request, group_count: Size) -> Shares {
+  require group < group_count
+
+  claim result.request == request and result.loads.size == group_count and result.is_all_for(group)
+
+  var loads = List.filled(group_count, 0)
+  loads[group] = request
+  Shares { request, loads, unmet: 0 }
+}
+
+// Stores exactly `kwh` in one group, whatever its capacity, and shares the rest among the others.
+pub fn share_rest(first: Size, kwh: Int, request: Request, capacities: [Capacity]) -> Shares {
+  require first < capacities.size, 0 <= kwh <= request
 
   claim result.request == request and result.loads.size == capacities.size
-  claim every group, load in result.loads { load <= capacities[group] }
-  claim result.unmet == max(request - capacities.sum(), 0)
-  claim result.loads[first] == min(request, capacities[first])
-
-  // No other group works while the first has capacity to spare.
-  claim if request <= capacities[first] {
-    every group, load in result.loads { group == first or load == 0 }
-  }
+  claim result.loads[first] == kwh
+  claim every group, load in result.loads { group == first or load <= capacities[group] }
+  claim result.unmet == max(request - kwh - (capacities.sum() - capacities[first]), 0)
 
   var others = capacities.list()
-  own = min(request, replace(edit others[first], 0))
-  var loads = copy share(request - own, others).loads
-  loads[first] = own
+  others[first] = 0
+  var loads = copy share(request - kwh, others).loads
+  loads[first] = kwh
   Shares { request, loads, unmet: request - loads.sum() }
 }

@@ -29,19 +29,27 @@ test "each load is within a kilowatt-hour of its exact share" (request: i16, siz
   }
 }
 
-fn split_after(first: Size, request: Request, take capacities: List<Capacity>) -> (List<Int>, Int) {
-  shares = share_after(first, request, capacities)
+fn split_rest(
+  first: Size,
+  kwh: Int,
+  request: Request,
+  take capacities: List<Capacity>,
+) -> (List<Int>, Int) {
+  shares = share_rest(first, kwh, request, capacities)
   (shares.loads, shares.unmet)
 }
 
-test split_after {
-  1, 49, [100, 50, 200]          => ([0, 49, 0], 0)
-  1, 50, [100, 50, 200]          => ([0, 50, 0], 0)
-  1, 110, [100, 50, 200]         => ([20, 50, 40], 0)
-  1, 500, [100, 50, 200]         => ([100, 50, 200], 150)
-  1, 60, [100, 0, 200]           => ([20, 0, 40], 0)
-  2, 8, [7, 7, 7]                => ([0, 1, 7], 0)
-  0, 9, [7]                      => ([7], 2)
-  0, 0, [7, 7]                   => ([0, 0], 0)
-  0, max_kwh, [max_kwh, max_kwh] => ([max_kwh, 0], 0)
+test split_rest {
+  1, 49, 49, [100, 50, 200]               => ([0, 49, 0], 0)
+  1, 50, 50, [100, 50, 200]               => ([0, 50, 0], 0)
+  1, 50, 110, [100, 50, 200]              => ([20, 50, 40], 0)
+  1, 50, 110, [100, 9, 200]               => ([20, 50, 40], 0)
+  1, 50, 500, [100, 900, 200]             => ([100, 50, 200], 150)
+  1, 0, 60, [100, 0, 200]                 => ([20, 0, 40], 0)
+  2, 7, 8, [7, 7, 7]                      => ([0, 1, 7], 0)
+  0, 7, 9, [7]                            => ([7], 2)
+  0, 0, 0, [7, 7]                         => ([0, 0], 0)
+  0, max_kwh, max_kwh, [max_kwh, max_kwh] => ([max_kwh, 0], 0)
 }
+
+expect all_for(1, 49, 3).loads == [0, 49, 0]

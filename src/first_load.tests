@@ -6,14 +6,20 @@ fn is_broken(objection: Objection, loads: [Int]) -> Bool {
   taken > objection.constraint.room and (objection.group.map(group => loads[group] > 0) else true)
 }
 
-// Also returns how many times it asked for objections.
+// Returns the usual loads if the search has none better. Also returns how many shares were judged.
 fn counted_share(request: Request, capacities: [Capacity], rules: [Objection]) -> (List<Int>, Int) {
+  usual = sharing.share(request, capacities)
+  if usual.unmet > 0 { return (usual.loads, 0) }
+
   var asked = 0
-  shares = share(0, request, capacities, loads => {
+  found = largest(0, usual, capacities, shares => {
     asked += 1
-    rules.filter(rule => is_broken(rule, loads))
+    broken = rules.filter(rule => is_broken(rule, shares.loads))
+    if broken.is_empty() { Verdict.safe(shares) } else { :refused(broken) }
   })
 
+  (shares, judged) = found else return (usual.loads, asked)
+  expect shares == judged
   (shares.loads, asked)
 }
 

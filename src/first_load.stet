@@ -1,6 +1,6 @@
-// Shares a request that the group that's stored in first can't take alone. The others keep the
-// proportions that they'd have without it, so the only thing to find is its own load. Each
-// constraint is a straight line in that load, apart from the rounding of the others' shares.
+// The search behind the last step of store_first.stet. The other groups keep the proportions that
+// they'd usually have, so the only thing to find is the first group's load. Each constraint is a
+// straight line in that load, apart from the rounding of the others' shares.
 import math
 import ./packing { Constraint }
 import ./sharing { Capacity, Request, Shares }
@@ -17,37 +17,35 @@ fn Objection.applies_to(self, kwh: [F64]) -> Bool {
   math.dot(@constraint.rates, kwh) > @constraint.room
 }
 
-// Gives the first group the most for which the split is safe. `capacities` are the groups' largest
-// loads with none favored, and sharing by those is known to be safe. `objections_to` returns some
-// objections to any loads that aren't.
-pub fn share(
+// A refusal has some of the objections that there are.
+pub type Verdict<T> = safe(T) | refused(List<Objection>)
+
+// Returns the safe shares that give the first group the most, with what `judge` said of them, or
+// none if it finds none that give it as much as `usual` does. Those meet the request, and were
+// shared by `capacities`.
+pub fn largest<T: Owned>(
   first: Size,
-  request: Request,
+  usual: Shares,
   capacities: [Capacity],
-  objections_to: fn([Int]) -> List<Objection>,
-) -> Shares {
-  require first < capacities.size, request > 0
+  judge: fn(Shares) -> Verdict<T>,
+) -> (Shares, T)? {
+  require first < capacities.size, usual.request > 0, usual.unmet == 0
 
-  claim result.request == request and result.loads.size == capacities.size
-
-  // Favoring a group never leaves more of the request unmet.
-  claim result.unmet == max(request - capacities.sum(), 0)
-
-  usual = sharing.share(request, capacities)
-  if usual.unmet > 0 or usual.loads[first] == request { return usual }
-
+  request = usual.request
   line = Line(first, request, capacities)
   var kwh: Int = request - 1, walked = 0, latest = List<Objection>()
   while kwh >= usual.loads[first] {
-    var allowed = capacities.list()
-    allowed[first] = Capacity(kwh)
-    shares = sharing.share_after(first, request, allowed)
+    shares = sharing.share_rest(first, kwh, request, capacities)
     loads = shares.loads.map(load => F64(load))
 
     // An objection usually stands for several steps, and costs far less to test than to find.
     latest.retain(objection => objection.applies_to(loads))
-    if latest.is_empty() { latest = objections_to(shares.loads) }
-    if latest.is_empty() { return shares }
+    if latest.is_empty() {
+      latest = match judge(shares) {
+        :safe(found) => return (shares, found)
+        :refused(objections) => objections
+      }
+    }
 
     var needed = 0.0, enough = 0.0
     for objection in latest {
@@ -61,7 +59,7 @@ pub fn share(
     kwh -= step
   }
 
-  usual
+  none
 }
 
 // The splits before they're rounded. `parts` has each group's part of what the first doesn't take.
