@@ -100,8 +100,8 @@ const few_groups = 128
 // There are two solvers. corner.stet is tried first, since it's quick when it starts near the
 // answer. packing.stet always starts afresh, and is used instead in three cases:
 // - There's no corner to start from, as `Solver.new_corner` couldn't make one.
-// - The corner gives up. `start` is then left as none, since a new corner would most likely fail on
-//   the next choice of groups too.
+// - The corner gives up, for a reason in `corner.GaveUp`. `start` is then left as none, since a new
+//   corner would most likely fail on the next choice of groups too.
 // - Several splits tie, since packing's choice doesn't depend on where the last answer was. But a
 //   network calls for many choices of groups, and with more than `few_groups`, packing is too slow
 //   for them, so the corner's answer stands.

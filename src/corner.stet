@@ -36,6 +36,10 @@ const hopeless_drift = 1.0
 const least_price = 1e-7
 const least_tied_price = -1e-8
 
+// Most pairs of groups are too far apart to matter. A slope or an effect that's smaller than this
+// counts as 0, since its products would become subnormal, which is slow.
+const negligible = 1e-40
+
 // The bounds are shared among the cores in runs, each with about this many rows of slopes.
 const run_rows = 4096
 
@@ -76,89 +80,131 @@ pub fn Corner.new(take units: List<F64>) -> Corner {
   }
 }
 
-// Moves to the loads with the largest sum, and returns them. It returns none if rounding gets in
-// the way, and then the corner is no more use.
+// Why a search gives up. There's always an answer, so rounding is behind each of these.
+type GaveUp =
+  | too_many_rounds  // it's going in circles
+  | stuck            // no pivot mends what's broken, even though the loads were corrected
+  | lost             // the slopes have drifted past `hopeless_drift`
+  | drifted_again    // they were worked out afresh, and are past `max_drift` once more
+  | not_the_best     // the loads fit, but a price is negative
+
+// Moves to the loads with the largest sum, and returns them. It returns none if the search gives
+// up, and then the corner is no more use.
 pub fn Corner.settle(edit self, constraints: any Constraints) -> List<F64>? {
   is_new = @bounds.has(:ceiling)
-  loads = @search(constraints)
-  if loads is not none or is_new { return loads }
+  @search(constraints) catch _ {
+    if is_new { return none }
 
-  // The way from an earlier answer can pass through corners that a new start avoids.
-  self = Corner(@units)
-  @search(constraints)
+    // The way from an earlier answer can pass through corners that a new start avoids.
+    self = Corner(@units)
+    @search(constraints) catch _ { return none }
+  }
 }
 
-fn Corner.search(edit self, constraints: any Constraints) -> List<F64>? {
-  var rates = List.filled(@probe_loads.size, zeros)
+// How a search has gone so far. A *miss* is a broken bound that no pivot could mend.
+type Progress { rounds: Size = 0, misses: Size = 0 }
+
+fn Corner.search(edit self, constraints: any Constraints) -> List<F64> {
+  var progress = Progress {}
+  var loads = @pivot_until_fit(constraints, edit progress)
+  if @drift > max_drift {
+    @renew(constraints)
+    loads = @pivot_until_fit(constraints, edit progress)
+    if @drift > max_drift { fail GaveUp.drifted_again }
+  }
+
+  // If the first round's loads fit, the corner hasn't changed since its prices were last checked.
+  if progress.rounds > 1 { @check_prices() }
+  loads.map(load => max(load, 0.0))
+}
+
+// Each round works out the loads at this corner, and pivots on the bounds that they break.
+fn Corner.pivot_until_fit(
+  edit self,
+  constraints: any Constraints,
+  edit progress: Progress,
+) -> List<F64> {
   var rooms = @bounds.map(bound => room_of(bound, constraints))
-  var has_missed = false, is_renewed = false
 
   // A few pivots for each group is usual, from a new corner.
-  for round in 0..100 + 100 * @units.size {
+  while progress.rounds < 100 + 100 * @units.size {
+    progress.rounds += 1
     var loads = @apply_slopes(rooms)
-    is_corrected = has_missed or @drift > slight_drift
+    is_corrected = progress.misses > 0 or @drift > slight_drift
     if is_corrected { @correct(edit loads, rooms, constraints) }
 
     answer = simd_math.from_rows(loads, @units.size)
-    var broken = constraints.overfilled(answer).map(number => Bound.constraint(number))
+    broken = @broken_bounds(answer, constraints)
+    if broken.is_empty() { return answer }
 
-    // A load is often below 0 only because its neighbors' are still too high. Holding it at 0 then
-    // would leave them to be fixed by their faint effects on its holes, which magnifies rounding.
-    if broken.all(bound => @bounds.has(bound)) {
-      for group, load in answer {
-        if load * @units[group] < -noise { broken.push(:floor(group)) }
-      }
-    }
+    (pivots, misses) = @mend(broken, loads, edit rooms, constraints)
+    progress.misses += misses
+    if pivots == 0 and is_corrected { fail GaveUp.stuck }
 
-    if broken.is_empty() {
-      if @drift > max_drift {
-        if is_renewed { return none }
-        @renew(constraints)
-        (rooms, is_renewed) = (@bounds.map(bound => room_of(bound, constraints)), true)
-        continue
-      }
-
-      if round > 0 {
-        price = @fresh_prices().min() else F64.infinity()
-        if not price >= least_tied_price { return none }
-        @is_tied = price <= least_price
-      }
-
-      return answer.map(load => max(load, 0.0))
-    }
-
-    var has_moved = false
-    for bound in broken {
-      @write_rates(bound, constraints, edit rates)
-      room = room_of(bound, constraints)
-      excess = simd_math.dot(rates, loads) - room
-
-      // An earlier pivot may have mended it.
-      if excess <= noise / 2.0 { continue }
-
-      // A tie leaves a price of 0, which even a distant group's faint effect would take below that.
-      effects = @effects_on(rates)
-      leaving = if @bounds.has(bound) { none } else { packing.tightest(effects, @prices) }
-
-      // Only rounding can break a bound that the loads were made to meet, or that no step mends.
-      slot = leaving else {
-        has_missed = true
-        continue
-      }
-
-      @pivot(slot, rates, effects)
-      @bounds[slot] = bound
-      rooms[slot] = room
-      simd_math.add_multiple(edit loads, -excess, @slopes.chunk(slot, rates.size))
-      has_moved = true
-    }
-
-    if is_corrected and not has_moved { return none }
     @drift = @measure_drift()
-    if not @drift < hopeless_drift { return none }
+    if not @drift < hopeless_drift { fail GaveUp.lost }
   }
 
-  none
+  fail GaveUp.too_many_rounds
+}
+
+fn Corner.broken_bounds(self, loads: [F64], constraints: any Constraints) -> List<Bound> {
+  var broken = constraints.overfilled(loads).map(number => Bound.constraint(number))
+
+  // A load is often below 0 only because its neighbors' are still too high. Holding it at 0 then
+  // would leave them to be fixed by their faint effects on its holes, which magnifies rounding.
+  if broken.all(bound => @bounds.has(bound)) {
+    for group, load in loads {
+      if load * @units[group] < -noise { broken.push(:floor(group)) }
+    }
+  }
+
+  broken
+}
+
+// Brings each broken bound into the corner by a pivot. `rooms` has the room at each of the corner's
+// bounds. Returns how many pivots and how many misses there were.
+fn Corner.mend(
+  edit self,
+  broken: [Bound],
+  take loads: List<Row>,
+  edit rooms: [F64],
+  constraints: any Constraints,
+) -> (Size, Size) {
+  var rates = List.filled(loads.size, zeros), pivots: Size = 0, misses: Size = 0
+  for bound in broken {
+    @write_rates(bound, constraints, edit rates)
+    room = room_of(bound, constraints)
+    excess = simd_math.dot(rates, loads) - room
+
+    // An earlier pivot may have mended it.
+    if excess <= noise / 2.0 { continue }
+
+    // A tie leaves a price of 0, which even a distant group's faint effect would take below that.
+    effects = @effects_on(rates)
+    leaving = if @bounds.has(bound) { none } else { packing.tightest(effects, @prices) }
+
+    // Only rounding can break a bound that the loads were made to meet, or that no step mends.
+    slot = leaving else {
+      misses += 1
+      continue
+    }
+
+    @pivot(slot, rates, effects)
+    @bounds[slot] = bound
+    rooms[slot] = room
+    simd_math.add_multiple(edit loads, -excess, @slopes.chunk(slot, rates.size))
+    pivots += 1
+  }
+
+  (pivots, misses)
+}
+
+// Loads that fit are the best if no price is negative, and others are as good if one is 0.
+fn Corner.check_prices(edit self) {
+  price = @fresh_prices().min() else F64.infinity()
+  if not price >= least_tied_price { fail GaveUp.not_the_best }
+  @is_tied = price <= least_price
 }
 
 fn Corner.run_size(self) -> Size { run_rows.ceil_div(max(@probe_loads.size, 1)) }
@@ -248,9 +294,8 @@ simd fn Corner.pivot(edit self, chosen: Size, rates: [Row], effects: [F64]) {
   scale = 1.0 / effects[chosen]
   var entering = @slopes.chunk(chosen, width).list()
   for edit row in entering {
-    // Most pairs of groups are too far apart to matter, and their products would become subnormal.
     for edit slope in row {
-      slope = if slope.abs() < 1e-40 { 0.0 } else { slope * scale }
+      slope = if slope.abs() < negligible { 0.0 } else { slope * scale }
     }
   }
 
@@ -267,7 +312,7 @@ simd fn Corner.pivot(edit self, chosen: Size, rates: [Row], effects: [F64]) {
 
 simd fn eliminate(edit slopes: [Row], effects: [F64], entering: [Row]) {
   for slot in 0..slopes.size / entering.size {
-    if effects[slot].abs() < 1e-40 { continue }
+    if effects[slot].abs() < negligible { continue }
     simd_math.add_multiple(edit slopes.chunk(slot, entering.size), -effects[slot], entering)
   }
 }

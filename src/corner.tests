@@ -129,3 +129,15 @@ test "slopes that have drifted too far are worked out afresh" {
   expect corner.drift < slight_drift
   for group, load in loads { expect load.is_near(expected[group], 1e-6) }
 }
+
+test "a search gives up on slopes that say nothing, and the corner is then settled from a new start" {
+  var rng = random.new(1)
+  listed = mirrored_square(edit rng, 6, 1.0)
+  var corner = listed.first_corner()
+  expected = corner.settle(listed) else panic("there's a best corner")
+  corner.slopes = corner.slopes.map(row => simd_math.scaled(row, 100.0))
+
+  var same = copy corner
+  expect same.search(listed) fails :lost
+  expect corner.settle(listed) == expected
+}
