@@ -132,8 +132,7 @@ pub unique type SafeLoads { month: Size, pub readonly kwh: List<F64>, by_part: L
 
 // What some loads do to a run of tiles.
 type Warming {
-  fluid_c: List<Row> = [],                 // at the end of the month
-  forecasts: List<(Size, Forecast)> = [],  // for each tile that's watched, unless the field rests
+  fluid_c: List<Row> = [],  // at the end of the month
   breaches: List<Checkpoint> = [],
 }
 
@@ -181,7 +180,7 @@ pub fn Ground.room(self, point: Checkpoint, is_storing: Bool) -> F64 {
     patch.at_rest[@month % block_months][place.lane]
   } else {
     forecast = patch.forecast else panic("only a forecast finds a later checkpoint")
-    forecast.fluid_c(@month + point.delay, place.lane)
+    forecast.at_rest[@month + point.delay][place.lane]
   }
 
   @room_at(@tables.tiling.tiles[place.tile], place.lane, at_rest, is_storing)
@@ -214,13 +213,15 @@ pub simd fn Ground.group_fluids_with(self, site: Site, loads: [Int]) -> List<F64
 pub fn Ground.try_loads(edit self, loads: [Int]) -> Verdict {
   require loads.size == @tables.tiling.sources.size, not @has_strayed
 
-  claim identical(self, Ground { ..old self, trials: @trials })
+  claim identical(@tables, old @tables) and @month == old @month
   claim if result is :safe(safe) { identical(safe.kwh, loads.map(load => F64(load))) }
 
   trial = Trial { month: @month, kwh: loads.map(load => F64(load)) }
-  parts = @tables.tiling.parts
-  by_part =
-    parallel.filled_by(parts.size - 1, part => @warming(parts[part], parts[part + 1], trial))
+  (tables, margin) = (@tables, @margin())
+  by_part = parallel.map_parts(edit @patches, tables.tiling.parts, (part, edit patches) => {
+    try_part(edit patches, tables, tables.tiling.parts[part], trial, margin)
+  })
+
   if not trial.is_rest() { @trials.push(trial) }
 
   breaches = by_part.flat_map(warming => warming.breaches)
@@ -228,52 +229,41 @@ pub fn Ground.try_loads(edit self, loads: [Int]) -> Verdict {
   :safe(SafeLoads { month: @month, kwh: trial.kwh, by_part })
 }
 
-simd fn Ground.warming(self, first: Size, end: Size, trial: Trial) -> Warming {
-  (is_rest, is_storing, margin) = (trial.is_rest(), trial.kwh.any(load => load > 0.0), @margin())
+simd fn try_part(
+  edit patches: [Patch],
+  tables: Tables,
+  first: Size,
+  trial: Trial,
+  margin: F64,
+) -> Warming {
+  is_rest = trial.is_rest()
   var warming = Warming {}
-  warming.fluid_c.reserve(end - first)
-  for index in first..end {
-    (tile, patch) = (@tables.tiling.tiles[index], @patches[index])
-    fluid_c = @tables.tiles[index].same_month.weigh(trial.kwh, patch.at_rest[@month % block_months])
+  warming.fluid_c.reserve(patches.size)
+  for offset, edit patch in patches {
+    (tile, own) = (tables.tiling.tiles[first + offset], tables.tiles[first + offset])
+    fluid_c = own.same_month.weigh(trial.kwh, patch.at_rest[trial.month % block_months])
     warming.fluid_c.push(fluid_c)
 
     // The forecast already supposes a rest.
     if is_rest { continue }
     if patch.forecast is none and tile.allows(fluid_c, fluid_c, margin) { continue }
 
-    ahead = patch.forecast.map(forecast => forecast.with_loads(@tables, index, trial.kwh, @month))
-    for lane, hole in tile.holes {
-      if worst_delay(tile, lane, fluid_c, ahead, margin, is_storing) is some(delay) {
-        warming.breaches.push(Checkpoint { hole, delay })
-      }
+    delays: [Size?; lanes] = if edit patch.forecast is some(forecast) {
+      forecast.breaches(tables, first + offset, trial, margin)
+    } else {
+      [none; lanes]
     }
 
-    if take ahead is some((forecast, _)) { warming.forecasts.push((index, forecast)) }
+    for lane, hole in tile.holes {
+      if delays[lane] is some(delay) {
+        warming.breaches.push(Checkpoint { hole, delay })
+      } else if not tile.allows_lane(lane, fluid_c[lane], margin) {
+        warming.breaches.push(Checkpoint { hole, delay: 0 })
+      }
+    }
   }
 
   warming
-}
-
-// Returns a hole's worst month, if that's in the margin or past it.
-fn worst_delay(
-  tile: Tile,
-  lane: Size,
-  fluid_c: Row,
-  ahead: (Forecast, Extremes)?,
-  margin: F64,
-  is_storing: Bool,
-) -> Size? {
-  (lowest, highest) = (tile.min_c[lane] + margin, tile.max_c[lane] - margin)
-  if ahead is some((forecast, extremes)) {
-    // The limit that the loads push toward comes first. Only rounding can break the other one, and
-    // the solver would learn nothing from that month.
-    (coldest, hottest) = (extremes.lowest[lane], extremes.highest[lane])
-    for extreme in if is_storing { [hottest, coldest] } else { [coldest, hottest] } {
-      if not lowest <= extreme <= highest { return forecast.delay_of(extreme, lane) }
-    }
-  }
-
-  if lowest <= fluid_c[lane] <= highest { none } else { 0 }
 }
 
 // The temperatures of one tile in the last month that was taken.
@@ -321,7 +311,14 @@ inline fn read_tile(tile: Tile, fluid_c: Row, offsets: [F64]) -> Readings {
 }
 
 // What every tile needs to move on to a month.
-data Advance { month: Size, batches: List<Batch>, offsets: [F64], soil_c: F64, clearance: F64 }
+data Advance {
+  month: Size,
+  taken: Trial,
+  batches: List<Batch>,
+  offsets: [F64],
+  soil_c: F64,
+  clearance: F64,
+}
 
 // Gives each group its load, sums up the month, and moves on to the next.
 pub fn Ground.take_loads(edit self, take safe: SafeLoads) -> Summary {
@@ -329,13 +326,6 @@ pub fn Ground.take_loads(edit self, take safe: SafeLoads) -> Summary {
 
   claim @is_checked() and identical(@tables, old @tables) and @month == old @month + 1
   claim @is_summed_up_by(result) and @has_taken(old safe.kwh)
-
-  var warmings = take safe.by_part
-  for edit warming in warmings {
-    for (tile, forecast) in take replace(edit warming.forecasts, []) {
-      @patches[tile].forecast = forecast
-    }
-  }
 
   (tables, kwh) = (@tables, safe.kwh)
   for group, edit offset in @offsets {
@@ -347,6 +337,7 @@ pub fn Ground.take_loads(edit self, take safe: SafeLoads) -> Summary {
   @month += 1
   step = Advance {
     month: @month,
+    taken: Trial { month: safe.month, kwh },
     batches: @past.batches_due(tables.bands, tables.months - @month),
     offsets: @offsets,
     soil_c: @soil_c,
@@ -358,7 +349,7 @@ pub fn Ground.take_loads(edit self, take safe: SafeLoads) -> Summary {
       is_tile_safe(tables.tiling.tiles[index], @patches[index].taken, step.offsets)
     }
 
-    advance_part(edit patches, tables, tables.tiling.parts[part], warmings[part].fluid_c, step)
+    advance_part(edit patches, tables, tables.tiling.parts[part], safe.by_part[part].fluid_c, step)
   })
 
   var whole = Summary {}
@@ -419,11 +410,15 @@ simd fn advance_part(
     tile = tables.tiling.tiles[first + offset]
     patch.taken = fluid_c[offset]
     tally.add(read_tile(tile, patch.taken, step.offsets), tile.holes.size)
-    if step.month == tables.months or patch.forecast is not none { continue }
+    if step.month == tables.months { continue }
 
-    at_rest = patch.at_rest[step.month % block_months]
-    patch.rested.widen(at_rest)
-    if not tile.allows(at_rest, at_rest, step.clearance) { has_strayed = true }
+    if edit patch.forecast is some(forecast) {
+      forecast.add(tables, first + offset, step.taken)
+    } else {
+      at_rest = patch.at_rest[step.month % block_months]
+      patch.rested.widen(at_rest)
+      if not tile.allows(at_rest, at_rest, step.clearance) { has_strayed = true }
+    }
   }
 
   (tally.summary(), has_strayed)

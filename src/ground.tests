@@ -116,7 +116,11 @@ test "loads that were found safe can still be taken after others are tried" {
     :safe(safe) = ground.try_loads([900, 0]) else panic("the load is modest")
     expect ground.try_loads([0, 500]) is :safe(_) and ground.try_loads([0, 20_000]) is :refused(_)
     expect offer(edit direct, [900, 0]) == :taken(ground.take_loads(take safe))
-    expect ground.patches == direct.patches
+    expect samples.readings_by_hole(ground) == samples.readings_by_hole(direct)
+    for delay in 0..if is_watched { 12 - ground.month } else { 0 } {
+      point = Checkpoint { hole: 1, delay }
+      expect ground.room(point, true) == direct.room(point, true)
+    }
   }
 }
 

@@ -215,6 +215,11 @@ pub inline fn Tile.allows(self, lowest: Row, highest: Row, margin: F64) -> Bool 
   inside == 0xffff
 }
 
+// The same for one hole and one temperature.
+pub fn Tile.allows_lane(self, lane: Size, celsius: F64, margin: F64) -> Bool {
+  @min_c[lane] + margin <= celsius <= @max_c[lane] - margin
+}
+
 // Returns each source's squared distance from the rectangle around the tile.
 pub simd fn Tile.squared_gaps(self, sources: Sources) -> List<F64> {
   require sources.x_m.size == sources.y_m.size
