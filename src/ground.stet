@@ -31,6 +31,11 @@ type Patch {
   forecast: Forecast?,
 }
 
+// The tile's fluid at the end of the present month, if that has these loads.
+inline fn Patch.fluid_with(self, own: TileTables, kwh: [F64], month: Size) -> Row {
+  own.same_month.weigh(kwh, @at_rest[month % block_months])
+}
+
 pub type Ground {
   pub readonly tables: read Tables,
   pub readonly month: Size = 0,
@@ -126,15 +131,9 @@ pub spec fn Ground.has_taken(self, kwh: [F64]) -> Bool {
 // One hole, this many months after the present one.
 pub data Checkpoint { hole: Size, delay: Size }
 
-// Loads that keep every hole within its limits, with the temperatures that they lead to. Only
-// `try_loads` makes one, and the ground takes nothing else. It's good until the month ends.
-pub unique type SafeLoads { month: Size, pub readonly kwh: List<F64>, by_part: List<Warming> }
-
-// What some loads do to a run of tiles.
-type Warming {
-  fluid_c: List<Row> = [],  // at the end of the month
-  breaches: List<Checkpoint> = [],
-}
+// Loads that keep every hole within its limits. Only `try_loads` makes one, and the ground takes
+// nothing else. It's good until the month ends.
+pub unique type SafeLoads { month: Size, pub readonly kwh: List<F64> }
 
 // A refusal has the worst month of each hole that would leave its limits.
 pub type Verdict = safe(SafeLoads) | refused(List<Checkpoint>)
@@ -202,7 +201,7 @@ pub simd fn Ground.group_fluids_with(self, site: Site, loads: [Int]) -> List<F64
   kwh = loads.map(load => F64(load))
   var by_tile = List<Row>()
   for index, patch in @patches {
-    by_tile.push(@tables.tiles[index].same_month.weigh(kwh, patch.at_rest[@month % block_months]))
+    by_tile.push(patch.fluid_with(@tables.tiles[index], kwh, @month))
   }
 
   site.groups.map(group => @group_mean(group, by_tile))
@@ -216,17 +215,21 @@ pub fn Ground.try_loads(edit self, loads: [Int]) -> Verdict {
   claim identical(@tables, old @tables) and @month == old @month
   claim if result is :safe(safe) { identical(safe.kwh, loads.map(load => F64(load))) }
 
+  // Every forecast already supposes a rest.
   trial = Trial { month: @month, kwh: loads.map(load => F64(load)) }
-  (tables, margin) = (@tables, @margin())
-  by_part = parallel.map_parts(edit @patches, tables.tiling.parts, (part, edit patches) => {
-    try_part(edit patches, tables, tables.tiling.parts[part], trial, margin)
-  })
+  if not trial.is_rest() {
+    (tables, margin) = (@tables, @margin())
+    breaches = parallel
+      .map_parts(edit @patches, tables.tiling.parts, (part, edit patches) => {
+        try_part(edit patches, tables, tables.tiling.parts[part], trial, margin)
+      })
+      .flatten()
 
-  if not trial.is_rest() { @trials.push(trial) }
+    @trials.push(trial)
+    if not breaches.is_empty() { return :refused(breaches.sorted_by(breach => breach.hole)) }
+  }
 
-  breaches = by_part.flat_map(warming => warming.breaches)
-  if not breaches.is_empty() { return :refused(breaches.sorted_by(breach => breach.hole)) }
-  :safe(SafeLoads { month: @month, kwh: trial.kwh, by_part })
+  :safe(SafeLoads { month: @month, kwh: trial.kwh })
 }
 
 simd fn try_part(
@@ -235,17 +238,11 @@ simd fn try_part(
   first: Size,
   trial: Trial,
   margin: F64,
-) -> Warming {
-  is_rest = trial.is_rest()
-  var warming = Warming {}
-  warming.fluid_c.reserve(patches.size)
+) -> List<Checkpoint> {
+  var breaches = List<Checkpoint>()
   for offset, edit patch in patches {
     (tile, own) = (tables.tiling.tiles[first + offset], tables.tiles[first + offset])
-    fluid_c = own.same_month.weigh(trial.kwh, patch.at_rest[trial.month % block_months])
-    warming.fluid_c.push(fluid_c)
-
-    // The forecast already supposes a rest.
-    if is_rest { continue }
+    fluid_c = patch.fluid_with(own, trial.kwh, trial.month)
     if patch.forecast is none and tile.allows(fluid_c, fluid_c, margin) { continue }
 
     delays: [Size?; lanes] = if edit patch.forecast is some(forecast) {
@@ -256,14 +253,14 @@ simd fn try_part(
 
     for lane, hole in tile.holes {
       if delays[lane] is some(delay) {
-        warming.breaches.push(Checkpoint { hole, delay })
+        breaches.push(Checkpoint { hole, delay })
       } else if not tile.allows_lane(lane, fluid_c[lane], margin) {
-        warming.breaches.push(Checkpoint { hole, delay: 0 })
+        breaches.push(Checkpoint { hole, delay: 0 })
       }
     }
   }
 
-  warming
+  breaches
 }
 
 // The temperatures of one tile in the last month that was taken.
@@ -313,7 +310,7 @@ inline fn read_tile(tile: Tile, fluid_c: Row, offsets: [F64]) -> Readings {
 // What every tile needs to move on to a month.
 data Advance {
   month: Size,
-  taken: Trial,
+  taken: Trial,  // the loads of the month before
   batches: List<Batch>,
   offsets: [F64],
   soil_c: F64,
@@ -349,7 +346,7 @@ pub fn Ground.take_loads(edit self, take safe: SafeLoads) -> Summary {
       is_tile_safe(tables.tiling.tiles[index], @patches[index].taken, step.offsets)
     }
 
-    advance_part(edit patches, tables, tables.tiling.parts[part], safe.by_part[part].fluid_c, step)
+    advance_part(edit patches, tables, tables.tiling.parts[part], step)
   })
 
   var whole = Summary {}
@@ -383,7 +380,6 @@ simd fn advance_part(
   edit patches: [Patch],
   tables: Tables,
   first: Size,
-  fluid_c: [Row],
   step: Advance,
 ) -> (Summary, Bool) {
   claim every offset, patch in patches {
@@ -392,6 +388,10 @@ simd fn advance_part(
   }
 
   claim sums_up(result.0, patches, 0, patches.size)
+
+  for offset, edit patch in patches {
+    patch.taken = patch.fluid_with(tables.tiles[first + offset], step.taken.kwh, step.taken.month)
+  }
 
   if step.month % block_months == 0 {
     for edit patch in patches { patch.at_rest.fill([step.soil_c; lanes]) }
@@ -408,7 +408,6 @@ simd fn advance_part(
     }
 
     tile = tables.tiling.tiles[first + offset]
-    patch.taken = fluid_c[offset]
     tally.add(read_tile(tile, patch.taken, step.offsets), tile.holes.size)
     if step.month == tables.months { continue }
 
