@@ -40,13 +40,14 @@ fn expect_refused_or_right(
   tolerance = 1e-6 * max((max_c - min_c) / 100.0, 1.0)
   expected = plain.temperatures(site, months.map(month => month.shares.loads))
   for reading in expected.flatten() {
-    expect min_c <= reading.wall <= max_c and min_c <= reading.fluid <= max_c
+    expect min_c <= reading.wall_c <= max_c and min_c <= reading.fluid_c <= max_c
   }
 
   for index, month in months {
     for hole, reading in month.kept {
-      plain.Reading { wall, fluid } = expected[index][hole]
-      expect reading.wall_c.is_near(wall, tolerance) and reading.fluid_c.is_near(fluid, tolerance)
+      plain.Reading { wall_c, fluid_c } = expected[index][hole]
+      expect reading.wall_c.is_near(wall_c, tolerance)
+        and reading.fluid_c.is_near(fluid_c, tolerance)
     }
 
     network_c = month.network_c else continue

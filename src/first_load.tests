@@ -1,4 +1,5 @@
 import random
+import ./samples { at_most }
 
 fn is_broken(objection: Objection, loads: [Int]) -> Bool {
   var taken = 0.0
@@ -23,9 +24,8 @@ fn counted_share(request: Request, capacities: [Capacity], rules: [Objection]) -
   (shares.loads, asked)
 }
 
-fn at_most(room: F64, take rates: List<F64>, group: Size? = none) -> Objection {
-  Objection { constraint: Constraint { rates, room }, group }
-}
+// Unlike a network's condition, a hole's limit binds whichever groups work.
+fn limit(take constraint: Constraint) -> Objection { Objection { constraint } }
 
 // Rules that the capacities keep, apart from the conditions of groups that have none.
 fn random_rules(edit rng: random.Rng, capacities: [Capacity]) -> List<Objection> {
@@ -33,8 +33,9 @@ fn random_rules(edit rng: random.Rng, capacities: [Capacity]) -> List<Objection>
     rates = capacities.map(_ => (-6.0 * rng.float()).exp())
     full = math.dot(rates, capacities.map(capacity => F64(capacity))) + 1e-6
     group = rng.below(2 * capacities.size)
-    if group >= capacities.size { return at_most(full * (1.0 + rng.float()), rates) }
-    at_most(if capacities[group] == 0 { full * rng.float() } else { full }, rates, group)
+    if group >= capacities.size { return limit(at_most(full * (1.0 + rng.float()), rates)) }
+    room = if capacities[group] == 0 { full * rng.float() } else { full }
+    Objection { constraint: at_most(room, rates), group }
   })
 }
 
@@ -56,19 +57,21 @@ test "in a small month, the first group gets the most of all the safe splits" (s
 }
 
 test "the largest request takes only a few tries" {
-  (loads, asked) = counted_share(sharing.max_kwh, [1, sharing.max_kwh], [at_most(1e14, [1.0, 0.0])])
+  rule = limit(at_most(1e14, [1.0, 0.0]))
+  (loads, asked) = counted_share(sharing.max_kwh, [1, sharing.max_kwh], [rule])
   expect loads == [100_000_000_000_000, 899_999_999_999_999] and asked <= 3
 }
 
 // The first group feels the other's load more than its own, so it can only work with over 750 kWh.
 test "a first group that usually rests works, if enough of the request would suit the network" {
-  condition = at_most(1500.0, [1.0, 3.0], 0)
-  expect counted_share(1000, [0, 2000], [condition, at_most(800.0, [1.0, 0.0])]).0 == [800, 200]
-  expect counted_share(1000, [0, 2000], [condition, at_most(700.0, [1.0, 0.0])]).0 == [0, 1000]
+  condition = Objection { constraint: at_most(1500.0, [1.0, 3.0]), group: 0 }
+  (room, expected) = each((800.0, [800, 200]), (700.0, [0, 1000]))
+  rules = [condition, limit(at_most(room, [1.0, 0.0]))]
+  expect counted_share(1000, [0, 2000], rules).0 == expected
 }
 
 // The last group's share is always rounded up, so it never rests as a smaller share might.
 test "a long search through roundings doesn't pass the load that's safe for them all" {
-  condition = at_most(600_000.5, [1.0, 0.0, 0.0], 2)
+  condition = Objection { constraint: at_most(600_000.5, [1.0, 0.0, 0.0]), group: 2 }
   expect counted_share(1_000_000, [500_000, 900_000, 1], [condition]).0 == [600_000, 399_999, 1]
 }

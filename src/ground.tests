@@ -28,8 +28,8 @@ fn worst_error(site: Site, loads: [List<Int>]) -> F64 {
     readings = samples.readings_by_hole(ground)
     expect readings.size == expected.size
     for index, reading in readings {
-      worst = max(worst, (reading.wall_c - expected[index].wall).abs())
-      worst = max(worst, (reading.fluid_c - expected[index].fluid).abs())
+      worst = max(worst, (reading.wall_c - expected[index].wall_c).abs())
+      worst = max(worst, (reading.fluid_c - expected[index].fluid_c).abs())
     }
 
     fluids = ground.group_fluids(site)
@@ -130,7 +130,7 @@ test "a load is refused if its heat would reach a neighbor's limit months later"
   site.add_hole(hole("well", 10.0, 0.0, Limits { min_c: 0.0, max_c: 10.1 }), "well")
   var loads = List.filled(24, List.filled(2, 0))
   loads[0][0] = 10_000
-  well = plain.temperatures(site, loads).map(month => month[1].fluid)
+  well = plain.temperatures(site, loads).map(month => month[1].fluid_c)
   expect well[0] < 10.001
   expect well.find_max_by(celsius => celsius) == 8  // A pulse peaks at r² / 4α, or 8.4 months.
 

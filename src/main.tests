@@ -56,8 +56,8 @@ fn is_rounded(cell: Str, celsius: F64, to: F64) -> Bool {
 fn summarizes(cells: [Str], readings: [plain.Reading], to: F64) -> Bool {
   var total = 0.0, lowest = 1e9, highest = -1e9
   for reading in readings {
-    total += reading.wall
-    (lowest, highest) = (min(lowest, reading.fluid), max(highest, reading.fluid))
+    total += reading.wall_c
+    (lowest, highest) = (min(lowest, reading.fluid_c), max(highest, reading.fluid_c))
   }
 
   cells.size == 3
@@ -100,7 +100,7 @@ test "all four reports add up, and agree with plain summation" (seed: u64) with 
       some(rest) = line.strip_prefix("{rows[index / 3][0]},{name},") else panic("a wrong label")
       (wall, some(fluid)) = rest.cut(',') else panic("a missing cell")
       reading = expected[index / 3][index % 3]
-      expect is_rounded(wall, reading.wall, 0.001) and is_rounded(fluid, reading.fluid, 0.001)
+      expect is_rounded(wall, reading.wall_c, 0.001) and is_rounded(fluid, reading.fluid_c, 0.001)
     }
 
     years = lines_of("years", option)

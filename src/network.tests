@@ -1,6 +1,7 @@
 import random
 import ./ceiling
 import ./packing { Constraint }
+import ./samples { at_most }
 
 // A month's problem, with the holes' limits and each group's condition.
 data Problem { limits: List<Constraint>, conditions: List<Constraint> }
@@ -39,8 +40,6 @@ fn Problem.counted_search(self) -> (List<F64>, Int) {
 }
 
 fn Problem.search(self) -> List<F64> { @counted_search().0 }
-
-fn at_most(room: F64, take rates: List<F64>) -> Constraint { Constraint { rates, room } }
 
 // A core with 10 degrees of room, and an edge that feels a tenth of its load.
 fn core_and_edge(edge_room: F64) -> List<F64> {

@@ -2,10 +2,8 @@ import math
 import random
 import ./ceiling
 import ./plain_planner
-import ./samples { bore, granite, hole }
+import ./samples { Quirks, Rows, at_most, bore }
 import ./site { Bore, Site }
-
-fn at_most(room: F64, take rates: List<F64>) -> Constraint { Constraint { rates, room } }
 
 fn rounded(loads: [F64]) -> List<F64> { loads.map(load => load.round_to(6)) }
 
@@ -130,16 +128,11 @@ test "nor do gains so large that the tolerance for a tie is lost in their roundi
 // Holes in exact rows. Those that mirror each other have rates that agree to ten digits or more.
 fn regular_field(edit rng: random.Rng) -> Site {
   radius_m = [0.06, 0.3, 1.2, 1.7][rng.below(4)]
-  var site = Site(granite, Bore { ..bore, length_m: 3000.0, radius_m, resistance_mk_w: 0.0 })
+  drilled = Bore { ..bore, length_m: 3000.0, radius_m, resistance_mk_w: 0.0 }
   (columns, spacing) = (3 + rng.below(6), 3.5 + 0.5 * F64(rng.below(4)))
   holes = columns * (3 + rng.below(6))
   groups = holes * (2 + rng.below(5)) / 6
-  for index in 0..holes {
-    (x, y) = (spacing * F64(index % columns), spacing * F64(index / columns))
-    site.add_hole(hole("h{index}", x, y), "g{index * groups / holes}")
-  }
-
-  site
+  Rows { holes, columns, groups, spacing, is_banded: true, drilled }.site(() => Quirks {})
 }
 
 test "on a regular field, month after month, the loads fit and no split could take more" (

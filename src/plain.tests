@@ -49,7 +49,7 @@ fn distance_between(site: Site, from: Size, to: Size) -> F64 {
   }
 }
 
-pub data Reading { wall: F64, fluid: F64 }
+pub data Reading { wall_c: F64, fluid_c: F64 }
 
 // Returns each hole's temperatures at the end of each month, given each group's load in each month.
 pub fn temperatures(site: Site, loads: [List<Int>]) -> List<List<Reading>> {
@@ -65,7 +65,7 @@ pub fn temperatures(site: Site, loads: [List<Int>]) -> List<List<Reading>> {
     by_hole
   })
 
-  start = Reading { wall: site.soil.temperature_c, fluid: 0.0 }
+  start = Reading { wall_c: site.soil.temperature_c, fluid_c: 0.0 }
   var readings = List.filled(loads.size, List.filled(site.holes.size, start))
   var rises_by_distance = Map<u64, List<F64>>()
   for to in 0..site.holes.size {
@@ -78,7 +78,7 @@ pub fn temperatures(site: Site, loads: [List<Int>]) -> List<List<Reading>> {
       for now in 0..loads.size {
         for then in 0..=now {
           pulse = rises[now - then + 1] - rises[now - then]
-          readings[now][to].wall += watts_per_meter[then][from] * pulse
+          readings[now][to].wall_c += watts_per_meter[then][from] * pulse
         }
       }
     }
@@ -86,7 +86,7 @@ pub fn temperatures(site: Site, loads: [List<Int>]) -> List<List<Reading>> {
 
   for now, edit month in readings {
     for hole, edit reading in month {
-      reading.fluid = reading.wall + watts_per_meter[now][hole] * site.bore.resistance_mk_w
+      reading.fluid_c = reading.wall_c + watts_per_meter[now][hole] * site.bore.resistance_mk_w
     }
   }
 
@@ -96,7 +96,7 @@ pub fn temperatures(site: Site, loads: [List<Int>]) -> List<List<Reading>> {
 // Returns each group's fluid, given each hole's temperatures in one month.
 pub fn group_fluids(site: Site, readings: [Reading]) -> List<F64> {
   site.groups.map(group => {
-    math.sum_of(group.members, hole => readings[hole].fluid) / F64(group.members.size)
+    math.sum_of(group.members, hole => readings[hole].fluid_c) / F64(group.members.size)
   })
 }
 

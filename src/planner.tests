@@ -4,7 +4,10 @@ import ./ceiling
 import ./packing { Constraint }
 import ./plain
 import ./plain_planner
-import ./samples { bore, granite, grid, hole, no_networks, random_field, usual_limits }
+import ./samples {
+  Quirks, Rows, bore, field_with_wells, granite, grid, hole, no_networks, random_field,
+  usual_limits,
+}
 import ./sharing { max_kwh }
 import ./site { Bore, Limits, Soil, min_leeway }
 
@@ -16,7 +19,7 @@ fn plan_any_site(
   requests: [Request],
   networks: [Celsius?],
   first: Size? = none,
-) -> List<Month<List<samples.Reading>>> {
+) -> List<Month<List<plain.Reading>>> {
   months =
     plan(site, Tables(site, requests.size), requests, networks, samples.readings_by_hole, first)
   for month in months {
@@ -36,13 +39,13 @@ fn plan_for_network(
   requests: [Request],
   networks: [Celsius?],
   first: Size? = none,
-) -> List<Month<List<samples.Reading>>> {
+) -> List<Month<List<plain.Reading>>> {
   months = plan_any_site(site, requests, networks, first)
   expect months.all(month => month.halvings == 0)
   months
 }
 
-fn plan_holes(site: Site, requests: [Request]) -> List<Month<List<samples.Reading>>> {
+fn plan_holes(site: Site, requests: [Request]) -> List<Month<List<plain.Reading>>> {
   plan_for_network(site, requests, no_networks(requests))
 }
 
@@ -59,8 +62,8 @@ fn worst_excess(site: Site, loads: [List<Int>]) -> F64 {
   for readings in plain.temperatures(site, loads) {
     for index, reading in readings {
       limits = site.holes[index].limits
-      worst = max(worst, max(reading.wall, reading.fluid) - limits.max_c)
-      worst = max(worst, limits.min_c - min(reading.wall, reading.fluid))
+      worst = max(worst, max(reading.wall_c, reading.fluid_c) - limits.max_c)
+      worst = max(worst, limits.min_c - min(reading.wall_c, reading.fluid_c))
     }
   }
 
@@ -197,7 +200,7 @@ fn plan_and_watched(
   site: Site,
   tables: Tables,
   requests: [Request],
-) -> (List<Month<List<samples.Reading>>>, List<Bool>) {
+) -> (List<Month<List<plain.Reading>>>, List<Bool>) {
   var is_watched = List<Bool>()
   months = plan(site, tables, requests, no_networks(requests), ground => {
     is_watched = List.filled_by(tables.tiles.size, tile => ground.is_watching(tile))
@@ -319,22 +322,6 @@ fn expect_no_better_split<T>(site: Site, months: [Month<T>]) {
     most = ceiling.most_kwh(room_ahead(site, rates, loads[..now], month.shares.request > 0))
     expect most <= F64(loads[now].sum().abs() + site.groups.size)
   }
-}
-
-// Rows of holes, of which about one in `rarity` is a well with tight limits.
-fn field_with_wells(edit rng: random.Rng, holes: Int, groups: Int, rarity: Int) -> Site {
-  var site = Site(granite, bore)
-  (columns, spacing) = (1 + rng.below(8), [2.0, 4.0, 7.0][rng.below(3)])
-  is_banded = rng.below(2) == 0
-  for index in 0..holes {
-    well = Limits { min_c: 9.9 - 3.0 * rng.float(), max_c: 10.1 + 6.0 * rng.float() }
-    limits = if rng.below(rarity) == 0 { well } else { usual_limits }
-    (x, y) = (spacing * F64(index % columns), spacing * F64(index / columns))
-    group = if is_banded { index * groups / holes } else { index % groups }
-    site.add_hole(hole("h{index}", x, y, limits), "g{group}")
-  }
-
-  site
 }
 
 fn overload_a_field(seed: u64) {
@@ -467,13 +454,10 @@ fn piles(
   spacing: F64,
   groups: Int,
 ) -> Site {
-  var site = Site(Soil { ..granite, temperature_c: 9.0 }, drilled)
-  for index in 0..count {
-    (x, y) = (spacing * F64(index % columns), spacing * F64(index / columns))
-    site.add_hole(hole("h{index}", x, y, limits), "g{index * groups / count}")
-  }
-
-  site
+  soil = Soil { ..granite, temperature_c: 9.0 }
+  Rows { holes: count, columns, groups, spacing, is_banded: true, soil, drilled }.site(
+    () => Quirks { limits }
+  )
 }
 
 test "piles that mirror each other get all the heat that they can take" {

@@ -1,6 +1,8 @@
-// Sites that several modules' tests use.
+// Sites, files and constraints that several modules' tests use.
 import random
 import ./ground { Ground }
+import ./packing { Constraint }
+import ./plain { Reading }
 import ./sharing { Request }
 import ./site { Bore, Celsius, Hole, Limits, Site, Soil }
 
@@ -17,35 +19,59 @@ pub fn hole(name: Str, x_m: F64, y_m: F64, limits: Limits = usual_limits) -> Hol
   Hole { name, x_m, y_m, limits }
 }
 
-// Rows of holes 4 m apart, which are dealt to the groups in turn.
-pub fn grid(holes: Int, columns: Int, groups: Int, limits: Limits = usual_limits) -> Site {
-  var site = Site(granite, bore)
-  for index in 0..holes {
-    (x, y) = (4.0 * F64(index % columns), 4.0 * F64(index / columns))
-    site.add_hole(hole("h{index}", x, y, limits), "g{index % groups}")
+// Holes in rows. Each group is a band of them, or else they're dealt to the groups in turn.
+pub data Rows {
+  holes: Int,
+  columns: Int,
+  groups: Int,
+  spacing: F64 = 4.0,
+  is_banded: Bool = false,
+  soil: Soil = granite,
+  drilled: Bore = bore,
+}
+
+// What sets one hole apart. Its shifts from its place in the rows are parts of the spacing.
+pub data Quirks { limits: Limits = usual_limits, shift_x: F64 = 0.0, shift_y: F64 = 0.0 }
+
+pub fn Rows.site(self, next_quirks: fn() -> Quirks) -> Site {
+  var site = Site(@soil, @drilled)
+  for index in 0..@holes {
+    Quirks { limits, shift_x, shift_y } = next_quirks()
+    (column, row) = (F64(index % @columns) + shift_x, F64(index / @columns) + shift_y)
+    group = if @is_banded { index * @groups / @holes } else { index % @groups }
+    site.add_hole(hole("h{index}", @spacing * column, @spacing * row, limits), "g{group}")
   }
 
   site
 }
 
-// Holes about `spacing` apart, in bands or dealt to the groups in turn.
-pub fn random_field(edit rng: random.Rng, holes: Int, spacing: F64) -> Site {
-  var site = Site(granite, bore)
-  (columns, groups, is_banded) = (1 + rng.below(8), 1 + rng.below(7), rng.below(2) == 0)
-  for index in 0..holes {
-    x = spacing * (F64(index % columns) + rng.float() / 2.0)
-    y = spacing * (F64(index / columns) + rng.float() / 2.0)
-    limits = Limits { min_c: 0.0, max_c: if rng.below(20) == 0 { 15.0 } else { 60.0 } }
-    group = if is_banded { index * groups / holes } else { index % groups }
-    site.add_hole(hole("h{index}", x, y, limits), "g{group}")
-  }
+pub fn grid(holes: Int, columns: Int, groups: Int, limits: Limits = usual_limits) -> Site {
+  Rows { holes, columns, groups }.site(() => Quirks { limits })
+}
 
-  site
+// Some tests keep a seed that once found a bug, so don't reorder the draws in the next two.
+
+// Holes about `spacing` apart, of which a few can't stand much heat.
+pub fn random_field(edit rng: random.Rng, holes: Int, spacing: F64) -> Site {
+  (columns, groups, is_banded) = (1 + rng.below(8), 1 + rng.below(7), rng.below(2) == 0)
+  Rows { holes, columns, groups, spacing, is_banded }.site(() => {
+    (shift_x, shift_y) = (rng.float() / 2.0, rng.float() / 2.0)
+    max_c = if rng.below(20) == 0 { 15.0 } else { 60.0 }
+    Quirks { limits: Limits { min_c: 0.0, max_c }, shift_x, shift_y }
+  })
+}
+
+// Holes in exact rows, of which about one in `rarity` is a well with tight limits.
+pub fn field_with_wells(edit rng: random.Rng, holes: Int, groups: Int, rarity: Int) -> Site {
+  (columns, spacing, is_banded) =
+    (1 + rng.below(8), [2.0, 4.0, 7.0][rng.below(3)], rng.below(2) == 0)
+  Rows { holes, columns, groups, spacing, is_banded }.site(() => {
+    well = Limits { min_c: 9.9 - 3.0 * rng.float(), max_c: 10.1 + 6.0 * rng.float() }
+    Quirks { limits: if rng.below(rarity) == 0 { well } else { usual_limits } }
+  })
 }
 
 pub fn no_networks(requests: [Request]) -> List<Celsius?> { List.filled(requests.size, none) }
-
-pub data Reading { wall_c: F64, fluid_c: F64 }
 
 // Each hole's temperatures in the last month that was taken, in the site's order.
 pub fn readings_by_hole(ground: Ground) -> List<Reading> {
@@ -76,3 +102,5 @@ pub fn loads_csv(requests: [Int], network_cells: [Str] = []) -> Text {
 
   text
 }
+
+pub fn at_most(room: F64, take rates: List<F64>) -> Constraint { Constraint { rates, room } }

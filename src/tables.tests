@@ -18,7 +18,7 @@ test "each entry is what plain summation gives for one month's load on one group
   loads[0][group] = 100_000
   for delay, readings in plain.temperatures(site, loads) {
     for hole, reading in readings {
-      expect (10.0 + 100_000.0 * tables.warming(group, hole, delay)).is_near(reading.fluid, 1e-6)
+      expect (10.0 + 100_000.0 * tables.warming(group, hole, delay)).is_near(reading.fluid_c, 1e-6)
     }
   }
 }
