@@ -18,7 +18,7 @@ test "a square field with a group for each hole doesn't need the general solver"
 
 // Holes that are 4 m apart or more warm themselves far more than each other, so there's one best
 // split, and nothing for rounding to magnify.
-test "nor does any field in exact rows, of any shape or spacing that's usual" (seed: u64) {
+test "no field in exact rows of a usual spacing needs the general solver" (seed: u64) {
   var rng = random.new(seed), site = Site(granite, bore)
   (columns, rows, spacing) = (1 + rng.below(20), 1 + rng.below(20), 4.0 + 0.5 * F64(rng.below(8)))
   shift = [0.0, 0.5][rng.below(2)]

@@ -121,7 +121,7 @@ fn solve_uneven_rates(seed: u64) {
 
 test "rates of very different sizes don't spoil the answer" (seed: u64) { solve_uneven_rates(seed) }
 
-test "nor do gains so large that the tolerance for a tie is lost in their rounding" {
+test "gains whose rounding swamps the tolerance for a tie don't spoil the answer" {
   solve_uneven_rates(each(1940, 260_207, 549_755_813_900))
 }
 
