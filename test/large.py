@@ -4,12 +4,10 @@
 It checks every month's sums and every hole's limits in what's printed, and works out a few holes'
 temperatures again by plain summation.
 """
-import csv
-import json
 import math
-import os
 import random
-import subprocess
+
+from harness import run, write_holes, write_loads, write_site
 
 HOLES, GROUPS, YEARS, REST_YEARS = 1000, 16, 50, 10
 CONDUCTIVITY, CAPACITY, SOIL_C = 2.5, 2.2, 9.0
@@ -25,29 +23,17 @@ spots.sort(key=lambda spot: math.dist(spot, (64, 64)))
 holes = [(f"h{i}", x, y, f"g{i * GROUPS // HOLES}", MAX_C) for i, (x, y) in enumerate(spots)]
 holes.append(("well", -15.0, 64.0, "well", WELL_MAX_C))
 
+write_holes(holes)
+write_loads(YEAR_KWH)
+write_site(
+    soil=dict(conductivity_w_mk=CONDUCTIVITY, heat_capacity_mj_m3k=CAPACITY, temperature_c=SOIL_C),
+    bore=dict(length_m=LENGTH, top_m=TOP, radius_m=RADIUS, resistance_mk_w=RESISTANCE),
+    limits=dict(min_c=MIN_C, max_c=MAX_C),
+    years=YEARS,
+    rest_years=REST_YEARS,
+)
 
-def write_csv(path, heading, rows):
-    with open(path, "w", newline="") as file:
-        csv.writer(file).writerows([heading.split(","), *rows])
-
-
-write_csv("holes.csv", "name,x_m,y_m,group,max_c", holes)
-write_csv("loads.csv", "month,kwh", [(f"2030-{i + 1:02}", kwh) for i, kwh in enumerate(YEAR_KWH)])
-with open("site.json", "w") as file:
-    soil = dict(conductivity_w_mk=CONDUCTIVITY, heat_capacity_mj_m3k=CAPACITY, temperature_c=SOIL_C)
-    bore = dict(length_m=LENGTH, top_m=TOP, radius_m=RADIUS, resistance_mk_w=RESISTANCE)
-    limits = dict(min_c=MIN_C, max_c=MAX_C)
-    json.dump(dict(soil=soil, bore=bore, limits=limits, years=YEARS, rest_years=REST_YEARS), file)
-
-
-def report(kind):
-    command = [os.environ["PROGRAM"], "site.json", "holes.csv", "loads.csv", "--report", kind]
-    ran = subprocess.run(command, capture_output=True, text=True)
-    assert (ran.returncode, ran.stderr) == (0, ""), ran.stderr  # A halved capacity gets a warning.
-    return ran.stdout.splitlines()
-
-
-months = list(csv.DictReader(report("months")))
+months = run("months").rows_by_column()
 requests = YEAR_KWH * YEARS + [0] * (12 * REST_YEARS)
 groups = {hole[3]: [other for other in holes if other[3] == hole[3]] for hole in holes}
 loads = [{group: int(month[f"load_{group}_kwh"]) for group in groups} for month in months]
@@ -57,7 +43,7 @@ for month, by_group, request in zip(months, loads, requests):
     assert sum(by_group.values()) + unmet == request, month
     assert all(kwh * request >= 0 for kwh in [unmet, *by_group.values()]), month
 
-readings = [tuple(map(float, line.split(",")[2:])) for line in report("holes")[1:]]
+readings = [(float(wall), float(fluid)) for _, _, wall, fluid in run("holes").rows()]
 assert len(readings) == len(months) * len(holes)
 for index, reading in enumerate(readings):
     assert MIN_C <= min(reading) and max(reading) <= holes[index % len(holes)][4], index

@@ -4,15 +4,10 @@
 It checks the network's condition in the report by group, and that report against the others. Then
 it does the same with a group that's stored in first.
 """
-import csv
-import json
-import os
-import pathlib
 import random
-import subprocess
-import time
 
-EXAMPLE = pathlib.Path(__file__).resolve().parent.parent / "example"
+from harness import run, write_holes, write_loads, write_site
+
 HOLES, GROUPS, YEARS, REST_YEARS = 1000, 100, 50, 10
 WELL, FIRST = 500, 50
 KINDS = ["months", "groups", "holes"]
@@ -20,18 +15,10 @@ YEAR_KWH = [gwh * 1_000_000 for gwh in [4, 6, 7, 6, 3, -1, -3, -4, -5, -4, -3, -
 YEAR_NETWORK_C = [45, 50, 55, "", 40, 25, 24, 22, 20, 18, 16, 15]
 
 
-def write_csv(path, heading, rows):
-    with open(path, "w", newline="") as file:
-        csv.writer(file).writerows([heading.split(","), *rows])
-
-
 def report(kind, *options):
-    command = [os.environ["PROGRAM"], "site.json", "holes.csv", "loads.csv", "--report", kind]
-    start = time.perf_counter()
-    ran = subprocess.run([*command, *options], capture_output=True, text=True)
-    print(kind, *options, f"took {time.perf_counter() - start:.3f} s")
-    assert (ran.returncode, ran.stderr) == (0, ""), ran.stderr  # A halved capacity gets a warning.
-    return list(csv.reader(ran.stdout.splitlines()))[1:]
+    ran = run(kind, *options)
+    print(kind, *options, f"took {ran.seconds:.3f} s")
+    return ran.rows()
 
 
 # Blocks of 2 by 5 holes. One hole is a well, which keeps the blocks around it cooler than the rest.
@@ -42,11 +29,9 @@ for i in range(HOLES):
     x, y = 3 * column + random.random(), 3 * row + random.random()
     holes.append((f"h{i}", x, y, f"g{column // 2 + 20 * (row // 5)}", 25 if i == WELL else ""))
 
-write_csv("holes.csv", "name,x_m,y_m,group,max_c", holes)
-dates = [f"2030-{month:02}" for month in range(1, 13)]
-write_csv("loads.csv", "month,kwh,network_c", zip(dates, YEAR_KWH, YEAR_NETWORK_C))
-site = json.loads((EXAMPLE / "site.json").read_text())
-pathlib.Path("site.json").write_text(json.dumps(dict(site, years=YEARS, rest_years=REST_YEARS)))
+write_holes(holes)
+write_loads(YEAR_KWH, YEAR_NETWORK_C)
+write_site(years=YEARS, rest_years=REST_YEARS)
 
 networks = YEAR_NETWORK_C * YEARS + [""] * (12 * REST_YEARS)
 members = [[i for i, hole in enumerate(holes) if hole[3] == f"g{g}"] for g in range(GROUPS)]

@@ -1,24 +1,19 @@
 #!/usr/bin/env python3
 """Changes the example a little, and checks that its split beside a first group barely moves."""
-import csv
-import os
-import pathlib
-import subprocess
-
-EXAMPLE = pathlib.Path(__file__).resolve().parent.parent / "example"
+from harness import example_rows, example_year_kwh, run, write_holes, write_loads, write_site
 
 
 def plan(edge_max_c, extra_kwh, is_reversed):
     """Returns each group's load and fluid, by month and group."""
-    text = (EXAMPLE / "holes.csv").read_text()
-    heading, *holes = text.replace("edge,55", f"edge,{edge_max_c}").split()
-    pathlib.Path("holes.csv").write_text("\n".join([heading, *holes[:: -1 if is_reversed else 1]]))
-    loads = (EXAMPLE / "loads.csv").read_text()
-    assert "2030-05,170000" in loads
-    pathlib.Path("loads.csv").write_text(loads.replace("05,170000", f"05,{170_000 + extra_kwh}"))
-    files = [EXAMPLE / "site.json", "holes.csv", "loads.csv"]
-    command = [os.environ["PROGRAM"], *files, "--report", "groups", "--store-first", "core"]
-    rows = csv.reader(subprocess.check_output(command, text=True).splitlines()[1:])
+    holes = [
+        (name, x, y, group, edge_max_c if group == "edge" else max_c)
+        for name, x, y, group, max_c in example_rows("holes.csv")
+    ]
+    first_kwh, *later_kwh = example_year_kwh()
+    write_site()
+    write_holes(holes[::-1] if is_reversed else holes)
+    write_loads([first_kwh + extra_kwh, *later_kwh], first_month=5)
+    rows = run("groups", "--store-first", "core").rows()
     return {(month, group): (int(kwh), float(fluid)) for month, group, kwh, fluid, _ in rows}
 
 

@@ -3,65 +3,44 @@
 
 Every report has to be, byte for byte, what the planner wrote before it was tuned.
 """
-import hashlib
-import json
 import math
-import os
-import pathlib
 import random
-import subprocess
-import time
 
-EXAMPLE = pathlib.Path(__file__).resolve().parent.parent / "example"
+from harness import example_year_kwh, run, write_holes, write_loads, write_site
+
 EXAMPLE_HOLES = 61
 
-# Holes, groups, and the load on each hole as a multiple of the example's.
-STORES = {"wide": (5000, 40, 1), "fine": (1000, 100, 1.5)}
 
-# The start of each report's SHA-256.
-EXPECTED = {
-    ("wide", "years"): "1c957379bb76f6cc12885a1c",
-    ("wide", "months"): "1ff9d646f6f5a1688c58bd15",
-    ("wide", "holes"): "4deeff4cf7d837384167e59d",
-    ("fine", "years"): "267770a5c035ba09182a1b75",
-    ("fine", "months"): "f3da6c83ea3bd94fc103ff6c",
-    ("fine", "holes"): "79e1088ee6f1d2a4172a4582",
-}
-
-
-def write_store(name, holes, groups, load_scale):
+def write_store(holes, groups, load_scale):
+    """The load on each hole is `load_scale` times the example's."""
     random.seed(1)
     steps = range(-math.isqrt(holes) - 3, math.isqrt(holes) + 3)
     lattice = [(4 * (i + j % 2 / 2), 4 * j * math.sqrt(3) / 2) for i in steps for j in steps]
     lattice.sort(key=lambda spot: math.hypot(*spot))
     spots = [[at + random.uniform(-0.3, 0.3) for at in spot] for spot in lattice[:holes]]
     spots.sort(key=lambda spot: math.hypot(*spot))
-    with open(f"{name}.holes", "w") as file:
-        print("name,x_m,y_m,group", file=file)
-        for i, (x, y) in enumerate(spots):
-            print(f"B{i + 1:04},{x:.2f},{y:.2f},ring{i * groups // holes + 1}", file=file)
-
-    with open(f"{name}.loads", "w") as file:
-        print("month,kwh", file=file)
-        for line in (EXAMPLE / "loads.csv").read_text().split()[1:]:
-            month, kwh = line.split(",")
-            print(f"{month},{round(int(kwh) * holes / EXAMPLE_HOLES * load_scale)}", file=file)
-
-    site = json.loads((EXAMPLE / "site.json").read_text())
-    with open(f"{name}.site", "w") as file:
-        json.dump(dict(site, years=50, rest_years=10), file)
+    write_holes(
+        (f"B{i + 1:04}", f"{x:.2f}", f"{y:.2f}", f"ring{i * groups // holes + 1}", "")
+        for i, (x, y) in enumerate(spots)
+    )
+    year_kwh = [round(kwh * holes / EXAMPLE_HOLES * load_scale) for kwh in example_year_kwh()]
+    write_loads(year_kwh, first_month=5)
+    write_site(years=50, rest_years=10)
+    print(f"{holes} holes in {groups} groups")
 
 
-for name, shape in STORES.items():
-    write_store(name, *shape)
-    for report in ["years", "months", "holes"]:
-        files = [f"{name}.{part}" for part in ["site", "holes", "loads"]]
-        command = [os.environ["PROGRAM"], *files, "--report", report]
-        with open("out", "wb") as out:
-            start = time.perf_counter()
-            ran = subprocess.run(command, stdout=out, stderr=subprocess.PIPE)
-            print(f"{name} {report}: {time.perf_counter() - start:.3f} s")
+def check(kind, digest):
+    ran = run(kind)
+    print(f"  {kind} took {ran.seconds:.3f} s")
+    ran.expect_digest(digest)
 
-        assert (ran.returncode, ran.stderr) == (0, b""), ran.stderr
-        digest = hashlib.sha256(pathlib.Path("out").read_bytes()).hexdigest()
-        assert digest.startswith(EXPECTED[name, report]), (name, report, digest)
+
+write_store(5000, 40, 1)
+check("years", "1c957379bb76f6cc12885a1c")
+check("months", "1ff9d646f6f5a1688c58bd15")
+check("holes", "4deeff4cf7d837384167e59d")
+
+write_store(1000, 100, 1.5)
+check("years", "267770a5c035ba09182a1b75")
+check("months", "f3da6c83ea3bd94fc103ff6c")
+check("holes", "79e1088ee6f1d2a4172a4582")
