@@ -1,7 +1,16 @@
 # Borehole heat store planner
 
-Shares a district's monthly heat loads among groups of boreholes, keeps every hole within its
-temperature limits, and predicts the ground's temperature over decades.
+A *borehole heat store* is a field of deep holes with fluid circulating in them. A district heating
+utility pumps spare heat into the ground through them in summer, and draws it out again in winter. The
+heat spreads slowly, so each hole goes on warming its neighbors for decades.
+
+This command is for the engineer who designs or runs such a store. You give it the soil, the holes and
+the heat that you want to store or draw each month. It shares each month's request among your groups of
+holes so that no hole gets too hot or too cold. It then reports how much of the request the field can
+meet, and how warm the ground becomes over the years.
+
+## Making a plan
+From the top of this project, build the program and plan the example, which has 61 holes in three groups:
 
     stet build -o tmp/borehole
     tmp/borehole example/site.json example/holes.csv example/loads.csv
@@ -15,24 +24,29 @@ Year from      Stored  Unmet       Drawn    Unmet  Mean wall  Min fluid  Max flu
 All        30,300,000      0  23,723,885  276,115       20.2        6.0       45.3
 ```
 
-Add `--report months` for CSV with each group's load in each month, `--report groups` for CSV with each
-group's load and fluid, or `--report holes` for CSV with each hole's temperatures. *Wall* is the ground
-at a hole's wall and *fluid* is what circulates in it, both averaged over the hole's length at the end
-of a month. A group's fluid is the mean of its holes'.
+The dots stand for lines that are left out here. In its first year, this field stores all the heat that
+it's given, but 128,840 kWh of the winter's demand is *unmet*, because drawing it would cool a hole below
+its limit of 6 °C. The shortfall shrinks as the ground warms.
+
+*Wall* is the ground at a hole's wall and *fluid* is what circulates in it. Both are averaged over the
+hole's length at the end of a month, and the limits apply to both. A group's fluid is the mean of its
+holes'.
+
+For more detail, as CSV, add one of these options:
+- `--report months` gives each group's load in each month.
+- `--report groups` gives each group's load and fluid temperature.
+- `--report holes` gives each hole's temperatures.
 
 The exit code is 0 for a plan, even with unmet demand, 1 for a mistake in a file, 2 for a wrong
 option or a file that can't be read, and 3 if output was lost. If rounding may have left demand
-unmet that the field could take, there's a warning on standard error.
+unmet that the field could take, there's a warning on standard error, and the code is still 0.
 
 ## The three files
 **The site** is JSON. All holes are drilled alike, and `top_m` is the depth at which they start to
 exchange heat. After `years` of loads the field rests for `rest_years` (10 if it's left out), and the
 limits hold then too. `radius_m` can be at most the distance that heat spreads through the soil in a
-month, which is 1.728 m here.
-
-**To protect a distant well, give a long rest.** Heat can take decades to reach it, and nothing is promised
-once the rest is over. Raise `rest_years` until `--report holes` shows the well cooling again before the
-study ends. A century of rest adds little to the time that a plan takes.
+month, since the model doesn't describe a wider hole. That's 1.728 m in the example's rock, and about
+0.4 m in peat.
 
 ```json
 {
@@ -44,7 +58,12 @@ study ends. A century of rest adds little to the time that a plan takes.
 ```
 
 **The holes** are CSV with the columns `name,x_m,y_m,group`. A group's holes share its load equally.
-Optional columns `min_c` and `max_c` give a hole limits of its own.
+The optional columns `min_c` and `max_c` give a hole limits of its own. To protect a water well, list it
+as a hole with tight limits.
+
+**To protect a distant well, give a long rest.** Heat can take decades to reach it, and nothing is
+promised once the rest is over. Raise `rest_years` until `--report holes` shows the well cooling again
+before the study ends. A century of rest adds little to the time that a plan takes.
 
 **The loads** are CSV with the columns `month,kwh`, as in `2030-05,170000`, for twelve or more months
 in a row. A positive load stores heat, and a negative one draws it. The last twelve months repeat
@@ -88,11 +107,11 @@ group. **Not every choice of working groups is tried,** so another choice might 
 ## Storing in one group first
 A store that's charged from its core gets hot enough to use sooner. With `--store-first GROUP`, a month
 that stores heat is shared like this:
-- If that group can safely take the whole request alone, it does.
-- Otherwise, if the field can't meet the request, the month is shared just as it is without the option.
-- Otherwise, the other groups share whatever it doesn't take, in proportion to the largest loads that
-  they'd have without the option. It gets the most for which that split is safe, give or take what
-  rounding their shares can change. Safe covers every limit, later months and the network's temperature.
+1. If that group can safely take the whole request alone, it does.
+2. Otherwise, if the field can't meet the request, the month is shared just as it is without the option.
+3. Otherwise, the other groups share whatever it doesn't take, in proportion to the largest loads that
+   they'd have without the option. It gets the most for which that split is safe, give or take what
+   rounding their shares can change. Safe covers every limit, later months and the network's temperature.
 
 Months that draw heat are shared as usual. The name has to be exactly as in the holes file, or it's a
 wrong option.
@@ -119,58 +138,34 @@ request unmet than the same ground would without it. But it leaves the heat in o
 doesn't look at later requests, so **it may store less over the years.** Beside a well with a tight limit,
 one field stored 44% less.
 
-## How it works
-Each hole is a finite line source in uniform ground, with no groundwater flow, under a surface that
-stays at the soil's temperature. Tables hold how each group warms each hole after each delay, for
-tiles of 16 neighboring holes (src/tables.stet). SIMD matrix products combine them with past loads,
-and take the long delays for many months at once (src/past.stet).
+## How long a plan takes
+These times are from one machine with four cores and AVX-512, and vary by half from run to run.
+test/stores.py makes the first two fields and test/speed.py the others. Each also rests for 10 years.
 
-Each month, linear programming finds the most that the groups could take together, starting from last
-year's answer, and that's scaled down to the request. So groups with more room take more.
-
-With a network temperature, it starts with every group that has room, rests those that get under a
-kilowatt-hour, and then starts resting groups one at a time while that gains (src/network.stet).
-
-A group that's stored in first needs no linear program of its own. Its load is cut from the whole request
-by as much as each broken limit calls for, until the split is safe (src/precedence.stet).
-
-Heat can reach a neighbor years after it was stored, so loads also have to be safe in every month to
-come. That seldom limits them, so a plan is first made without looking ahead, and a rough model with
-a bound on its error then shows which tiles might have objected (src/outlook.stet). Those get a second
-look with a finer model, and if any are left, the plan is made again with a full forecast of them.
-
-On four cores with AVX-512, for 50 years of loads and 10 of rest:
-
-| Store | Years or months | Holes, to a file | Memory |
+| Field | Years of loads | Time | Time with a change |
 |-|-|-|-|
-| 5,000 holes in 40 groups | 0.16 s | 0.23 s | 84 MB, or 98 MB for holes |
-| 1,000 holes in 100 groups | 0.12 s | 0.13 s | 55 MB |
+| 5,000 holes in 40 groups | 50 | 0.2 s | 0.3 s with `--report holes` |
+| 1,000 holes in 100 groups | 50 | 0.1 s | 0.1 s with `--report holes` |
+| 1,000 holes in 100 groups, with a well | 50 | 2 s | 2 s with `--store-first` |
+| 400 holes, each its own group | 30 | 0.2 s | 1 s with a cool network |
+| 900 holes, each its own group | 30 | 1 s | 1 s with `--store-first`, and 5 s with a cool network |
+| 19,600 holes in 20 groups | 100 | 1.4 s | 1.8 s with 100 years of rest |
 
-test/stores.py makes and times those two. The times below are from a slower machine with four cores, and
-test/speed.py checks them against the same fields' plain runs.
+A well, or any hole whose limits are so tight that heat could break them months after it was stored,
+makes a plan several times slower. With one to ten of them, 1,000 holes in 100 groups take up to 5 s for
+50 years. **A well among hundreds of groups is far slower.** One takes those 400 holes to 5 s, or 7 s
+with the network, and the 900 to a minute or more.
 
-| Field | Plain run | With | Time |
-|-|-|-|-|
-| 1,000 holes in 100 groups with a well, for 50 years | 2.8 s | `--store-first` | 2.8 s |
-| 900 holes, each its own group, for 30 years | 1.3 s | `--store-first` | 1.3 s |
-| The same | 1.3 s | a cool network | 4 to 7 s |
-| 400 holes, each its own group, for 30 years | 0.2 s | a cool network | 1.4 s |
-| 19,600 holes in 20 groups, for 100 years | 1.7 s | 100 years of rest | 2.0 s |
-
-Holes whose limits are tight enough for later months to matter make a plan several times slower. With one
-to ten such wells, 1,000 holes in 100 groups take up to 5 s for 50 years, with or without a network or
-`--store-first`. **A well among hundreds of groups is far slower:** one takes those 400 holes to 7 s, or
-11 s with the network, and the 900 to over 100 s.
-
-## What's proved, and what isn't
-The proofs are about a plan that's printed, and these gaps apply to them all:
+## What's proved, and what's only tested
+The compiler proves some rules for every possible input. Others are only tested, on examples and on
+randomly drawn fields. The proofs have three gaps:
 - They use the temperatures that the program works out. That those are the right ones for the loads is
   only tested.
 - They don't say that any demand is met. That the field takes all it safely can is only tested.
 - They start once the files are read and the last twelve months are repeated, and stop before the
   report's text is written. They don't say that every run ends with a plan, or how soon.
 
-**Proved,** for every month of the plan:
+**These are proved for every month of a plan:**
 - The groups' loads and the unmet demand add up to the request exactly.
 - No group stores heat in a month that draws it, or the reverse, and together they never exceed the
   request.
@@ -180,47 +175,66 @@ The proofs are about a plan that's printed, and these gaps apply to them all:
 - Every hole's fluid lies between the month's lowest and highest fluid. That those two are real holes'
   temperatures is only tested.
 
-**Checked on every run,** with a proof that no hole, group or month can miss the check. If a check
-failed, the program would stop and print no plan. That they never fail is only tested.
+**These are checked on every run,** and it's proved that no hole, group or month can miss the check. If a
+check failed, the program would stop and print no plan. That they never fail is only tested.
 - At the end of each month of the study, every hole's wall and fluid are within that hole's own limits.
 - At the end of a month with a network temperature, each group that drew heat has its fluid at or above
   it, and each that stored heat at or below it. The margin inside it is only tested.
 
-**Proved of single steps,** though putting them together is only tested. A group's *capacity* is the
-largest load that the planner found for it that month, and finding it is only tested too.
-- Demand is only left unmet once every group has been given its whole capacity.
-- With `--store-first`, favoring the named group leaves exactly as much unmet as sharing by the same
-  capacities would. That those are the capacities without the option is only tested, and so are the
-  others' proportions and how much the named group gets.
-- Every hole gets temperatures of its own, with its own position, limits and group, and the tables cover
-  every delay in the study. That every hole's heat is counted in those tables is only tested.
-- Four of the SIMD products match a plain sum to the last bit: `multiply`, `combine`, `SameMonth.weigh`
-  and a band table's `product`. The numbers that they're given, and the other SIMD code, are only tested.
+**These are proved of single steps,** and putting the steps together is only tested:
+- Demand is only left unmet once every group has been given the largest load that the program found for
+  it. Finding those loads is only tested.
+- With `--store-first`, each request to store heat is tried on the named group alone, and if the program
+  finds that safe, that group gets all of it. Whether it judges that rightly is only tested.
+- With `--store-first`, a request that's shared leaves just as much unmet as the usual split that the
+  program works out for that month, and the named group gets no less. That a run without the option
+  would give that usual split is only tested. So are the other groups' proportions, and that the named
+  group gets the most that it can.
+- Every hole gets temperatures of its own, with its own position, limits and group, and the program's
+  tables of warming cover every delay in the study. That they count every hole's heat is only tested.
+- Four of the fast routines that multiply those tables match a plain sum to the last bit. The numbers
+  that they're given, and the other fast routines, are only tested.
 
-**Only tested:**
-- Temperatures match plain summation, by a different formula, to a millionth of a degree, or in
-  proportion if the limits are over 100 degrees apart. So does a group's fluid. By that summation too, no
-  hole leaves its limits, and no group works past the network's temperature. The holes' temperatures and
-  those two rules are also tried on up to nine holes with any soil and bore that's accepted.
-- Plans are those of a plain planner that keeps every hole's whole forecast and solves each month
-  afresh (src/plain_planner.tests). With a network, it tries every choice of up to seven groups, and the
-  plan has to be one that the rules allow. The rough model's error stays within its bound, which is
-  measured at sample distances.
-- Later loads and network temperatures don't change earlier loads or temperatures, to the last bit. The
-  code that plans a month isn't given them. They can change which tiles get a full forecast, so that's
-  tried on fields where later loads do, and plans are compared with those that watching every tile gives.
-- When demand is unmet, no split among the groups could have taken more. That's judged by a ceiling
-  that shares no code with the solvers (src/ceiling.tests), on up to 70 holes in 20 groups. With a
-  network, it judges the working groups, alone and with each other group started, on up to 50 holes.
-- With `--store-first`, plans are the plain planner's, give or take what rounding can change in the named
-  group's load. On up to 50 holes, each month is also planned from the same ground without the option, to
-  compare what's unmet and the others' proportions. Plain summation shows that a request that the group
-  can take goes to it alone. Later months still change nothing earlier, and a kilowatt-hour more or the
-  holes' order barely changes the example's plan.
-- Ordinary plans never halve their capacities, and one that does still fits. No files are known that
-  need halving, so that's tried on a hole that's too wide to be accepted. No test halves them for a
-  network's sake.
+**These are only tested:**
+- Temperatures, a group's fluid among them, match a slow sum of every hole's effect on every other, which
+  uses a different formula. The tolerance is a millionth of a degree, and grows in proportion if the
+  limits are over 100 degrees apart. By that sum too, no hole leaves its limits, and no group works past
+  the network's temperature. Fields of up to nine holes are tried with any soil and bore that's accepted.
+- Plans are those of a slow planner that takes no shortcuts. With a network, it tries every choice of up
+  to seven groups, and the plan has to be one that the rules allow.
+- Later loads and network temperatures don't change earlier loads or temperatures, to the last bit.
+- The quick estimate that decides which holes need a closer look never changes a plan. Its error stays
+  within its bound, which is measured at sample distances.
+- When demand is unmet, no split among the groups could have taken more. Separate code judges that, on up
+  to 70 holes in 20 groups. With a network, it judges the working groups, alone and with each other group
+  started, on up to 50 holes.
+- `--store-first` follows its three steps. On up to 50 holes, each month is compared with the same ground
+  without the option, and with the slow sum. A kilowatt-hour more, or another order of the holes, barely
+  changes the example's plan.
+- Rounding never makes an ordinary plan cut its loads back, and a plan that does is still safe, and warns of
+  any unmet demand. No files are known to cause that, so it's tried on a hole that's too wide to be
+  accepted, and never with a network.
 - The files are read, and the reports are written, correctly. That includes the mean wall, the years'
   totals and extremes, and the digits of every temperature that the report by hole can print.
 
-NOTES.md has the decisions that the spec left open.
+NOTES.md has the rules that must always hold, and the decisions that the spec left open.
+
+## Finding your way in the code
+Each hole is a finite line source in uniform ground, with no groundwater flow, under a surface that
+stays at the soil's temperature. Holes are handled in *tiles* of 16 neighbors, for SIMD.
+
+| To see how | Read, in src/ |
+|-|-|
+| each month is planned in turn | planner.stet |
+| a request is shared by the most that the groups could take, so those with more room take more | safe_split.stet |
+| that most is found by linear programming, and by which of two solvers | capacity.stet, problem.stet |
+| the groups that work with a network are chosen, and held to its temperature | network.stet, network_rule.stet |
+| `--store-first` takes its three steps | store_first.stet |
+| loads are tried and taken | ground.stet |
+| it's decided which tiles need a full forecast of later months | watch.stet |
+| each group warms each hole after each delay, and past loads add up | tables.stet, past.stet |
+
+The tests of whole plans are in src/rules/, with a file for each rule, and the owner's cases are in
+src/cases/. The slow models that they're held to are plain.tests, plain_planner.tests and ceiling.tests.
+To check a change, run `stet prove --thorough` and then `stet test --thorough --scripts`. The scripts in
+test/ need the optimized build that `--thorough` makes, or they run out of time.
