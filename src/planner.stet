@@ -4,7 +4,7 @@ import ./ground { Ground }
 import ./network_rule
 import ./readings { Summary }
 import ./safe_split { SafeSplit }
-import ./sharing { Capacity, Request, Shares }
+import ./sharing { Request, Shares }
 import ./site { Celsius, Site }
 import ./store_first
 import ./tables { Tables }

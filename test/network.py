@@ -63,9 +63,9 @@ def check(*options):
     return by_month
 
 
-usual, favored = check(), check("--store-first", f"g{FIRST}")
+usual, with_first = check(), check("--store-first", f"g{FIRST}")
 
 # The ground is the same until the first month's loads. The first group gets more of them, and the
 # field takes as much in all.
-assert int(favored[0][2 + FIRST]) > int(usual[0][2 + FIRST])
-assert favored[0][2 + GROUPS] == usual[0][2 + GROUPS] == "0"
+assert int(with_first[0][2 + FIRST]) > int(usual[0][2 + FIRST])
+assert with_first[0][2 + GROUPS] == usual[0][2 + GROUPS] == "0"
