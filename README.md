@@ -154,7 +154,7 @@ test/stores.py makes the first two fields and test/speed.py the others. Each als
 A well, or any hole whose limits are so tight that heat could break them months after it was stored,
 makes a plan several times slower. With one to ten of them, 1,000 holes in 100 groups take up to 5 s for
 50 years. **A well among hundreds of groups is far slower.** One takes those 400 holes to 5 s, or 7 s
-with the network, and the 900 to a minute or more.
+with the network, and the 900 to about a minute.
 
 ## What's proved, and what's only tested
 The compiler proves some rules for every possible input. Others are only tested, on examples and on
